@@ -1,0 +1,29 @@
+// Outlines and shapes that several modules' tests use. Positions are in pixels.
+import ./outline { Outline, Point, Spoke }
+import ./shapes { Frame, KeyFrame, Shape }
+
+pub fn point(x: F64, y: F64) -> Point { Point.from_pixels(x, y) else panic("it's in range") }
+
+// Joins the corners with straight segments.
+pub fn polygon(corners: [Spoke]) -> Outline {
+  var controls = List<Spoke>()
+  for i, corner in corners {
+    controls.extend([corner, corner, corners[(i + 1) % corners.size]])
+  }
+
+  controls
+}
+
+pub fn square(left: F64, top: F64, side: F64, feather: F64 = 0.0) -> Outline {
+  polygon([(0.0, 0.0), (1.0, 0.0), (1.0, 1.0), (0.0, 1.0)].map(((x, y)) => {
+    outer_side = side + 2.0 * feather
+    Spoke {
+      inner: point(left + x * side, top + y * side),
+      outer: point(left - feather + x * outer_side, top - feather + y * outer_side),
+    }
+  }))
+}
+
+pub fn keyed(keys: [(Frame, Outline)]) -> Shape {
+  Shape { keys: keys.map(((frame, drawn)) => KeyFrame { frame, outline: drawn }) }
+}

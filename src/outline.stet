@@ -1,0 +1,72 @@
+// A shape's pair of curves at one moment. Positions are whole numbers, so that an outline that
+// doesn't move is exactly the same at every moment.
+
+pub const units_per_pixel = 256
+
+// How far a point may be from the picture's top left corner, along either axis. It keeps the
+// product of two distances exact, in an Int and in an F64.
+pub const max_pixels = 100_000
+const max_units = max_pixels * units_per_pixel
+
+pub type Coordinate = Int where -max_units <= it <= max_units
+
+// x runs to the right and y runs down.
+pub data Point { x: Coordinate, y: Coordinate }
+
+// A point of the inner curve, and its partner on the outer one.
+pub data Spoke { inner: Point, outer: Point }
+
+// The control points of two closed cubic Bezier curves. Each segment has three: its start and its
+// two handles. It ends where the next one starts.
+pub type Outline = List<Spoke>
+
+// How much of the way from one outline to another has been covered.
+pub const whole_way = 1 << 30
+pub type Progress = Int where 0 <= it <= whole_way
+
+// Returns the nearest point to a position in pixels, or none if that's out of range.
+pub fn Point.from_pixels(x: F64, y: F64) -> Point? {
+  Point { x: try to_coordinate(x), y: try to_coordinate(y) }
+}
+
+fn to_coordinate(pixels: F64) -> Coordinate? {
+  Coordinate.of(try (pixels * F64(units_per_pixel)).round().to_int())
+}
+
+spec fn is_between(value: Int, a: Int, b: Int) -> Bool { min(a, b) <= value <= max(a, b) }
+
+spec fn Point.is_within(self, a: Point, b: Point) -> Bool {
+  is_between(@x, a.x, b.x) and is_between(@y, a.y, b.y)
+}
+
+// Whether each control point is in the box that its places in `from` and `to` span.
+pub spec fn lies_between(outline: [Spoke], from: [Spoke], to: [Spoke]) -> Bool {
+  outline.size == from.size and from.size == to.size and every i in 0..outline.size {
+    outline[i].inner.is_within(from[i].inner, to[i].inner)
+      and outline[i].outer.is_within(from[i].outer, to[i].outer)
+  }
+}
+
+fn mix(from: Coordinate, to: Coordinate, progress: Progress) -> Coordinate {
+  claim is_between(result, from, to)
+  claim if progress == 0 { result == from }
+
+  from + ((to - from) * progress + whole_way / 2).floor_div(whole_way)
+}
+
+fn Point.toward(self, to: Point, progress: Progress) -> Point {
+  Point { x: mix(@x, to.x, progress), y: mix(@y, to.y, progress) }
+}
+
+// Moves each control point along a straight line.
+pub fn blend(from: [Spoke], to: [Spoke], progress: Progress) -> Outline {
+  require from.size == to.size
+
+  claim lies_between(result, from, to)
+  claim if progress == 0 or from == to { result == from }
+
+  List.filled_by(from.size, i => Spoke {
+    inner: from[i].inner.toward(to[i].inner, progress),
+    outer: from[i].outer.toward(to[i].outer, progress),
+  })
+}
