@@ -1,0 +1,91 @@
+// Chooses the instants at which a frame is sampled, and finds the shapes at each.
+import ./outline { Outline, Point, units_per_pixel }
+import ./shapes { Falloff, Frame, Shape, Time, ticks_per_frame, time_of }
+
+// The highest limit that a user can set. It lets a pixel's running total fit in 32 bits.
+pub const most_instants = 4096
+pub type Instants = Int where 1 <= it <= most_instants
+
+// The shutter opens this many ticks before a frame's time, and closes as many after it.
+pub type Reach = Int where 0 <= it <= ticks_per_frame / 2
+
+pub data Shutter { reach: Reach, max_instants: Instants }
+
+// One shape at one instant.
+pub data Pose { outline: Outline, falloff: Falloff }
+
+// All that a mask is drawn from. It has no frame number, so equal exposures give equal masks.
+pub data Exposure { instants: List<List<Pose>> } where 1 <= instants.size <= most_instants
+
+// Returns none unless the angle is from 0 to 360 degrees, at which the shutter never closes.
+pub fn reach_of(degrees: F64) -> Reach? {
+  if not (0.0 <= degrees <= 360.0) { return none }
+  Reach.of(try (degrees / 360.0 * F64(ticks_per_frame / 2)).round().to_int())
+}
+
+fn distance(a: Point, b: Point) -> u32 {
+  claim (result == 0) == (a == b)
+
+  u32(((a.x - b.x) * (a.x - b.x) + (a.y - b.y) * (a.y - b.y)).isqrt())
+}
+
+// Returns the longest path that a control point takes while the shutter is open. No point of a
+// curve goes farther than its control points do. Keys are on whole frames, so a path can only turn
+// at the middle of the exposure.
+fn Shutter.travel(self, shape: Shape, frame: Frame) -> Size {
+  claim if shape.holds_still() { result == 0 }
+
+  opening = shape.outline_at(time_of(frame) - @reach)
+  middle = shape.outline_at(time_of(frame))
+  closing = shape.outline_at(time_of(frame) + @reach)
+  var longest: Size = 0
+  for i, spoke in middle {
+    inner: Int = distance(opening[i].inner, spoke.inner) + distance(spoke.inner, closing[i].inner)
+    outer: Int = distance(opening[i].outer, spoke.outer) + distance(spoke.outer, closing[i].outer)
+    longest = max(longest, max(inner, outer))
+  }
+
+  longest
+}
+
+// One instant for each pixel of travel, or part of one.
+fn instants_for(travel: Size, limit: Instants) -> Instants {
+  claim result <= limit
+
+  // Only the limit can leave gaps in a blur, and no instant is wasted.
+  claim result == limit or travel <= result * units_per_pixel
+  claim result == 1 or travel > (result - 1) * units_per_pixel
+
+  travel.ceil_div(units_per_pixel).clamp(1, limit)
+}
+
+// Cuts the exposure into `count` equal slices, and returns the middle of one.
+fn Shutter.instant(self, frame: Frame, index: Size, count: Instants) -> Time {
+  require index < count
+
+  claim (result - time_of(frame)).abs() <= @reach
+  claim if count == 1 { result == time_of(frame) }
+
+  time_of(frame) + @reach * (2 * index + 1 - count) / count
+}
+
+fn pose_at(shape: Shape, time: Time) -> Pose {
+  Pose { outline: shape.outline_at(time), falloff: shape.falloff }
+}
+
+// All the shapes share the fastest one's instants. If each were blurred alone, a seam would show
+// between two that touch and move together.
+pub fn Shutter.expose(self, scene: [Shape], frame: Frame) -> Exposure {
+  claim result.instants.size <= @max_instants
+  claim result.instants.size == @max_instants or every shape in scene {
+    @travel(shape, frame) <= result.instants.size * units_per_pixel
+  }
+
+  farthest = scene.map(shape => @travel(shape, frame)).max() else 0
+  count = instants_for(farthest, @max_instants)
+  instants = List.filled_by(count, i => {
+    scene.map(shape => pose_at(shape, @instant(frame, i, count)))
+  })
+
+  Exposure { instants }
+}

@@ -1,0 +1,50 @@
+import ./fixtures { keyed, square }
+
+const half_open = Shutter { reach: ticks_per_frame / 4, max_instants: 64 }
+
+fn sliding(pixels_a_frame: F64) -> Shape {
+  keyed([(0, square(0.0, 0.0, 4.0)), (4, square(4.0 * pixels_a_frame, 0.0, 4.0))])
+}
+
+fn instant_count(scene: [Shape], frame: Frame) -> Int {
+  half_open.expose(scene, frame).instants.size
+}
+
+test "the count follows the travel, up to the limit" {
+  speeds = [0.0, 2.0, 2.5, 20.0, -20.0, 126.0, 128.0, 5000.0]
+  expect speeds.map(speed => instant_count([sliding(speed)], 2)) == [1, 1, 2, 10, 10, 63, 64, 64]
+}
+
+test "only the part of a move that the shutter sees is counted" {
+  expect [0, 1, 4, 5].map(frame => instant_count([sliding(20.0)], frame)) == [5, 10, 5, 1]
+}
+
+test "a shape that bounces back to where it began has still moved" {
+  home = square(0.0, 0.0, 4.0)
+  expect instant_count([keyed([(0, home), (1, square(12.0, 16.0, 4.0)), (2, home)])], 1) == 10
+}
+
+test "a feather that moves around a still core is counted" {
+  swelling = keyed([(0, square(0.0, 0.0, 4.0)), (2, square(0.0, 0.0, 4.0, feather: 40.0))])
+  expect instant_count([swelling], 1) == 15
+}
+
+test "the fastest shape sets the count" {
+  expect instant_count([sliding(4.0), sliding(20.0), sliding(0.0)], 2) == 10
+  expect instant_count([], 2) == 1
+}
+
+test "instants are spread evenly around the frame" {
+  lefts = half_open.expose([sliding(8.0)], 2).instants.map(poses => poses[0].outline[0].inner.x)
+  expect lefts.map(x => F64(x) / 256.0) == [14.5, 15.5, 16.5, 17.5]
+}
+
+test "a closed shutter sees only the frame's own time" {
+  exposed = Shutter { reach: 0, max_instants: 64 }.expose([sliding(8.0)], 2)
+  expect exposed.instants == [[Pose { outline: square(16.0, 0.0, 4.0), falloff: :linear }]]
+}
+
+test "shutter angles" {
+  expect reach_of(0.0) == 0 and reach_of(180.0) == half_open.reach
+  expect reach_of(each(-0.0001, 360.0001, F64.nan())) is none
+}
