@@ -27,3 +27,19 @@ pub fn square(left: F64, top: F64, side: F64, feather: F64 = 0.0) -> Outline {
 pub fn keyed(keys: [(Frame, Outline)]) -> Shape {
   Shape { keys: keys.map(((frame, drawn)) => KeyFrame { frame, outline: drawn }) }
 }
+
+// Two circles around one center, each made of four Bezier segments.
+pub fn disc(x: F64, y: F64, radius: F64, feather: F64 = 0.0) -> Outline {
+  handle = 0.5519  // This keeps a segment within 0.02% of a quarter circle.
+  var controls = List<Spoke>()
+  for (cos, sin) in [(1.0, 0.0), (0.0, 1.0), (-1.0, 0.0), (0.0, -1.0)] {
+    for (u, v) in [(1.0, 0.0), (1.0, handle), (handle, 1.0)] {
+      (dx, dy) = (u * cos - v * sin, u * sin + v * cos)
+      inner = point(x + radius * dx, y + radius * dy)
+      outer = point(x + (radius + feather) * dx, y + (radius + feather) * dy)
+      controls.push(Spoke { inner, outer })
+    }
+  }
+
+  controls
+}

@@ -1,0 +1,121 @@
+// Turns a pose's curves into straight pieces: a polygon for the core, and triangles for the
+// feather.
+import ./exposure { Pose }
+import ./outline { Coordinate, Point, Spoke, units_per_pixel }
+import ./shapes { Falloff }
+
+// How far a straight piece may stray from its curve.
+const flatness = F64(units_per_pixel) / 32.0
+
+// The spokes' inner ends are the corners of the core. Each spoke and the next bound one panel of
+// the feather.
+pub data Mesh { spokes: List<Spoke>, falloff: Falloff, top: Coordinate, bottom: Coordinate }
+
+// `ramp` runs from 0 on the outer curve to 1 on the inner one.
+pub data Corner { at: Point, ramp: F32 }
+pub type Triangle = [Corner; 3]
+
+pub fn Mesh.new(take spokes: List<Spoke>, falloff: Falloff) -> Mesh {
+  require spokes.size > 0
+
+  var top = spokes[0].inner.y, bottom = top
+  for spoke in spokes {
+    top = min(top, min(spoke.inner.y, spoke.outer.y))
+    bottom = max(bottom, max(spoke.inner.y, spoke.outer.y))
+  }
+
+  Mesh { spokes, falloff, top, bottom }
+}
+
+// Both curves are cut at the same parameters, so that every inner point keeps its partner.
+pub fn Mesh.of(pose: Pose) -> Mesh {
+  controls = pose.outline
+  var spokes = List<Spoke>()
+  for at in 0..controls.size by 3 {
+    end = controls[(at + 3) % controls.size]
+    inner = [controls[at].inner, controls[at + 1].inner, controls[at + 2].inner, end.inner]
+    outer = [controls[at].outer, controls[at + 1].outer, controls[at + 2].outer, end.outer]
+    steps = steps_for(inner, outer)
+    for step in 0..steps {
+      spokes.push(Spoke {
+        inner: point_on(inner, step, steps),
+        outer: point_on(outer, step, steps),
+      })
+    }
+  }
+
+  Mesh(spokes, pose.falloff)
+}
+
+// Calls `visit` with each two neighboring spokes, all the way around.
+pub inline fn Mesh.each_panel(self, visit: fn(Spoke, Spoke)) {
+  var previous = @spokes[@spokes.size - 1]
+  for spoke in @spokes {
+    visit(previous, spoke)
+    previous = spoke
+  }
+}
+
+// Four triangles that meet in a panel's middle shade it more evenly than two would, and they shade
+// it the same whichever way the outline was drawn.
+pub fn triangles(from: Spoke, to: Spoke) -> [Triangle; 4] {
+  a = Corner { at: from.inner, ramp: 1.0 }
+  b = Corner { at: to.inner, ramp: 1.0 }
+  c = Corner { at: to.outer, ramp: 0.0 }
+  d = Corner { at: from.outer, ramp: 0.0 }
+  x = (a.at.x + b.at.x + c.at.x + d.at.x + 2).floor_div(4)
+  y = (a.at.y + b.at.y + c.at.y + d.at.y + 2).floor_div(4)
+  middle = Corner { at: Point { x, y }, ramp: 0.5 }
+  [[a, b, middle], [b, c, middle], [c, d, middle], [d, a, middle]]
+}
+
+// The control points of one cubic Bezier segment.
+type Segment = [Point; 4]
+
+fn steps_for(inner: Segment, outer: Segment) -> Int {
+  needed = max(max(steps_for_bend(inner), steps_for_bend(outer)), steps_for_feather(inner, outer))
+  max(needed.ceil().to_int() else panic("coordinates are bounded"), 1)
+}
+
+// A chord is within an eighth of the curve's second derivative of it, and that's at most six times
+// the second difference of the control points.
+fn steps_for_bend(segment: Segment) -> F64 {
+  [a, b, c, d] = segment
+  bend = max(
+    length(a.x - 2 * b.x + c.x, a.y - 2 * b.y + c.y),
+    length(b.x - 2 * c.x + d.x, b.y - 2 * c.y + d.y),
+  )
+
+  (0.75 * bend / flatness).sqrt()
+}
+
+// Triangles misplace a panel's shading by a sixteenth of the difference between its two spokes. So
+// this keeps that difference within a pixel, or within 1/256 of a feather that's very wide.
+fn steps_for_feather(inner: Segment, outer: Segment) -> F64 {
+  var widest = 0.0, change = 0.0, previous = (0, 0)
+  for i in 0..4 {
+    (x, y) = (outer[i].x - inner[i].x, outer[i].y - inner[i].y)
+    widest = max(widest, length(x, y))
+    if i > 0 { change = max(change, length(x - previous.0, y - previous.1)) }
+    previous = (x, y)
+  }
+
+  3.0 * change / max(F64(units_per_pixel), widest / 256.0)
+}
+
+fn length(x: Int, y: Int) -> F64 { F64(x * x + y * y).sqrt() }
+
+fn point_on(segment: Segment, step: Int, steps: Int) -> Point {
+  [a, b, c, d] = segment
+  (done, left) = (F64(step) / F64(steps), F64(steps - step) / F64(steps))
+  Point { x: cubic([a.x, b.x, c.x, d.x], done, left), y: cubic([a.y, b.y, c.y, d.y], done, left) }
+}
+
+// The terms are grouped so that a segment rounds the same way backward. Two shapes that share an
+// edge then leave no gap along it.
+fn cubic(controls: [Coordinate; 4], done: F64, left: F64) -> Coordinate {
+  [a, b, c, d] = controls
+  near = left * left * (left * F64(a) + 3.0 * done * F64(b))
+  far = done * done * (done * F64(d) + 3.0 * left * F64(c))
+  (near + far).round().to_int() else panic("a curve stays among its control points")
+}
