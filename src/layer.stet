@@ -1,0 +1,62 @@
+// The opacity of a few rows of the picture at one instant, sampled 16 times in each pixel. Paint
+// can only raise a sample to its own opacity, which is what keeps folds from doubling up.
+import ./outline { units_per_pixel }
+import ./pixel_set { PixelSet }
+
+pub const opaque: u16 = 65_535
+pub const samples_per_pixel = 16
+
+// A pixel's samples from top to bottom. They fill one 32-byte vector.
+pub type Samples = [u16; samples_per_pixel]
+
+// The samples stand on a 16 by 16 grid, and no two share a row, a column or a diagonal. So an edge
+// along any of those passes them one at a time. The pattern is symmetric about the pixel's center.
+const sample_columns: [u8; 16] = [7, 3, 11, 15, 1, 6, 10, 13, 2, 5, 9, 14, 0, 4, 12, 8]
+pub const sample_spacing = units_per_pixel / samples_per_pixel
+
+// These are measured from the pixel's top left corner.
+pub fn sample_x(k: Int) -> Int { Int(sample_columns[k]) * sample_spacing + sample_spacing / 2 }
+pub fn sample_y(k: Int) -> Int { k * sample_spacing + sample_spacing / 2 }
+
+// Some whole rows of the picture, from `top` up to but not including `bottom`.
+pub data Band { width: u16, top: u16, bottom: u16 } where top <= bottom
+
+// Each row has one spare pixel at its end, which stands for everything to the right of the picture.
+pub fn Band.pixel(self, column: Int, row: Int) -> Size { (row - @top) * (Int(@width) + 1) + column }
+pub fn Band.size(self) -> Size { @pixel(0, @bottom) }
+
+// A pixel that's in `solid` is opaque whatever its samples say. One that's in neither set is clear.
+pub type Layer { samples: List<Samples>, painted: PixelSet, solid: PixelSet }
+
+pub fn Layer.new(size: Size) -> Layer {
+  samples = List.filled(size, [u16(0); samples_per_pixel])
+  Layer { samples, painted: PixelSet(size), solid: PixelSet(size) }
+}
+
+pub inline fn Layer.samples_at(self, pixel: Size) -> Samples {
+  if @solid.has(pixel) { [opaque; samples_per_pixel] } else { @samples[pixel] }
+}
+
+pub inline fn strongest(a: Samples, b: Samples) -> Samples {
+  // Where two layers overlap, the result is one of them, and it's as opaque as both.
+  claim every k in 0..samples_per_pixel { result[k] == a[k] or result[k] == b[k] }
+  claim every k in 0..samples_per_pixel { result[k] >= a[k] and result[k] >= b[k] }
+
+  var stronger = a
+  for k in 0..samples_per_pixel { stronger[k] = max(a[k], b[k]) }
+  stronger
+}
+
+// Paints a run of pixels. `shade` is given each one's distance from the start.
+pub inline fn Layer.paint(edit self, start: Size, end: Size, shade: fn(Int) -> Samples) {
+  @painted.add_run(start, end)
+  for i, edit pixel in @samples[start..end] { pixel = strongest(pixel, shade(i)) }
+}
+
+pub fn Layer.paint_solid(edit self, start: Size, end: Size) { @solid.add_run(start, end) }
+
+pub fn Layer.clear(edit self) {
+  @painted.each_run((start, end) => @samples[start..end].fill([0; samples_per_pixel]))
+  @painted.clear()
+  @solid.clear()
+}
