@@ -1,4 +1,5 @@
 // Outlines and shapes that several modules' tests use. Positions are in pixels.
+import random
 import ./outline { Outline, Point, Spoke }
 import ./shapes { Frame, KeyFrame, Shape }
 
@@ -42,4 +43,23 @@ pub fn disc(x: F64, y: F64, radius: F64, feather: F64 = 0.0) -> Outline {
   }
 
   controls
+}
+
+// Returns a few spokes that cross and fold at random, around a picture that's `side` pixels square.
+// Some tangles lie on the grid of samples, so that edges hit them exactly, and some reach far away.
+pub fn tangle(edit rng: random.Rng, side: Int, count: Int) -> List<Spoke> {
+  grid = [1, 8, 128][rng.below(3)]
+  List.filled_by(count, _ => {
+    inner = Point { x: scatter(edit rng, side, grid), y: scatter(edit rng, side, grid) }
+    outer = Point { x: scatter(edit rng, side, grid), y: scatter(edit rng, side, grid) }
+    Spoke { inner, outer: if rng.below(3) == 0 { inner } else { outer } }
+  })
+}
+
+fn scatter(edit rng: random.Rng, side: Int, grid: Int) -> Int {
+  if rng.below(16) == 0 {
+    return [-25_600_000, -70_001, 70_001, 25_600_000][rng.below(4)]
+  }
+
+  rng.below((side + 4) * 256 / grid) * grid - 2 * 256 + 8
 }
