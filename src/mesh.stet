@@ -11,8 +11,9 @@ const flatness = F64(units_per_pixel) / 32.0
 // the feather.
 pub data Mesh { spokes: List<Spoke>, falloff: Falloff, top: Coordinate, bottom: Coordinate }
 
-// `ramp` runs from 0 on the outer curve to 1 on the inner one.
-pub data Corner { at: Point, ramp: F32 }
+// A corner's level is 0 on the outer curve, and rises to this on the inner one.
+pub const inner_level = 2
+pub data Corner { at: Point, level: Int where 0 <= it <= inner_level }
 pub type Triangle = [Corner; 3]
 
 pub fn Mesh.new(take spokes: List<Spoke>, falloff: Falloff) -> Mesh {
@@ -59,13 +60,13 @@ pub inline fn Mesh.each_panel(self, visit: fn(Spoke, Spoke)) {
 // Four triangles that meet in a panel's middle shade it more evenly than two would, and they shade
 // it the same whichever way the outline was drawn.
 pub fn triangles(from: Spoke, to: Spoke) -> [Triangle; 4] {
-  a = Corner { at: from.inner, ramp: 1.0 }
-  b = Corner { at: to.inner, ramp: 1.0 }
-  c = Corner { at: to.outer, ramp: 0.0 }
-  d = Corner { at: from.outer, ramp: 0.0 }
+  a = Corner { at: from.inner, level: inner_level }
+  b = Corner { at: to.inner, level: inner_level }
+  c = Corner { at: to.outer, level: 0 }
+  d = Corner { at: from.outer, level: 0 }
   x = (a.at.x + b.at.x + c.at.x + d.at.x + 2).floor_div(4)
   y = (a.at.y + b.at.y + c.at.y + d.at.y + 2).floor_div(4)
-  middle = Corner { at: Point { x, y }, ramp: 0.5 }
+  middle = Corner { at: Point { x, y }, level: inner_level / 2 }
   [[a, b, middle], [b, c, middle], [c, d, middle], [d, a, middle]]
 }
 

@@ -1,5 +1,6 @@
 // A slow, plain account of what a mask shows, one point at a time. It calls none of the renderer.
 import ./outline { Point, Spoke }
+import ./shapes { Falloff }
 
 // The middles of 16 cells of a pixel's 16 by 16 grid.
 pub fn sample_points(column: Int, row: Int) -> List<Point> {
@@ -22,4 +23,36 @@ pub fn is_in_core(spokes: [Spoke], at: Point) -> Bool {
   }
 
   winding != 0
+}
+
+// Returns the opacity, from 0 to 1, of each layer of a feather that lies over the point. A panel is
+// a fan of triangles around its middle, unless it has no width.
+pub fn feather_layers(spokes: [Spoke], falloff: Falloff, at: Point) -> List<F64> {
+  var layers = List<F64>()
+  for i, from in spokes {
+    to = spokes[(i + 1) % spokes.size]
+    if from.inner == from.outer and to.inner == to.outer { continue }
+    corners = [from.inner, to.inner, to.outer, from.outer]
+    ramps = [1.0, 1.0, 0.0, 0.0]
+    middle = Point {
+      x: (corners.sum(p => Int(p.x)) + 2) >> 2,
+      y: (corners.sum(p => Int(p.y)) + 2) >> 2,
+    }
+
+    for side in 0..4 {
+      (a, b) = (corners[side], corners[(side + 1) % 4])
+      whole = F64(area(a, b, middle))
+      if whole == 0.0 { continue }
+      (u, v, w) = (
+        F64(area(at, b, middle)) / whole,
+        F64(area(a, at, middle)) / whole,
+        F64(area(a, b, at)) / whole,
+      )
+      if u < 0.0 or v < 0.0 or w < 0.0 { continue }
+      t = u * ramps[side] + v * ramps[(side + 1) % 4] + w * 0.5
+      layers.push(if falloff is :smooth { 3.0 * t.powi(2) - 2.0 * t.powi(3) } else { t })
+    }
+  }
+
+  layers
 }
