@@ -22,10 +22,10 @@ fn offsets(position: fn(Int) -> Int) -> [i8; samples_per_pixel] {
 }
 
 pub fn shade(shape: Mesh, band: Band, edit onto: Layer) {
-  (top, bottom) = (Int(band.top) * units_per_pixel, Int(band.bottom) * units_per_pixel)
   shape.each_panel((from, to) => {
-    if max(max(from.inner.y, from.outer.y), max(to.inner.y, to.outer.y)) < top { return }
-    if min(min(from.inner.y, from.outer.y), min(to.inner.y, to.outer.y)) > bottom { return }
+    top = min(min(from.inner.y, from.outer.y), min(to.inner.y, to.outer.y))
+    bottom = max(max(from.inner.y, from.outer.y), max(to.inner.y, to.outer.y))
+    if not band.meets(top, bottom) { return }
     if from.inner == from.outer and to.inner == to.outer { return }
     for triangle in mesh.triangles(from, to) {
       shade_triangle(triangle, shape.falloff, band, edit onto)

@@ -1,0 +1,37 @@
+// Draws a frame's mask a band of rows at a time, so that the samples in use stay in the cache.
+import ./exposure { Exposure }
+import ./feather
+import ./fill { Filler }
+import ./film { Film }
+import ./layer { Band, Layer }
+import ./mesh { Mesh }
+
+const band_rows = 16
+
+// Calls `add_row` with each row of the mask, from the top.
+pub fn each_row<E>(exposed: Exposure, width: u16, height: u16, add_row: fn([u16]) fails E) {
+  instants = exposed.instants.map(poses => poses.map(pose => Mesh.of(pose)))
+  size = Band { width, top: 0, bottom: band_rows }.size()
+  var filler = Filler(size), instant = Layer(size), sums = Film(size)
+  var mask = List.filled(size, u16(0))
+  for top in 0..Int(height) by band_rows {
+    bottom = min(top + band_rows, height)
+    band = Band { width, top: u16(top), bottom: u16(bottom) }
+    for meshes in instants {
+      draw(meshes, band, edit filler, edit instant)
+      sums.add(instant)
+      instant.clear()
+    }
+
+    sums.develop(instants.size, edit mask)
+    for row in top..bottom { add_row(mask[band.pixel(0, row)..band.pixel(width, row)]) }
+  }
+}
+
+fn draw(meshes: [Mesh], band: Band, edit filler: Filler, edit onto: Layer) {
+  for shape in meshes {
+    if not band.meets(shape.top, shape.bottom) { continue }
+    filler.fill(shape, band, edit onto)
+    feather.shade(shape, band, edit onto)
+  }
+}

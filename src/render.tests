@@ -1,0 +1,86 @@
+import random
+import ./exposure { Pose, Shutter, most_instants }
+import ./fixtures { disc, keyed, square }
+import ./model
+import ./outline { Outline, Point, Spoke }
+import ./shapes { Falloff, Frame, Shape, ticks_per_frame }
+
+const wide_open = Shutter { reach: ticks_per_frame / 2, max_instants: 64 }
+
+fn rows_of(exposed: Exposure, width: u16, height: u16) -> List<List<u16>> {
+  var rows = List<List<u16>>()
+  each_row(exposed, width, height, row => rows.push(row))
+  rows
+}
+
+fn mask_of(scene: [Shape], frame: Frame, width: u16, height: u16) -> List<List<u16>> {
+  rows_of(wide_open.expose(scene, frame), width, height)
+}
+
+// Two segments that loop and fold at random, near the row where two bands meet.
+fn scribble(edit rng: random.Rng) -> Outline {
+  List.filled_by(6, _ => {
+    inner = Point { x: rng.below(7 * 256) - 2 * 256, y: rng.below(8 * 256) + (band_rows - 4) * 256 }
+    Spoke {
+      inner,
+      outer: Point { x: inner.x + rng.below(600) - 300, y: inner.y + rng.below(600) - 300 },
+    }
+  })
+}
+
+test "the core is solid, the outside is clear, and the feather runs between" {
+  shape = keyed([(0, square(3.0, -1.0, 3.0, feather: 2.0))])
+  expect mask_of([shape], 0, 9, 1)
+    == [[0, 16_384, 49_151, 65_535, 65_535, 65_535, 49_151, 16_384, 0]]
+}
+
+test "a square that moves its own width in a frame is smeared evenly" {
+  shape = keyed([(0, square(0.0, 0.0, 4.0)), (2, square(8.0, 0.0, 4.0))])
+  eighths = [0, 0, 1, 3, 5, 7, 7, 5, 3, 1, 0, 0]
+  expect mask_of([shape], 1, 12, 1) == [eighths.map(n => u16((n * 65_535 + 4) / 8))]
+}
+
+test "two shapes that touch and move together show no seam" {
+  pair = [-10.0, 0.3].map(left => keyed([
+    (0, square(left, -1.0, 10.3)),
+    (2, square(left + 6.0, -1.0, 10.3)),
+  ]))
+  expect mask_of(pair, 1, 8, 1) == [List.filled(8, u16(65_535))]
+}
+
+test "a copy of a shape adds nothing to it" (seed: u32) {
+  var rng = random.new(seed)
+  shape = keyed([(0, scribble(edit rng)), (2, scribble(edit rng))])
+  expect mask_of([shape, shape], 1, 4, 20) == mask_of([shape], 1, 4, 20)
+}
+
+test "a still shape doesn't flicker as another one speeds up" {
+  still = keyed([(1, disc(4.3, 4.6, 2.0, feather: 1.5)), (5, disc(4.3, 4.6, 2.0, feather: 1.5))])
+  runner =
+    keyed([(0, square(0.0, 10.0, 3.0)), (2, square(6.0, 10.0, 3.0)), (4, square(-30.0, 10.0, 3.0))])
+  expect mask_of([still, runner], each(0..7), 9, 14)[..9] == mask_of([still], 0, 9, 9)
+}
+
+test "the most instants don't overflow a pixel's total" {
+  // The outline doubles back through the second pixel, so that one is added up sample by sample.
+  pose = Pose { outline: square(-9.0, -5.0, 10.5) + square(1.5, -5.0, 10.0), falloff: :linear }
+  expect rows_of(Exposure { instants: List.filled(most_instants, [pose]) }, 3, 1)
+    == [[65_535, 65_535, 65_535]]
+}
+
+test "a scene matches the model at every pixel" (seed: u32, falloffs: [Falloff; 3]) {
+  var rng = random.new(seed)
+  scene = falloffs.map(falloff => {
+    keys = List.filled_by(1 + rng.below(3), frame => (Frame(frame), scribble(edit rng)))
+    Shape { ..keyed(keys), falloff }
+  })
+
+  exposed = Shutter { ..wide_open, max_instants: 3 }.expose(scene, 1)
+  instants = exposed.instants.map(poses => poses.map(pose => Mesh.of(pose)))
+  for row, levels in rows_of(exposed, 3, band_rows + 3) {
+    for column, level in levels {
+      // Each sample is rounded to 16 bits, and then so is their mean.
+      expect F64(level).is_near(model.level(instants, column, row), 1.05)
+    }
+  }
+}
