@@ -1,0 +1,126 @@
+// Reads a shot file, whose format README.md describes. Every number's range is checked here.
+import json { Json }
+import ./exposure { Reach }
+import ./outline { Outline, Point, Spoke }
+import ./shapes { Falloff, Frame, KeyFrame, Motion, Shape }
+
+must not panic
+
+pub type Side = Int where 1 <= it <= 65_535
+
+pub data Shot { width: Side, height: Side, reach: Reach, scene: List<Shape> }
+
+// `place` is a path into the file, such as shapes[0].keys[2]. It's empty for the file as a whole.
+pub data Invalid { place: Text, reason: Text }
+
+pub fn Invalid.message(self) -> Text {
+  if @place.is_empty() { @reason } else { "{@place}: {@reason}" }
+}
+
+data WrittenShot {
+  width: Side,
+  height: Side,
+  shutter_angle: F64 = 180.0,
+  shapes: List<WrittenShape>,
+}
+
+data WrittenShape { name: Text?, falloff: Falloff = :linear, keys: List<WrittenKey> }
+data WrittenKey { frame: Frame, motion: Motion = :linear, inner: List<Knot>, outer: List<Knot> }
+
+// A point on a curve, and perhaps the offsets from it to its incoming and outgoing handles.
+type Knot = List<F64>
+
+WrittenShot is Json
+
+pub fn parse(source: [u8]) -> Shot fails Invalid {
+  written = json.decode_strict<WrittenShot>(source, accepts_non_finite: false) catch e {
+    fail Invalid { place: e.path, reason: "{e.reason}" }
+  }
+
+  reach = exposure.reach_of(written.shutter_angle)
+    else fail Invalid { place: "shutter_angle", reason: "must be 0 to 360" }
+
+  var scene = List<Shape>()
+  for i, shape in written.shapes { scene.push(read_shape(shape, "shapes[{i}]")) }
+  Shot { width: written.width, height: written.height, reach, scene }
+}
+
+fn read_shape(written: WrittenShape, place: Str) -> Shape {
+  var keys = List<KeyFrame>()
+  for i, key in written.keys {
+    drawn = read_outline(key, "{place}.keys[{i}]")
+    keys.push(KeyFrame { frame: key.frame, outline: drawn, motion: key.motion })
+  }
+
+  keys.sort_by(key => key.frame)
+  if keys.is_empty() { fail Invalid { place, reason: "needs at least one key" } }
+  for i in 1..keys.size {
+    (earlier, later) = (keys[i - 1].frame, keys[i].frame)
+    if earlier == later {
+      fail Invalid { place, reason: "has two keys at frame {later}" }
+    }
+
+    if keys[i].outline.size != keys[0].outline.size {
+      fail Invalid {
+        place,
+        reason: "has different numbers of points at frames {earlier} and {later}",
+      }
+    }
+  }
+
+  Shape { keys, falloff: written.falloff }
+}
+
+fn read_outline(key: WrittenKey, place: Str) -> Outline {
+  inner = read_curve(key.inner, "{place}.inner")
+  outer = read_curve(key.outer, "{place}.outer")
+  if inner.size != outer.size {
+    fail Invalid {
+      place,
+      reason: "has {key.inner.size} inner points but {key.outer.size} outer ones",
+    }
+  }
+
+  List.filled_by(inner.size, i => Spoke { inner: inner[i], outer: outer[i] })
+}
+
+// Returns a curve's control points, three for each segment.
+fn read_curve(knots: [Knot], place: Str) -> List<Point> {
+  if knots.size < 2 { fail Invalid { place, reason: "needs at least two points" } }
+  var vertices = List<Vertex>(), controls = List<Point>()
+  for i, knot in knots {
+    vertices.push(read_knot(knot) catch problem {
+      fail Invalid { place: "{place}[{i}]", reason: problem.reason }
+    })
+  }
+
+  for i, vertex in vertices {
+    controls.extend([vertex.at, vertex.outgoing, vertices[(i + 1) % vertices.size].incoming])
+  }
+
+  controls
+}
+
+data Vertex { incoming: Point, at: Point, outgoing: Point }
+
+table BadKnot | reason: Str {
+  wrong_size  | "must be [x, y] or [x, y, in_x, in_y, out_x, out_y]"
+  too_far     | "must be from -100000 to 100000 on each axis, and so must its handles"
+}
+
+fn read_knot(knot: [F64]) -> Vertex {
+  match knot {
+    [x, y] => {
+      at = point_at(x, y)
+      Vertex { incoming: at, at, outgoing: at }
+    }
+    [x, y, in_x, in_y, out_x, out_y] => Vertex {
+      incoming: point_at(x + in_x, y + in_y),
+      at: point_at(x, y),
+      outgoing: point_at(x + out_x, y + out_y),
+    }
+    else => fail BadKnot.wrong_size
+  }
+}
+
+fn point_at(x: F64, y: F64) -> Point { Point.from_pixels(x, y) else fail BadKnot.too_far }

@@ -1,0 +1,64 @@
+import ./fixtures { point, square }
+
+const sample = `{"width": 16, "height": 9, "shutter_angle": 90, "shapes": [`
+  + `{"name": "box", "falloff": "smooth", "keys": [`
+  + `{"frame": 7, "inner": [[1,1], [3,1], [3,3], [1,3]], "outer": [[0,0], [4,0], [4,4], [0,4]]},`
+  + `{"frame": 2, "motion": "ease",`
+  + ` "inner": [[5,5], [6,5], [6,6], [5,6]], "outer": [[5,5], [6,5], [6,6], [5,6]]}]}]}`
+
+fn complaint(source: Str) -> Text {
+  _ = parse(source) catch e { return e.message() }
+  "accepted"
+}
+
+test "a shot is read, with its keys put in order" {
+  keys: List<KeyFrame> = [
+    KeyFrame { frame: 2, outline: square(5.0, 5.0, 1.0), motion: :ease },
+    KeyFrame { frame: 7, outline: square(1.0, 1.0, 2.0, feather: 1.0) },
+  ]
+  expect parse(sample)
+    == Shot { width: 16, height: 9, reach: 1 << 17, scene: [Shape { keys, falloff: :smooth }] }
+}
+
+test "handles are offsets from their point" {
+  expect read_curve([[1.0, 2.0, 0.0, -1.0, 0.5, 1.0], [9.0, 2.0, 0.0, 3.0, -2.0, -3.0]], "") == [
+    point(1.0, 2.0),
+    point(1.5, 3.0),
+    point(9.0, 5.0),
+    point(9.0, 2.0),
+    point(7.0, -1.0),
+    point(1.0, 1.0),
+  ]
+}
+
+test "a mistake is reported with its place" {
+  (right, wrong, message) = each(
+    ("16", "0", "width: must be 1 to 65535"),
+    ("16", "65536", "width: must be 1 to 65535"),
+    ("90", "361", "shutter_angle: must be 0 to 360"),
+    ("7", "-7", "shapes[0].keys[0].frame: must be 0 to 9999999"),
+    ("7", "2", "shapes[0]: has two keys at frame 2"),
+    (
+      "falloff",
+      "fallof",
+      "shapes[0].fallof: line 1: fallof isn't allowed here. Did you mean falloff?",
+    ),
+    ("[4,0], ", "", "shapes[0].keys[0]: has 4 inner points but 3 outer ones"),
+    ("[6,5], ", "", "shapes[0]: has different numbers of points at frames 2 and 7"),
+    ("[1,1], [3,1], [3,3], ", "", "shapes[0].keys[0].inner: needs at least two points"),
+    ("[4,4]", "[4,4,1]", "shapes[0].keys[0].outer[2]: {BadKnot.wrong_size.reason}"),
+    ("[4,4]", "[4,1e300]", "shapes[0].keys[0].outer[2]: {BadKnot.too_far.reason}"),
+    ("[4,4]", "[4,4,0,0,99997,0]", "shapes[0].keys[0].outer[2]: {BadKnot.too_far.reason}"),
+    ("[4,4]", "[100000,-100000]", "accepted"),
+  )
+  expect complaint(sample.replace(right, wrong)) == message
+}
+
+test "a shape needs a key" {
+  expect complaint(`{"width": 1, "height": 1, "shapes": [{"keys": []}]}`)
+    == "shapes[0]: needs at least one key"
+}
+
+test "a file that's cut short is refused" {
+  expect parse(sample.bytes[..each(0..sample.size)]) fails Invalid { .. }
+}
