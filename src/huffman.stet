@@ -1,0 +1,76 @@
+// Builds the canonical Huffman codes that DEFLATE uses (RFC 1951, section 3.2.2).
+
+const max_length = 15
+
+// `bits` has the code's first bit lowest, as it's written. An unused symbol's length is 0.
+pub data Code { bits: u16, length: Int where 0 <= it <= max_length }
+
+// Returns a code for each symbol, given how often each occurs.
+pub fn codes_for(counts: [u32]) -> List<Code> {
+  require counts.size <= 1 << max_length
+
+  // Evening out the counts makes the tree shallower, at a small cost in compression.
+  var weights = copy counts, lengths = depths(weights)
+  while lengths.any(length => length > max_length) {
+    for edit weight in weights { weight -= weight / 2 }
+    lengths = depths(weights)
+  }
+
+  var codes = List.filled(counts.size, Code { bits: 0, length: 0 }), next = 0
+  for length in 1..=max_length {
+    for symbol in 0..counts.size {
+      if lengths[symbol] != length { continue }
+      codes[symbol] = Code { bits: u16(next).reverse_bits() >> (16 - length), length }
+      next += 1
+    }
+
+    next *= 2
+  }
+
+  codes
+}
+
+// Returns each symbol's depth in a Huffman tree.
+fn depths(weights: [u32]) -> List<Int> {
+  var trees = Heap<(Int, Int)>(), parents = List<Int?>()
+  for symbol, weight in weights {
+    parents.push(none)
+    if weight > 0 { trees.push((weight, symbol), is_lighter) }
+  }
+
+  while trees.pop(is_lighter) is some((weight, node)) {
+    (other_weight, other) = trees.pop(is_lighter) else break
+    parents[node] = parents.size
+    parents[other] = parents.size
+    trees.push((weight + other_weight, parents.size), is_lighter)
+    parents.push(none)
+  }
+
+  var depth = List.filled(parents.size, 0)
+  for node, parent in reverse parents {
+    if parent is some(above) { depth[node] = depth[above] + 1 }
+  }
+
+  // A symbol that's alone still needs one bit.
+  List.filled_by(weights.size, symbol => if weights[symbol] > 0 {
+    max(depth[symbol], 1)
+  } else {
+    0
+  })
+}
+
+fn is_lighter(a: (Int, Int), b: (Int, Int)) -> Bool { a < b }
+
+test "the example in RFC 1951" {
+  codes = codes_for([2, 2, 2, 2, 2, 4, 1, 1])
+  expect codes.map(code => code.length) == [3, 3, 3, 3, 3, 2, 4, 4]
+  expect codes.map(code => code.bits) == [0b010, 0b110, 0b001, 0b101, 0b011, 0b00, 0b0111, 0b1111]
+}
+
+// Decoders refuse a set of codes that leaves some bit patterns unused.
+test "the codes use every bit pattern, however uneven the counts are" (counts: List<u32>) {
+  all_counts = counts + List.filled_by(each(2, 30), i => u32(1) << i)
+  codes = codes_for(all_counts)
+  expect codes.map(code => code.length > 0) == all_counts.map(count => count > 0)
+  expect codes.sum(code => if code.length > 0 { 1 << (15 - code.length) } else { 0 }) == 1 << 15
+}
