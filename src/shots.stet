@@ -6,9 +6,9 @@ import ./shapes { Falloff, Frame, KeyFrame, Motion, Shape }
 
 must not panic
 
-pub type Side = Int where 1 <= it <= 65_535
+type Side = Int where 1 <= it <= 65_535
 
-pub data Shot { width: Side, height: Side, reach: Reach, scene: List<Shape> }
+pub data Shot { width: u16, height: u16, reach: Reach, scene: List<Shape> }
 
 // `place` is a path into the file, such as shapes[0].keys[2]. It's empty for the file as a whole.
 pub data Invalid { place: Text, reason: Text }
@@ -42,7 +42,7 @@ pub fn parse(source: [u8]) -> Shot fails Invalid {
 
   var scene = List<Shape>()
   for i, shape in written.shapes { scene.push(read_shape(shape, "shapes[{i}]")) }
-  Shot { width: written.width, height: written.height, reach, scene }
+  Shot { width: u16(written.width), height: u16(written.height), reach, scene }
 }
 
 fn read_shape(written: WrittenShape, place: Str) -> Shape {
