@@ -15,7 +15,10 @@ pub data Shutter { reach: Reach, max_instants: Instants }
 pub data Pose { outline: Outline, falloff: Falloff }
 
 // All that a mask is drawn from. It has no frame number, so equal exposures give equal masks.
-pub data Exposure { instants: List<List<Pose>> } where 1 <= instants.size <= most_instants
+pub data Exposure {
+  backdrop: List<Pose>,        // The shapes that don't move while the shutter is open.
+  instants: List<List<Pose>>,  // The other shapes, at each instant.
+} where 1 <= instants.size <= most_instants
 
 // Returns none unless the angle is from 0 to 360 degrees, at which the shutter never closes.
 pub fn reach_of(degrees: F64) -> Reach? {
@@ -69,8 +72,8 @@ fn Shutter.instant(self, frame: Frame, index: Size, count: Instants) -> Time {
   time_of(frame) + @reach * (2 * index + 1 - count) / count
 }
 
-fn pose_at(shape: Shape, time: Time) -> Pose {
-  Pose { outline: shape.outline_at(time), falloff: shape.falloff }
+fn poses_at(scene: [Shape], time: Time) -> List<Pose> {
+  scene.map(shape => Pose { outline: shape.outline_at(time), falloff: shape.falloff })
 }
 
 // All the shapes share the fastest one's instants. If each were blurred alone, a seam would show
@@ -83,9 +86,10 @@ pub fn Shutter.expose(self, scene: [Shape], frame: Frame) -> Exposure {
 
   farthest = scene.map(shape => @travel(shape, frame)).max() else 0
   count = instants_for(farthest, @max_instants)
-  instants = List.filled_by(count, i => {
-    scene.map(shape => pose_at(shape, @instant(frame, i, count)))
-  })
-
-  Exposure { instants }
+  resting = scene.filter(shape => @travel(shape, frame) == 0)
+  moving = scene.filter(shape => @travel(shape, frame) > 0)
+  Exposure {
+    backdrop: poses_at(resting, time_of(frame)),
+    instants: List.filled_by(count, i => poses_at(moving, @instant(frame, i, count))),
+  }
 }

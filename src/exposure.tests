@@ -41,7 +41,13 @@ test "instants are spread evenly around the frame" {
 
 test "a closed shutter sees only the frame's own time" {
   exposed = Shutter { reach: 0, max_instants: 64 }.expose([sliding(8.0)], 2)
-  expect exposed.instants == [[Pose { outline: square(16.0, 0.0, 4.0), falloff: :linear }]]
+  expect exposed.backdrop == [Pose { outline: square(16.0, 0.0, 4.0), falloff: :linear }]
+  expect exposed.instants.size == 1 and exposed.instants[0].is_empty()
+}
+
+test "a shape that moves at all is left out of the backdrop" {
+  exposed = half_open.expose([sliding(0.0), sliding(1.0 / 64.0), sliding(4.0)], 2)
+  expect exposed.backdrop.size == 1 and exposed.instants.map(poses => poses.size) == [2, 2]
 }
 
 test "shutter angles" {

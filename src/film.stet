@@ -7,8 +7,8 @@ import ./pixel_set { PixelSet }
 const opaque_pixel = Int(opaque) * samples_per_pixel
 
 pub type Film {
-  // The sum of each pixel's samples, over the instants at which it wasn't solid.
-  totals: List<u32>,
+  // How far each pixel's samples rose above the backdrop's, over the instants when it wasn't solid.
+  gains: List<u32>,
   // How many more times each pixel was solid than the one before it.
   solid_steps: List<i16>,
   // The pixels that may have a total or a step.
@@ -17,13 +17,14 @@ pub type Film {
 
 pub fn Film.new(size: Size) -> Film {
   Film {
-    totals: List.filled(size, u32(0)),
+    gains: List.filled(size, u32(0)),
     solid_steps: List.filled(size, i16(0)),
     marked: PixelSet(size),
   }
 }
 
-pub simd fn Film.add(edit self, instant: Layer) {
+// `backdrop` has the shapes that are the same at every instant.
+pub simd fn Film.add(edit self, instant: Layer, backdrop: Layer) {
   instant.solid.each_run((start, end) => {
     @solid_steps[start] += 1
     @solid_steps[end] -= 1
@@ -34,25 +35,31 @@ pub simd fn Film.add(edit self, instant: Layer) {
   instant.painted.each_run((start, end) => {
     @marked.add_run(start, end)
     for pixel in start..end {
-      if not instant.solid.has(pixel) { @totals[pixel] += total_of(instant.samples[pixel]) }
+      if instant.solid.has(pixel) { continue }
+      behind = backdrop.samples[pixel]
+      @gains[pixel] += total_of(layer.strongest(instant.samples[pixel], behind)) - total_of(behind)
     }
   })
 }
 
 // Writes each pixel's average to `mask`, and leaves the film blank.
-pub simd fn Film.develop(edit self, instants: Instants, edit mask: [u16]) {
+pub simd fn Film.develop(edit self, backdrop: Layer, instants: Instants, edit mask: [u16]) {
+  backdrop.painted.each_run((start, end) => @marked.add_run(start, end))
   var times_solid = 0, done: Size = 0
   @marked.each_run((start, end) => {
     mask[done..start].fill(average(times_solid * opaque_pixel, instants))
     for pixel in start..end {
       times_solid += replace(edit @solid_steps[pixel], 0)
-      mask[pixel] = average(times_solid * opaque_pixel + replace(edit @totals[pixel], 0), instants)
+      gain = replace(edit @gains[pixel], 0)
+      soft = (instants - times_solid) * total_of(backdrop.samples[pixel]) + gain
+      mask[pixel] = average(times_solid * opaque_pixel + soft, instants)
     }
 
     done = end
   })
 
   mask[done..].fill(0)
+  backdrop.solid.each_run((start, end) => mask[start..end].fill(opaque))
   @marked.clear()
 }
 

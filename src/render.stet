@@ -10,20 +10,23 @@ const band_rows = 16
 
 // Calls `add_row` with each row of the mask, from the top.
 pub fn each_row<E>(exposed: Exposure, width: u16, height: u16, add_row: fn([u16]) fails E) {
+  resting = exposed.backdrop.map(pose => Mesh.of(pose))
   instants = exposed.instants.map(poses => poses.map(pose => Mesh.of(pose)))
   size = Band { width, top: 0, bottom: band_rows }.size()
-  var filler = Filler(size), instant = Layer(size), sums = Film(size)
+  var filler = Filler(size), backdrop = Layer(size), instant = Layer(size), sums = Film(size)
   var mask = List.filled(size, u16(0))
   for top in 0..Int(height) by band_rows {
     bottom = min(top + band_rows, height)
     band = Band { width, top: u16(top), bottom: u16(bottom) }
+    draw(resting, band, edit filler, edit backdrop)
     for meshes in instants {
       draw(meshes, band, edit filler, edit instant)
-      sums.add(instant)
+      sums.add(instant, backdrop)
       instant.clear()
     }
 
-    sums.develop(instants.size, edit mask)
+    sums.develop(backdrop, instants.size, edit mask)
+    backdrop.clear()
     for row in top..bottom { add_row(mask[band.pixel(0, row)..band.pixel(width, row)]) }
   }
 }

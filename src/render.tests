@@ -64,7 +64,7 @@ test "a still shape doesn't flicker as another one speeds up" {
 test "the most instants don't overflow a pixel's total" {
   // The outline doubles back through the second pixel, so that one is added up sample by sample.
   pose = Pose { outline: square(-9.0, -5.0, 10.5) + square(1.5, -5.0, 10.0), falloff: :linear }
-  expect rows_of(Exposure { instants: List.filled(most_instants, [pose]) }, 3, 1)
+  expect rows_of(Exposure { backdrop: [], instants: List.filled(most_instants, [pose]) }, 3, 1)
     == [[65_535, 65_535, 65_535]]
 }
 
@@ -76,7 +76,7 @@ test "a scene matches the model at every pixel" (seed: u32, falloffs: [Falloff; 
   })
 
   exposed = Shutter { ..wide_open, max_instants: 3 }.expose(scene, 1)
-  instants = exposed.instants.map(poses => poses.map(pose => Mesh.of(pose)))
+  instants = exposed.instants.map(poses => (poses + exposed.backdrop).map(pose => Mesh.of(pose)))
   for row, levels in rows_of(exposed, 3, band_rows + 3) {
     for column, level in levels {
       // Each sample is rounded to 16 bits, and then so is their mean.
