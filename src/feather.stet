@@ -22,10 +22,7 @@ fn offsets(position: fn(Int) -> Int) -> [i8; samples_per_pixel] {
 }
 
 pub fn shade(shape: Mesh, band: Band, edit onto: Layer) {
-  shape.each_panel((from, to) => {
-    top = min(min(from.inner.y, from.outer.y), min(to.inner.y, to.outer.y))
-    bottom = max(max(from.inner.y, from.outer.y), max(to.inner.y, to.outer.y))
-    if not band.meets(top, bottom) { return }
+  shape.each_panel(band, (from, to) => {
     if from.inner == from.outer and to.inner == to.outer { return }
     for triangle in mesh.triangles(from, to) {
       shade_triangle(triangle, shape.falloff, band, edit onto)

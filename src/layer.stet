@@ -25,11 +25,6 @@ pub data Band { width: u16, top: u16, bottom: u16 } where top <= bottom
 pub fn Band.pixel(self, column: Int, row: Int) -> Size { (row - @top) * (Int(@width) + 1) + column }
 pub fn Band.size(self) -> Size { @pixel(0, @bottom) }
 
-// Whether any height from `least_y` to `most_y` is in the band.
-pub fn Band.meets(self, least_y: Int, most_y: Int) -> Bool {
-  most_y >= Int(@top) * units_per_pixel and least_y < Int(@bottom) * units_per_pixel
-}
-
 // A pixel that's in `solid` is opaque whatever its samples say. One that's in neither set is clear.
 pub type Layer {
   pub readonly samples: List<Samples>,

@@ -1,6 +1,7 @@
 // Turns a pose's curves into straight pieces: a polygon for the core, and triangles for the
 // feather.
 import ./exposure { Pose }
+import ./layer { Band }
 import ./outline { Coordinate, Point, Spoke, units_per_pixel }
 import ./shapes { Falloff }
 
@@ -9,7 +10,15 @@ const flatness = F64(units_per_pixel) / 32.0
 
 // The spokes' inner ends are the corners of the core. Each spoke and the next bound one panel of
 // the feather.
-pub data Mesh { spokes: List<Spoke>, falloff: Falloff, top: Coordinate, bottom: Coordinate }
+pub type Mesh {
+  pub readonly spokes: List<Spoke>,
+  pub readonly falloff: Falloff,
+  groups: List<Extent>,
+}
+
+// Neighboring panels are grouped, so that a band can pass over most of a mesh without reading it.
+const group_panels = 16
+data Extent { top: Coordinate, bottom: Coordinate }
 
 // A corner's level is 0 on the outer curve, and rises to this on the inner one.
 pub const inner_level = 2
@@ -17,15 +26,27 @@ pub data Corner { at: Point, level: Int where 0 <= it <= inner_level }
 pub type Triangle = [Corner; 3]
 
 pub fn Mesh.new(take spokes: List<Spoke>, falloff: Falloff) -> Mesh {
-  require spokes.size > 0
+  groups = List.filled_by(spokes.size.ceil_div(group_panels), i => {
+    end = min((i + 1) * group_panels, spokes.size)
+    var group = Extent.of(spokes[end % spokes.size])
+    for spoke in spokes[i * group_panels..end] { group = group.including(spoke) }
+    group
+  })
 
-  var top = spokes[0].inner.y, bottom = top
-  for spoke in spokes {
-    top = min(top, min(spoke.inner.y, spoke.outer.y))
-    bottom = max(bottom, max(spoke.inner.y, spoke.outer.y))
-  }
+  Mesh { spokes, falloff, groups }
+}
 
-  Mesh { spokes, falloff, top, bottom }
+fn Extent.of(spoke: Spoke) -> Extent {
+  Extent { top: min(spoke.inner.y, spoke.outer.y), bottom: max(spoke.inner.y, spoke.outer.y) }
+}
+
+fn Extent.including(self, spoke: Spoke) -> Extent {
+  other = Extent.of(spoke)
+  Extent { top: min(@top, other.top), bottom: max(@bottom, other.bottom) }
+}
+
+fn Extent.meets(self, band: Band) -> Bool {
+  @bottom >= Int(band.top) * units_per_pixel and @top < Int(band.bottom) * units_per_pixel
 }
 
 // Both curves are cut at the same parameters, so that every inner point keeps its partner.
@@ -48,12 +69,14 @@ pub fn Mesh.of(pose: Pose) -> Mesh {
   Mesh(spokes, pose.falloff)
 }
 
-// Calls `visit` with each two neighboring spokes, all the way around.
-pub inline fn Mesh.each_panel(self, visit: fn(Spoke, Spoke)) {
-  var previous = @spokes[@spokes.size - 1]
-  for spoke in @spokes {
-    visit(previous, spoke)
-    previous = spoke
+// Calls `visit` with the two spokes of each panel that reaches into the band.
+pub inline fn Mesh.each_panel(self, band: Band, visit: fn(Spoke, Spoke)) {
+  for i, group in @groups {
+    if not group.meets(band) { continue }
+    for at in i * group_panels..min((i + 1) * group_panels, @spokes.size) {
+      (from, to) = (@spokes[at], @spokes[if at + 1 == @spokes.size { 0 } else { at + 1 }])
+      if Extent.of(from).including(to).meets(band) { visit(from, to) }
+    }
   }
 }
 

@@ -1,26 +1,39 @@
 import ./fixtures { disc }
 
+const picture = Band { width: 201, top: 0, bottom: 201 }
+
 fn spokes_of(controls: [Spoke]) -> List<Spoke> {
   Mesh.of(Pose { outline: controls, falloff: :linear }).spokes
 }
 
 test "the pieces of a circle stay close to it" {
   radius = each(1.0, 10.0, 100.0)
-  ring = Mesh.of(Pose { outline: disc(0.0, 0.0, radius), falloff: :linear })
-  ring.each_panel((from, to) => {
-    middle = length(from.inner.x + to.inner.x, from.inner.y + to.inner.y) / 512.0
+  ring = Mesh.of(Pose { outline: disc(0.0, 100.0, radius), falloff: :linear })
+  ring.each_panel(picture, (from, to) => {
+    middle = length(from.inner.x + to.inner.x, from.inner.y + to.inner.y - 200 * 256) / 512.0
     expect middle.is_near(radius, 1.0 / 32.0 + 0.0002 * radius)
   })
 }
 
-test "a mesh's bounds include its feather" {
-  ring = Mesh.of(Pose { outline: disc(0.0, 5.0, 10.0, feather: 3.0), falloff: :linear })
-  expect (ring.top, ring.bottom) == (-8 * 256, 18 * 256)
+test "a band gets each panel whose core or feather reaches it" {
+  ring = Mesh.of(Pose { outline: disc(0.0, 15.0, 10.0, feather: 3.0), falloff: :linear })
+  row = each(0..30)
+  var visited = List<(Spoke, Spoke)>()
+  ring.each_panel(
+    Band { width: 1, top: u16(row), bottom: u16(row + 1) },
+    (from, to) => visited.push((from, to)),
+  )
+  panels =
+    List.filled_by(ring.spokes.size, i => (ring.spokes[i], ring.spokes[(i + 1) % ring.spokes.size]))
+  expect visited == panels.filter(((from, to)) => {
+    rows = [from.inner, from.outer, to.inner, to.outer].map(corner => corner.y / 256)
+    rows.any(other => other <= row) and rows.any(other => other >= row)
+  })
 }
 
 test "neighboring spokes differ by at most a pixel, and some rounding" {
-  ring = Mesh.of(Pose { outline: disc(0.0, 0.0, 5.0, feather: 80.0), falloff: :linear })
-  ring.each_panel((from, to) => {
+  ring = Mesh.of(Pose { outline: disc(0.0, 100.0, 5.0, feather: 80.0), falloff: :linear })
+  ring.each_panel(picture, (from, to) => {
     x = (to.outer.x - to.inner.x) - (from.outer.x - from.inner.x)
     y = (to.outer.y - to.inner.y) - (from.outer.y - from.inner.y)
     expect length(x, y) <= 256.0 + 3.0

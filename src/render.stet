@@ -33,7 +33,6 @@ pub fn each_row<E>(exposed: Exposure, width: u16, height: u16, add_row: fn([u16]
 
 fn draw(meshes: [Mesh], band: Band, edit filler: Filler, edit onto: Layer) {
   for shape in meshes {
-    if not band.meets(shape.top, shape.bottom) { continue }
     filler.fill(shape, band, edit onto)
     feather.shade(shape, band, edit onto)
   }
