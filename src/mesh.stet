@@ -116,15 +116,17 @@ fn steps_for_bend(segment: Segment) -> F64 {
 // Triangles misplace a panel's shading by a sixteenth of the difference between its two spokes. So
 // this keeps that difference within a pixel, or within 1/256 of a feather that's very wide.
 fn steps_for_feather(inner: Segment, outer: Segment) -> F64 {
-  var widest = 0.0, change = 0.0, previous = (0, 0)
-  for i in 0..4 {
-    (x, y) = (outer[i].x - inner[i].x, outer[i].y - inner[i].y)
-    widest = max(widest, length(x, y))
-    if i > 0 { change = max(change, length(x - previous.0, y - previous.1)) }
-    previous = (x, y)
+  gaps = List.filled_by(4, i => (outer[i].x - inner[i].x, outer[i].y - inner[i].y))
+  var widest = 0.0, speed = 0.0
+  for (x, y) in gaps { widest = max(widest, length(x, y)) }
+
+  // The gap is a Bezier curve too, and these control points of its derivative's halves bound its
+  // speed.
+  for (i, j) in [(0, 1), (0, 2), (1, 3), (2, 3)] {
+    speed = max(speed, 3.0 * length(gaps[j].0 - gaps[i].0, gaps[j].1 - gaps[i].1) / F64(j - i))
   }
 
-  3.0 * change / max(F64(units_per_pixel), widest / 256.0)
+  speed / max(F64(units_per_pixel), widest / 256.0)
 }
 
 fn length(x: Int, y: Int) -> F64 { F64(x * x + y * y).sqrt() }
