@@ -124,8 +124,9 @@ simd fn shade_triangle(triangle: Triangle, falloff: Falloff, band: Band, edit on
 
   for row in top..bottom {
     (start, end) = columns_within(fences, row, left, right)
-    if start >= end { continue }
-    onto.paint(band.pixel(start, row), band.pixel(end, row), i => {
+    row_start = band.pixel(0, row)
+    if start >= end or onto.solid.has_run(row_start + start, row_start + end) { continue }
+    onto.paint(row_start + start, row_start + end, i => {
       column: Line = start + i
       least =
         (bc.least_change(column, row), ca.least_change(column, row), ab.least_change(column, row))

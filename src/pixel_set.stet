@@ -23,6 +23,18 @@ pub inline fn PixelSet.add_run(edit self, start: Size, end: Size) {
   @words[end / 64] |= mask & bits_below(end % 64)
 }
 
+pub inline fn PixelSet.has_run(self, start: Size, end: Size) -> Bool {
+  require start <= end
+
+  var mask = ~bits_below(start % 64)
+  for i in start / 64..end / 64 {
+    if ~@words[i] & mask != 0 { return false }
+    mask = ~u64(0)
+  }
+
+  ~@words[end / 64] & mask & bits_below(end % 64) == 0
+}
+
 fn bits_below(bit: Int) -> u64 { (u64(1) << bit) - 1 }
 
 pub fn PixelSet.clear(edit self) { @words.fill(0) }
@@ -44,6 +56,7 @@ pub inline fn PixelSet.each_run(self, visit: fn(Size, Size)) {
 test "runs match a list of flags" (runs: List<(u8, u8)>, singles: List<u8>) {
   var set = PixelSet(256), flags = List.filled(256, false)
   for (a, b) in runs {
+    expect set.has_run(min(a, b), max(a, b)) == not flags[min(a, b)..max(a, b)].has(false)
     set.add_run(min(a, b), max(a, b))
     flags[min(a, b)..max(a, b)].fill(true)
   }

@@ -31,9 +31,8 @@ pub fn each_row<E>(exposed: Exposure, width: u16, height: u16, add_row: fn([u16]
   }
 }
 
+// The cores come first, so that no time goes into shading a feather that one of them hides.
 fn draw(meshes: [Mesh], band: Band, edit filler: Filler, edit onto: Layer) {
-  for shape in meshes {
-    filler.fill(shape, band, edit onto)
-    feather.shade(shape, band, edit onto)
-  }
+  for shape in meshes { filler.fill(shape, band, edit onto) }
+  for shape in meshes { feather.shade(shape, band, edit onto) }
 }
