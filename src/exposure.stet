@@ -84,6 +84,20 @@ pub fn Shutter.expose(self, scene: [Shape], frame: Frame) -> Exposure {
     @travel(shape, frame) <= result.instants.size * units_per_pixel
   }
 
+  claim result.instants.size == 1 or any shape in scene {
+    @travel(shape, frame) > (result.instants.size - 1) * units_per_pixel
+  }
+
+  // A scene that holds still gets the same exposure in every frame.
+  claim if every shape in scene { shape.holds_still() } {
+    result.instants.size == 1
+      and result.instants[0].is_empty()
+      and result.backdrop.size == scene.size
+      and every i, pose in result.backdrop {
+        pose.outline == scene[i].keys[0].outline and pose.falloff == scene[i].falloff
+      }
+  }
+
   farthest = scene.map(shape => @travel(shape, frame)).max() else 0
   count = instants_for(farthest, @max_instants)
   resting = scene.filter(shape => @travel(shape, frame) == 0)
