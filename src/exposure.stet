@@ -72,8 +72,8 @@ fn Shutter.instant(self, frame: Frame, index: Size, count: Instants) -> Time {
   time_of(frame) + @reach * (2 * index + 1 - count) / count
 }
 
-fn poses_at(scene: [Shape], time: Time) -> List<Pose> {
-  scene.map(shape => Pose { outline: shape.outline_at(time), falloff: shape.falloff })
+fn pose_at(shape: Shape, time: Time) -> Pose {
+  Pose { outline: shape.outline_at(time), falloff: shape.falloff }
 }
 
 // All the shapes share the fastest one's instants. If each were blurred alone, a seam would show
@@ -98,12 +98,16 @@ pub fn Shutter.expose(self, scene: [Shape], frame: Frame) -> Exposure {
       }
   }
 
-  farthest = scene.map(shape => @travel(shape, frame)).max() else 0
-  count = instants_for(farthest, @max_instants)
-  resting = scene.filter(shape => @travel(shape, frame) == 0)
-  moving = scene.filter(shape => @travel(shape, frame) > 0)
-  Exposure {
-    backdrop: poses_at(resting, time_of(frame)),
-    instants: List.filled_by(count, i => poses_at(moving, @instant(frame, i, count))),
+  travels = scene.map(shape => @travel(shape, frame))
+  count = instants_for(travels.max() else 0, @max_instants)
+  var backdrop = List<Pose>(), instants = List.filled(count, List<Pose>())
+  for at, shape in scene {
+    if travels[at] == 0 {
+      backdrop.push(pose_at(shape, time_of(frame)))
+    } else {
+      for i, edit poses in instants { poses.push(pose_at(shape, @instant(frame, i, count))) }
+    }
   }
+
+  Exposure { backdrop, instants }
 }
