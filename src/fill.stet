@@ -18,13 +18,8 @@ pub fn Filler.new(size: Size) -> Filler {
 }
 
 pub fn Filler.fill(edit self, shape: Mesh, band: Band, edit onto: Layer) {
-  var is_in_band = false
-  shape.each_panel(band, (from, to) => {
-    @cross(from.inner, to.inner, band)
-    is_in_band = true
-  })
-
-  if is_in_band { @sweep(edit onto) }
+  shape.each_panel(band, (from, to) => @cross(from.inner, to.inner, band))
+  @sweep(edit onto)
 }
 
 // A scanline is a row of samples. Returns the first that's at or below `y`.

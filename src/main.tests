@@ -69,8 +69,10 @@ test "each failure has its message and exit code" with scenarios {
 }
 
 test "a crash or a failing disk never leaves part of a mask" with scenarios {
+  earlier = each(10, 11)
   with_tool(() => {
-    expect run_command("shot -o out --first 11 --max-instants 1").exit_code == 0
+    // An earlier run leaves either a mask to replace, or only its neighbor.
+    expect run_command("shot -o out --first {earlier} --max-instants 1").exit_code == 0
     check_all_or_nothing("shot -o out --first 10 --last 10")
   })
 }

@@ -69,6 +69,8 @@ pub fn Mesh.of(pose: Pose) -> Mesh {
   Mesh(spokes, pose.falloff)
 }
 
+pub fn Mesh.meets(self, band: Band) -> Bool { @groups.any(group => group.meets(band)) }
+
 // Calls `visit` with the two spokes of each panel that reaches into the band.
 pub inline fn Mesh.each_panel(self, band: Band, visit: fn(Spoke, Spoke)) {
   for i, group in @groups {

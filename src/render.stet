@@ -20,6 +20,7 @@ pub fn each_row<E>(exposed: Exposure, width: u16, height: u16, add_row: fn([u16]
     band = Band { width, top: u16(top), bottom: u16(bottom) }
     draw(resting, band, edit filler, edit backdrop)
     for meshes in instants {
+      if not meshes.any(shape => shape.meets(band)) { continue }
       draw(meshes, band, edit filler, edit instant)
       sums.add(instant, backdrop)
       instant.clear()
@@ -33,6 +34,9 @@ pub fn each_row<E>(exposed: Exposure, width: u16, height: u16, add_row: fn([u16]
 
 // The cores come first, so that no time goes into shading a feather that one of them hides.
 fn draw(meshes: [Mesh], band: Band, edit filler: Filler, edit onto: Layer) {
-  for shape in meshes { filler.fill(shape, band, edit onto) }
+  for shape in meshes {
+    if shape.meets(band) { filler.fill(shape, band, edit onto) }
+  }
+
   for shape in meshes { feather.shade(shape, band, edit onto) }
 }
