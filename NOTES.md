@@ -12,3 +12,13 @@
 4. The number of instants follows how far the outline moves, and never passes my limit.
 5. A shape that holds still gives identical masks in every frame.
 6. Every frame gets one sixteen-bit mask that other programs can read, and none is left half written.
+
+## Other rules
+- Positions are rounded to 1/256 of a pixel as they're read, and curves are drawn to within about 1/32.
+- A curve may run either way around. A core that loops over itself stays solid, and so does one whose outer curve strays inside it.
+- Points move in straight lines from key to key, so a wide turn needs keys along the way.
+- Keys may be listed in any order, but two at one frame are refused, and so is an unknown field.
+- A shape that moves outside the picture still counts toward the number of instants.
+- A shot with no shapes gives clear masks. By default it has one frame, which is frame 1.
+- The output folder is made if it's missing. Masks of the same frames are replaced, and other files are left alone.
+- A run stops at the first mask that can't be saved, or if its standard output is closed. The masks that it has saved stay.
