@@ -1,7 +1,6 @@
 // Shades the strip between a shape's two curves, a triangle at a time. Whether a sample is in a
 // triangle is decided exactly, in integers. One that's on an edge is in the triangles on both
 // sides, so there are no cracks, and a Layer doesn't mind its being painted twice.
-import arrays
 import ./layer {
   Band, Layer, Samples, opaque, sample_spacing, sample_x, sample_y, samples_per_pixel,
 }
@@ -18,7 +17,9 @@ const offsets_x = offsets(sample_x)
 const offsets_y = offsets(sample_y)
 
 fn offsets(position: fn(Int) -> Int) -> [i8; samples_per_pixel] {
-  arrays.filled_by(k => i8((position(k) - half_pixel) / half_spacing))
+  var steps = [i8(0); samples_per_pixel]
+  for k in 0..samples_per_pixel { steps[k] = i8((position(k) - half_pixel) / half_spacing) }
+  steps
 }
 
 pub fn shade(shape: Mesh, band: Band, edit onto: Layer) {
