@@ -1,5 +1,6 @@
 // A shape's pair of curves at one moment. Positions are whole numbers, so that an outline that
 // doesn't move is exactly the same at every moment.
+part lemmas/outline
 
 pub const units_per_pixel = 256
 
@@ -47,9 +48,40 @@ pub spec fn lies_between(outline: [Spoke], from: [Spoke], to: [Spoke]) -> Bool {
   }
 }
 
+// An exact fraction of the way from one outline to another.
+pub spec data Share { part: Int, whole: Int }
+
+// Whether a Progress is so near this share that even the longest move is off by under half a unit.
+pub spec fn Share.is_close_to(self, progress: Int) -> Bool {
+  @whole > 0 and (progress * @whole - @part * whole_way).abs() <= 8 * @whole
+}
+
+spec fn Share.leads_to(self, value: Int, from: Int, to: Int) -> Bool {
+  opaque
+  ((value - from) * @whole - (to - from) * @part).abs() < @whole
+}
+
+spec fn Point.is_along(self, from: Point, to: Point, share: Share) -> Bool {
+  share.leads_to(@x, from.x, to.x) and share.leads_to(@y, from.y, to.y)
+}
+
+// Whether each control point has gone that share of its way, to within a unit on each axis.
+pub spec fn lies_along(outline: [Spoke], from: [Spoke], to: [Spoke], share: Share) -> Bool {
+  opaque
+  outline.size == from.size and from.size == to.size and every i in 0..outline.size {
+    outline[i].inner.is_along(from[i].inner, to[i].inner, share)
+      and outline[i].outer.is_along(from[i].outer, to[i].outer, share)
+  }
+}
+
 fn mix(from: Coordinate, to: Coordinate, progress: Progress) -> Coordinate {
   claim is_between(result, from, to)
   claim if progress == 0 { result == from }
+  claim every share: Share {
+    if share.is_close_to(progress) { share.leads_to(result, from, to) }
+  } by {
+    rounding_stays_close(share, progress, from, to, result)
+  }
 
   from + ((to - from) * progress + whole_way / 2).floor_div(whole_way)
 }
@@ -64,6 +96,9 @@ pub fn blend(from: [Spoke], to: [Spoke], progress: Progress) -> Outline {
 
   claim lies_between(result, from, to)
   claim if progress == 0 or from == to { result == from }
+  claim every share: Share {
+    if share.is_close_to(progress) { lies_along(result, from, to, share) }
+  }
 
   List.filled_by(from.size, i => Spoke {
     inner: from[i].inner.toward(to[i].inner, progress),

@@ -1,5 +1,7 @@
 // Shapes as the artist keyed them, and where they are between the keys.
-import ./outline { Outline, Progress, blend, lies_between, whole_way }
+part lemmas/shapes
+
+import ./outline { Outline, Progress, Share, blend, lies_along, lies_between, whole_way }
 
 // Seven digits are enough for frames that are numbered by the time of day.
 const max_frame = 9_999_999
@@ -28,6 +30,20 @@ pub spec fn Shape.holds_still(self) -> Bool {
   every key in @keys { key.outline == @keys[0].outline }
 }
 
+// The share of its way that a shape has gone after `passed` of the `span` ticks between two keys.
+// With t for their ratio, that's t itself, or 3t^2 - 2t^3.
+spec fn Motion.share_after(self, passed: Int, span: Int) -> Share {
+  opaque
+  match self {
+    :linear => Share { part: passed, whole: span }
+    :ease => Share { part: passed * passed * (3 * span - 2 * passed), whole: span * span * span }
+  }
+}
+
+spec fn KeyFrame.share_at(self, next: KeyFrame, time: Time) -> Share {
+  @motion.share_after(time - time_of(@frame), time_of(next.frame) - time_of(@frame))
+}
+
 // Before its first key and after its last, a shape stays where that key has it.
 pub fn Shape.outline_at(self, time: Time) -> Outline {
   claim result.size == @keys[0].outline.size
@@ -41,24 +57,56 @@ pub fn Shape.outline_at(self, time: Time) -> Outline {
     }
   }
 
+  // Between two keys, it has gone as far as the first one's motion says.
+  claim every i in 1..@keys.size {
+    (from, to) = (@keys[i - 1], @keys[i])
+    if time_of(from.frame) <= time < time_of(to.frame) {
+      lies_along(result, from.outline, to.outline, from.share_at(to, time))
+    }
+  }
+
   claim if @holds_still() { result == @keys[0].outline }
 
   passed = @keys.partition_point(key => time_of(key.frame) <= time)
   if passed == 0 { return @keys[0].outline }
   from = @keys[passed - 1]
   to = @keys.get(passed) else return from.outline
-  blend(from.outline, to.outline, from.motion.pace(elapsed(from.frame, to.frame, time)))
+  from.toward(to, time)
+}
+
+fn KeyFrame.toward(self, next: KeyFrame, time: Time) -> Outline {
+  require time_of(@frame) <= time < time_of(next.frame), @outline.size == next.outline.size
+
+  claim lies_between(result, @outline, next.outline)
+  claim lies_along(result, @outline, next.outline, @share_at(next, time))
+  claim if time == time_of(@frame) or @outline == next.outline { result == @outline }
+
+  share = elapsed(@frame, next.frame, time)
+  proof pace_is_close(@motion, share, time - time_of(@frame), time_of(next.frame) - time_of(@frame))
+  blend(@outline, next.outline, @motion.pace(share))
 }
 
 // Returns the share of the time between two frames that has passed.
 fn elapsed(from: Frame, to: Frame, time: Time) -> Progress {
   require time_of(from) <= time < time_of(to)
 
+  claim is_rounded_down(result, time - time_of(from), time_of(to) - time_of(from))
+
   (time - time_of(from)) * (whole_way / ticks_per_frame) / (to - from)
 }
 
 // Turns a share of the time into a share of the distance.
 fn Motion.pace(self, share: Progress) -> Progress {
+  claim if self is :ease {
+    0 <= eased(share, whole_way) - result * whole_way * whole_way <= 4 * whole_way * whole_way
+  } else {
+    result == share
+  }
+
+  spec square = share * share / whole_way
+  spec rest = share * share - square * whole_way
+  prove 0 <= rest < whole_way
+  prove 0 <= rest * (3 * whole_way - 2 * share) <= 3 * whole_way * whole_way
   match self {
     :linear => share
     :ease => share * share / whole_way * (3 * whole_way - 2 * share) / whole_way
