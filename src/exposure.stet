@@ -1,5 +1,5 @@
 // Chooses the instants at which a frame is sampled, and finds the shapes at each.
-import ./outline { Outline, Point, units_per_pixel }
+import ./outline { Outline, Point, Spoke, units_per_pixel }
 import ./shapes { Falloff, Frame, Shape, Time, ticks_per_frame, time_of }
 
 // The highest limit that a user can set. It lets a pixel's running total fit in 32 bits.
@@ -27,9 +27,31 @@ pub fn reach_of(degrees: F64) -> Reach? {
 }
 
 fn distance(a: Point, b: Point) -> u32 {
+  spec squared = (a.x - b.x).power(2) + (a.y - b.y).power(2)
   claim (result == 0) == (a == b)
+  claim result * result <= squared < (result + 1) * (result + 1)
 
   u32(((a.x - b.x) * (a.x - b.x) + (a.y - b.y) * (a.y - b.y)).isqrt())
+}
+
+// The longer of the paths that a spoke's two ends take through three places.
+spec fn path_through(a: Spoke, b: Spoke, c: Spoke) -> Int {
+  max(
+    distance(a.inner, b.inner) + distance(b.inner, c.inner),
+    distance(a.outer, b.outer) + distance(b.outer, c.outer),
+  )
+}
+
+spec fn is_longest_path(length: Int, a: [Spoke], b: [Spoke], c: [Spoke]) -> Bool {
+  a.size == b.size
+    and b.size == c.size
+    and (every i in 0..b.size { path_through(a[i], b[i], c[i]) <= length })
+    and (length == 0 or any i in 0..b.size { path_through(a[i], b[i], c[i]) == length })
+}
+
+// Whether the keys leave a shape at `place` for as long as the shutter is open.
+pub spec fn Shutter.sees_at_rest(self, shape: Shape, frame: Frame, place: [Spoke]) -> Bool {
+  shape.rests_at(place, time_of(frame) - @reach, time_of(frame) + @reach)
 }
 
 // Returns the longest path that a control point takes while the shutter is open. No point of a
@@ -37,6 +59,16 @@ fn distance(a: Point, b: Point) -> u32 {
 // at the middle of the exposure.
 fn Shutter.travel(self, shape: Shape, frame: Frame) -> Size {
   claim if shape.holds_still() { result == 0 }
+  claim every place: Outline {
+    if @sees_at_rest(shape, frame, place) { result == 0 }
+  }
+
+  claim is_longest_path(
+    result,
+    shape.outline_at(time_of(frame) - @reach),
+    shape.outline_at(time_of(frame)),
+    shape.outline_at(time_of(frame) + @reach),
+  )
 
   opening = shape.outline_at(time_of(frame) - @reach)
   middle = shape.outline_at(time_of(frame))

@@ -1,7 +1,7 @@
 // Shapes as the artist keyed them, and where they are between the keys.
 part lemmas/shapes
 
-import ./outline { Outline, Progress, Share, blend, lies_along, lies_between, whole_way }
+import ./outline { Outline, Progress, Share, Spoke, blend, lies_along, lies_between, whole_way }
 
 // Seven digits are enough for frames that are numbered by the time of day.
 const max_frame = 9_999_999
@@ -28,6 +28,17 @@ pub fn time_of(frame: Frame) -> Time { frame * ticks_per_frame }
 
 pub spec fn Shape.holds_still(self) -> Bool {
   every key in @keys { key.outline == @keys[0].outline }
+}
+
+// Whether the keys leave the shape at `place` from `start` to `end`. A key has a say at any time
+// that's after the key before it, and before the key after it. So this covers a pause between equal
+// keys, and the times before the first key and after the last.
+pub spec fn Shape.rests_at(self, place: [Spoke], start: Int, end: Int) -> Bool {
+  every i, key in @keys {
+    is_ahead = i > 0 and end <= time_of(@keys[i - 1].frame)
+    is_behind = i + 1 < @keys.size and time_of(@keys[i + 1].frame) <= start
+    is_ahead or is_behind or key.outline == place
+  }
 }
 
 // The share of its way that a shape has gone after `passed` of the `span` ticks between two keys.
@@ -66,6 +77,9 @@ pub fn Shape.outline_at(self, time: Time) -> Outline {
   }
 
   claim if @holds_still() { result == @keys[0].outline }
+  claim every place: Outline {
+    if @rests_at(place, time, time) { result == place }
+  }
 
   passed = @keys.partition_point(key => time_of(key.frame) <= time)
   if passed == 0 { return @keys[0].outline }
