@@ -1,5 +1,7 @@
 // Chooses the instants at which a frame is sampled, and finds the shapes at each.
-import ./outline { Outline, Point, Spoke, units_per_pixel }
+part lemmas/exposure
+
+import ./outline { Outline, Point, Spoke, lies_near, lies_on_the_way, units_per_pixel }
 import ./shapes { Falloff, Frame, Shape, Time, ticks_per_frame, time_of }
 
 // The highest limit that a user can set. It lets a pixel's running total fit in 32 bits.
@@ -142,4 +144,25 @@ pub fn Shutter.expose(self, scene: [Shape], frame: Frame) -> Exposure {
   }
 
   Exposure { backdrop, instants }
+}
+
+// Unless it has reached the limit, a frame has an instant for each pixel that any control point
+// moves along an axis, between any two times when the shutter is open. Two units are for rounding.
+pub proof fn instants_keep_up(
+  shutter: Shutter,
+  scene: [Shape],
+  frame: Frame,
+  shape: Shape,
+  early: Time,
+  late: Time,
+) {
+  spec count = shutter.expose(scene, frame).instants.size
+
+  require scene.has(shape)
+  require time_of(frame) - shutter.reach <= early <= late <= time_of(frame) + shutter.reach
+
+  claim count == shutter.max_instants
+    or lies_near(shape.outline_at(early), shape.outline_at(late), count * units_per_pixel + 2)
+
+  travel_misses_nothing(shutter, shape, frame, early, late)
 }

@@ -74,6 +74,30 @@ pub spec fn lies_along(outline: [Spoke], from: [Spoke], to: [Spoke], share: Shar
   }
 }
 
+pub spec fn Point.is_near(self, other: Point, limit: Int) -> Bool {
+  (@x - other.x).abs() <= limit and (@y - other.y).abs() <= limit
+}
+
+// Whether no control point differs by more than `limit` on either axis.
+pub spec fn lies_near(outline: [Spoke], other: [Spoke], limit: Int) -> Bool {
+  outline.size == other.size and every i in 0..outline.size {
+    outline[i].inner.is_near(other[i].inner, limit)
+      and outline[i].outer.is_near(other[i].outer, limit)
+  }
+}
+
+spec fn Point.is_on_the_way(self, a: Point, b: Point) -> Bool {
+  min(a.x, b.x) - 1 <= @x <= max(a.x, b.x) + 1 and min(a.y, b.y) - 1 <= @y <= max(a.y, b.y) + 1
+}
+
+// This is `lies_between`, with a unit to spare for rounding.
+pub spec fn lies_on_the_way(outline: [Spoke], from: [Spoke], to: [Spoke]) -> Bool {
+  outline.size == from.size and from.size == to.size and every i in 0..outline.size {
+    outline[i].inner.is_on_the_way(from[i].inner, to[i].inner)
+      and outline[i].outer.is_on_the_way(from[i].outer, to[i].outer)
+  }
+}
+
 fn mix(from: Coordinate, to: Coordinate, progress: Progress) -> Coordinate {
   claim is_between(result, from, to)
   claim if progress == 0 { result == from }

@@ -1,7 +1,9 @@
 // Shapes as the artist keyed them, and where they are between the keys.
 part lemmas/shapes
 
-import ./outline { Outline, Progress, Share, Spoke, blend, lies_along, lies_between, whole_way }
+import ./outline {
+  Outline, Progress, Share, Spoke, blend, lies_along, lies_between, lies_on_the_way, whole_way,
+}
 
 // Seven digits are enough for frames that are numbered by the time of day.
 const max_frame = 9_999_999
@@ -45,6 +47,9 @@ pub spec fn Shape.rests_at(self, place: [Spoke], start: Int, end: Int) -> Bool {
 // With t for their ratio, that's t itself, or 3t^2 - 2t^3.
 spec fn Motion.share_after(self, passed: Int, span: Int) -> Share {
   opaque
+
+  claim if passed == span and span > 0 { result.part == result.whole and result.whole > 0 }
+
   match self {
     :linear => Share { part: passed, whole: span }
     :ease => Share { part: passed * passed * (3 * span - 2 * passed), whole: span * span * span }
@@ -77,6 +82,8 @@ pub fn Shape.outline_at(self, time: Time) -> Outline {
   }
 
   claim if @holds_still() { result == @keys[0].outline }
+  claim if time <= time_of(@keys[0].frame) { result == @keys[0].outline }
+  claim if @keys.last() is some(key) and time >= time_of(key.frame) { result == key.outline }
   claim every place: Outline {
     if @rests_at(place, time, time) { result == place }
   }

@@ -57,3 +57,67 @@ proof fn pace_is_close(motion: Motion, share: Progress, passed: Int, span: Int) 
     ease_follows_time(share, motion.pace(share), whole_way, passed, span)
   }
 }
+
+proof fn shares_grow(motion: Motion, early: Int, middle: Int, late: Int, span: Int) {
+  require 0 <= early <= middle <= late <= span
+
+  claim outline.are_in_order(
+    motion.share_after(early, span),
+    motion.share_after(middle, span),
+    motion.share_after(late, span),
+  )
+
+  ease_is_gentle(early, middle, span)
+  ease_is_gentle(middle, late, span)
+}
+
+proof fn follows_move(shape: Shape, next: Int, time: Time) {
+  require 1 <= next < shape.keys.size
+
+  spec from = shape.keys[next - 1]
+  spec to = shape.keys[next]
+
+  require time_of(from.frame) <= time <= time_of(to.frame)
+
+  claim lies_along(shape.outline_at(time), from.outline, to.outline, from.share_at(to, time))
+
+  if time == time_of(to.frame) {
+    outline.whole_share_arrives(from.outline, to.outline, from.share_at(to, time))
+  }
+}
+
+// From one whole frame to the next, no control point turns back.
+pub proof fn never_turns_within_a_frame(
+  shape: Shape,
+  frame: Int,
+  early: Time,
+  middle: Time,
+  late: Time,
+) {
+  require frame * ticks_per_frame <= early <= middle <= late <= (frame + 1) * ticks_per_frame
+
+  claim lies_on_the_way(shape.outline_at(middle), shape.outline_at(early), shape.outline_at(late))
+
+  (a, b, c) = (shape.outline_at(early), shape.outline_at(middle), shape.outline_at(late))
+  next = shape.keys.find_where(key => key.frame > frame) else shape.keys.size
+  if 0 < next < shape.keys.size {
+    (from, to) = (shape.keys[next - 1], shape.keys[next])
+    start = time_of(from.frame)
+    follows_move(shape, next, early)
+    follows_move(shape, next, middle)
+    follows_move(shape, next, late)
+    shares_grow(from.motion, early - start, middle - start, late - start, time_of(to.frame) - start)
+    outline.keeps_order(
+      from.share_at(to, early),
+      from.share_at(to, middle),
+      from.share_at(to, late),
+      a,
+      b,
+      c,
+      from.outline,
+      to.outline,
+    )
+  } else {
+    prove a == b and b == c
+  }
+}

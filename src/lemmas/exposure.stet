@@ -1,0 +1,74 @@
+// Why three looks at a shape are enough to measure all of its travel.
+part of exposure
+
+proof fn distance_covers_each_axis(a: Point, b: Point) { claim a.is_near(b, distance(a, b)) }
+
+proof fn path_covers_stops(
+  length: Int,
+  a: [Spoke],
+  b: [Spoke],
+  c: [Spoke],
+  one: [Spoke],
+  other: [Spoke],
+) {
+  require is_longest_path(length, a, b, c)
+  require lies_on_the_way(one, a, b) or lies_on_the_way(one, b, c)
+  require lies_on_the_way(other, a, b) or lies_on_the_way(other, b, c)
+
+  claim lies_near(one, other, length + 2)
+
+  prove every i in 0..b.size { one[i].inner.is_near(other[i].inner, length + 2) } by {
+    prove path_through(a[i], b[i], c[i]) <= length
+    distance_covers_each_axis(a[i].inner, b[i].inner)
+    distance_covers_each_axis(b[i].inner, c[i].inner)
+  }
+
+  prove every i in 0..b.size { one[i].outer.is_near(other[i].outer, length + 2) } by {
+    prove path_through(a[i], b[i], c[i]) <= length
+    distance_covers_each_axis(a[i].outer, b[i].outer)
+    distance_covers_each_axis(b[i].outer, c[i].outer)
+  }
+}
+
+proof fn stays_on_path(shape: Shape, frame: Frame, reach: Reach, time: Time) {
+  spec now = time_of(frame)
+
+  require now - reach <= time <= now + reach
+
+  claim lies_on_the_way(
+    shape.outline_at(time),
+    shape.outline_at(now - reach),
+    shape.outline_at(now),
+  ) or lies_on_the_way(shape.outline_at(time), shape.outline_at(now), shape.outline_at(now + reach))
+
+  if time <= now {
+    shapes.never_turns_within_a_frame(shape, frame - 1, now - reach, time, now)
+  } else {
+    shapes.never_turns_within_a_frame(shape, frame, now, time, now + reach)
+  }
+}
+
+proof fn travel_misses_nothing(
+  shutter: Shutter,
+  shape: Shape,
+  frame: Frame,
+  early: Time,
+  late: Time,
+) {
+  spec now = time_of(frame)
+
+  require now - shutter.reach <= early <= late <= now + shutter.reach
+
+  claim lies_near(shape.outline_at(early), shape.outline_at(late), shutter.travel(shape, frame) + 2)
+
+  stays_on_path(shape, frame, shutter.reach, early)
+  stays_on_path(shape, frame, shutter.reach, late)
+  path_covers_stops(
+    shutter.travel(shape, frame),
+    shape.outline_at(now - shutter.reach),
+    shape.outline_at(now),
+    shape.outline_at(now + shutter.reach),
+    shape.outline_at(early),
+    shape.outline_at(late),
+  )
+}
