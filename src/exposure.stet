@@ -103,11 +103,25 @@ fn Shutter.instant(self, frame: Frame, index: Size, count: Instants) -> Time {
   claim (result - time_of(frame)).abs() <= @reach
   claim if count == 1 { result == time_of(frame) }
 
+  // It's within a tick of being `index` and a half slices after the shutter opens.
+  claim ((result - time_of(frame) + @reach) * count - (2 * index + 1) * @reach).abs() < count
+
   time_of(frame) + @reach * (2 * index + 1 - count) / count
 }
 
 fn pose_at(shape: Shape, time: Time) -> Pose {
+  claim result.outline == shape.outline_at(time), result.falloff == shape.falloff
+  claim never panics
+
   Pose { outline: shape.outline_at(time), falloff: shape.falloff }
+}
+
+spec fn Shutter.still_poses(self, scene: [Shape], frame: Frame) -> [Pose] {
+  scene.filter(shape => @travel(shape, frame) == 0).map(shape => pose_at(shape, time_of(frame)))
+}
+
+spec fn Shutter.moving_poses(self, scene: [Shape], frame: Frame, time: Time) -> [Pose] {
+  scene.filter(shape => @travel(shape, frame) != 0).map(shape => pose_at(shape, time))
 }
 
 // All the shapes share the fastest one's instants. If each were blurred alone, a seam would show
@@ -120,6 +134,13 @@ pub fn Shutter.expose(self, scene: [Shape], frame: Frame) -> Exposure {
 
   claim result.instants.size == 1 or any shape in scene {
     @travel(shape, frame) > (result.instants.size - 1) * units_per_pixel
+  }
+
+  // Every shape is there once. One that has no travel is in the backdrop, where it is at the
+  // frame's time, and each of the others is in every instant, where it is then.
+  claim result.backdrop == @still_poses(scene, frame)
+  claim every i, poses in result.instants {
+    poses == @moving_poses(scene, frame, @instant(frame, i, result.instants.size))
   }
 
   // A scene that holds still gets the same exposure in every frame.
@@ -136,10 +157,25 @@ pub fn Shutter.expose(self, scene: [Shape], frame: Frame) -> Exposure {
   count = instants_for(travels.max() else 0, @max_instants)
   var backdrop = List<Pose>(), instants = List.filled(count, List<Pose>())
   for at, shape in scene {
+    invariant instants.size == count
+    invariant every i, poses in instants {
+      poses == @moving_poses(scene[..at], frame, @instant(frame, i, count))
+    }
+
     if travels[at] == 0 {
       backdrop.push(pose_at(shape, time_of(frame)))
     } else {
-      for i, edit poses in instants { poses.push(pose_at(shape, @instant(frame, i, count))) }
+      spec earlier = instants
+      for i, edit poses in instants {
+        invariant instants.size == count
+        invariant every j in 0..i {
+          instants[j] == earlier[j] + [pose_at(shape, @instant(frame, j, count))]
+        }
+
+        invariant every j in i..count { instants[j] == earlier[j] }
+
+        poses.push(pose_at(shape, @instant(frame, i, count)))
+      }
     }
   }
 
@@ -165,4 +201,51 @@ pub proof fn instants_keep_up(
     or lies_near(shape.outline_at(early), shape.outline_at(late), count * units_per_pixel + 2)
 
   travel_misses_nothing(shutter, shape, frame, early, late)
+}
+
+// A shape that's at rest is in the backdrop exactly as it was keyed, whatever the others do.
+pub proof fn resting_shape_is_exact(
+  shutter: Shutter,
+  scene: [Shape],
+  frame: Frame,
+  shape: Shape,
+  place: Outline,
+) {
+  require scene.has(shape), shutter.sees_at_rest(shape, frame, place)
+
+  claim shutter.expose(scene, frame).backdrop.has(Pose { outline: place, falloff: shape.falloff })
+
+  prove shape.outline_at(time_of(frame)) == place
+  prove shutter.travel(shape, frame) == 0
+}
+
+// Whether every shape rests at the same place in two frames, whatever it does between them.
+pub spec fn Shutter.sees_same_rest(self, scene: [Shape], one: Frame, other: Frame) -> Bool {
+  every shape in scene {
+    any key in shape.keys {
+      @sees_at_rest(shape, one, key.outline) and @sees_at_rest(shape, other, key.outline)
+    }
+  }
+}
+
+pub proof fn same_rest_gives_same_exposure(
+  shutter: Shutter,
+  scene: [Shape],
+  one: Frame,
+  other: Frame,
+) {
+  require shutter.sees_same_rest(scene, one, other)
+
+  claim shutter.expose(scene, one) == shutter.expose(scene, other)
+  claim shutter.expose(scene, one).instants.size == 1
+
+  prove every shape in scene {
+    shutter.travel(shape, one) == 0 and shutter.travel(shape, other) == 0
+  }
+
+  prove every shape in scene {
+    pose_at(shape, time_of(one)) == pose_at(shape, time_of(other))
+  }
+
+  prove shutter.still_poses(scene, one) == shutter.still_poses(scene, other)
 }
