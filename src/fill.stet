@@ -46,7 +46,7 @@ inline fn Filler.cross(edit self, from: Point, to: Point, band: Band) {
 // The outline is closed, so each row's steps add up to zero, and one pass can cover all the rows.
 simd fn Filler.sweep(edit self, edit onto: Layer) {
   var windings = unwound, done: Size = 0
-  @crossed.each_run((start, end) => {
+  for (start, end) in @crossed.runs() {
     cover(done, start, windings, edit onto)
     onto.paint(start, end, i => {
       for k in 0..samples_per_pixel { windings[k] = windings[k] +% @steps[start + i][k] }
@@ -55,7 +55,7 @@ simd fn Filler.sweep(edit self, edit onto: Layer) {
     })
 
     done = end
-  })
+  }
 
   @crossed.clear()
 }

@@ -25,28 +25,28 @@ pub fn Film.new(size: Size) -> Film {
 
 // `backdrop` has the shapes that are the same at every instant.
 pub simd fn Film.add(edit self, instant: Layer, backdrop: Layer) {
-  instant.solid.each_run((start, end) => {
+  for (start, end) in instant.solid.runs() {
     @solid_steps[start] += 1
     @solid_steps[end] -= 1
     @marked.add(start)
     @marked.add(end)
-  })
+  }
 
-  instant.painted.each_run((start, end) => {
+  for (start, end) in instant.painted.runs() {
     @marked.add_run(start, end)
     for pixel in start..end {
       if instant.solid.has(pixel) { continue }
       behind = backdrop.samples[pixel]
       @gains[pixel] += total_of(layer.strongest(instant.samples[pixel], behind)) - total_of(behind)
     }
-  })
+  }
 }
 
 // Writes each pixel's average to `mask`, and leaves the film blank.
 pub simd fn Film.develop(edit self, backdrop: Layer, instants: Instants, edit mask: [u16]) {
-  backdrop.painted.each_run((start, end) => @marked.add_run(start, end))
+  for (start, end) in backdrop.painted.runs() { @marked.add_run(start, end) }
   var times_solid = 0, done: Size = 0
-  @marked.each_run((start, end) => {
+  for (start, end) in @marked.runs() {
     mask[done..start].fill(average(times_solid * opaque_pixel, instants))
     for pixel in start..end {
       times_solid += replace(edit @solid_steps[pixel], 0)
@@ -56,10 +56,10 @@ pub simd fn Film.develop(edit self, backdrop: Layer, instants: Instants, edit ma
     }
 
     done = end
-  })
+  }
 
   mask[done..].fill(0)
-  backdrop.solid.each_run((start, end) => mask[start..end].fill(opaque))
+  for (start, end) in backdrop.solid.runs() { mask[start..end].fill(opaque) }
   @marked.clear()
 }
 

@@ -60,7 +60,7 @@ pub inline fn Layer.paint(edit self, start: Size, end: Size, shade: fn(Int) -> S
 pub fn Layer.paint_solid(edit self, start: Size, end: Size) { @solid.add_run(start, end) }
 
 pub fn Layer.clear(edit self) {
-  @painted.each_run((start, end) => @samples[start..end].fill([0; samples_per_pixel]))
+  for (start, end) in @painted.runs() { @samples[start..end].fill([0; samples_per_pixel]) }
   @painted.clear()
   @solid.clear()
 }
