@@ -31,8 +31,30 @@ pub type Layer {
   pub readonly painted: PixelSet,
   pub readonly solid: PixelSet,
 }
+  claim every pixel, samples in @samples {
+    @painted.holds(pixel) or every k in 0..samples_per_pixel { samples[k] == 0 }
+  }
+
+// The opacity of a pixel's sample `k`.
+pub spec fn Layer.at(self, pixel: Int, k: Int) -> Int {
+  opaque
+
+  claim 0 <= result <= opaque
+
+  if not (0 <= k < samples_per_pixel) { return 0 }
+  if @solid.holds(pixel) { return opaque }
+  if 0 <= pixel < @samples.size { @samples[pixel][k] } else { 0 }
+}
+
+pub spec fn Layer.is_clear(self) -> Bool {
+  every pixel: Int {
+    every k in 0..samples_per_pixel { @at(pixel, k) == 0 }
+  }
+}
 
 pub fn Layer.new(size: Size) -> Layer {
+  claim result.is_clear()
+
   samples = List.filled(size, [u16(0); samples_per_pixel])
   Layer { samples, painted: PixelSet(size), solid: PixelSet(size) }
 }
@@ -53,14 +75,40 @@ pub inline fn strongest(a: Samples, b: Samples) -> Samples {
 
 // Paints a run of pixels. `shade` is given each one's distance from the start.
 pub inline fn Layer.paint(edit self, start: Size, end: Size, shade: fn(Int) -> Samples) {
+  claim every pixel: Int {
+    every k in 0..samples_per_pixel {
+      coat = if start <= pixel < end { shade(pixel - start)[k] } else { 0 }
+      @at(pixel, k) == max((old self).at(pixel, k), coat)
+    }
+  }
+
   @painted.add_run(start, end)
   for i, edit pixel in @samples[start..end] { pixel = strongest(pixel, shade(i)) }
 }
 
-pub fn Layer.paint_solid(edit self, start: Size, end: Size) { @solid.add_run(start, end) }
+pub fn Layer.paint_solid(edit self, start: Size, end: Size) {
+  claim every pixel: Int {
+    every k in 0..samples_per_pixel {
+      @at(pixel, k) == if start <= pixel < end { opaque } else { (old self).at(pixel, k) }
+    }
+  }
+
+  @solid.add_run(start, end)
+}
 
 pub fn Layer.clear(edit self) {
-  for (start, end) in @painted.runs() { @samples[start..end].fill([0; samples_per_pixel]) }
+  claim @is_clear()
+
+  for (start, end) in @painted.runs() {
+    invariant _rest.set == @painted
+    invariant every pixel, samples in @samples {
+      (pixel >= _rest.done and @painted.holds(pixel))
+        or every k in 0..samples_per_pixel { samples[k] == 0 }
+    }
+
+    @samples[start..end].fill([0; samples_per_pixel])
+  }
+
   @painted.clear()
   @solid.clear()
 }
