@@ -46,6 +46,11 @@ pub spec fn Layer.at(self, pixel: Int, k: Int) -> Int {
   if 0 <= pixel < @samples.size { @samples[pixel][k] } else { 0 }
 }
 
+pub spec fn Layer.total(self, pixel: Int) -> Int {
+  opaque
+  range_list(0, samples_per_pixel).sum(k => @at(pixel, k))
+}
+
 pub spec fn Layer.is_clear(self) -> Bool {
   every pixel: Int {
     every k in 0..samples_per_pixel { @at(pixel, k) == 0 }

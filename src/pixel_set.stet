@@ -64,6 +64,21 @@ pub inline fn PixelSet.add_run(edit self, start: Size, end: Size) {
   @words[end / 64] |= mask & bits_below(end % 64)
 }
 
+pub inline fn PixelSet.add_all(edit self, other: PixelSet) {
+  claim every pixel: Int {
+    @holds(pixel) == (other.holds(pixel) or (old self).holds(pixel))
+  }
+
+  for (start, end) in other.runs() {
+    invariant _rest.set == other
+    invariant every pixel: Int {
+      @holds(pixel) == ((pixel < _rest.done and other.holds(pixel)) or (old self).holds(pixel))
+    }
+
+    @add_run(start, end)
+  }
+}
+
 pub inline fn PixelSet.has_run(self, start: Size, end: Size) -> Bool {
   require start <= end
 
