@@ -23,12 +23,12 @@ fn offsets(position: fn(Int) -> Int) -> [i8; samples_per_pixel] {
 }
 
 pub fn shade(shape: Mesh, band: Band, edit onto: Layer) {
-  shape.each_panel(band, (from, to) => {
-    if from.inner == from.outer and to.inner == to.outer { return }
+  for (from, to) in shape.panels(band) {
+    if from.inner == from.outer and to.inner == to.outer { continue }
     for triangle in mesh.triangles(from, to) {
       shade_triangle(triangle, shape.falloff, band, edit onto)
     }
-  })
+  }
 }
 
 // The range of a Coordinate gives these, and they keep the loops below free of overflow checks.

@@ -18,7 +18,7 @@ pub fn Filler.new(size: Size) -> Filler {
 }
 
 pub fn Filler.fill(edit self, shape: Mesh, band: Band, edit onto: Layer) {
-  shape.each_panel(band, (from, to) => @cross(from.inner, to.inner, band))
+  for (from, to) in shape.panels(band) { @cross(from.inner, to.inner, band) }
   @sweep(edit onto)
 }
 

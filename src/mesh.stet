@@ -15,6 +15,17 @@ pub type Mesh {
   pub readonly falloff: Falloff,
   groups: List<Extent>,
 }
+  claim @groups.size == @spokes.size.ceil_div(group_panels)
+  claim every at, spoke in @spokes {
+    @groups[at / group_panels].spans(spoke)
+      and @groups[at / group_panels].spans(spoke_after(@spokes, at))
+  }
+
+pub spec fn spoke_after(spokes: [Spoke], at: Int) -> Spoke {
+  require 0 <= at < spokes.size
+
+  if at + 1 < spokes.size { spokes[at + 1] } else { spokes[0] }
+}
 
 // Neighboring panels are grouped, so that a band can pass over most of a mesh without reading it.
 const group_panels = 16
@@ -26,14 +37,29 @@ pub data Corner { at: Point, level: Int where 0 <= it <= inner_level }
 pub type Triangle = [Corner; 3]
 
 pub fn Mesh.new(take spokes: List<Spoke>, falloff: Falloff) -> Mesh {
-  groups = List.filled_by(spokes.size.ceil_div(group_panels), i => {
-    end = min((i + 1) * group_panels, spokes.size)
-    var group = Extent.of(spokes[end % spokes.size])
-    for spoke in spokes[i * group_panels..end] { group = group.including(spoke) }
-    group
-  })
+  claim result.spokes == spokes, result.falloff == falloff
 
+  groups = List.filled_by(spokes.size.ceil_div(group_panels), i => Extent.of_group(spokes, i))
   Mesh { spokes, falloff, groups }
+}
+
+spec fn Extent.spans(self, spoke: Spoke) -> Bool {
+  @top <= spoke.inner.y <= @bottom and @top <= spoke.outer.y <= @bottom
+}
+
+fn Extent.of_group(spokes: [Spoke], i: Size) -> Extent {
+  require i * group_panels < spokes.size
+
+  claim every at, spoke in spokes {
+    if at / group_panels == i {
+      result.spans(spoke) and result.spans(spoke_after(spokes, at))
+    }
+  }
+
+  end = min((i + 1) * group_panels, spokes.size)
+  var group = Extent.of(spokes[end % spokes.size])
+  for spoke in spokes[i * group_panels..end] { group = group.including(spoke) }
+  group
 }
 
 fn Extent.of(spoke: Spoke) -> Extent {
@@ -69,16 +95,62 @@ pub fn Mesh.of(pose: Pose) -> Mesh {
   Mesh(spokes, pose.falloff)
 }
 
-pub fn Mesh.meets(self, band: Band) -> Bool { @groups.any(group => group.meets(band)) }
+// Whether all four corners of a panel are above the band, or all are below it.
+pub spec fn Mesh.panel_misses(self, at: Int, band: Band) -> Bool {
+  opaque
 
-// Calls `visit` with the two spokes of each panel that reaches into the band.
-pub inline fn Mesh.each_panel(self, band: Band, visit: fn(Spoke, Spoke)) {
-  for i, group in @groups {
-    if not group.meets(band) { continue }
-    for at in i * group_panels..min((i + 1) * group_panels, @spokes.size) {
-      (from, to) = (@spokes[at], @spokes[if at + 1 == @spokes.size { 0 } else { at + 1 }])
-      if Extent.of(from).including(to).meets(band) { visit(from, to) }
+  require 0 <= at < @spokes.size
+
+  (from, to) = (@spokes[at], spoke_after(@spokes, at))
+  top = min(min(from.inner.y, from.outer.y), min(to.inner.y, to.outer.y))
+  bottom = max(max(from.inner.y, from.outer.y), max(to.inner.y, to.outer.y))
+  bottom < band.top * units_per_pixel or top >= band.bottom * units_per_pixel
+}
+
+pub fn Mesh.meets(self, band: Band) -> Bool {
+  claim result or every at in 0..@spokes.size { @panel_misses(at, band) }
+
+  @groups.any(group => group.meets(band))
+}
+
+// The two spokes of each panel that reaches into a band. The first `done` panels are dealt with.
+pub type Panels { pub readonly shape: read Mesh, pub readonly band: Band, pub readonly done: Size }
+
+pub inline fn Mesh.panels(self, band: Band) -> Panels { Panels { shape: self, band, done: 0 } }
+
+pub Panels is Iterator {
+  inline fn next(edit self) -> (Spoke, Spoke)? {
+    claim @shape == old @shape, @band == old @band
+    claim if result is some((from, to)) {
+      old @done < @done <= @shape.spokes.size
+        and from == @shape.spokes[@done - 1]
+        and to == spoke_after(@shape.spokes, @done - 1)
+        and every at in old @done..@done - 1 { @shape.panel_misses(at, @band) }
+    } else {
+      @done == old @done
+        and every at in @done..@shape.spokes.size { @shape.panel_misses(at, @band) }
     }
+
+    spokes = @shape.spokes
+    var at = @done
+    while at < spokes.size {
+      invariant at >= @done, self == old self
+      invariant every skipped in @done..min(at, spokes.size) { @shape.panel_misses(skipped, @band) }
+
+      if not @shape.groups[at / group_panels].meets(@band) {
+        at = (at / group_panels + 1) * group_panels
+        continue
+      }
+
+      (from, to) = (spokes[at], spokes[if at + 1 == spokes.size { 0 } else { at + 1 }])
+      at += 1
+      if Extent.of(from).including(to).meets(@band) {
+        @done = at
+        return (from, to)
+      }
+    }
+
+    none
   }
 }
 

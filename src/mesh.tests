@@ -9,20 +9,16 @@ fn spokes_of(controls: [Spoke]) -> List<Spoke> {
 test "the pieces of a circle stay close to it" {
   radius = each(1.0, 10.0, 100.0)
   ring = Mesh.of(Pose { outline: disc(0.0, 100.0, radius), falloff: :linear })
-  ring.each_panel(picture, (from, to) => {
+  for (from, to) in ring.panels(picture) {
     middle = length(from.inner.x + to.inner.x, from.inner.y + to.inner.y - 200 * 256) / 512.0
     expect middle.is_near(radius, 1.0 / 32.0 + 0.0002 * radius)
-  })
+  }
 }
 
 test "a band gets each panel whose core or feather reaches it" {
   ring = Mesh.of(Pose { outline: disc(0.0, 15.0, 10.0, feather: 3.0), falloff: :linear })
   row = each(0..30)
-  var visited = List<(Spoke, Spoke)>()
-  ring.each_panel(
-    Band { width: 1, top: u16(row), bottom: u16(row + 1) },
-    (from, to) => visited.push((from, to)),
-  )
+  visited = ring.panels(Band { width: 1, top: u16(row), bottom: u16(row + 1) }).list()
   panels =
     List.filled_by(ring.spokes.size, i => (ring.spokes[i], ring.spokes[(i + 1) % ring.spokes.size]))
   expect visited == panels.filter(((from, to)) => {
@@ -33,11 +29,11 @@ test "a band gets each panel whose core or feather reaches it" {
 
 test "neighboring spokes differ by at most a pixel, and some rounding" {
   ring = Mesh.of(Pose { outline: disc(0.0, 100.0, 5.0, feather: 80.0), falloff: :linear })
-  ring.each_panel(picture, (from, to) => {
+  for (from, to) in ring.panels(picture) {
     x = (to.outer.x - to.inner.x) - (from.outer.x - from.inner.x)
     y = (to.outer.y - to.inner.y) - (from.outer.y - from.inner.y)
     expect length(x, y) <= 256.0 + 3.0
-  })
+  }
 }
 
 test "an outline that's drawn backward has the same spokes" (controls: [Spoke; 6]) {
