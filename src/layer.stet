@@ -21,8 +21,49 @@ pub fn sample_y(k: Int) -> Int { k * sample_spacing + sample_spacing / 2 }
 // Some whole rows of the picture, from `top` up to but not including `bottom`.
 pub data Band { width: u16, top: u16, bottom: u16 } where top <= bottom
 
+// Sample `k` of one of the picture's pixels.
+pub spec data Sample { column: Int, row: Int, k: Int }
+
+pub spec fn Sample.x(self) -> Int {
+  opaque
+
+  claim 8 <= result - @column * units_per_pixel <= 248
+
+  @column * units_per_pixel + sample_x(@k.clamp(0, samples_per_pixel - 1))
+}
+
+pub spec fn Sample.y(self) -> Int {
+  @row * units_per_pixel + @k * sample_spacing + sample_spacing / 2
+}
+
+pub spec fn Band.has(self, sample: Sample) -> Bool {
+  0 <= sample.column < @width and @top <= sample.row < @bottom and 0 <= sample.k < samples_per_pixel
+}
+
 // Each row has one spare pixel at its end, which stands for everything to the right of the picture.
-pub fn Band.pixel(self, column: Int, row: Int) -> Size { (row - @top) * (Int(@width) + 1) + column }
+pub spec fn Band.row_start(self, row: Int) -> Int {
+  opaque
+
+  claim (result >= 0) == (row >= @top), (result == 0) == (row == @top)
+
+  (row - @top) * (@width + 1)
+}
+
+pub proof fn rows_are_apart(band: Band, row: Int, later: Int) {
+  about band.row_start(row), band.row_start(later)
+
+  claim if row < later { band.row_start(row) + band.width < band.row_start(later) }
+  claim if row + 1 == later {
+    band.row_start(row) + band.width + 1 == band.row_start(later)
+  }
+}
+
+pub fn Band.pixel(self, column: Int, row: Int) -> Size {
+  claim result == @row_start(row) + column
+
+  (row - @top) * (Int(@width) + 1) + column
+}
+
 pub fn Band.size(self) -> Size { @pixel(0, @bottom) }
 
 // A pixel that's in `solid` is opaque whatever its samples say. One that's in neither set is clear.
@@ -44,6 +85,10 @@ pub spec fn Layer.at(self, pixel: Int, k: Int) -> Int {
   if not (0 <= k < samples_per_pixel) { return 0 }
   if @solid.holds(pixel) { return opaque }
   if 0 <= pixel < @samples.size { @samples[pixel][k] } else { 0 }
+}
+
+pub spec fn Layer.shows(self, band: Band, sample: Sample) -> Int {
+  @at(band.row_start(sample.row) + sample.column, sample.k)
 }
 
 pub spec fn Layer.total(self, pixel: Int) -> Int {

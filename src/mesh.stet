@@ -15,6 +15,7 @@ pub type Mesh {
   pub readonly falloff: Falloff,
   groups: List<Extent>,
 }
+  claim @spokes.size <= i32.max_value()
   claim @groups.size == @spokes.size.ceil_div(group_panels)
   claim every at, spoke in @spokes {
     @groups[at / group_panels].spans(spoke)
@@ -37,6 +38,8 @@ pub data Corner { at: Point, level: Int where 0 <= it <= inner_level }
 pub type Triangle = [Corner; 3]
 
 pub fn Mesh.new(take spokes: List<Spoke>, falloff: Falloff) -> Mesh {
+  require spokes.size <= i32.max_value()  // That's 64 GB of them. It lets a winding fit an i32.
+
   claim result.spokes == spokes, result.falloff == falloff
 
   groups = List.filled_by(spokes.size.ceil_div(group_panels), i => Extent.of_group(spokes, i))

@@ -34,6 +34,10 @@ pub fn each_row<E>(exposed: Exposure, width: u16, height: u16, add_row: fn([u16]
 
 // The cores come first, so that no time goes into shading a feather that one of them hides.
 fn draw(meshes: [Mesh], band: Band, edit filler: Filler, edit onto: Layer) {
+  proved require filler.is_blank()
+
+  claim filler.is_blank()
+
   for shape in meshes {
     if shape.meets(band) { filler.fill(shape, band, edit onto) }
   }

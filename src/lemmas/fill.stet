@@ -1,0 +1,217 @@
+// Why a running sum of the steps gives each sample's winding.
+part of fill
+
+spec fn step_at(steps: [Windings], pixel: Int, k: Int) -> Int {
+  if 0 <= pixel < steps.size and 0 <= k < samples_per_pixel { steps[pixel][k] } else { 0 }
+}
+
+spec fn sum_before(steps: [Windings], end: Int, k: Int) -> Int {
+  if end <= 0 { 0 } else { sum_before(steps, end - 1, k) + step_at(steps, end - 1, k) }
+}
+
+spec fn Filler.is_marked(self) -> Bool {
+  every pixel: Int {
+    every k in 0..samples_per_pixel { step_at(@steps, pixel, k) == 0 or @crossed.holds(pixel) }
+  }
+}
+
+spec fn Filler.is_within(self, band: Band) -> Bool {
+  opaque
+  @is_marked() and every pixel: Int {
+    pixel < band.row_start(band.bottom) or not @crossed.holds(pixel)
+  }
+}
+
+// Unlike `Band.has`, this takes in each row's spare pixel.
+spec fn is_in_row(band: Band, sample: Sample) -> Bool {
+  0 <= sample.column <= band.width
+    and band.top <= sample.row < band.bottom
+    and 0 <= sample.k < samples_per_pixel
+}
+
+// The sum of a scanline's steps, up to and including a sample's.
+spec fn Filler.sum_to(self, band: Band, sample: Sample) -> Int {
+  opaque
+  start = band.row_start(sample.row)
+  sum_before(@steps, start + sample.column + 1, sample.k) - sum_before(@steps, start, sample.k)
+}
+
+spec fn is_at_or_after(upper: Point, lower: Point, sample: Sample) -> Bool {
+  area(upper, lower, sample.x(), sample.y()) <= 0
+}
+
+// Every edge passes to the left of a spare pixel, so its sum only depends on where a path ends.
+spec fn descent(from: Point, to: Point, sample: Sample) -> Int {
+  Int(to.y > sample.y()) - Int(from.y > sample.y())
+}
+
+spec fn Filler.adds_edge(self, earlier: Filler, from: Point, to: Point, band: Band) -> Bool {
+  every sample: Sample {
+    if is_in_row(band, sample) {
+      @sum_to(band, sample) - earlier.sum_to(band, sample)
+        == if sample.column < band.width {
+          crossing(from, to, sample)
+        } else {
+          descent(from, to, sample)
+        }
+    }
+  }
+}
+
+spec fn expected_sum(shape: Mesh, band: Band, edges: Int, sample: Sample) -> Int {
+  require 0 <= edges <= shape.spokes.size
+
+  if sample.column < band.width or edges == 0 { return winding(shape, edges, sample) }
+  descent(shape.spokes[0].inner, spoke_after(shape.spokes, edges - 1).inner, sample)
+}
+
+spec fn Filler.has_traced(self, shape: Mesh, band: Band, edges: Int) -> Bool {
+  opaque
+  0 <= edges <= shape.spokes.size and every sample: Sample {
+    if is_in_row(band, sample) {
+      @sum_to(band, sample) == expected_sum(shape, band, edges, sample)
+    }
+  }
+}
+
+proof fn sums_follow_a_step(earlier: [Windings], steps: [Windings], at: Int, lane: Int, step: Int) {
+  require at >= 0
+  require every pixel in 0..max(steps.size, earlier.size) {
+    every k in 0..samples_per_pixel {
+      step_at(steps, pixel, k)
+        == step_at(earlier, pixel, k) + if pixel == at and k == lane { step } else { 0 }
+    }
+  }
+
+  require at < steps.size
+
+  claim every end: Int {
+    every k in 0..samples_per_pixel {
+      sum_before(steps, end, k)
+        == sum_before(earlier, end, k) + if at < end and k == lane { step } else { 0 }
+    }
+  }
+}
+
+proof fn uncrossed_run_is_even(filler: Filler, start: Int, end: Int) {
+  require filler.is_marked(), every pixel in start..end { not filler.crossed.holds(pixel) }
+
+  claim every pixel: Int {
+    every k in 0..samples_per_pixel {
+      if start <= pixel and (pixel <= end or end >= filler.steps.size) {
+        sum_before(filler.steps, pixel, k) == sum_before(filler.steps, start, k)
+      }
+    }
+  } by {
+    blank_steps_add_nothing(filler.steps, start, pixel, k)
+  }
+}
+
+proof fn blank_steps_add_nothing(steps: [Windings], start: Int, end: Int, k: Int) {
+  require start <= end, every pixel in start..end { step_at(steps, pixel, k) == 0 }
+
+  claim sum_before(steps, end, k) == sum_before(steps, start, k)
+}
+
+proof fn nothing_is_traced(filler: Filler, shape: Mesh, band: Band) {
+  require filler.is_blank()
+
+  claim filler.is_within(band), filler.has_traced(shape, band, 0)
+
+  uncrossed_run_is_even(filler, 0, filler.steps.size)
+}
+
+proof fn one_more_edge(earlier: Filler, filler: Filler, shape: Mesh, band: Band, at: Int) {
+  require 0 <= at < shape.spokes.size, earlier.has_traced(shape, band, at)
+  require filler.adds_edge(
+    earlier,
+    shape.spokes[at].inner,
+    spoke_after(shape.spokes, at).inner,
+    band,
+  )
+
+  claim filler.has_traced(shape, band, at + 1)
+}
+
+proof fn missed_edges_add_nothing(filler: Filler, shape: Mesh, band: Band, start: Int, end: Int) {
+  require 0 <= start <= end <= shape.spokes.size, filler.has_traced(shape, band, start)
+  require every at in start..end { shape.panel_misses(at, band) }
+  decreases end
+
+  claim filler.has_traced(shape, band, end)
+
+  if start < end {
+    missed_edges_add_nothing(filler, shape, band, start, end - 1)
+    prove shape.panel_misses(end - 1, band)
+    one_more_edge(filler, filler, shape, band, end - 1)
+  }
+}
+
+spec fn is_closed(steps: [Windings]) -> Bool {
+  every k in 0..samples_per_pixel { sum_before(steps, steps.size, k) == 0 }
+}
+
+spec fn wrapped(sum: Int) -> Int { (sum + (1 << 31)).floor_mod(1 << 32) - (1 << 31) }
+
+spec fn is_wound(steps: [Windings], pixel: Int, k: Int) -> Bool {
+  wrapped(sum_before(steps, pixel + 1, k)) != 0
+}
+
+proof fn rows_start_unwound(filler: Filler, shape: Mesh, band: Band, row: Int, k: Int) {
+  require filler.has_traced(shape, band, shape.spokes.size)
+  require band.top <= row <= band.bottom, 0 <= k < samples_per_pixel
+  decreases row
+
+  claim sum_before(filler.steps, band.row_start(row), k) == 0
+
+  if row > band.top {
+    rows_start_unwound(filler, shape, band, row - 1, k)
+    layer.rows_are_apart(band, row - 1, row)
+    prove filler.sum_to(band, Sample { column: band.width, row: row - 1, k }) == 0
+  }
+}
+
+proof fn steps_add_up_to_windings(filler: Filler, shape: Mesh, band: Band) {
+  require filler.is_within(band), filler.has_traced(shape, band, shape.spokes.size)
+
+  claim filler.is_marked(), is_closed(filler.steps)
+  claim every sample: Sample {
+    if band.has(sample) {
+      is_wound(filler.steps, band.row_start(sample.row) + sample.column, sample.k)
+        == is_in_core(shape, sample)
+    }
+  } by {
+    rows_start_unwound(filler, shape, band, sample.row, sample.k)
+    prove filler.sum_to(band, sample) == winding(shape, shape.spokes.size, sample)
+  }
+
+  end = band.row_start(band.bottom)
+  prove every k in 0..samples_per_pixel { sum_before(filler.steps, filler.steps.size, k) == 0 } by {
+    rows_start_unwound(filler, shape, band, band.bottom, k)
+    blank_steps_add_nothing(
+      filler.steps,
+      min(end, filler.steps.size),
+      max(end, filler.steps.size),
+      k,
+    )
+  }
+}
+
+// Whether the steps before `end` have been added to `windings`, and wiped.
+spec fn is_summed_to(end: Int, windings: Windings, steps: [Windings], earlier: [Windings]) -> Bool {
+  (every k in 0..samples_per_pixel { windings[k] == wrapped(sum_before(earlier, end, k)) })
+    and every pixel: Int {
+      every k in 0..samples_per_pixel {
+        step_at(steps, pixel, k) == if pixel < end { 0 } else { step_at(earlier, pixel, k) }
+      }
+    }
+}
+
+spec fn is_filled_to(end: Int, onto: Layer, earlier: Layer, steps: [Windings]) -> Bool {
+  every pixel: Int {
+    every k in 0..samples_per_pixel {
+      onto.at(pixel, k)
+        == if pixel < end and is_wound(steps, pixel, k) { opaque } else { earlier.at(pixel, k) }
+    }
+  }
+}
