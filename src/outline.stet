@@ -7,7 +7,7 @@ pub const units_per_pixel = 256
 // How far a point may be from the picture's top left corner, along either axis. It keeps the
 // product of two distances exact, in an Int and in an F64.
 pub const max_pixels = 100_000
-const max_units = max_pixels * units_per_pixel
+pub const max_units = max_pixels * units_per_pixel
 
 pub type Coordinate = Int where -max_units <= it <= max_units
 

@@ -1,8 +1,9 @@
 // What a mask has to show, a sample at a time. None of this runs. The renderer's claims are stated
 // in these terms, which know nothing of bands, layers or the film.
-import ./layer { Sample }
-import ./mesh { Mesh, spoke_after }
+import ./layer { Sample, opaque }
+import ./mesh { Mesh, Triangle, inner_level, spoke_after }
 import ./outline { Point }
+import ./shapes { Falloff }
 
 // Twice the area of the triangle that an edge makes with a point. Its sign tells the side.
 pub spec fn area(from: Point, to: Point, x: Int, y: Int) -> Int {
@@ -34,4 +35,59 @@ pub spec fn winding(shape: Mesh, edges: Int, sample: Sample) -> Int {
 
 pub spec fn is_in_core(shape: Mesh, sample: Sample) -> Bool {
   winding(shape, shape.spokes.size, sample) != 0
+}
+
+// Whether a sample is inside a triangle that has some area, or on its edge.
+pub spec fn covers(triangle: Triangle, sample: Sample) -> Bool {
+  opaque
+  (a, b, c, x, y) = (triangle[0].at, triangle[1].at, triangle[2].at, sample.x(), sample.y())
+  (u, v, w) = (area(b, c, x, y), area(c, a, x, y), area(a, b, x, y))
+  u + v + w != 0 and ((u >= 0 and v >= 0 and w >= 0) or (u <= 0 and v <= 0 and w <= 0))
+}
+
+// One layer of a feather. Each corner's level is weighted by the area that lies across from it.
+pub spec fn layer_opacity(triangle: Triangle, falloff: Falloff, sample: Sample) -> Int {
+  opaque
+
+  claim 0 <= result <= opaque
+  claim result == 0 or covers(triangle, sample)
+
+  if not covers(triangle, sample) { return 0 }
+  (a, b, c, x, y) = (triangle[0], triangle[1], triangle[2], sample.x(), sample.y())
+  (u, v, w) = (area(b.at, c.at, x, y), area(c.at, a.at, x, y), area(a.at, b.at, x, y))
+  ramp_opacity(
+    (u * a.level + v * b.level + w * c.level).abs(),
+    (u + v + w).abs() * inner_level,
+    falloff,
+  )
+}
+
+// The opacity at `part / whole` of the way from the outer curve to the inner one, as F32 gives it.
+pub spec fn ramp_opacity(part: Int, whole: Int, falloff: Falloff) -> Int {
+  opaque
+
+  claim 0 <= result <= opaque
+
+  if not (0 <= part <= whole <= 1 << 53) { return 0 }
+  t = F32(F64(part)) * (1.0 / F32(whole))
+  shaped = if falloff is :smooth { t * t * (3.0 - 2.0 * t) } else { t }
+  (shaped * 65_535.0 + 0.5).to_int_clamped(0, 65_535)
+}
+
+// That's within 0.7 of a level of the straight ramp or the S-curve.
+pub proof fn ramp_follows_its_curve(part: Int, whole: Int, falloff: Falloff) {
+  require 0 <= part <= whole, 1 <= whole <= 1 << 53
+
+  spec t = F64(part) / F64(whole)
+  spec exact = if falloff is :smooth { 3.0 * t * t - 2.0 * t * t * t } else { t }
+
+  claim (F64(ramp_opacity(part, whole, falloff)) - 65_535.0 * exact).abs() <= 0.7
+
+  ramp = F32(F64(part)) * (1.0 / F32(whole))
+  prove 0.0 <= t <= 1.0 and (F64(ramp) - t).abs() <= 3e-7 and 0.0 <= ramp <= 1.001
+  if falloff is :smooth {
+    prove (F64(ramp * ramp * (3.0 - 2.0 * ramp)) - exact).abs() <= 2.5e-6
+    prove (1.0 - t) * (1.0 - t) * (1.0 + 2.0 * t) >= 0.0
+    prove -1e-7 <= exact <= 1.0000001
+  }
 }
