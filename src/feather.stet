@@ -7,8 +7,8 @@ import ./layer {
   Band, Layer, Sample, Samples, opaque, sample_spacing, sample_x, sample_y, samples_per_pixel,
 }
 import ./mesh { Mesh, Triangle, inner_level }
-import ./outline { Point, max_units, units_per_pixel }
-import ./picture { covers, layer_opacity, ramp_opacity }
+import ./outline { Point, Spoke, max_units, units_per_pixel }
+import ./picture { covers, feather_opacity, layer_opacity, panel_opacity, ramp_opacity }
 import ./shapes { Falloff }
 
 const half_pixel = units_per_pixel / 2
@@ -26,12 +26,46 @@ fn offsets(position: fn(Int) -> Int) -> [i8; samples_per_pixel] {
 }
 
 pub fn shade(shape: Mesh, band: Band, edit onto: Layer) {
-  for (from, to) in shape.panels(band) {
-    if from.inner == from.outer and to.inner == to.outer { continue }
-    for triangle in mesh.triangles(from, to) {
-      shade_triangle(triangle, shape.falloff, band, edit onto)
+  // However a feather folds, each sample only rises to its strongest layer.
+  claim every sample: Sample {
+    if band.has(sample) {
+      onto.shows(band, sample)
+        == max((old onto).shows(band, sample), feather_opacity(shape, shape.spokes.size, sample))
     }
   }
+
+  var panels = shape.panels(band)
+  spec var done = 0
+  while panels.next() is some((from, to)) {
+    invariant panels.shape == shape,
+      panels.band == band,
+      done == panels.done,
+      done <= shape.spokes.size
+    invariant every sample: Sample {
+      if band.has(sample) {
+        onto.shows(band, sample)
+          == max((old onto).shows(band, sample), feather_opacity(shape, done, sample))
+      }
+    }
+
+    proof picture.missed_panels_add_nothing(shape, band, done, panels.done - 1)
+    shade_panel(from, to, shape.falloff, band, edit onto)
+    spec done = panels.done
+  }
+
+  proof picture.missed_panels_add_nothing(shape, band, done, shape.spokes.size)
+}
+
+inline fn shade_panel(from: Spoke, to: Spoke, falloff: Falloff, band: Band, edit onto: Layer) {
+  claim every sample: Sample {
+    if band.has(sample) {
+      onto.shows(band, sample)
+        == max((old onto).shows(band, sample), panel_opacity(from, to, falloff, sample))
+    }
+  }
+
+  if from.inner == from.outer and to.inner == to.outer { return }
+  for triangle in mesh.triangles(from, to) { shade_triangle(triangle, falloff, band, edit onto) }
 }
 
 // The range of a Coordinate gives these, and they keep the loops below free of overflow checks.
@@ -229,7 +263,7 @@ simd fn shade_triangle(triangle: Triangle, falloff: Falloff, band: Band, edit on
       area != 0 and top <= sample.row < bottom and left <= sample.column < right
     }
   } by {
-    covered_sample_is_in_box(triangle, sample)
+    picture.covered_sample_is_in_box(triangle, sample)
   }
 
   if area == 0 or top >= bottom or left >= right { return }

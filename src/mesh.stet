@@ -110,8 +110,12 @@ pub spec fn Mesh.panel_misses(self, at: Int, band: Band) -> Bool {
   bottom < band.top * units_per_pixel or top >= band.bottom * units_per_pixel
 }
 
+pub spec fn Mesh.misses(self, band: Band) -> Bool {
+  every at in 0..@spokes.size { @panel_misses(at, band) }
+}
+
 pub fn Mesh.meets(self, band: Band) -> Bool {
-  claim result or every at in 0..@spokes.size { @panel_misses(at, band) }
+  claim result or @misses(band)
 
   @groups.any(group => group.meets(band))
 }

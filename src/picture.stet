@@ -1,8 +1,10 @@
 // What a mask has to show, a sample at a time. None of this runs. The renderer's claims are stated
 // in these terms, which know nothing of bands, layers or the film.
-import ./layer { Sample, opaque }
+part lemmas/picture
+
+import ./layer { Band, Sample, opaque }
 import ./mesh { Mesh, Triangle, inner_level, spoke_after }
-import ./outline { Point }
+import ./outline { Point, Spoke }
 import ./shapes { Falloff }
 
 // Twice the area of the triangle that an edge makes with a point. Its sign tells the side.
@@ -90,4 +92,39 @@ pub proof fn ramp_follows_its_curve(part: Int, whole: Int, falloff: Falloff) {
     prove (1.0 - t) * (1.0 - t) * (1.0 + 2.0 * t) >= 0.0
     prove -1e-7 <= exact <= 1.0000001
   }
+}
+
+// A panel has four layers, unless it has no width.
+pub spec fn panel_opacity(from: Spoke, to: Spoke, falloff: Falloff, sample: Sample) -> Int {
+  opaque
+
+  claim 0 <= result <= opaque
+
+  if from.inner == from.outer and to.inner == to.outer { return 0 }
+  [a, b, c, d] = mesh.triangles(from, to)
+  max(
+    max(layer_opacity(a, falloff, sample), layer_opacity(b, falloff, sample)),
+    max(layer_opacity(c, falloff, sample), layer_opacity(d, falloff, sample)),
+  )
+}
+
+// The strongest layer in the first few of a feather's panels.
+pub spec fn feather_opacity(shape: Mesh, panels: Int, sample: Sample) -> Int {
+  require 0 <= panels <= shape.spokes.size
+  claim 0 <= result <= opaque
+
+  if panels == 0 { return 0 }
+  (from, to) = (shape.spokes[panels - 1], spoke_after(shape.spokes, panels - 1))
+  max(feather_opacity(shape, panels - 1, sample), panel_opacity(from, to, shape.falloff, sample))
+}
+
+pub spec fn shape_opacity(shape: Mesh, sample: Sample) -> Int {
+  if is_in_core(shape, sample) { opaque } else { feather_opacity(shape, shape.spokes.size, sample) }
+}
+
+pub spec fn strongest_of(shapes: [Mesh], sample: Sample) -> Int {
+  claim 0 <= result <= opaque
+
+  last = shapes.last() else return 0
+  max(strongest_of(shapes[..shapes.size - 1], sample), shape_opacity(last, sample))
 }

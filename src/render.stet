@@ -3,8 +3,9 @@ import ./exposure { Exposure }
 import ./feather
 import ./fill { Filler }
 import ./film { Film }
-import ./layer { Band, Layer }
+import ./layer { Band, Layer, Sample, opaque }
 import ./mesh { Mesh }
+import ./picture { feather_opacity, is_in_core, strongest_of }
 
 const band_rows = 16
 
@@ -34,13 +35,37 @@ pub fn each_row<E>(exposed: Exposure, width: u16, height: u16, add_row: fn([u16]
 
 // The cores come first, so that no time goes into shading a feather that one of them hides.
 fn draw(meshes: [Mesh], band: Band, edit filler: Filler, edit onto: Layer) {
-  proved require filler.is_blank()
+  proved require filler.is_blank(), onto.is_clear()
 
   claim filler.is_blank()
+  claim every sample: Sample {
+    if band.has(sample) { onto.shows(band, sample) == strongest_of(meshes, sample) }
+  } by {
+    picture.strongest_is_one_of_them(meshes, sample)
+  }
 
-  for shape in meshes {
+  for at, shape in meshes {
+    invariant filler.is_blank()
+    invariant every sample: Sample {
+      if band.has(sample) {
+        onto.shows(band, sample)
+          == if any i in 0..at { is_in_core(meshes[i], sample) } { opaque } else { 0 }
+      }
+    }
+
+    proof if shape.misses(band) { picture.missed_shape_is_clear(shape, band) }
     if shape.meets(band) { filler.fill(shape, band, edit onto) }
   }
 
-  for shape in meshes { feather.shade(shape, band, edit onto) }
+  spec cores = onto
+  for at, shape in meshes {
+    invariant every sample: Sample {
+      if band.has(sample) {
+        onto.shows(band, sample)
+          == max(cores.shows(band, sample), strongest_of(meshes[..at], sample))
+      }
+    }
+
+    feather.shade(shape, band, edit onto)
+  }
 }

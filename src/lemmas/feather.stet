@@ -148,30 +148,6 @@ proof fn areas_are_weights(triangle: Triangle, b: mesh.Corner, c: mesh.Corner, s
   }
 }
 
-proof fn mix_stays_between(u: Int, v: Int, w: Int, a: Int, b: Int, c: Int, mix: Int) {
-  require u + v + w != 0, (u >= 0 and v >= 0 and w >= 0) or (u <= 0 and v <= 0 and w <= 0)
-  require u * (a - mix) + v * (b - mix) + w * (c - mix) == 0
-
-  claim min(a, min(b, c)) <= mix <= max(a, max(b, c))
-}
-
-proof fn covered_sample_is_in_box(triangle: Triangle, sample: Sample) {
-  require covers(triangle, sample)
-
-  spec a = triangle[0].at
-  spec b = triangle[1].at
-  spec c = triangle[2].at
-
-  claim area_of(triangle) != 0
-  claim min(a.x, min(b.x, c.x)) <= sample.x() <= max(a.x, max(b.x, c.x))
-  claim min(a.y, min(b.y, c.y)) <= sample.y() <= max(a.y, max(b.y, c.y))
-
-  (x, y) = (sample.x(), sample.y())
-  (u, v, w) = (picture.area(b, c, x, y), picture.area(c, a, x, y), picture.area(a, b, x, y))
-  mix_stays_between(u, v, w, a.x, b.x, c.x, x)
-  mix_stays_between(u, v, w, a.y, b.y, c.y, y)
-}
-
 spec fn Shader.is_ready(self) -> Bool {
   @edges[0].is_edge()
     and @edges[1].is_edge()

@@ -1,0 +1,78 @@
+// Facts of geometry about the picture.
+part of picture
+
+proof fn mix_stays_between(u: Int, v: Int, w: Int, a: Int, b: Int, c: Int, mix: Int) {
+  require u + v + w != 0, (u >= 0 and v >= 0 and w >= 0) or (u <= 0 and v <= 0 and w <= 0)
+  require u * (a - mix) + v * (b - mix) + w * (c - mix) == 0
+
+  claim min(a, min(b, c)) <= mix <= max(a, max(b, c))
+}
+
+pub proof fn covered_sample_is_in_box(triangle: Triangle, sample: Sample) {
+  require covers(triangle, sample)
+
+  spec a = triangle[0].at
+  spec b = triangle[1].at
+  spec c = triangle[2].at
+
+  claim area(a, b, c.x, c.y) != 0
+  claim min(a.x, min(b.x, c.x)) <= sample.x() <= max(a.x, max(b.x, c.x))
+  claim min(a.y, min(b.y, c.y)) <= sample.y() <= max(a.y, max(b.y, c.y))
+
+  (x, y) = (sample.x(), sample.y())
+  (u, v, w) = (area(b, c, x, y), area(c, a, x, y), area(a, b, x, y))
+  mix_stays_between(u, v, w, a.x, b.x, c.x, x)
+  mix_stays_between(u, v, w, a.y, b.y, c.y, y)
+}
+
+proof fn missed_panel_is_clear(shape: Mesh, band: Band, at: Int, sample: Sample) {
+  require 0 <= at < shape.spokes.size, shape.panel_misses(at, band), band.has(sample)
+
+  spec from = shape.spokes[at]
+  spec to = spoke_after(shape.spokes, at)
+
+  claim panel_opacity(from, to, shape.falloff, sample) == 0,
+    crossing(from.inner, to.inner, sample) == 0
+
+  prove every triangle in mesh.triangles(from, to) { not covers(triangle, sample) } by {
+    covered_sample_is_in_box(triangle, sample)
+  }
+}
+
+pub proof fn missed_panels_add_nothing(shape: Mesh, band: Band, start: Int, end: Int) {
+  require 0 <= start <= end <= shape.spokes.size
+  require every at in start..end { shape.panel_misses(at, band) }
+  decreases end
+
+  claim every sample: Sample {
+    if band.has(sample) {
+      feather_opacity(shape, end, sample) == feather_opacity(shape, start, sample)
+        and winding(shape, end, sample) == winding(shape, start, sample)
+    }
+  } by {
+    if start < end { missed_panel_is_clear(shape, band, end - 1, sample) }
+  }
+
+  if start < end { missed_panels_add_nothing(shape, band, start, end - 1) }
+}
+
+pub proof fn missed_shape_is_clear(shape: Mesh, band: Band) {
+  require shape.misses(band)
+
+  claim every sample: Sample {
+    if band.has(sample) {
+      not is_in_core(shape, sample) and shape_opacity(shape, sample) == 0
+    }
+  }
+
+  missed_panels_add_nothing(shape, band, 0, shape.spokes.size)
+}
+
+pub proof fn strongest_is_one_of_them(shapes: [Mesh], sample: Sample) {
+  spec strongest = strongest_of(shapes, sample)
+
+  claim every shape in shapes { shape_opacity(shape, sample) <= strongest }
+  claim strongest == 0 or any shape in shapes { shape_opacity(shape, sample) == strongest }
+
+  if shapes.size > 0 { strongest_is_one_of_them(shapes[..shapes.size - 1], sample) }
+}
