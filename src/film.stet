@@ -4,6 +4,7 @@ part lemmas/film
 
 import ./exposure { Instants }
 import ./layer { Layer, Samples, opaque, samples_per_pixel }
+import ./picture { mean }
 import ./pixel_set { PixelSet }
 
 const opaque_pixel = Int(opaque) * samples_per_pixel
@@ -36,12 +37,6 @@ pub spec fn Film.is_blank(self) -> Bool { @marked.is_empty() }
 pub spec fn combined_total(instant: Layer, backdrop: Layer, pixel: Int) -> Int {
   opaque
   range_list(0, samples_per_pixel).sum(k => max(instant.at(pixel, k), backdrop.at(pixel, k)))
-}
-
-// The mean of a pixel's samples over some instants, rounded to the nearest level, or up in a tie.
-pub spec fn mean(total: Int, instants: Instants) -> Int {
-  opaque
-  (total + 8 * instants).floor_div(16 * instants)
 }
 
 // What a pixel develops to.

@@ -6,6 +6,8 @@ import cores
 import io
 import system
 import ./exposure { Exposure, Instants, Shutter }
+import ./mesh { Meshes }
+import ./picture
 import ./png
 import ./render
 import ./shapes { Frame }
@@ -41,6 +43,12 @@ fn frames_to_render(shot: Shot, options: Options) -> List<Frame> {
 fn file_name(frame: Frame) -> Text { "matte.{frame.zero_pad(4)}.png" }
 
 fn encode_mask(exposed: Exposure, width: u16, height: u16) -> List<u8> {
+  // The encoder gets each row of the picture once, from the top.
+  claim png.Encoder.add_row.calls.size == height
+  claim before png.Encoder.add_row(_, levels) {
+    picture.is_row_of(Meshes.of(exposed), width, png.Encoder.add_row.calls.size, levels)
+  }
+
   var encoder = png.Encoder(width)
   render.each_row(exposed, width, height, row => encoder.add_row(row))
   encoder.finish()

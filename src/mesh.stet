@@ -1,6 +1,6 @@
 // Turns a pose's curves into straight pieces: a polygon for the core, and triangles for the
 // feather.
-import ./exposure { Pose }
+import ./exposure { Exposure, Pose, most_instants }
 import ./layer { Band }
 import ./outline { Coordinate, Point, Spoke, units_per_pixel }
 import ./shapes { Falloff }
@@ -96,6 +96,28 @@ pub fn Mesh.of(pose: Pose) -> Mesh {
   }
 
   Mesh(spokes, pose.falloff)
+}
+
+// An exposure whose curves have been cut into straight pieces.
+pub data Meshes { backdrop: List<Mesh>, instants: List<List<Mesh>> }
+  where 1 <= instants.size <= most_instants
+
+pub fn Meshes.of(exposed: Exposure) -> Meshes {
+  claim result.backdrop == meshes_of(exposed.backdrop)
+  claim result.instants.size == exposed.instants.size
+  claim every i, meshes in result.instants { meshes == meshes_of(exposed.instants[i]) }
+
+  Meshes {
+    backdrop: meshes_of(exposed.backdrop),
+    instants: exposed.instants.map(poses => meshes_of(poses)),
+  }
+}
+
+fn meshes_of(poses: [Pose]) -> List<Mesh> {
+  claim result.size == poses.size
+  claim every i, pose in poses { result[i] == Mesh.of(pose) }
+
+  poses.map(pose => Mesh.of(pose))
 }
 
 // Whether all four corners of a panel are above the band, or all are below it.

@@ -2,8 +2,9 @@
 // in these terms, which know nothing of bands, layers or the film.
 part lemmas/picture
 
-import ./layer { Band, Sample, opaque }
-import ./mesh { Mesh, Triangle, inner_level, spoke_after }
+import ./exposure { Instants }
+import ./layer { Band, Sample, opaque, samples_per_pixel }
+import ./mesh { Mesh, Meshes, Triangle, inner_level, spoke_after }
 import ./outline { Point, Spoke }
 import ./shapes { Falloff }
 
@@ -127,4 +128,38 @@ pub spec fn strongest_of(shapes: [Mesh], sample: Sample) -> Int {
 
   last = shapes.last() else return 0
   max(strongest_of(shapes[..shapes.size - 1], sample), shape_opacity(last, sample))
+}
+
+// The sum of a pixel's samples at one instant.
+pub spec fn instant_total(moving: [Mesh], backdrop: [Mesh], column: Int, row: Int) -> Int {
+  opaque
+  range_list(0, samples_per_pixel).sum(k => {
+    sample = Sample { column, row, k }
+    max(strongest_of(moving, sample), strongest_of(backdrop, sample))
+  })
+}
+
+// The same, over the first few instants.
+pub spec fn total(meshes: Meshes, instants: Int, column: Int, row: Int) -> Int {
+  require 0 <= instants <= meshes.instants.size
+
+  if instants == 0 { return 0 }
+  total(meshes, instants - 1, column, row)
+    + instant_total(meshes.instants[instants - 1], meshes.backdrop, column, row)
+}
+
+// The mean of a pixel's samples over some instants, rounded to the nearest level, or up in a tie.
+pub spec fn mean(total: Int, instants: Instants) -> Int {
+  opaque
+  (total + 8 * instants).floor_div(16 * instants)
+}
+
+// A pixel's level is the mean, over its samples and the instants, of the strongest layer of any
+// shape.
+pub spec fn level(meshes: Meshes, column: Int, row: Int) -> Int {
+  mean(total(meshes, meshes.instants.size, column, row), meshes.instants.size)
+}
+
+pub spec fn is_row_of(meshes: Meshes, width: Int, row: Int, levels: [u16]) -> Bool {
+  levels.size == width and every column in 0..width { levels[column] == level(meshes, column, row) }
 }

@@ -1,36 +1,68 @@
 // Draws a frame's mask a band of rows at a time, so that the samples in use stay in the cache.
+part lemmas/render
+
 import ./exposure { Exposure }
 import ./feather
 import ./fill { Filler }
 import ./film { Film }
 import ./layer { Band, Layer, Sample, opaque }
-import ./mesh { Mesh }
-import ./picture { feather_opacity, is_in_core, strongest_of }
+import ./mesh { Mesh, Meshes }
+import ./picture { is_in_core, is_row_of, strongest_of }
 
 const band_rows = 16
 
+// What bands are drawn on. Each band leaves it blank for the next.
+type Scratch { filler: Filler, backdrop: Layer, instant: Layer, sums: Film }
+  claim @filler.is_blank(), @backdrop.is_clear(), @instant.is_clear(), @sums.is_blank()
+
 // Calls `add_row` with each row of the mask, from the top.
 pub fn each_row<E>(exposed: Exposure, width: u16, height: u16, add_row: fn([u16]) fails E) {
-  resting = exposed.backdrop.map(pose => Mesh.of(pose))
-  instants = exposed.instants.map(poses => poses.map(pose => Mesh.of(pose)))
+  meshes = Meshes.of(exposed)
   size = Band { width, top: 0, bottom: band_rows }.size()
-  var filler = Filler(size), backdrop = Layer(size), instant = Layer(size), sums = Film(size)
+  var scratch = Scratch {
+    filler: Filler(size),
+    backdrop: Layer(size),
+    instant: Layer(size),
+    sums: Film(size),
+  }
+
   var mask = List.filled(size, u16(0))
   for top in 0..Int(height) by band_rows {
     bottom = min(top + band_rows, height)
     band = Band { width, top: u16(top), bottom: u16(bottom) }
-    draw(resting, band, edit filler, edit backdrop)
-    for meshes in instants {
-      if not meshes.any(shape => shape.meets(band)) { continue }
-      draw(meshes, band, edit filler, edit instant)
-      sums.add(instant, backdrop)
-      instant.clear()
-    }
-
-    sums.develop(backdrop, instants.size, edit mask)
-    backdrop.clear()
+    scratch.render(meshes, band, edit mask)
     for row in top..bottom { add_row(mask[band.pixel(0, row)..band.pixel(width, row)]) }
   }
+}
+
+fn Scratch.render(edit self, meshes: Meshes, band: Band, edit levels: [u16]) {
+  require band.size() <= levels.size
+
+  claim has_band(levels, meshes, band)
+
+  draw(meshes.backdrop, band, edit @filler, edit @backdrop)
+  proof nothing_is_added(@sums, @backdrop, meshes, band)
+  for done, moving in meshes.instants {
+    invariant @filler.is_blank(),
+      @instant.is_clear(),
+      has_added(@sums, @backdrop, meshes, done, band)
+
+    if not moving.any(shape => shape.meets(band)) {
+      proof missed_instant_adds_nothing(@sums, @backdrop, meshes, done, band)
+      continue
+    }
+
+    draw(moving, band, edit @filler, edit @instant)
+    spec earlier = @sums
+    @sums.add(@instant, @backdrop)
+    proof one_more_instant(earlier, @sums, @instant, @backdrop, meshes, done, band)
+    @instant.clear()
+  }
+
+  spec exposed = @sums
+  @sums.develop(@backdrop, meshes.instants.size, edit levels)
+  proof film_gives_band(exposed, @backdrop, meshes, band, levels)
+  @backdrop.clear()
 }
 
 // The cores come first, so that no time goes into shading a feather that one of them hides.

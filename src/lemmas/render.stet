@@ -1,0 +1,142 @@
+// Why the film of a band's instants develops to the picture's levels.
+part of render
+
+spec data Pixel { column: Int, row: Int }
+
+spec fn Pixel.is_in(self, band: Band) -> Bool {
+  0 <= @column < band.width and band.top <= @row < band.bottom
+}
+
+spec fn Pixel.index(self, band: Band) -> Int { band.row_start(@row) + @column }
+
+spec fn has_band(levels: [u16], meshes: Meshes, band: Band) -> Bool {
+  opaque
+  every row in Int(band.top)..band.bottom {
+    start = band.row_start(row)
+    start + band.width <= levels.size
+      and is_row_of(meshes, band.width, row, levels[start..start + band.width])
+  }
+}
+
+spec fn is_drawn(drawn: Layer, shapes: [Mesh], band: Band) -> Bool {
+  every sample: Sample {
+    if band.has(sample) { drawn.shows(band, sample) == strongest_of(shapes, sample) }
+  }
+}
+
+spec fn has_added(sums: Film, backdrop: Layer, meshes: Meshes, instants: Int, band: Band) -> Bool {
+  opaque
+  0 <= instants <= meshes.instants.size and every pixel: Pixel {
+    if pixel.is_in(band) { has_total(sums, backdrop, meshes, instants, band, pixel) }
+  }
+}
+
+spec fn has_total(
+  sums: Film,
+  backdrop: Layer,
+  meshes: Meshes,
+  instants: Int,
+  band: Band,
+  pixel: Pixel,
+) -> Bool {
+  opaque
+
+  require 0 <= instants <= meshes.instants.size
+
+  instants * backdrop.total(pixel.index(band)) + sums.rise(backdrop, pixel.index(band))
+    == picture.total(meshes, instants, pixel.column, pixel.row)
+}
+
+proof fn nothing_is_added(sums: Film, backdrop: Layer, meshes: Meshes, band: Band) {
+  require sums.is_blank()
+
+  claim has_added(sums, backdrop, meshes, 0, band)
+
+  prove every pixel: Pixel { has_total(sums, backdrop, meshes, 0, band, pixel) } by {
+    film.blank_film_has_no_rise(sums, backdrop, pixel.index(band))
+  }
+}
+
+proof fn missed_instant_adds_nothing(
+  sums: Film,
+  backdrop: Layer,
+  meshes: Meshes,
+  at: Int,
+  band: Band,
+) {
+  require 0 <= at < meshes.instants.size, has_added(sums, backdrop, meshes, at, band)
+  require is_drawn(backdrop, meshes.backdrop, band)
+  require every shape in meshes.instants[at] { shape.misses(band) }
+
+  claim has_added(sums, backdrop, meshes, at + 1, band)
+
+  moving = meshes.instants[at]
+  prove every sample: Sample {
+    if band.has(sample) { strongest_of(moving, sample) == 0 }
+  } by {
+    prove every shape in moving { picture.shape_opacity(shape, sample) == 0 } by {
+      picture.missed_shape_is_clear(shape, band)
+    }
+
+    picture.strongest_is_one_of_them(moving, sample)
+  }
+
+  prove every pixel: Pixel {
+    if pixel.is_in(band) { has_total(sums, backdrop, meshes, at + 1, band, pixel) }
+  } by {
+    prove has_total(sums, backdrop, meshes, at, band, pixel)
+    prove picture.instant_total(moving, meshes.backdrop, pixel.column, pixel.row)
+      == backdrop.total(pixel.index(band))
+  }
+}
+
+proof fn one_more_instant(
+  earlier: Film,
+  sums: Film,
+  instant: Layer,
+  backdrop: Layer,
+  meshes: Meshes,
+  at: Int,
+  band: Band,
+) {
+  require 0 <= at < meshes.instants.size, has_added(earlier, backdrop, meshes, at, band)
+  require is_drawn(backdrop, meshes.backdrop, band), is_drawn(instant, meshes.instants[at], band)
+  require every pixel: Int {
+    sums.rise(backdrop, pixel) - earlier.rise(backdrop, pixel)
+      == film.combined_total(instant, backdrop, pixel) - backdrop.total(pixel)
+  }
+
+  claim has_added(sums, backdrop, meshes, at + 1, band)
+
+  prove every pixel: Pixel {
+    if pixel.is_in(band) { has_total(sums, backdrop, meshes, at + 1, band, pixel) }
+  } by {
+    prove has_total(earlier, backdrop, meshes, at, band, pixel)
+    prove 0 <= pixel.index(band) <= 1 << 33
+    prove picture.instant_total(meshes.instants[at], meshes.backdrop, pixel.column, pixel.row)
+      == film.combined_total(instant, backdrop, pixel.index(band))
+  }
+}
+
+proof fn film_gives_band(sums: Film, backdrop: Layer, meshes: Meshes, band: Band, levels: [u16]) {
+  spec instants = meshes.instants.size
+
+  require has_added(sums, backdrop, meshes, instants, band),
+    band.row_start(band.bottom) <= levels.size
+  require every pixel, level in levels { level == sums.level(backdrop, instants, pixel) }
+
+  claim has_band(levels, meshes, band)
+
+  prove every row in Int(band.top)..band.bottom {
+    start = band.row_start(row)
+    start + band.width <= levels.size
+      and is_row_of(meshes, band.width, row, levels[start..start + band.width])
+  } by {
+    layer.rows_are_apart(band, row, band.bottom)
+    prove every column in 0..Int(band.width) {
+      levels[band.row_start(row) + column] == picture.level(meshes, column, row)
+    } by {
+      prove has_total(sums, backdrop, meshes, instants, band, Pixel { column, row })
+    }
+  }
+}
