@@ -1,12 +1,12 @@
 // What a mask has to show, a sample at a time. None of this runs. The renderer's claims are stated
 // in these terms, which know nothing of bands, layers or the film.
-part lemmas/picture
+part rules, lemmas/picture, lemmas/rules
 
-import ./exposure { Instants }
+import ./exposure { Exposure, Instants, Pose, Shutter }
 import ./layer { Band, Sample, opaque, samples_per_pixel }
 import ./mesh { Mesh, Meshes, Triangle, inner_level, spoke_after }
-import ./outline { Point, Spoke }
-import ./shapes { Falloff }
+import ./outline { Outline, Point, Spoke }
+import ./shapes { Falloff, Frame, Shape }
 
 // Twice the area of the triangle that an edge makes with a point. Its sign tells the side.
 pub spec fn area(from: Point, to: Point, x: Int, y: Int) -> Int {
@@ -130,13 +130,15 @@ pub spec fn strongest_of(shapes: [Mesh], sample: Sample) -> Int {
   max(strongest_of(shapes[..shapes.size - 1], sample), shape_opacity(last, sample))
 }
 
+// The strongest layer of any shape at one instant.
+pub spec fn opacity_at(moving: [Mesh], backdrop: [Mesh], sample: Sample) -> Int {
+  max(strongest_of(moving, sample), strongest_of(backdrop, sample))
+}
+
 // The sum of a pixel's samples at one instant.
 pub spec fn instant_total(moving: [Mesh], backdrop: [Mesh], column: Int, row: Int) -> Int {
   opaque
-  range_list(0, samples_per_pixel).sum(k => {
-    sample = Sample { column, row, k }
-    max(strongest_of(moving, sample), strongest_of(backdrop, sample))
-  })
+  range_list(0, samples_per_pixel).sum(k => opacity_at(moving, backdrop, Sample { column, row, k }))
 }
 
 // The same, over the first few instants.

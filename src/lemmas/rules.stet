@@ -1,0 +1,146 @@
+// How a fact about each sample carries through to its pixel's level.
+part of picture
+
+proof fn feather_is_capped(shape: Mesh, panels: Int, sample: Sample, cap: u16) {
+  require is_capped(shape, sample, cap), 0 <= panels <= shape.spokes.size
+
+  claim feather_opacity(shape, panels, sample) <= cap
+
+  if panels > 0 { feather_is_capped(shape, panels - 1, sample, cap) }
+}
+
+proof fn strongest_is_capped(group: [Mesh], sample: Sample, cap: u16) {
+  require every shape in group { is_capped(shape, sample, cap) }
+
+  claim strongest_of(group, sample) <= cap
+
+  strongest_is_one_of_them(group, sample)
+  prove every shape in group { shape_opacity(shape, sample) <= cap } by {
+    feather_is_capped(shape, shape.spokes.size, sample, cap)
+  }
+}
+
+proof fn strongest_of_both(moving: [Mesh], backdrop: [Mesh], sample: Sample) {
+  claim strongest_of(backdrop + moving, sample) == opacity_at(moving, backdrop, sample)
+
+  if moving.size > 0 {
+    strongest_of_both(moving[..moving.size - 1], backdrop, sample)
+  }
+}
+
+proof fn instant_is_capped(moving: [Mesh], backdrop: [Mesh], column: Int, row: Int, cap: u16) {
+  require every shape in backdrop + moving {
+    every k in 0..samples_per_pixel { is_capped(shape, Sample { column, row, k }, cap) }
+  }
+
+  claim 0 <= instant_total(moving, backdrop, column, row) <= samples_per_pixel * cap
+
+  prove every k in 0..samples_per_pixel {
+    opacity_at(moving, backdrop, Sample { column, row, k }) <= cap
+  } by {
+    strongest_of_both(moving, backdrop, Sample { column, row, k })
+    strongest_is_capped(backdrop + moving, Sample { column, row, k }, cap)
+  }
+
+  sum_bounds(
+    range_list(0, samples_per_pixel),
+    k => opacity_at(moving, backdrop, Sample { column, row, k }),
+    0,
+    cap,
+  )
+}
+
+proof fn instant_is_solid(moving: [Mesh], backdrop: [Mesh], column: Int, row: Int) {
+  require every k in 0..samples_per_pixel {
+    any shape in backdrop + moving { is_in_core(shape, Sample { column, row, k }) }
+  }
+
+  claim instant_total(moving, backdrop, column, row) == samples_per_pixel * opaque
+
+  prove every k in 0..samples_per_pixel {
+    opacity_at(moving, backdrop, Sample { column, row, k }) == opaque
+  } by {
+    strongest_of_both(moving, backdrop, Sample { column, row, k })
+    strongest_is_one_of_them(backdrop + moving, Sample { column, row, k })
+  }
+}
+
+proof fn total_is_between(
+  meshes: Meshes,
+  instants: Int,
+  column: Int,
+  row: Int,
+  low: Int,
+  high: Int,
+) {
+  require 0 <= instants <= meshes.instants.size
+  require every moving in meshes.instants {
+    low <= instant_total(moving, meshes.backdrop, column, row) <= high
+  }
+
+  claim low * instants <= total(meshes, instants, column, row) <= high * instants
+
+  if instants > 0 {
+    total_is_between(meshes, instants - 1, column, row, low, high)
+  }
+}
+
+proof fn mean_is_between(sum: Int, instants: Instants, low: Int, high: Int) {
+  require low * instants <= sum <= high * instants
+
+  claim (low + 8).floor_div(16) <= mean(sum, instants) <= (high + 8).floor_div(16)
+
+  prove 16 * (low + 8).floor_div(16) * instants <= (low + 8) * instants
+  prove (high + 9) * instants <= 16 * ((high + 8).floor_div(16) + 1) * instants
+}
+
+proof fn level_is_between(meshes: Meshes, column: Int, row: Int, low: Int, high: Int) {
+  require every moving in meshes.instants {
+    low <= instant_total(moving, meshes.backdrop, column, row) <= high
+  }
+
+  claim (low + 8).floor_div(16) <= level(meshes, column, row) <= (high + 8).floor_div(16)
+
+  total_is_between(meshes, meshes.instants.size, column, row, low, high)
+  mean_is_between(total(meshes, meshes.instants.size, column, row), meshes.instants.size, low, high)
+}
+
+proof fn lone_shape_sets_instant(
+  moving: [Mesh],
+  backdrop: [Mesh],
+  shape: Mesh,
+  column: Int,
+  row: Int,
+) {
+  require backdrop.has(shape)
+  require every other in backdrop + moving {
+    other == shape
+      or every k in 0..samples_per_pixel { shape_opacity(other, Sample { column, row, k }) == 0 }
+  }
+
+  claim instant_total(moving, backdrop, column, row) == own_total(shape, column, row)
+
+  prove every k in 0..samples_per_pixel {
+    opacity_at(moving, backdrop, Sample { column, row, k })
+      == shape_opacity(shape, Sample { column, row, k })
+  } by {
+    strongest_of_both(moving, backdrop, Sample { column, row, k })
+    strongest_is_one_of_them(backdrop + moving, Sample { column, row, k })
+  }
+}
+
+proof fn lone_shape_sets_level(meshes: Meshes, shape: Mesh, column: Int, row: Int) {
+  require meshes.backdrop.has(shape), is_alone_at(meshes, shape, column, row)
+
+  spec own = own_total(shape, column, row)
+
+  claim level(meshes, column, row) == (own + 8).floor_div(16)
+
+  prove every moving in meshes.instants {
+    instant_total(moving, meshes.backdrop, column, row) == own
+  } by {
+    lone_shape_sets_instant(moving, meshes.backdrop, shape, column, row)
+  }
+
+  level_is_between(meshes, column, row, own, own)
+}
