@@ -183,9 +183,22 @@ pub Panels is Iterator {
   }
 }
 
+// A corner is solid on the inner curve, clear on the outer one, and halfway in a panel's middle.
+spec fn Corner.belongs_to(self, from: Spoke, to: Spoke) -> Bool {
+  if @level == inner_level { return @at == from.inner or @at == to.inner }
+  if @level == 0 { return @at == from.outer or @at == to.outer }
+  2 * @level == inner_level
+    and (4 * @at.x - from.inner.x - to.inner.x - from.outer.x - to.outer.x).abs() <= 2
+    and (4 * @at.y - from.inner.y - to.inner.y - from.outer.y - to.outer.y).abs() <= 2
+}
+
 // Four triangles that meet in a panel's middle shade it more evenly than two would, and they shade
 // it the same whichever way the outline was drawn.
 pub fn triangles(from: Spoke, to: Spoke) -> [Triangle; 4] {
+  claim every triangle in result {
+    every corner in triangle { corner.belongs_to(from, to) }
+  }
+
   a = Corner { at: from.inner, level: inner_level }
   b = Corner { at: to.inner, level: inner_level }
   c = Corner { at: to.outer, level: 0 }

@@ -5,14 +5,15 @@ part of picture
 // Whether a sample is outside a shape's core, and no layer of its feather is above `cap` there.
 pub spec fn is_capped(shape: Mesh, sample: Sample, cap: Int) -> Bool {
   not is_in_core(shape, sample) and every at, from in shape.spokes {
-    every triangle in mesh.triangles(from, spoke_after(shape.spokes, at)) {
+    to = spoke_after(shape.spokes, at)
+    not is_in_panel(from, to, sample) or every triangle in mesh.triangles(from, to) {
       layer_opacity(triangle, shape.falloff, sample) <= cap
     }
   }
 }
 
 // Outside the cores, a pixel is never more opaque than the strongest single layer that lies over
-// it, however many folds, shapes and instants there are. With a cap of 0, the outside is clear.
+// it, however many folds, shapes and instants there are.
 pub proof fn folds_never_add_up(meshes: Meshes, column: Int, row: Int, cap: u16) {
   require every moving in meshes.instants {
     every shape in meshes.backdrop + moving {
@@ -48,6 +49,50 @@ pub proof fn cores_are_solid(meshes: Meshes, column: Int, row: Int) {
   }
 
   level_is_between(meshes, column, row, samples_per_pixel * opaque, samples_per_pixel * opaque)
+}
+
+// Whether a sample lies under some layer of a panel that has width.
+pub spec fn is_in_panel(from: Spoke, to: Spoke, sample: Sample) -> Bool {
+  (from.inner != from.outer or to.inner != to.outer)
+    and any triangle in mesh.triangles(from, to) { covers(triangle, sample) }
+}
+
+pub spec fn is_in_feather(shape: Mesh, sample: Sample) -> Bool {
+  any at, from in shape.spokes { is_in_panel(from, spoke_after(shape.spokes, at), sample) }
+}
+
+// A pixel that no core or feather ever reaches is clear.
+pub proof fn outside_is_clear(meshes: Meshes, column: Int, row: Int) {
+  require every moving in meshes.instants {
+    every shape in meshes.backdrop + moving {
+      every k in 0..samples_per_pixel {
+        sample = Sample { column, row, k }
+        not is_in_core(shape, sample) and not is_in_feather(shape, sample)
+      }
+    }
+  }
+
+  claim level(meshes, column, row) == 0
+
+  folds_never_add_up(meshes, column, row, 0)
+}
+
+// This is `winding`, for the outer curve.
+pub spec fn outer_winding(shape: Mesh, edges: Int, sample: Sample) -> Int {
+  require 0 <= edges <= shape.spokes.size
+
+  if edges == 0 { return 0 }
+  (from, to) = (shape.spokes[edges - 1], spoke_after(shape.spokes, edges - 1))
+  outer_winding(shape, edges - 1, sample) + crossing(from.outer, to.outer, sample)
+}
+
+// Every sample inside the outer curve is in the core or the feather, however the two curves tangle.
+pub proof fn feather_has_no_cracks(shape: Mesh, sample: Sample) {
+  require outer_winding(shape, shape.spokes.size, sample) != 0
+
+  claim is_in_core(shape, sample) or is_in_feather(shape, sample)
+
+  if not is_in_feather(shape, sample) { strip_is_unwound(shape, shape.spokes.size, sample) }
 }
 
 pub spec fn is_alone_at(meshes: Meshes, shape: Mesh, column: Int, row: Int) -> Bool {

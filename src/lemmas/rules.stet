@@ -144,3 +144,72 @@ proof fn lone_shape_sets_level(meshes: Meshes, shape: Mesh, column: Int, row: In
 
   level_is_between(meshes, column, row, own, own)
 }
+
+// A triangle's edges only wind around a sample that it covers.
+proof fn triangle_is_unwound(triangle: Triangle, sample: Sample) {
+  spec a = triangle[0].at
+  spec b = triangle[1].at
+  spec c = triangle[2].at
+
+  require not covers(triangle, sample)
+
+  claim crossing(a, b, sample) + crossing(b, c, sample) + crossing(c, a, sample) == 0
+
+  (x, y) = (sample.x(), sample.y())
+  (u, v, w) = (area(b, c, x, y), area(c, a, x, y), area(a, b, x, y))
+  prove crossing(a, b, sample) == turn(a.y - y, b.y - y, w)
+  prove crossing(b, c, sample) == turn(b.y - y, c.y - y, u)
+  prove crossing(c, a, sample) == turn(c.y - y, a.y - y, v)
+  turns_cancel(a.y - y, b.y - y, c.y - y, u, v, w)
+}
+
+// A `crossing`, from the heights of an edge's ends below the sample, and its area with it.
+spec fn turn(from: Int, to: Int, side: Int) -> Int {
+  if from <= 0 < to and side <= 0 { 1 } else if to <= 0 < from and side >= 0 { -1 } else { 0 }
+}
+
+proof fn turns_cancel(a: Int, b: Int, c: Int, u: Int, v: Int, w: Int) {
+  require u * a + v * b + w * c == 0
+  require u + v + w == 0 or (min(u, min(v, w)) < 0 and max(u, max(v, w)) > 0)
+
+  claim turn(a, b, w) + turn(b, c, u) + turn(c, a, v) == 0 by { cases a > 0, b > 0, c > 0 }
+}
+
+proof fn crossing_reverses(from: Point, to: Point, sample: Sample) {
+  claim crossing(from, to, sample) == -crossing(to, from, sample)
+}
+
+proof fn panel_is_unwound(from: Spoke, to: Spoke, sample: Sample) {
+  require not is_in_panel(from, to, sample)
+
+  claim crossing(from.inner, to.inner, sample) + crossing(to.inner, to.outer, sample)
+    == crossing(from.inner, from.outer, sample) + crossing(from.outer, to.outer, sample)
+
+  if from.inner != from.outer or to.inner != to.outer {
+    [a, b, c, d] = mesh.triangles(from, to)
+    triangle_is_unwound(a, sample)
+    triangle_is_unwound(b, sample)
+    triangle_is_unwound(c, sample)
+    triangle_is_unwound(d, sample)
+    prove every one: Point {
+      every other: Point {
+        crossing(one, other, sample) == -crossing(other, one, sample)
+      }
+    } by {
+      crossing_reverses(one, other, sample)
+    }
+  }
+}
+
+proof fn strip_is_unwound(shape: Mesh, panels: Int, sample: Sample) {
+  require 1 <= panels <= shape.spokes.size, not is_in_feather(shape, sample)
+
+  spec first = shape.spokes[0]
+  spec end = spoke_after(shape.spokes, panels - 1)
+
+  claim winding(shape, panels, sample) + crossing(end.inner, end.outer, sample)
+    == crossing(first.inner, first.outer, sample) + outer_winding(shape, panels, sample)
+
+  panel_is_unwound(shape.spokes[panels - 1], end, sample)
+  if panels > 1 { strip_is_unwound(shape, panels - 1, sample) }
+}
