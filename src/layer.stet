@@ -29,7 +29,8 @@ pub spec fn Sample.x(self) -> Int {
 
   claim 8 <= result - @column * units_per_pixel <= 248
 
-  @column * units_per_pixel + sample_x(@k.clamp(0, samples_per_pixel - 1))
+  cell = sample_columns.get(@k) else 0
+  @column * units_per_pixel + cell * sample_spacing + sample_spacing / 2
 }
 
 pub spec fn Sample.y(self) -> Int {

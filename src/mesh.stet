@@ -78,24 +78,46 @@ fn Extent.meets(self, band: Band) -> Bool {
   @bottom >= Int(band.top) * units_per_pixel and @top < Int(band.bottom) * units_per_pixel
 }
 
-// Both curves are cut at the same parameters, so that every inner point keeps its partner.
 pub fn Mesh.of(pose: Pose) -> Mesh {
-  controls = pose.outline
+  claim result.falloff == pose.falloff
+  claim result.spokes
+    == range_list(0, pose.outline.size.ceil_div(3)).flat_map(i => cut_segment(pose.outline, i))
+
   var spokes = List<Spoke>()
-  for at in 0..controls.size by 3 {
-    end = controls[(at + 3) % controls.size]
-    inner = [controls[at].inner, controls[at + 1].inner, controls[at + 2].inner, end.inner]
-    outer = [controls[at].outer, controls[at + 1].outer, controls[at + 2].outer, end.outer]
-    steps = steps_for(inner, outer)
-    for step in 0..steps {
-      spokes.push(Spoke {
-        inner: point_on(inner, step, steps),
-        outer: point_on(outer, step, steps),
-      })
-    }
+  for i in 0..pose.outline.size.ceil_div(3) {
+    invariant spokes == range_list(0, i).flat_map(done => cut_segment(pose.outline, done))
+
+    spokes.append(cut_segment(pose.outline, i))
   }
 
   Mesh(spokes, pose.falloff)
+}
+
+// Both curves are cut at the same parameters, so that every inner point keeps its partner.
+fn cut_segment(controls: [Spoke], segment: Int) -> List<Spoke> {
+  require 0 <= segment < controls.size / 3
+
+  claim result.size >= 1
+  claim every step, spoke in result {
+    (a, b, c, d) = (
+      controls[3 * segment],
+      controls[3 * segment + 1],
+      controls[3 * segment + 2],
+      spoke_after(controls, 3 * segment + 2),
+    )
+    is_on_curve(spoke.inner, [a.inner, b.inner, c.inner, d.inner], step, result.size)
+      and is_on_curve(spoke.outer, [a.outer, b.outer, c.outer, d.outer], step, result.size)
+  }
+
+  at = 3 * segment
+  end = controls[(at + 3) % controls.size]
+  inner = [controls[at].inner, controls[at + 1].inner, controls[at + 2].inner, end.inner]
+  outer = [controls[at].outer, controls[at + 1].outer, controls[at + 2].outer, end.outer]
+  steps = steps_for(inner, outer)
+  List.filled_by(steps, step => Spoke {
+    inner: point_on(inner, step, steps),
+    outer: point_on(outer, step, steps),
+  })
 }
 
 // An exposure whose curves have been cut into straight pieces.
@@ -213,6 +235,8 @@ pub fn triangles(from: Spoke, to: Spoke) -> [Triangle; 4] {
 type Segment = [Point; 4]
 
 fn steps_for(inner: Segment, outer: Segment) -> Int {
+  claim result >= 1
+
   needed = max(max(steps_for_bend(inner), steps_for_bend(outer)), steps_for_feather(inner, outer))
   max(needed.ceil().to_int() else panic("coordinates are bounded"), 1)
 }
@@ -247,7 +271,28 @@ fn steps_for_feather(inner: Segment, outer: Segment) -> F64 {
 
 fn length(x: Int, y: Int) -> F64 { F64(x * x + y * y).sqrt() }
 
-fn point_on(segment: Segment, step: Int, steps: Int) -> Point {
+// Whether a point is on a segment at the parameter `step / steps`, apart from rounding.
+spec fn is_on_curve(at: Point, segment: Segment, step: Size, steps: Size) -> Bool {
+  opaque
+  [a, b, c, d] = segment
+  (t, s) = (F64(step) / F64(steps), F64(steps - step) / F64(steps))
+  is_near_cubic(at.x, [a.x, b.x, c.x, d.x], t, s)
+    and is_near_cubic(at.y, [a.y, b.y, c.y, d.y], t, s)
+}
+
+spec fn is_near_cubic(value: Coordinate, controls: [Coordinate; 4], t: F64, s: F64) -> Bool {
+  opaque
+  [a, b, c, d] = controls
+  exact =
+    s * s * s * F64(a) + 3.0 * s * s * t * F64(b) + 3.0 * s * t * t * F64(c) + t * t * t * F64(d)
+  (F64(value) - exact).abs() <= 0.501
+}
+
+fn point_on(segment: Segment, step: Size, steps: Size) -> Point {
+  require step < steps
+
+  claim is_on_curve(result, segment, step, steps)
+
   [a, b, c, d] = segment
   (done, left) = (F64(step) / F64(steps), F64(steps - step) / F64(steps))
   Point { x: cubic([a.x, b.x, c.x, d.x], done, left), y: cubic([a.y, b.y, c.y, d.y], done, left) }
@@ -256,6 +301,10 @@ fn point_on(segment: Segment, step: Int, steps: Int) -> Point {
 // The terms are grouped so that a segment rounds the same way backward. Two shapes that share an
 // edge then leave no gap along it.
 fn cubic(controls: [Coordinate; 4], done: F64, left: F64) -> Coordinate {
+  proved require 0.0 <= done <= 1.001, 0.0 <= left <= 1.001
+
+  claim is_near_cubic(result, controls, done, left)
+
   [a, b, c, d] = controls
   near = left * left * (left * F64(a) + 3.0 * done * F64(b))
   far = done * done * (done * F64(d) + 3.0 * left * F64(c))
