@@ -30,9 +30,20 @@ type Failure =
   | no_frames(first: Frame, last: Frame)
   | unwritable(io.Error)
 
+// Nothing but `save_mask` writes a file, and it only does so all at once.
+claim never uses files except [files.read, io.make_folders, io.save]
+claim never uses io.save except [save_mask]
+
 data Saved { frame: Frame, instants: Instants }
 
 fn frames_to_render(shot: Shot, options: Options) -> List<Frame> {
+  claim if succeeds {
+    result.size > 0 and every i, frame in result { frame == result[0] + i }
+  }
+
+  claim if succeeds and options.first is not none { result.first() == options.first }
+  claim if succeeds and options.last is not none { result.last() == options.last }
+
   keyed = shot.scene.flat_map(shape => shape.keys.map(key => key.frame))
   first = options.first else keyed.min() else 1
   last = options.last else keyed.max() else first
@@ -54,18 +65,47 @@ fn encode_mask(exposed: Exposure, width: u16, height: u16) -> List<u8> {
   encoder.finish()
 }
 
+// Two frames in which every shape rests at the same place get identical files.
+pub proof fn still_frames_are_identical(
+  shot: Shot,
+  shutter: Shutter,
+  one: Frame,
+  other: Frame,
+  first: Exposure,
+  second: Exposure,
+) {
+  require shutter.sees_same_rest(shot.scene, one, other)
+  require first == shutter.expose(shot.scene, one), second == shutter.expose(shot.scene, other)
+
+  claim encode_mask(first, shot.width, shot.height) == encode_mask(second, shot.width, shot.height)
+
+  exposure.same_rest_gives_same_exposure(shutter, shot.scene, one, other)
+  prove first == second
+}
+
+fn save_mask(shot: Shot, shutter: Shutter, frame: Frame, folder: Path) -> Saved {
+  claim if succeeds { io.save returned _ }
+  claim before io.save(_, file, durable) {
+    durable and file == encode_mask(shutter.expose(shot.scene, frame), shot.width, shot.height)
+  }
+
+  exposed = shutter.expose(shot.scene, frame)
+  io.save("{folder}/{file_name(frame)}", encode_mask(exposed, shot.width, shot.height))
+  Saved { frame, instants: exposed.instants.size }
+}
+
 // Each core renders and saves whole frames, and they're reported in order.
 fn save_masks(shot: Shot, shutter: Shutter, frames: [Frame], folder: Path) {
+  claim if succeeds {
+    every wanted in frames { save_mask(frame: wanted) returned _ }
+  }
+
   io.make_folders(folder)
   cores.fold(
     frames,
     :in_order,
     (),
-    frame => {
-      exposed = shutter.expose(shot.scene, frame)
-      io.save("{folder}/{file_name(frame)}", encode_mask(exposed, shot.width, shot.height))
-      Saved { frame, instants: exposed.instants.size }
-    },
+    frame => save_mask(shot, shutter, frame, folder),
     (edit _, take saved) => {
       io.write_stdout(
         "{file_name(saved.frame)}: {saved.instants.with_noun("instant", "instants")}\n"
@@ -75,6 +115,11 @@ fn save_masks(shot: Shot, shutter: Shutter, frames: [Frame], folder: Path) {
 }
 
 fn run(options: Options) {
+  // Every frame gets the shot's shutter, and the user's limit on instants.
+  claim before save_mask(shot, shutter, _, _) {
+    shutter.reach == shot.reach and shutter.max_instants == options.max_instants
+  }
+
   source = io.read(options.shot.path()) catch e { fail Failure.unreadable(e) }
   shot = shots.parse(source) catch e { fail Failure.invalid_shot(e) }
   frames = frames_to_render(shot, options)
