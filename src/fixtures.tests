@@ -1,7 +1,8 @@
 // Outlines and shapes that several modules' tests use. Positions are in pixels.
+import math { tau }
 import random
 import ./outline { Outline, Point, Spoke }
-import ./shapes { Frame, KeyFrame, Shape }
+import ./shapes { Falloff, Frame, KeyFrame, Motion, Shape }
 
 pub fn point(x: F64, y: F64) -> Point { Point.from_pixels(x, y) else panic("it's in range") }
 
@@ -62,4 +63,38 @@ fn scatter(edit rng: random.Rng, side: Int, grid: Int) -> Int {
   }
 
   rng.below((side + 4) * 256 / grid) * grid - 2 * 256 + 8
+}
+
+// Returns a shape that wanders over a picture and past its edges, with keys among frames 0 to 12.
+// It pauses between some of them.
+pub fn wanderer(edit rng: random.Rng, width: Int, height: Int) -> Shape {
+  var x = F64(width) * rng.float(), y = F64(height) * rng.float(), frame = rng.below(4)
+  feather = [0.0, 3.0, 12.0][rng.below(3)]
+  var keys = List<KeyFrame>(), drawn = blob(edit rng, x, y, feather)
+  for _ in 0..1 + rng.below(4) {
+    keys.push(KeyFrame { frame, outline: drawn, motion: Motion.all[rng.below(2)] })
+    frame += 1 + rng.below(3)
+    if rng.below(4) == 0 { continue }
+    (x, y) = (x + 60.0 * rng.float() - 30.0, y + 30.0 * rng.float() - 15.0)
+    drawn = blob(edit rng, x, y, feather)
+  }
+
+  Shape { keys, falloff: Falloff.all[rng.below(2)] }
+}
+
+// A lumpy outline of five segments. Its feather varies in width and leans, at times until it folds.
+fn blob(edit rng: random.Rng, x: F64, y: F64, feather: F64) -> Outline {
+  var controls = List<Spoke>()
+  for i in 0..5 {
+    (angle, radius) = (F64(i) * tau / 5.0, 5.0 + 10.0 * rng.float())
+    (lean, width) = (angle + 2.4 * rng.float() - 1.2, feather * (0.2 + 0.8 * rng.float()))
+    for handle in [-0.4, 0.0, 0.4] {
+      inner_x = x + radius * (angle.cos() - handle * angle.sin())
+      inner_y = y + radius * (angle.sin() + handle * angle.cos())
+      outer = point(inner_x + width * lean.cos(), inner_y + width * lean.sin())
+      controls.push(Spoke { inner: point(inner_x, inner_y), outer })
+    }
+  }
+
+  controls[1..] + controls[..1]
 }

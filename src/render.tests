@@ -1,6 +1,7 @@
 import random
-import ./exposure { Pose, Shutter, most_instants }
-import ./fixtures { disc, keyed, square }
+import ./exposure { Instants, Pose, Shutter, most_instants }
+import ./fixtures { disc, keyed, square, wanderer }
+import ./ideal
 import ./model
 import ./outline { Outline, Point, Spoke }
 import ./shapes { Falloff, Frame, Shape, ticks_per_frame }
@@ -81,6 +82,42 @@ test "a scene matches the model at every pixel" (seed: u32, falloffs: [Falloff; 
     for column, level in levels {
       // Each sample is rounded to 16 bits, and then so is their mean.
       expect F64(level).is_near(model.level(instants, column, row), 1.05)
+    }
+  }
+}
+
+// The picture has three bands, and each of its rows takes more than one word of a PixelSet.
+test "a moving scene is as its exact curves say" (seed: u32) {
+  var rng = random.new(seed)
+  scene = List.filled_by(3, _ => wanderer(edit rng, 70, 40))
+  (frame, angle) = (1 + rng.below(6), [90.0, 172.8, 360.0][rng.below(3)])
+  limit: Instants = [5, 24][rng.below(2)]
+  reach = exposure.reach_of(angle) else panic("it's in range")
+  exposed = Shutter { reach, max_instants: limit }.expose(scene, frame)
+
+  // Rounding positions and distances to 1/256 of a pixel changes a path by under 0.02.
+  (opens, closes) = (F64(frame) - angle / 720.0, F64(frame) + angle / 720.0)
+  (count, travel) = (exposed.instants.size, ideal.travel(scene, opens, closes))
+  expect count == limit or (count < limit and travel < F64(count) + 0.02)
+  expect travel > F64(count - 1) - 0.02
+
+  (rows, instants) = (rows_of(exposed, 70, 40), ideal.instants(scene, opens, closes, count))
+  for row, levels in rows {
+    for column in rng.below(10)..70 by 10 {
+      (low, high) = ideal.bounds(instants, column, row)
+      expect 65_535.0 * low - 1.05 <= F64(levels[column]) <= 65_535.0 * high + 1.05
+    }
+  }
+}
+
+test "a wide scene with many instants matches the model" (seed: u32) {
+  var rng = random.new(seed)
+  scene = List.filled_by(4, _ => wanderer(edit rng, 140, 40))
+  exposed = Shutter { ..wide_open, max_instants: 12 }.expose(scene, 1 + rng.below(6))
+  instants = exposed.instants.map(poses => (poses + exposed.backdrop).map(pose => Mesh.of(pose)))
+  for row, levels in rows_of(exposed, 140, 40) {
+    for column in rng.below(70)..140 by 70 {
+      expect F64(levels[column]).is_near(model.level(instants, column, row), 1.05)
     }
   }
 }
