@@ -36,6 +36,15 @@ test "a frame is the same when it's rendered alone" with scenarios {
   })
 }
 
+test "the default limit is 64, and the shot's shutter angle is used" with scenarios {
+  with_tool(() => {
+    write_file("fast", triangle.replace("[16,1]", "[900,1]"))
+    expect run_command("fast -o out --first 11").stdout == "matte.0011.png: 64 instants\n"
+    write_file("open", triangle.replace(`"shapes"`, `"shutter_angle": 360, "shapes"`))
+    expect run_command("open -o out --first 11").stdout == "matte.0011.png: 6 instants\n"
+  })
+}
+
 test "the limit on instants can be set" with scenarios {
   with_tool(() => {
     expect run_command("shot -o out --first 11 --max-instants 2").stdout
@@ -65,6 +74,28 @@ test "each failure has its message and exit code" with scenarios {
     }
 
     expect run_command("shot -o bad").exit_code == 3
+  })
+}
+
+test "a second run replaces its own frames, and leaves other files alone" with scenarios {
+  with_tool(() => {
+    expect run_command("shot -o out").exit_code == 0
+    (blurred, neighbor) = (mask("out/matte.0010.png"), mask("out/matte.0011.png"))
+    write_file("out/notes.txt", "keep")
+    expect run_command("shot -o out --first 10 --last 10 --max-instants 1").exit_code == 0
+    expect mask("out/matte.0010.png") != blurred
+    expect mask("out/matte.0010.png") == mask("out/matte.0009.png")
+    expect mask("out/matte.0011.png") == neighbor and mask("out/notes.txt") == "keep".bytes
+  })
+}
+
+test "a mask that can't be saved stops the run, and the earlier ones stay" with scenarios {
+  with_tool(() => {
+    expect run_command("shot -o out/matte.0010.png --last 8").exit_code == 0
+    stopped = run_command("shot -o out")
+    expect stopped.exit_code == 3
+    expect stopped.stdout == "matte.0008.png: 1 instant\nmatte.0009.png: 1 instant\n"
+    expect mask("out/matte.0009.png") == mask("out/matte.0010.png/matte.0008.png")
   })
 }
 

@@ -42,3 +42,28 @@ test "an outline that's drawn backward has the same spokes" (controls: [Spoke; 6
   expect forward[0] == a and forward.has(d)
   expect spokes_of([a, f, e, d, c, b])[1..] == forward[1..].reversed()
 }
+
+test "the pieces of any segment stay within 1/32 of a pixel of it, and some rounding" (
+  controls: [Spoke; 6],
+) {
+  spokes = cut_segment(controls, 0) + [controls[3]]
+  for i in 1..spokes.size {
+    t = (F64(i) - 0.5) / F64(spokes.size - 1)
+    expect stray(controls[..4].map(spoke => spoke.inner), t, spokes[i - 1].inner, spokes[i].inner)
+      <= 8.71
+    expect stray(controls[..4].map(spoke => spoke.outer), t, spokes[i - 1].outer, spokes[i].outer)
+      <= 8.71
+  }
+}
+
+// Returns how many units the middle of a straight piece is from a segment's point at `t`.
+fn stray(controls: [Point], t: F64, from: Point, to: Point) -> F64 {
+  weights = [(1.0 - t).powi(3), 3.0 * t * (1.0 - t).powi(2), 3.0 * t * t * (1.0 - t), t.powi(3)]
+  var x = -F64(from.x + to.x) / 2.0, y = -F64(from.y + to.y) / 2.0
+  for i, weight in weights {
+    x += weight * F64(controls[i].x)
+    y += weight * F64(controls[i].y)
+  }
+
+  x.hypot(y)
+}

@@ -20,6 +20,12 @@ test "a shot is read, with its keys put in order" {
     == Shot { width: 16, height: 9, reach: 1 << 17, scene: [Shape { keys, falloff: :smooth }] }
 }
 
+test "any point is read to the nearest 1/256 of a pixel" (at: Point) {
+  off = each(-0.49, 0.0, 0.49)
+  knot = "[{(F64(at.x) + off) / 256.0}, {(F64(at.y) - off) / 256.0}]"
+  expect parse(sample.replace("[4,4]", knot)).scene[0].keys[1].outline[6].outer == at
+}
+
 test "handles are offsets from their point" {
   expect read_curve([[1.0, 2.0, 0.0, -1.0, 0.5, 1.0], [9.0, 2.0, 0.0, 3.0, -2.0, -3.0]], "") == [
     point(1.0, 2.0),
