@@ -33,14 +33,26 @@ pub spec fn Shape.holds_still(self) -> Bool {
 }
 
 // Whether the keys leave the shape at `place` from `start` to `end`. A key has a say at any time
-// that's after the key before it, and before the key after it. So this covers a pause between equal
-// keys, and the times before the first key and after the last.
+// that's after the key before it, and before the key after it.
 pub spec fn Shape.rests_at(self, place: [Spoke], start: Int, end: Int) -> Bool {
   every i, key in @keys {
     is_ahead = i > 0 and end <= time_of(@keys[i - 1].frame)
     is_behind = i + 1 < @keys.size and time_of(@keys[i + 1].frame) <= start
     is_ahead or is_behind or key.outline == place
   }
+}
+
+// A shape rests before its first key, after its last, and between any two keys that are equal and
+// have no different one between them.
+pub proof fn usual_rests_are_covered(shape: Shape, from: Size, to: Size, start: Int, end: Int) {
+  spec keys = shape.keys
+
+  require from <= to < keys.size
+  require every i in from..=to { keys[i].outline == keys[from].outline }
+  require from == 0 or time_of(keys[from].frame) <= start
+  require to == keys.size - 1 or end <= time_of(keys[to].frame)
+
+  claim shape.rests_at(keys[from].outline, start, end)
 }
 
 // The share of its way that a shape has gone after `passed` of the `span` ticks between two keys.
