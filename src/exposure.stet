@@ -77,6 +77,15 @@ fn Shutter.travel(self, shape: Shape, frame: Frame) -> Size {
   closing = shape.outline_at(time_of(frame) + @reach)
   var longest: Size = 0
   for i, spoke in middle {
+    // So far, it's the longest of the paths before this one.
+    invariant every done in 0..i {
+      path_through(opening[done], middle[done], closing[done]) <= longest
+    }
+
+    invariant longest == 0 or any done in 0..i {
+      path_through(opening[done], middle[done], closing[done]) == longest
+    }
+
     inner: Int = distance(opening[i].inner, spoke.inner) + distance(spoke.inner, closing[i].inner)
     outer: Int = distance(opening[i].outer, spoke.outer) + distance(spoke.outer, closing[i].outer)
     longest = max(longest, max(inner, outer))
