@@ -99,8 +99,6 @@ inline fn Plane.plus(self, other: Plane, times: Int) -> Plane {
 inline fn Plane.at_center(self, column: Line, row: Line) -> Int {
   claim every k in 0..samples_per_pixel {
     @at(Sample { column, row, k }) == result + half_spacing * @change(k)
-  } by {
-    offsets_are_right(column, row, k)
   }
 
   @origin + @per_y * row * units_per_pixel + @per_x * units_per_pixel * column
@@ -116,7 +114,6 @@ inline fn Plane.edge_changes(self) -> [i32; samples_per_pixel] {
   (per_x, per_y) = (i32(@per_x), i32(@per_y))
   var changes = [i32(0); samples_per_pixel]
   for k in 0..samples_per_pixel {
-    proof change_fits(self, k)
     changes[k] = per_x *% i32(offsets_x[k]) +% per_y *% i32(offsets_y[k])
   }
 
@@ -130,8 +127,6 @@ inline fn Plane.least_change(self, column: Line, row: Line) -> i32 {
     if @is_edge() {
       (@change(k) >= result) == (@at(Sample { column, row, k }) >= 0)
     }
-  } by {
-    change_fits(self, k)
   }
 
   i32((-@at_center(column, row).floor_div(half_spacing)).clamp(i32.min_value(), i32.max_value()))
@@ -222,12 +217,6 @@ inline fn Shader.samples(self, column: Line, row: Line, falloff: Falloff) -> Sam
   center = F64(@level.at_center(column, row))
   var samples = [u16(0); samples_per_pixel]
   for k in 0..samples_per_pixel {
-    invariant if @is_ready() {
-      every done in 0..k {
-        @gives(samples[done], falloff, Sample { column, row, k: done })
-      }
-    }
-
     is_inside =
       (@changes[0][k] >= least.0) & (@changes[1][k] >= least.1) & (@changes[2][k] >= least.2)
     proof sum_is_exact(
@@ -238,7 +227,6 @@ inline fn Shader.samples(self, column: Line, row: Line, falloff: Falloff) -> Sam
     )
     shaded = opacity(F32(center + @level_changes[k]) * @scale, falloff)
     samples[k] = if is_inside { shaded } else { 0 }
-    prove if @is_ready() { @gives(samples[k], falloff, Sample { column, row, k }) }
   }
 
   samples
@@ -296,10 +284,6 @@ simd fn shade_triangle(triangle: Triangle, falloff: Falloff, band: Band, edit on
         coat = if sample.row == row { layer_opacity(triangle, falloff, sample) } else { 0 }
         onto.shows(band, sample) == max(earlier.shows(band, sample), coat)
       }
-    } by {
-      shader_is_right(shader, triangle, falloff, sample)
-      layer.rows_are_apart(band, row, sample.row)
-      layer.rows_are_apart(band, sample.row, row)
     }
   }
 }

@@ -54,20 +54,13 @@ inline fn Filler.trace(edit self, shape: Mesh, band: Band) {
   spec var done = 0
   var panels = shape.panels(band)
   while panels.next() is some((from, to)) {
-    invariant panels.shape == shape,
-      panels.band == band,
-      done == panels.done,
-      done <= shape.spokes.size
-    invariant @is_within(band), @has_traced(shape, band, done)
+    // Along each scanline, the steps add up to the winding of the edges so far.
+    invariant @has_traced(shape, band, done)
 
     proof missed_edges_add_nothing(self, shape, band, done, panels.done - 1)
-    spec earlier = self
     @cross(from.inner, to.inner, band)
     spec done = panels.done
-    proof one_more_edge(earlier, self, shape, band, done - 1)
   }
-
-  proof missed_edges_add_nothing(self, shape, band, done, shape.spokes.size)
 }
 
 // A scanline is a row of samples. Returns the first that's at or below `y`.
@@ -85,7 +78,6 @@ inline fn Filler.cross(edit self, from: Point, to: Point, band: Band) {
 
   (upper, lower, step) = if from.y < to.y { (from, to, i32(1)) } else { (to, from, i32(-1)) }
   for scanline in first..end {
-    invariant @is_within(band)
     invariant every sample: Sample {
       if is_in_row(band, sample) {
         is_done = first <= sample.row * samples_per_pixel + sample.k < scanline
@@ -124,9 +116,6 @@ inline fn Filler.add_step(edit self, band: Band, column: Int, row: Int, k: Int, 
       is_after = sample.row == row and sample.k == k and sample.column >= column
       @sum_to(band, sample) == (old self).sum_to(band, sample) + if is_after { step } else { 0 }
     }
-  } by {
-    layer.rows_are_apart(band, row, sample.row)
-    layer.rows_are_apart(band, sample.row, row)
   }
 
   pixel = band.pixel(column, row)

@@ -75,10 +75,6 @@ inline fn Film.count_solid(edit self, solid: PixelSet) {
   }
 
   for (start, end) in solid.runs() {
-    invariant _rest.set == solid
-    invariant @solid_steps.sum() == 0,
-      is_blank_outside(@marked, @gains),
-      is_blank_outside(@marked, @solid_steps)
     invariant every pixel: Int {
       sum_before(@solid_steps, pixel + 1)
         == sum_before(old @solid_steps, pixel + 1) + Int(pixel < _rest.done and solid.holds(pixel))
@@ -100,9 +96,6 @@ inline fn Film.add_gains(edit self, instant: Layer, backdrop: Layer) {
   }
 
   for (start, end) in instant.painted.runs() {
-    invariant _rest.set == instant.painted,
-      is_blank_outside(@marked, @gains),
-      is_blank_outside(@marked, @solid_steps)
     invariant every pixel: Int {
       item(@gains, pixel)
         == item(old @gains, pixel)
@@ -111,7 +104,6 @@ inline fn Film.add_gains(edit self, instant: Layer, backdrop: Layer) {
 
     @marked.add_run(start, end)
     for pixel in start..end {
-      invariant is_blank_outside(@marked, @gains)
       invariant every other: Int {
         item(@gains, other)
           == item(old @gains, other)
@@ -185,7 +177,6 @@ inline fn fill_solid(solid: PixelSet, edit mask: [u16]) {
   }
 
   for (start, end) in solid.runs() {
-    invariant _rest.set == solid
     invariant every pixel, level in mask {
       level == if pixel < _rest.done and solid.holds(pixel) { opaque } else { (old mask)[pixel] }
     }

@@ -151,7 +151,6 @@ pub fn Layer.clear(edit self) {
   claim @is_clear()
 
   for (start, end) in @painted.runs() {
-    invariant _rest.set == @painted
     invariant every pixel, samples in @samples {
       (pixel >= _rest.done and @painted.holds(pixel))
         or every k in 0..samples_per_pixel { samples[k] == 0 }

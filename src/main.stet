@@ -80,7 +80,6 @@ pub proof fn still_frames_are_identical(
   claim encode_mask(first, shot.width, shot.height) == encode_mask(second, shot.width, shot.height)
 
   exposure.same_rest_gives_same_exposure(shutter, shot.scene, one, other)
-  prove first == second
 }
 
 fn save_mask(shot: Shot, shutter: Shutter, frame: Frame, folder: Path) -> Saved {

@@ -185,7 +185,6 @@ pub Panels is Iterator {
     spokes = @shape.spokes
     var at = @done
     while at < spokes.size {
-      invariant at >= @done, self == old self
       invariant every skipped in @done..min(at, spokes.size) { @shape.panel_misses(skipped, @band) }
 
       if not @shape.groups[at / group_panels].meets(@band) {

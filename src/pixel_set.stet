@@ -70,7 +70,6 @@ pub inline fn PixelSet.add_all(edit self, other: PixelSet) {
   }
 
   for (start, end) in other.runs() {
-    invariant _rest.set == other
     invariant every pixel: Int {
       @holds(pixel) == ((pixel < _rest.done and other.holds(pixel)) or (old self).holds(pixel))
     }

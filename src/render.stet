@@ -43,9 +43,8 @@ fn Scratch.render(edit self, meshes: Meshes, band: Band, edit levels: [u16]) {
   draw(meshes.backdrop, band, edit @filler, edit @backdrop)
   proof nothing_is_added(@sums, @backdrop, meshes, band)
   for done, moving in meshes.instants {
-    invariant @filler.is_blank(),
-      @instant.is_clear(),
-      has_added(@sums, @backdrop, meshes, done, band)
+    // The film and the backdrop hold each pixel's total over the instants so far.
+    invariant has_added(@sums, @backdrop, meshes, done, band)
 
     if not moving.any(shape => shape.meets(band)) {
       proof missed_instant_adds_nothing(@sums, @backdrop, meshes, done, band)
@@ -77,7 +76,6 @@ fn draw(meshes: [Mesh], band: Band, edit filler: Filler, edit onto: Layer) {
   }
 
   for at, shape in meshes {
-    invariant filler.is_blank()
     invariant every sample: Sample {
       if band.has(sample) {
         onto.shows(band, sample)

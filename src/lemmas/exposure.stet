@@ -18,15 +18,8 @@ proof fn path_covers_stops(
   claim lies_near(one, other, length + 2)
 
   prove every i in 0..b.size { one[i].inner.is_near(other[i].inner, length + 2) } by {
-    prove path_through(a[i], b[i], c[i]) <= length
     distance_covers_each_axis(a[i].inner, b[i].inner)
     distance_covers_each_axis(b[i].inner, c[i].inner)
-  }
-
-  prove every i in 0..b.size { one[i].outer.is_near(other[i].outer, length + 2) } by {
-    prove path_through(a[i], b[i], c[i]) <= length
-    distance_covers_each_axis(a[i].outer, b[i].outer)
-    distance_covers_each_axis(b[i].outer, c[i].outer)
   }
 }
 

@@ -32,32 +32,6 @@ spec fn Fence.admits(self, sample: Sample) -> Bool {
     and @right + @per_row * F64(sample.row) >= F64(sample.column) + 0.01
 }
 
-proof fn offsets_are_right(column: Int, row: Int, k: Int) {
-  require 0 <= k < samples_per_pixel
-
-  spec sample = Sample { column, row, k }
-
-  claim sample.x() == column * units_per_pixel + half_pixel + half_spacing * offsets_x[k] by {
-    cases k
-  }
-
-  claim sample.y() == row * units_per_pixel + half_pixel + half_spacing * offsets_y[k] by {
-    cases k
-  }
-}
-
-proof fn change_fits(edge: Plane, k: Int) {
-  require 0 <= k < samples_per_pixel
-
-  claim if edge.is_edge() {
-    (edge.per_x * offsets_x[k]).abs() <= 30 * max_units
-      and (edge.per_y * offsets_y[k]).abs() <= 30 * max_units
-      and edge.change(k).abs() <= 60 * max_units
-  }
-
-  prove -15 <= offsets_x[k] <= 15 and -15 <= offsets_y[k] <= 15 by { cases k }
-}
-
 proof fn fence_is_wide_enough(edge: Plane, sample: Sample) {
   require edge.is_edge()
 
@@ -78,8 +52,6 @@ proof fn fence_is_wide_enough(edge: Plane, sample: Sample) {
   }
 
   if is_in_picture(sample) and edge.at(sample) >= 0 and edge.per_x != 0 {
-    (x, y) = (sample.x() - 256 * sample.column - 128, sample.y() - 256 * sample.row - 128)
-    prove edge.per_x * x <= 120 * edge.per_x.abs() and edge.per_y * y <= 120 * edge.per_y.abs()
     rounding_is_within_margin(highest, edge.per_x, edge.per_y, sample.column, sample.row)
   }
 }
@@ -143,9 +115,6 @@ proof fn areas_are_weights(triangle: Triangle, b: mesh.Corner, c: mesh.Corner, s
 
   prove u + v + w == area_of(triangle).abs()
   prove covers(triangle, sample) == (u >= 0 and v >= 0 and w >= 0)
-  if covers(triangle, sample) {
-    prove 0 <= u * a.level <= 2 * u and 0 <= v * b.level <= 2 * v and 0 <= w * c.level <= 2 * w
-  }
 }
 
 spec fn Shader.is_ready(self) -> Bool {
@@ -191,10 +160,6 @@ proof fn sum_is_exact(center: Int, change: Int, scale: F32, falloff: Falloff) {
       and 0.0 <= scale <= 1.0 {
     opacity(F32(F64(center) + F64(change)) * scale, falloff)
       == opacity(F32(F64(center + change)) * scale, falloff)
-  } by {
-    prove -(1 << 40) <= center <= 3 << 51 and -(1 << 40) <= change <= 1 << 40
-    prove F64(center) + F64(change) == F64(center + change)
-    cases center + change == 0
   }
 }
 

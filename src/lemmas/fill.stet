@@ -102,35 +102,13 @@ proof fn uncrossed_run_is_even(filler: Filler, start: Int, end: Int) {
         sum_before(filler.steps, pixel, k) == sum_before(filler.steps, start, k)
       }
     }
-  } by {
-    blank_steps_add_nothing(filler.steps, start, pixel, k)
   }
-}
-
-proof fn blank_steps_add_nothing(steps: [Windings], start: Int, end: Int, k: Int) {
-  require start <= end, every pixel in start..end { step_at(steps, pixel, k) == 0 }
-
-  claim sum_before(steps, end, k) == sum_before(steps, start, k)
 }
 
 proof fn nothing_is_traced(filler: Filler, shape: Mesh, band: Band) {
   require filler.is_blank()
 
   claim filler.is_within(band), filler.has_traced(shape, band, 0)
-
-  uncrossed_run_is_even(filler, 0, filler.steps.size)
-}
-
-proof fn one_more_edge(earlier: Filler, filler: Filler, shape: Mesh, band: Band, at: Int) {
-  require 0 <= at < shape.spokes.size, earlier.has_traced(shape, band, at)
-  require filler.adds_edge(
-    earlier,
-    shape.spokes[at].inner,
-    spoke_after(shape.spokes, at).inner,
-    band,
-  )
-
-  claim filler.has_traced(shape, band, at + 1)
 }
 
 proof fn missed_edges_add_nothing(filler: Filler, shape: Mesh, band: Band, start: Int, end: Int) {
@@ -143,7 +121,6 @@ proof fn missed_edges_add_nothing(filler: Filler, shape: Mesh, band: Band, start
   if start < end {
     missed_edges_add_nothing(filler, shape, band, start, end - 1)
     prove shape.panel_misses(end - 1, band)
-    one_more_edge(filler, filler, shape, band, end - 1)
   }
 }
 
@@ -166,7 +143,6 @@ proof fn rows_start_unwound(filler: Filler, shape: Mesh, band: Band, row: Int, k
 
   if row > band.top {
     rows_start_unwound(filler, shape, band, row - 1, k)
-    layer.rows_are_apart(band, row - 1, row)
     prove filler.sum_to(band, Sample { column: band.width, row: row - 1, k }) == 0
   }
 }
@@ -180,20 +156,10 @@ proof fn steps_add_up_to_windings(filler: Filler, shape: Mesh, band: Band) {
       is_wound(filler.steps, band.row_start(sample.row) + sample.column, sample.k)
         == is_in_core(shape, sample)
     }
-  } by {
-    rows_start_unwound(filler, shape, band, sample.row, sample.k)
-    prove filler.sum_to(band, sample) == winding(shape, shape.spokes.size, sample)
   }
 
-  end = band.row_start(band.bottom)
   prove every k in 0..samples_per_pixel { sum_before(filler.steps, filler.steps.size, k) == 0 } by {
     rows_start_unwound(filler, shape, band, band.bottom, k)
-    blank_steps_add_nothing(
-      filler.steps,
-      min(end, filler.steps.size),
-      max(end, filler.steps.size),
-      k,
-    )
   }
 }
 

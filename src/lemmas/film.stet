@@ -100,11 +100,3 @@ proof fn solid_backdrop_is_opaque(film: Film, backdrop: Layer, instants: Instant
 
   total_by_cases(backdrop, pixel)
 }
-
-pub proof fn blank_film_has_no_rise(film: Film, backdrop: Layer, pixel: Int) {
-  require film.is_blank()
-
-  claim film.rise(backdrop, pixel) == 0
-
-  prove every end in 0..film.gains.size + 1 { sum_before(film.solid_steps, end) == 0 }
-}

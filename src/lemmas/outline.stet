@@ -15,8 +15,6 @@ proof fn rounding_stays_close(
 
   prove ((to - from) * (progress * share.whole - share.part * whole_way)).abs()
     <= 16 * max_units * share.whole
-  prove 2 * (((value - from) * whole_way - (to - from) * progress) * share.whole).abs()
-    <= whole_way * share.whole
 }
 
 pub spec fn are_in_order(early: Share, middle: Share, late: Share) -> Bool {
@@ -39,15 +37,6 @@ proof fn value_keeps_order(
   require early.leads_to(a, from, to), middle.leads_to(b, from, to), late.leads_to(c, from, to)
 
   claim min(a, c) - 1 <= b <= max(a, c) + 1
-
-  move = to - from
-  if move >= 0 {
-    prove move * early.part <= move * middle.part <= move * late.part
-    prove (a - b - 2) * middle.whole < 0 and (b - c - 2) * middle.whole < 0
-  } else {
-    prove move * early.part >= move * middle.part >= move * late.part
-    prove (b - a - 2) * middle.whole < 0 and (c - b - 2) * middle.whole < 0
-  }
 }
 
 proof fn point_keeps_order(
@@ -111,10 +100,4 @@ pub proof fn keeps_order(
       to[i].outer,
     )
   }
-}
-
-pub proof fn whole_share_arrives(from: [Spoke], to: [Spoke], share: Share) {
-  require from.size == to.size, share.part == share.whole, share.whole > 0
-
-  claim lies_along(to, from, to, share)
 }

@@ -51,10 +51,6 @@ proof fn nothing_is_added(sums: Film, backdrop: Layer, meshes: Meshes, band: Ban
   require sums.is_blank()
 
   claim has_added(sums, backdrop, meshes, 0, band)
-
-  prove every pixel: Pixel { has_total(sums, backdrop, meshes, 0, band, pixel) } by {
-    film.blank_film_has_no_rise(sums, backdrop, pixel.index(band))
-  }
 }
 
 proof fn missed_instant_adds_nothing(
@@ -84,7 +80,6 @@ proof fn missed_instant_adds_nothing(
   prove every pixel: Pixel {
     if pixel.is_in(band) { has_total(sums, backdrop, meshes, at + 1, band, pixel) }
   } by {
-    prove has_total(sums, backdrop, meshes, at, band, pixel)
     prove picture.instant_total(moving, meshes.backdrop, pixel.column, pixel.row)
       == backdrop.total(pixel.index(band))
   }
@@ -111,8 +106,6 @@ proof fn one_more_instant(
   prove every pixel: Pixel {
     if pixel.is_in(band) { has_total(sums, backdrop, meshes, at + 1, band, pixel) }
   } by {
-    prove has_total(earlier, backdrop, meshes, at, band, pixel)
-    prove 0 <= pixel.index(band) <= 1 << 33
     prove picture.instant_total(meshes.instants[at], meshes.backdrop, pixel.column, pixel.row)
       == film.combined_total(instant, backdrop, pixel.index(band))
   }
@@ -132,7 +125,6 @@ proof fn film_gives_band(sums: Film, backdrop: Layer, meshes: Meshes, band: Band
     start + band.width <= levels.size
       and is_row_of(meshes, band.width, row, levels[start..start + band.width])
   } by {
-    layer.rows_are_apart(band, row, band.bottom)
     prove every column in 0..Int(band.width) {
       levels[band.row_start(row) + column] == picture.level(meshes, column, row)
     } by {

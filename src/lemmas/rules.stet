@@ -14,7 +14,6 @@ proof fn strongest_is_capped(group: [Mesh], sample: Sample, cap: u16) {
 
   claim strongest_of(group, sample) <= cap
 
-  strongest_is_one_of_them(group, sample)
   prove every shape in group { shape_opacity(shape, sample) <= cap } by {
     feather_is_capped(shape, shape.spokes.size, sample, cap)
   }
@@ -65,33 +64,10 @@ proof fn instant_is_solid(moving: [Mesh], backdrop: [Mesh], column: Int, row: In
   }
 }
 
-proof fn total_is_between(
-  meshes: Meshes,
-  instants: Int,
-  column: Int,
-  row: Int,
-  low: Int,
-  high: Int,
-) {
-  require 0 <= instants <= meshes.instants.size
-  require every moving in meshes.instants {
-    low <= instant_total(moving, meshes.backdrop, column, row) <= high
-  }
-
-  claim low * instants <= total(meshes, instants, column, row) <= high * instants
-
-  if instants > 0 {
-    total_is_between(meshes, instants - 1, column, row, low, high)
-  }
-}
-
 proof fn mean_is_between(sum: Int, instants: Instants, low: Int, high: Int) {
   require low * instants <= sum <= high * instants
 
   claim (low + 8).floor_div(16) <= mean(sum, instants) <= (high + 8).floor_div(16)
-
-  prove 16 * (low + 8).floor_div(16) * instants <= (low + 8) * instants
-  prove (high + 9) * instants <= 16 * ((high + 8).floor_div(16) + 1) * instants
 }
 
 proof fn level_is_between(meshes: Meshes, column: Int, row: Int, low: Int, high: Int) {
@@ -101,7 +77,6 @@ proof fn level_is_between(meshes: Meshes, column: Int, row: Int, low: Int, high:
 
   claim (low + 8).floor_div(16) <= level(meshes, column, row) <= (high + 8).floor_div(16)
 
-  total_is_between(meshes, meshes.instants.size, column, row, low, high)
   mean_is_between(total(meshes, meshes.instants.size, column, row), meshes.instants.size, low, high)
 }
 
@@ -157,9 +132,6 @@ proof fn triangle_is_unwound(triangle: Triangle, sample: Sample) {
 
   (x, y) = (sample.x(), sample.y())
   (u, v, w) = (area(b, c, x, y), area(c, a, x, y), area(a, b, x, y))
-  prove crossing(a, b, sample) == turn(a.y - y, b.y - y, w)
-  prove crossing(b, c, sample) == turn(b.y - y, c.y - y, u)
-  prove crossing(c, a, sample) == turn(c.y - y, a.y - y, v)
   turns_cancel(a.y - y, b.y - y, c.y - y, u, v, w)
 }
 
@@ -172,11 +144,7 @@ proof fn turns_cancel(a: Int, b: Int, c: Int, u: Int, v: Int, w: Int) {
   require u * a + v * b + w * c == 0
   require u + v + w == 0 or (min(u, min(v, w)) < 0 and max(u, max(v, w)) > 0)
 
-  claim turn(a, b, w) + turn(b, c, u) + turn(c, a, v) == 0 by { cases a > 0, b > 0, c > 0 }
-}
-
-proof fn crossing_reverses(from: Point, to: Point, sample: Sample) {
-  claim crossing(from, to, sample) == -crossing(to, from, sample)
+  claim turn(a, b, w) + turn(b, c, u) + turn(c, a, v) == 0
 }
 
 proof fn panel_is_unwound(from: Spoke, to: Spoke, sample: Sample) {
@@ -195,8 +163,6 @@ proof fn panel_is_unwound(from: Spoke, to: Spoke, sample: Sample) {
       every other: Point {
         crossing(one, other, sample) == -crossing(other, one, sample)
       }
-    } by {
-      crossing_reverses(one, other, sample)
     }
   }
 }

@@ -14,9 +14,10 @@ proof fn ease_is_gentle(a: Int, b: Int, whole: Int) {
   claim 0 <= 2 * (eased(b, whole) - eased(a, whole)) <= 3 * whole * whole * (b - a)
 
   slope = 3 * whole * (a + b) - 2 * (a * a + a * b + b * b)
-  prove eased(b, whole) - eased(a, whole) == (b - a) * slope
-  prove slope == 3 * a * (whole - a) + 3 * b * (whole - b) + (b - a) * (b - a)
-  prove 3 * whole * whole - 2 * slope == 3 * (whole - a - b) * (whole - a - b) + (b - a) * (b - a)
+
+  // Every term on the right of these is at least 0.
+  prove slope == 3 * a * (whole - a) + 3 * b * (whole - b) + (b - a) * (b - a),
+    3 * whole * whole - 2 * slope == 3 * (whole - a - b) * (whole - a - b) + (b - a) * (b - a)
   prove 0 <= 2 * slope <= 3 * whole * whole
 }
 
@@ -33,12 +34,8 @@ proof fn ease_follows_time(share: Int, progress: Int, steps: Int, passed: Int, s
 
   (a, b, whole) = (share * span, passed * steps, span * steps)
   ease_is_gentle(a, b, whole)
-  gap = eased(b, whole) - eased(a, whole)
   behind = eased(passed, span) * steps - progress * cube
-  prove whole * whole * (b - a) <= whole * whole * span
-  prove 0 <= gap <= 2 * steps * steps * cube
   prove 0 <= lost * cube <= 4 * steps * steps * cube
-  prove behind * steps * steps == gap + lost * cube
   cancel_factor(behind, 6 * cube, steps * steps)
 }
 
@@ -80,10 +77,6 @@ proof fn follows_move(shape: Shape, next: Int, time: Time) {
   require time_of(from.frame) <= time <= time_of(to.frame)
 
   claim lies_along(shape.outline_at(time), from.outline, to.outline, from.share_at(to, time))
-
-  if time == time_of(to.frame) {
-    outline.whole_share_arrives(from.outline, to.outline, from.share_at(to, time))
-  }
 }
 
 // From one whole frame to the next, no control point turns back.
@@ -103,6 +96,8 @@ pub proof fn never_turns_within_a_frame(
   if 0 < next < shape.keys.size {
     (from, to) = (shape.keys[next - 1], shape.keys[next])
     start = time_of(from.frame)
+
+    // All three times fall in the same move.
     follows_move(shape, next, early)
     follows_move(shape, next, middle)
     follows_move(shape, next, late)
@@ -117,7 +112,5 @@ pub proof fn never_turns_within_a_frame(
       from.outline,
       to.outline,
     )
-  } else {
-    prove a == b and b == c
   }
 }
