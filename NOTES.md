@@ -4,6 +4,7 @@
 - **How do several shapes combine?** The spec only speaks of one shape's folds. Here shapes combine as folds do: at each instant the strongest wins. No shape cuts a hole in another.
 - **Where is the shutter?** Here it's centered on the frame, so a blur reaches equally far back and ahead in time.
 - **Which files?** The spec names no formats. Here outlines come in as JSON, and masks go out as PNG.
+- **Should instants follow the distance, or the top speed?** Here their number follows the distance, and they're evenly spaced in time. So in a frame where a shape starts or stops, they can be about 2 pixels apart, or 4 with `ease`, even below the limit.
 
 ## Rules that must always hold
 1. A folded feather never comes out more opaque than its strongest layer.
@@ -18,6 +19,7 @@
 - A curve may run either way around. A core that loops over itself stays solid, and so does one whose outer curve strays inside it.
 - Points move in straight lines from key to key, so a wide turn needs keys along the way.
 - Keys may be listed in any order, but two at one frame are refused, and so is an unknown field.
+- The frame at either end of a pause is blurred if its shutter sees part of the move beside it.
 - A shape that moves outside the picture still counts toward the number of instants.
 - A shot with no shapes gives clear masks. By default it has one frame, which is frame 1.
 - The output folder is made if it's missing. Masks of the same frames are replaced, and other files are left alone.

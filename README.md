@@ -45,21 +45,44 @@ Frames are rendered side by side, one on each core. On four cores, 24 frames of 
 
 ## What's proved
 
-- At a key frame, a shape's points and handles are exactly the key's. Between two keys, none of them overshoots.
-- A frame never has more instants than the limit. Below it, there's one for each pixel of measured travel, rounded up, or just one if there's no travel. Measuring the travel is only tested.
-- If every shape holds still, every frame is drawn from the same outlines, at one instant. That the files are then identical is only tested.
-- Combining two layers gives the stronger one's opacity at each sample. That the renderer combines a whole folded feather this way is only tested.
-- A pixel's total is averaged to the nearest of the 65,536 levels, and equal instants average to what one gives. Adding up the total is only tested.
+The proofs run from a shot's keys, once they've been read, to the rows that the PNG encoder is given. They cover every frame that finishes rendering. src/picture.stet defines what a mask has to show, and src/rules.stet states the rules that follow from that.
+
+**The picture.** Here the core and the outer curve are the polygons that the curves are cut into, and a feather's layers are the triangles between them. The polygons' corners are proved to lie on the curves, in pairs and in order, apart from rounding. That there are enough of them is only tested.
+
+- Each pixel is the rounded mean, over its 16 samples and the frame's instants, of the strongest layer of any shape. The encoder gets every row once, from the top.
+- Outside the cores, a pixel is never more opaque than the strongest single layer over it, however the feathers fold.
+- A pixel that's inside the cores at every instant is solid. One that no core or feather reaches is clear.
+- There are no cracks: every sample inside the outer curve is in the core or under a layer of the feather.
+- A layer runs from solid on the inner curve to clear on the outer one, within 0.7 of a level of its straight ramp or S-curve.
+
+**Motion.**
+
+- At a key frame, a shape's points and handles are exactly the key's. Between two keys, none of them overshoots, and each is within 1/256 of a pixel, on each axis, of where the exact `linear` or `ease` motion puts it.
+- A frame never has more instants than the limit. Below it, there's one for each pixel of travel, rounded up, or just one if there's no travel. Travel is the longest path that a point or handle takes from the shutter's opening, through the frame's time, to its closing.
+- Those three times miss no move. Below the limit, no point or handle shifts along an axis by more pixels than there are instants, plus 2/256, between any two times when the shutter is open.
+- The instants are the middles of equal parts of the exposure, to a millionth of a frame. Every shape is in each of them once, with its own falloff, where it is at that time. One with no travel is taken at the frame's time.
+
+**Holding still.** A shape is at rest in a frame if the whole exposure falls before its first key, after its last, or within a run of equal keys.
+
+- Two frames in which every shape rests at the same place get identical files, whatever happens between them.
+- While other shapes move, one that's at rest gives the same level in every frame to each pixel that they don't reach.
+
+**Files.**
+
+- A mask is only written by the standard library's all-or-nothing save, and it's rendered with the shot's shutter and your limit. Saving only succeeds if every frame on the list was saved, and that list has no gaps.
 - No shot file can crash the code that reads it, short of running out of memory.
 
 ## What's only tested
 
-- Cores, feathers and blur are compared with a slow model on random tangled outlines. The model takes curves that are already cut into straight pieces, so circles and squares are also compared with exact geometry.
-- A still shape doesn't flicker while another one moves.
-- Python's zlib reads the masks, up to the largest size.
+- Reading a shot gives the keys and the shutter angle that were written. The default frames, the files' names and the exit codes are only tested too.
+- Curves are cut finely enough. Random moving scenes of 70 × 40 pixels, with up to 24 instants, are compared with src/ideal.tests, allowing each sample to be 0.11 of a pixel out of place on each axis. That model starts from the keys, and has its own motion, travel, times and curves, and no triangles. Circles and squares are also compared with exact geometry, up to 4K.
+- The picture's definition agrees with a second one, src/model.tests, on random tangled outlines. That one is handed the program's own polygons, and so can allow for rounding alone.
+- The PNG and zlib encoders. Python's zlib reads the masks, up to the largest size.
 - A simulated kill, power cut or failing disk leaves a mask whole, either old or new.
 
-The renderer's indexes and sums are checked as it runs wherever the compiler can't show that they're safe, apart from a few wrapping sums whose comments say why they fit.
+## What's checked as it runs
+
+Rendering and encoding aren't proved to finish without a crash. Their indexes and sums are checked wherever the compiler can't show that they're safe, and a failed check ends the run before that mask is saved. The renderer's few wrapping sums have no check, and the proofs above cover them. The checksum's are only tested.
 
 ## The code
 
@@ -73,3 +96,5 @@ A frame passes through these modules of src/ in order. src/main.stet is the only
 | mesh | Cuts curves into a polygon and triangles |
 | render | Draws 16 rows at a time: fill and feather paint each instant on a layer, and film averages them |
 | png, zlib, huffman | Encode the mask |
+
+picture and rules are only for proofs, and src/lemmas/ has each module's supporting steps. `stet doc src/film.stet --code` prints a module without its proofs.

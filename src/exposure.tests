@@ -39,6 +39,11 @@ test "instants are spread evenly around the frame" {
   expect lefts.map(x => F64(x) / 256.0) == [14.5, 15.5, 16.5, 17.5]
 }
 
+test "instants are even in time, and so are farther apart where a shape sets off" {
+  lefts = half_open.expose([sliding(16.0)], 0).instants.map(poses => poses[0].outline[0].inner.x)
+  expect lefts.map(x => F64(x) / 256.0) == [0.0, 0.0, 1.0, 3.0]
+}
+
 test "a closed shutter sees only the frame's own time" {
   exposed = Shutter { reach: 0, max_instants: 64 }.expose([sliding(8.0)], 2)
   expect exposed.backdrop == [Pose { outline: square(16.0, 0.0, 4.0), falloff: :linear }]
