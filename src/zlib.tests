@@ -60,6 +60,7 @@ fn codebook(lengths: [Int]) -> Codebook {
     }
   }
 
+  expect code == 1 << 16  // A strict decoder refuses codes that leave a bit pattern unused.
   book
 }
 
@@ -110,6 +111,12 @@ test "noise that fills several blocks comes back whole" {
   var rng = random.new(1)
   pieces = List.filled_by(2, _ => List.filled_by(block_tokens, _ => u8(rng.below(256))))
   expect inflate(compress(pieces)) == pieces.join([])
+}
+
+test "a blank mask whose last row fills a block can be read" {
+  row: List<u8> = [2, 0, 0]
+  rows = List.filled(block_tokens.ceil_div(row.size), row)
+  expect inflate(compress(rows)) == rows.join([])
 }
 
 test "a blank megabyte takes little more than a kilobyte" {
