@@ -68,9 +68,12 @@ test "the example in RFC 1951" {
 }
 
 // Decoders refuse a set of codes that leaves some bit patterns unused.
-test "the codes use every bit pattern, however uneven the counts are" (counts: List<u32>) {
-  all_counts = counts + List.filled_by(each(2, 30), i => u32(1) << i)
+test "the codes use every bit pattern, however few or uneven the counts are" (counts: List<u32>) {
+  all_counts = counts + each(List.filled_by(each(2, 30), i => u32(1) << i), [0, 0], [0, 1], [1, 0])
   codes = codes_for(all_counts)
-  expect codes.map(code => code.length > 0) == all_counts.map(count => count > 0)
   expect codes.sum(code => if code.length > 0 { 1 << (15 - code.length) } else { 0 }) == 1 << 15
+
+  // Each symbol that occurs has a code. Another only gets one if it takes that to make two.
+  for symbol, count in all_counts { expect count == 0 or codes[symbol].length > 0 }
+  expect codes.count(code => code.length > 0) == max(all_counts.count(count => count > 0), 2)
 }

@@ -119,6 +119,12 @@ test "a blank mask whose last row fills a block can be read" {
   expect inflate(compress(rows)) == rows.join([])
 }
 
+test "pieces come back whole wherever a block ends among them" {
+  sizes = List.filled_by(each(0..=3), _ => each(0, 1, block_tokens - 1))
+  pieces = sizes.map(size => List.filled_by(size, i => u8(i % 3)))  // Each byte is a token.
+  expect inflate(compress(pieces)) == pieces.join([])
+}
+
 test "a blank megabyte takes little more than a kilobyte" {
   expect compress([List.filled(1 << 20, u8(0))]).size < 1300
 }
