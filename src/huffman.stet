@@ -2,15 +2,21 @@
 
 const max_length = 15
 
-// `bits` has the code's first bit lowest, as it's written. An unused symbol's length is 0.
+// `bits` has the code's first bit lowest, as it's written. A length of 0 means no code.
 pub data Code { bits: u16, length: Int where 0 <= it <= max_length }
 
 // Returns a code for each symbol, given how often each occurs.
 pub fn codes_for(counts: [u32]) -> List<Code> {
-  require counts.size <= 1 << max_length
+  require 2 <= counts.size <= 1 << max_length
+
+  // The codes have to use every bit pattern, which takes two of them even if fewer symbols occur.
+  var weights = copy counts
+  for symbol in 0..2 {
+    if weights.count(weight => weight > 0) < 2 { weights[symbol] = max(weights[symbol], 1) }
+  }
 
   // Evening out the counts makes the tree shallower, at a small cost in compression.
-  var weights = copy counts, lengths = depths(weights)
+  var lengths = depths(weights)
   while lengths.any(length => length > max_length) {
     for edit weight in weights { weight -= weight / 2 }
     lengths = depths(weights)
@@ -51,12 +57,7 @@ fn depths(weights: [u32]) -> List<Int> {
     if parent is some(above) { depth[node] = depth[above] + 1 }
   }
 
-  // A symbol that's alone still needs one bit.
-  List.filled_by(weights.size, symbol => if weights[symbol] > 0 {
-    max(depth[symbol], 1)
-  } else {
-    0
-  })
+  depth[..weights.size]
 }
 
 fn is_lighter(a: (Int, Int), b: (Int, Int)) -> Bool { a < b }
