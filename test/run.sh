@@ -27,7 +27,7 @@ expect_text out 'matte.0020.png: 1 instant'
 [ "$(ls -A new/masks | wc -l)" -eq 20 ]
 for mask in new/masks/*; do cmp new/masks/matte.0001.png "$mask"; done
 
-# Frame 1 is slow and can't be saved. Other cores finish the later frames first, but mustn't save them.
+# Frame 1 is slow and can't be saved. The later frames are ready first, but mustn't be saved.
 cat > landing.json <<END
 {"width": 960, "height": 540, "shapes": [{"keys": [
   {"frame": 0, "inner": [[0,200], [0,300]], "outer": [[900,0], [900,540]]},
@@ -36,7 +36,7 @@ END
 mkdir -p stopped/matte.0001.png
 expect_exit 3 "$PROGRAM" landing.json -o stopped --first 1 --last 20
 [ ! -s out ]
-[ "$(ls -A stopped)" = matte.0001.png ] || { echo "saved after a failure:" $(ls -A stopped); exit 1; }
+[ "$(ls -A stopped)" = matte.0001.png ] || { echo "it went on to save" stopped/*; exit 1; }
 
 printf '{\n"width": 64,,' > broken.json
 expect_exit 1 "$PROGRAM" broken.json -o unmade
