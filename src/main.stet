@@ -34,7 +34,7 @@ type Failure =
 claim never uses files except [files.read, io.make_folders, io.save]
 claim never uses io.save except [save_mask]
 
-data Saved { frame: Frame, instants: Instants }
+data Mask { frame: Frame, instants: Instants, file: List<u8> }
 
 fn frames_to_render(shot: Shot, options: Options) -> List<Frame> {
   claim if succeeds {
@@ -82,40 +82,51 @@ pub proof fn still_frames_are_identical(
   exposure.same_rest_gives_same_exposure(shutter, shot.scene, one, other)
 }
 
-fn save_mask(shot: Shot, shutter: Shutter, frame: Frame, folder: Path) -> Saved {
-  claim if succeeds { io.save returned _ }
-  claim before io.save(_, file, durable) {
-    durable and file == encode_mask(shutter.expose(shot.scene, frame), shot.width, shot.height)
-  }
+fn render_mask(shot: Shot, shutter: Shutter, frame: Frame) -> Mask {
+  claim result.frame == frame
+  claim result.file == encode_mask(shutter.expose(shot.scene, frame), shot.width, shot.height)
 
   exposed = shutter.expose(shot.scene, frame)
-  io.save("{folder}/{file_name(frame)}", encode_mask(exposed, shot.width, shot.height))
-  Saved { frame, instants: exposed.instants.size }
+  Mask {
+    frame,
+    instants: exposed.instants.size,
+    file: encode_mask(exposed, shot.width, shot.height),
+  }
 }
 
-// Each core renders and saves whole frames, and they're reported in order.
+fn save_mask(mask: Mask, folder: Path) {
+  claim if succeeds { io.save returned _ }
+  claim before io.save(_, file, durable) { durable and file == mask.file }
+
+  io.save("{folder}/{file_name(mask.frame)}", mask.file)
+}
+
+// Each core renders whole frames. They're saved in order, so a run that stops leaves no hole.
 fn save_masks(shot: Shot, shutter: Shutter, frames: [Frame], folder: Path) {
   claim if succeeds {
-    every wanted in frames { save_mask(frame: wanted) returned _ }
+    every frame in frames {
+      save_mask(mask: render_mask(shot, shutter, frame)) returned _
+    }
   }
+
+  claim if succeeds { save_mask.calls.size == frames.size }
 
   io.make_folders(folder)
   cores.fold(
     frames,
     :in_order,
     (),
-    frame => save_mask(shot, shutter, frame, folder),
-    (edit _, take saved) => {
-      io.write_stdout(
-        "{file_name(saved.frame)}: {saved.instants.with_noun("instant", "instants")}\n"
-      )
+    frame => render_mask(shot, shutter, frame),
+    (edit _, take mask) => {
+      save_mask(mask, folder)
+      io.write_stdout("{file_name(mask.frame)}: {mask.instants.with_noun("instant", "instants")}\n")
     },
   )
 }
 
 fn run(options: Options) {
   // Every frame gets the shot's shutter, and the user's limit on instants.
-  claim before save_mask(shot, shutter, _, _) {
+  claim before render_mask(shot, shutter, _) {
     shutter.reach == shot.reach and shutter.max_instants == options.max_instants
   }
 
