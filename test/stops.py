@@ -36,10 +36,10 @@ def count_saved(folder, whole):
 def check_stops(quick):
     """The first `quick` frames are still, the next two are blurred, and the rest are still again."""
     keys = [
-        {"frame": frame, "inner": [[x, 50], [x, 100]], "outer": [[320, 0], [320, 180]]}
+        {"frame": frame, "inner": [[x, 30], [x, 60]], "outer": [[160, 0], [160, 90]]}
         for frame, x in [(quick + 1, 0), (quick + 2, 256)]
     ]
-    shot = {"width": 320, "height": 180, "shapes": [{"keys": keys}]}
+    shot = {"width": 160, "height": 90, "shapes": [{"keys": keys}]}
     Path("shot.json").write_text(json.dumps(shot))
     whole = Path(f"whole-{quick}")
     lines = start(whole).stdout.readlines()
@@ -62,7 +62,7 @@ def check_stops(quick):
         folder = with_old_masks(f"{stop.name}-{quick}")
         run = start(folder)
         printed = [run.stdout.readline() for _ in range(quick)]
-        time.sleep(0.03)
+        time.sleep(0.01)
         run.send_signal(stop)
         printed += run.stdout.readlines()
         run.wait()
