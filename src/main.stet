@@ -130,6 +130,15 @@ fn run(options: Options) {
     shutter.reach == shot.reach and shutter.max_instants == options.max_instants
   }
 
+  // It only succeeds once the frames that were chosen have all been saved.
+  claim if succeeds {
+    any frames_to_render(_, asked) returned chosen {
+      asked.first == options.first
+        and asked.last == options.last
+        and save_masks(frames: chosen) returned _
+    }
+  }
+
   source = io.read(options.shot.path()) catch e { fail Failure.unreadable(e) }
   shot = shots.parse(source) catch e { fail Failure.invalid_shot(e) }
   frames = frames_to_render(shot, options)
