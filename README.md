@@ -35,31 +35,31 @@ This triangle has a soft top and a hard base, and slides to the right.
 | `falloff` | `linear`, the default, or `smooth`, which is an S-curve. |
 | `frame` | A whole number from 0 to 9,999,999. A shape holds still before its first key and after its last. |
 | `motion` | How to get to the next key: `linear`, the default, or `ease`, which starts and stops gently. |
-| `inner`, `outer` | Closed Bézier curves, whose points pair up in order. The mask is solid inside the inner one, and fades to clear at the outer one. All of a shape's curves need the same number of points, and at least two. |
+| `inner`, `outer` | Closed Bézier curves, whose points pair up in order, so start both at the same place and run them the same way. The mask is solid inside the inner one, and fades to clear at the outer one. All of a shape's curves need the same number of points, and at least two. |
 
 A point is `[x, y]` for a corner, or `[x, y, in_x, in_y, out_x, out_y]` with the offsets to its two handles. They're in pixels from the top left corner, with y running down, and may be as far as ±100,000.
 
-Where feathers fold or shapes overlap, the strongest layer wins. A frame averages one instant for each pixel that its fastest point or handle travels while the shutter is open, up to `--max-instants`. That's 64 by default, and can be as high as 4,096. Each instant takes 16 samples in a pixel.
+Where feathers fold or shapes overlap, the strongest layer wins. A frame averages one instant for each pixel that its fastest point or handle travels while the shutter is open, up to `--max-instants`. That's 64 by default, and can be as high as 4,096. Each instant takes 16 samples in a pixel. The instants are evenly spaced in time, so where a shape starts or stops they can be 2 to 4 pixels apart, which stripes the blur of a very thin one.
 
-Frames are rendered side by side, one on each core. On four cores, 24 frames of 20 moving shapes at 3840 × 2160, with about 30 instants in each, take some 5 seconds.
+Frames are rendered side by side, one on each core, and saved in order. So you can resume a stopped run with `--first`, from the frame after the last one that it printed. On four cores, 24 frames of 20 moving shapes at 3840 × 2160, with about 30 instants in each, take some 5 seconds. Memory grows with the moving shapes, the instants and the cores.
 
 ## What's proved
 
 The proofs run from a shot's keys, once they've been read, to the rows that the PNG encoder is given. They cover every frame that finishes rendering. src/picture.stet defines what a mask has to show, and src/rules.stet states the rules that follow from that.
 
-**The picture.** Here the core and the outer curve are the polygons that the curves are cut into, and a feather's layers are the triangles between them. The polygons' corners are proved to lie on the curves, in pairs and in order, apart from rounding. That there are enough of them is only tested.
+**The picture.** Here the core and the outer curve are the polygons that the curves are cut into, and a feather's layers are the triangles between them. The polygons' corners are proved to lie on the curves, in pairs and in order, apart from rounding. That there are enough of them is only tested, and so is how the samples are spread over a pixel.
 
 - Each pixel is the rounded mean, over its 16 samples and the frame's instants, of the strongest layer of any shape. The encoder gets every row once, from the top.
 - Outside the cores, a pixel is never more opaque than the strongest single layer over it, however the feathers fold.
 - A pixel that's inside the cores at every instant is solid. One that no core or feather reaches is clear.
 - There are no cracks: every sample inside the outer curve is in the core or under a layer of the feather.
-- A layer runs from solid on the inner curve to clear on the outer one, within 0.7 of a level of its straight ramp or S-curve.
+- A layer is solid on the inner curve and clear on the outer one. Across its own triangle, it follows the straight ramp or the S-curve to within 0.7 of a level.
 
 **Motion.**
 
 - At a key frame, a shape's points and handles are exactly the key's. Between two keys, none of them overshoots, and each is within 1/256 of a pixel, on each axis, of where the exact `linear` or `ease` motion puts it.
 - A frame never has more instants than the limit. Below it, there's one for each pixel of travel, rounded up, or just one if there's no travel. Travel is the longest path that a point or handle takes from the shutter's opening, through the frame's time, to its closing.
-- Those three times miss no move. Below the limit, no point or handle shifts along an axis by more pixels than there are instants, plus 2/256, between any two times when the shutter is open.
+- No move goes uncounted. Below the limit, there's an instant for each pixel that a point or handle shifts along an axis while the shutter is open, give or take 2/256 of a pixel. That doesn't bound the gap between two neighboring instants.
 - The instants are the middles of equal parts of the exposure, to a millionth of a frame. Every shape is in each of them once, with its own falloff, where it is at that time. One with no travel is taken at the frame's time.
 
 **Holding still.** A shape is at rest in a frame if the whole exposure falls before its first key, after its last, or within a run of equal keys.
@@ -69,7 +69,7 @@ The proofs run from a shot's keys, once they've been read, to the rows that the 
 
 **Files.**
 
-- A mask is only written by the standard library's all-or-nothing save, and it's rendered with the shot's shutter and your limit. Saving only succeeds if every frame on the list was saved, and that list has no gaps.
+- A mask is only written by the standard library's all-or-nothing save, and it's rendered with the shot's shutter and your limit. A run only succeeds if each frame from the first to the last was saved once, with its own picture.
 - No shot file can crash the code that reads it, short of running out of memory.
 
 ## What's only tested
@@ -77,8 +77,9 @@ The proofs run from a shot's keys, once they've been read, to the rows that the 
 - Reading a shot gives the keys and the shutter angle that were written. The default frames, the files' names and the exit codes are only tested too.
 - Curves are cut finely enough. Random moving scenes of 70 × 40 pixels, with up to 24 instants, are compared with src/ideal.tests, allowing each sample to be 0.11 of a pixel out of place on each axis. That model starts from the keys, and has its own motion, travel, times and curves, and no triangles. Circles and squares are also compared with exact geometry, up to 4K.
 - The picture's definition agrees with a second one, src/model.tests, on random tangled outlines. That one is handed the program's own polygons, and so can allow for rounding alone.
-- The PNG and zlib encoders. Python's zlib reads the masks, up to the largest size.
+- The PNG and zlib encoders. Python's zlib reads the masks, up to the largest size, and a stricter decoder in the tests reads the compressor's output.
 - A simulated kill, power cut or failing disk leaves a mask whole, either old or new.
+- A run that's stopped has saved the right masks up to some frame, and no later ones.
 
 ## What's checked as it runs
 

@@ -98,7 +98,7 @@ fn Shutter.travel(self, shape: Shape, frame: Frame) -> Size {
 fn instants_for(travel: Size, limit: Instants) -> Instants {
   claim result <= limit
 
-  // Only the limit can leave gaps in a blur, and no instant is wasted.
+  // Below the limit they average at most a pixel apart, and no instant is wasted.
   claim result == limit or travel <= result * units_per_pixel
   claim result == 1 or travel > (result - 1) * units_per_pixel
 
