@@ -125,6 +125,10 @@ fn pose_at(shape: Shape, time: Time) -> Pose {
   Pose { outline: shape.outline_at(time), falloff: shape.falloff }
 }
 
+pub spec fn living(scene: [Shape], frame: Frame) -> [Shape] {
+  scene.filter(shape => shape.is_alive(frame))
+}
+
 spec fn Shutter.still_poses(self, scene: [Shape], frame: Frame) -> [Pose] {
   scene.filter(shape => @travel(shape, frame) == 0).map(shape => pose_at(shape, time_of(frame)))
 }
@@ -136,24 +140,26 @@ spec fn Shutter.moving_poses(self, scene: [Shape], frame: Frame, time: Time) -> 
 // All the shapes share the fastest one's instants. If each were blurred alone, a seam would show
 // between two that touch and move together.
 pub fn Shutter.expose(self, scene: [Shape], frame: Frame) -> Exposure {
+  spec alive = living(scene, frame)
+
   claim result.instants.size <= @max_instants
-  claim result.instants.size == @max_instants or every shape in scene {
+  claim result.instants.size == @max_instants or every shape in alive {
     @travel(shape, frame) <= result.instants.size * units_per_pixel
   }
 
-  claim result.instants.size == 1 or any shape in scene {
+  claim result.instants.size == 1 or any shape in alive {
     @travel(shape, frame) > (result.instants.size - 1) * units_per_pixel
   }
 
-  // Every shape is there once. One that has no travel is in the backdrop, where it is at the
+  // Every living shape is there once. One that has no travel is in the backdrop, where it is at the
   // frame's time, and each of the others is in every instant, where it is then.
-  claim result.backdrop == @still_poses(scene, frame)
+  claim result.backdrop == @still_poses(alive, frame)
   claim every i, poses in result.instants {
-    poses == @moving_poses(scene, frame, @instant(frame, i, result.instants.size))
+    poses == @moving_poses(alive, frame, @instant(frame, i, result.instants.size))
   }
 
   // A scene that holds still gets the same exposure in every frame.
-  claim if every shape in scene { shape.holds_still() } {
+  claim if every shape in scene { shape.holds_still() and shape.is_alive(frame) } {
     result.instants.size == 1
       and result.instants[0].is_empty()
       and result.backdrop.size == scene.size
@@ -162,15 +168,16 @@ pub fn Shutter.expose(self, scene: [Shape], frame: Frame) -> Exposure {
       }
   }
 
-  travels = scene.map(shape => @travel(shape, frame))
+  travels = scene.map(shape => if shape.is_alive(frame) { @travel(shape, frame) } else { 0 })
   count = instants_for(travels.max() else 0, @max_instants)
   var backdrop = List<Pose>(), instants = List.filled(count, List<Pose>())
   for at, shape in scene {
     invariant instants.size == count
     invariant every i, poses in instants {
-      poses == @moving_poses(scene[..at], frame, @instant(frame, i, count))
+      poses == @moving_poses(living(scene[..at], frame), frame, @instant(frame, i, count))
     }
 
+    if not shape.is_alive(frame) { continue }
     if travels[at] == 0 {
       backdrop.push(pose_at(shape, time_of(frame)))
     } else {
@@ -203,7 +210,7 @@ pub proof fn instants_keep_up(
 ) {
   spec count = shutter.expose(scene, frame).instants.size
 
-  require scene.has(shape)
+  require scene.has(shape), shape.is_alive(frame)
   require time_of(frame) - shutter.reach <= early <= late <= time_of(frame) + shutter.reach
 
   claim count == shutter.max_instants
@@ -220,7 +227,7 @@ pub proof fn resting_shape_is_exact(
   shape: Shape,
   place: Outline,
 ) {
-  require scene.has(shape), shutter.sees_at_rest(shape, frame, place)
+  require scene.has(shape), shape.is_alive(frame), shutter.sees_at_rest(shape, frame, place)
 
   claim shutter.expose(scene, frame).backdrop.has(Pose { outline: place, falloff: shape.falloff })
 
@@ -228,12 +235,22 @@ pub proof fn resting_shape_is_exact(
   prove shutter.travel(shape, frame) == 0
 }
 
-// Whether every shape rests at the same place in two frames, whatever it does between them.
+pub proof fn only_the_living_count(shutter: Shutter, one: [Shape], other: [Shape], frame: Frame) {
+  require living(one, frame) == living(other, frame)
+
+  claim shutter.expose(one, frame) == shutter.expose(other, frame)
+}
+
+// Whether each shape is alive in neither of two frames, or else is alive and rests at the same
+// place in both, whatever it does between them.
 pub spec fn Shutter.sees_same_rest(self, scene: [Shape], one: Frame, other: Frame) -> Bool {
   every shape in scene {
-    any key in shape.keys {
-      @sees_at_rest(shape, one, key.outline) and @sees_at_rest(shape, other, key.outline)
-    }
+    shape.is_alive(one) == shape.is_alive(other)
+      and if shape.is_alive(one) {
+        any key in shape.keys {
+          @sees_at_rest(shape, one, key.outline) and @sees_at_rest(shape, other, key.outline)
+        }
+      }
   }
 }
 
@@ -248,13 +265,15 @@ pub proof fn same_rest_gives_same_exposure(
   claim shutter.expose(scene, one) == shutter.expose(scene, other)
   claim shutter.expose(scene, one).instants.size == 1
 
-  prove every shape in scene {
+  alive = living(scene, one)
+  prove alive == living(scene, other)
+  prove every shape in alive {
     shutter.travel(shape, one) == 0 and shutter.travel(shape, other) == 0
   }
 
-  prove every shape in scene {
+  prove every shape in alive {
     pose_at(shape, time_of(one)) == pose_at(shape, time_of(other))
   }
 
-  prove shutter.still_poses(scene, one) == shutter.still_poses(scene, other)
+  prove shutter.still_poses(alive, one) == shutter.still_poses(alive, other)
 }

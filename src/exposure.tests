@@ -34,6 +34,12 @@ test "the fastest shape sets the count" {
   expect instant_count([], 2) == 1
 }
 
+test "a shape only counts in the frames of its life, and then for the whole exposure" {
+  brief = Shape { ..sliding(20.0), first: 2, last: 2 }
+  expect [1, 2, 3].map(frame => instant_count([sliding(4.0), brief], frame)) == [2, 10, 2]
+  expect half_open.expose([brief], 2) == half_open.expose([sliding(20.0)], 2)
+}
+
 test "instants are spread evenly around the frame" {
   lefts = half_open.expose([sliding(8.0)], 2).instants.map(poses => poses[0].outline[0].inner.x)
   expect lefts.map(x => F64(x) / 256.0) == [14.5, 15.5, 16.5, 17.5]

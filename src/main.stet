@@ -10,15 +10,15 @@ import ./mesh { Meshes }
 import ./picture
 import ./png
 import ./render
-import ./shapes { Frame }
+import ./shapes { Frame, Shape }
 import ./shots { Shot }
 
 // Renders keyed outlines as feathered, motion-blurred masks, with a 16-bit PNG for each frame.
 data Options {
   shot: cli.File,               // the JSON file with the outlines
   out: cli.File,                // the folder for the masks
-  first: Frame?,                // the first frame, if it isn't the first key's
-  last: Frame?,                 // the last frame, if it isn't the last key's
+  first: Frame?,                // the first frame, if it isn't the shot's earliest
+  last: Frame?,                 // the last frame, if it isn't the shot's latest
   max_instants: Instants = 64,  // the most instants to average in a frame
 }
 
@@ -44,9 +44,9 @@ fn frames_to_render(shot: Shot, options: Options) -> List<Frame> {
   claim if succeeds and options.first is not none { result.first() == options.first }
   claim if succeeds and options.last is not none { result.last() == options.last }
 
-  keyed = shot.scene.flat_map(shape => shape.keys.map(key => key.frame))
-  first = options.first else keyed.min() else 1
-  last = options.last else keyed.max() else first
+  named = shot.scene.flat_map(shape => shape.named_frames())
+  first = options.first else named.min() else 1
+  last = options.last else named.max() else first
   if first > last { fail Failure.no_frames(first, last) }
   List.filled_by(last - first + 1, i => first + i)
 }
@@ -65,7 +65,7 @@ fn encode_mask(exposed: Exposure, width: u16, height: u16) -> List<u8> {
   encoder.finish()
 }
 
-// Two frames in which every shape rests at the same place get identical files.
+// Two frames get identical files if each shape rests at the same place in both, or is in neither.
 pub proof fn still_frames_are_identical(
   shot: Shot,
   shutter: Shutter,
@@ -80,6 +80,25 @@ pub proof fn still_frames_are_identical(
   claim encode_mask(first, shot.width, shot.height) == encode_mask(second, shot.width, shot.height)
 
   exposure.same_rest_gives_same_exposure(shutter, shot.scene, one, other)
+}
+
+// Outside its life, a shape changes neither a frame's file nor its count of instants.
+pub proof fn absent_shape_leaves_no_trace(
+  shot: Shot,
+  shutter: Shutter,
+  frame: Frame,
+  at: Size,
+  others: List<Shape>,
+  whole: Exposure,
+  without: Exposure,
+) {
+  require at < shot.scene.size, not shot.scene[at].is_alive(frame), others == shot.scene.without(at)
+  require whole == shutter.expose(shot.scene, frame), without == shutter.expose(others, frame)
+
+  claim encode_mask(whole, shot.width, shot.height) == encode_mask(without, shot.width, shot.height)
+  claim whole.instants.size == without.instants.size
+
+  exposure.only_the_living_count(shutter, shot.scene, others, frame)
 }
 
 fn render_mask(shot: Shot, shutter: Shutter, frame: Frame) -> Mask {

@@ -54,6 +54,21 @@ test "the limit on instants can be set" with scenarios {
   })
 }
 
+test "the default frames take in the ends of a life, and the keys outside it" with scenarios {
+  (fields, first, last) = each(
+    (`"first": 6`, 6, 11),
+    (`"last": 6`, 6, 11),
+    (`"first": 13`, 8, 13),
+    (`"first": 9, "last": 13`, 8, 13),
+    (`"first": 9, "last": 9`, 8, 11),
+  )
+  with_tool(() => {
+    write_file("ends", triangle.replace(`"keys"`, "{fields}, \"keys\""))
+    expect run_command("ends -o out").stdout.lines().map(line => Text(line.cut(':').0))
+      == List.filled_by(last - first + 1, i => file_name(first + i))
+  })
+}
+
 test "a shot with no shapes has one frame" with scenarios {
   with_tool(() => {
     write_file("empty", `{"width": 8, "height": 6, "shapes": []}`)
@@ -115,4 +130,60 @@ test "two runs can share a folder" with scenarios {
       "shot -o out --last 10 --max-instants 1",
     )
   )
+}
+
+// A hard bar that runs from the top of a mask to its bottom, with a key at each of some frames.
+fn bar(fields: Str, keys: [(Frame, Int, Int)]) -> Text {
+  written = keys.map(((frame, left, right)) => {
+    corners = "[[{left}, -1], [{right}, -1], [{right}, 5], [{left}, 5]]"
+    "\{\"frame\": {frame}, \"inner\": {corners}, \"outer\": {corners}}"
+  })
+
+  "\{{fields}{if fields.is_empty() { "" } else { ", " }}\"keys\": [{written.join(", ")}]}"
+}
+
+fn write_bars(name: Str, width: Int, bars: [Text], angle: Int = 180) {
+  size = "\"width\": {width}, \"height\": 4, \"shutter_angle\": {angle}"
+  write_file(name, "\{{size}, \"shapes\": [{bars.join(", ")}]}")
+}
+
+// What a run prints, given the instants in each frame from frame 1.
+fn report(counts: [Int]) -> CommandResult {
+  var stdout = ""
+  for i, count in counts {
+    stdout.add("matte.000{i + 1}.png: {count} instant{if count == 1 { "" } else { "s" }}\n")
+  }
+
+  CommandResult { stdout }
+}
+
+// The file of a mask whose four rows are the same. Each run has a number of columns and a level.
+fn striped(runs: [(Int, u16)]) -> List<u8> {
+  row = runs.flat_map(((columns, level)) => List.filled(columns, level))
+  var encoder = png.Encoder(u16(row.size))
+  for _ in 0..4 { encoder.add_row(row) }
+  encoder.finish()
+}
+
+test "a shape is blurred as usual in its life, and is gone outside it" with scenarios {
+  with_tool(() => {
+    write_bars("brief", 100, [bar(`"first": 2, "last": 3`, [(1, 0, 12), (5, 80, 92)])])
+    write_bars("lasting", 100, [bar("", [(1, 0, 12), (5, 80, 92)])])
+    expect run_command("brief -o out") == report([1, 10, 10, 1, 1])
+    expect run_command("lasting -o all").exit_code == 0
+    for frame in [1, 4, 5] { expect mask("out/{file_name(frame)}") == striped([(100, 0)]) }
+    for frame in [2, 3] {
+      expect mask("out/{file_name(frame)}") == mask("all/{file_name(frame)}")
+    }
+  })
+}
+
+test "a life that ends before it begins is a mistake in the shot" with scenarios {
+  with_tool(() => {
+    write_bars("bad", 40, [bar("", [(1, 0, 30)]), bar(`"first": 4, "last": 3`, [(1, 10, 20)])])
+    expect run_command("bad -o out") == CommandResult {
+      exit_code: 1,
+      stderr: "matte: bad: shapes[1]: has its first frame, 4, after its last, 3\n",
+    }
+  })
 }

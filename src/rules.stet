@@ -119,7 +119,7 @@ pub proof fn resting_shape_never_flickers(
   row: Int,
 ) {
   require exposed == shutter.expose(scene, frame), meshes == Meshes.of(exposed)
-  require scene.has(shape), shutter.sees_at_rest(shape, frame, place)
+  require scene.has(shape), shape.is_alive(frame), shutter.sees_at_rest(shape, frame, place)
   require still == Mesh.of(Pose { outline: place, falloff: shape.falloff })
   require is_alone_at(meshes, still, column, row)
 

@@ -21,12 +21,27 @@ pub type Falloff = linear | smooth
 
 pub data KeyFrame { frame: Frame, outline: Outline, motion: Motion = :linear }
 
-pub data Shape { keys: List<KeyFrame>, falloff: Falloff = :linear }
+pub data Shape {
+  keys: List<KeyFrame>,
+  falloff: Falloff = :linear,
+  first: Frame? = none,  // The ends of the shape's life. One that's missing is open.
+  last: Frame? = none,
+}
   where keys.size > 0,
     every i in 1..keys.size { keys[i - 1].frame < keys[i].frame },
     every key in keys { key.outline.size == keys[0].outline.size }
 
 pub fn time_of(frame: Frame) -> Time { frame * ticks_per_frame }
+
+pub fn Shape.is_alive(self, frame: Frame) -> Bool {
+  claim result == not (@first is some(born) and frame < born or @last is some(end) and frame > end)
+
+  (@first else frame) <= frame <= (@last else frame)
+}
+
+pub fn Shape.named_frames(self) -> List<Frame> {
+  @keys.map(key => key.frame) + [@first, @last].filter_map(end => end)
+}
 
 pub spec fn Shape.holds_still(self) -> Bool {
   every key in @keys { key.outline == @keys[0].outline }

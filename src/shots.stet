@@ -24,13 +24,21 @@ data WrittenShot {
   shapes: List<WrittenShape>,
 }
 
-data WrittenShape { name: Text?, falloff: Falloff = :linear, keys: List<WrittenKey> }
+data WrittenShape {
+  name: Text??,  // This may be null, but a frame may not.
+  falloff: Falloff = :linear,
+  first: Frame?,
+  last: Frame?,
+  keys: List<WrittenKey>,
+}
+
 data WrittenKey { frame: Frame, motion: Motion = :linear, inner: List<Knot>, outer: List<Knot> }
 
 // A point on a curve, and perhaps the offsets from it to its incoming and outgoing handles.
 type Knot = List<F64>
 
 WrittenShot is Json
+WrittenShape is Json { null_is_none = false }
 
 pub fn parse(source: [u8]) -> Shot fails Invalid {
   written = json.decode_strict<WrittenShot>(source, accepts_non_finite: false) catch e {
@@ -68,7 +76,11 @@ fn read_shape(written: WrittenShape, place: Str) -> Shape {
     }
   }
 
-  Shape { keys, falloff: written.falloff }
+  if written.first is some(first) and written.last is some(last) and first > last {
+    fail Invalid { place, reason: "has its first frame, {first}, after its last, {last}" }
+  }
+
+  Shape { keys, falloff: written.falloff, first: written.first, last: written.last }
 }
 
 fn read_outline(key: WrittenKey, place: Str) -> Outline {

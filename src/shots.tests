@@ -60,6 +60,29 @@ test "a mistake is reported with its place" {
   expect complaint(sample.replace(right, wrong)) == message
 }
 
+fn with_fields(fields: Str) -> Text { sample.replace(`"name": "box"`, fields) }
+
+test "either end of a life can be left open" {
+  (fields, first, last): (Str, Frame?, Frame?) = each(
+    (`"first": 0`, some(0), none),
+    (`"last": 9999999`, none, some(9_999_999)),
+    (`"first": 3, "last": 3`, some(3), some(3)),
+  )
+  expect parse(with_fields(fields)).scene == [Shape { ..parse(sample).scene[0], first, last }]
+}
+
+test "a mistake in a life is reported with its place" {
+  (fields, message) = each(
+    (`"first": 4, "last": 3`, "shapes[0]: has its first frame, 4, after its last, 3"),
+    (`"first": -1`, "shapes[0].first: must be 0 to 9999999"),
+    (`"last": 10000000`, "shapes[0].last: must be 0 to 9999999"),
+    (`"last": 2.5`, "shapes[0].last: must be a whole number"),
+    (`"first": null`, "shapes[0].first: is null"),
+    (`"name": null`, "accepted"),
+  )
+  expect complaint(with_fields(fields)) == message
+}
+
 test "a shape needs a key" {
   expect complaint(`{"width": 1, "height": 1, "shapes": [{"keys": []}]}`)
     == "shapes[0]: needs at least one key"
