@@ -1,6 +1,7 @@
 // Chooses the instants at which a frame is sampled, and finds the shapes at each.
 part lemmas/exposure
 
+import ./fade { Opacity, full_opacity }
 import ./outline { Outline, Point, Spoke, lies_near, lies_on_the_way, units_per_pixel }
 import ./shapes { Falloff, Frame, Shape, Time, ticks_per_frame, time_of }
 
@@ -14,7 +15,7 @@ pub type Reach = Int where 0 <= it <= ticks_per_frame / 2
 pub data Shutter { reach: Reach, max_instants: Instants }
 
 // One shape at one instant.
-pub data Pose { outline: Outline, falloff: Falloff }
+pub data Pose { outline: Outline, falloff: Falloff, opacity: Opacity = full_opacity }
 
 // All that a mask is drawn from. It has no frame number, so equal exposures give equal masks.
 pub data Exposure {
@@ -118,11 +119,17 @@ fn Shutter.instant(self, frame: Frame, index: Size, count: Instants) -> Time {
   time_of(frame) + @reach * (2 * index + 1 - count) / count
 }
 
-fn pose_at(shape: Shape, time: Time) -> Pose {
+// Only the outline follows the time. The opacity is the frame's, for the whole exposure.
+fn pose_at(shape: Shape, frame: Frame, time: Time) -> Pose {
   claim result.outline == shape.outline_at(time), result.falloff == shape.falloff
+  claim result.opacity == shape.opacity.at(frame)
   claim never panics
 
-  Pose { outline: shape.outline_at(time), falloff: shape.falloff }
+  Pose { outline: shape.outline_at(time), falloff: shape.falloff, opacity: shape.opacity.at(frame) }
+}
+
+pub spec fn posed(shape: Shape, place: Outline, frame: Frame) -> Pose {
+  Pose { outline: place, falloff: shape.falloff, opacity: shape.opacity.at(frame) }
 }
 
 pub spec fn living(scene: [Shape], frame: Frame) -> [Shape] {
@@ -130,11 +137,13 @@ pub spec fn living(scene: [Shape], frame: Frame) -> [Shape] {
 }
 
 spec fn Shutter.still_poses(self, scene: [Shape], frame: Frame) -> [Pose] {
-  scene.filter(shape => @travel(shape, frame) == 0).map(shape => pose_at(shape, time_of(frame)))
+  scene
+    .filter(shape => @travel(shape, frame) == 0)
+    .map(shape => pose_at(shape, frame, time_of(frame)))
 }
 
 spec fn Shutter.moving_poses(self, scene: [Shape], frame: Frame, time: Time) -> [Pose] {
-  scene.filter(shape => @travel(shape, frame) != 0).map(shape => pose_at(shape, time))
+  scene.filter(shape => @travel(shape, frame) != 0).map(shape => pose_at(shape, frame, time))
 }
 
 // All the shapes share the fastest one's instants. If each were blurred alone, a seam would show
@@ -158,13 +167,13 @@ pub fn Shutter.expose(self, scene: [Shape], frame: Frame) -> Exposure {
     poses == @moving_poses(alive, frame, @instant(frame, i, result.instants.size))
   }
 
-  // A scene that holds still gets the same exposure in every frame.
+  // A scene that holds still gets the same exposure in every frame, but for its fades.
   claim if every shape in scene { shape.holds_still() and shape.is_alive(frame) } {
     result.instants.size == 1
       and result.instants[0].is_empty()
       and result.backdrop.size == scene.size
       and every i, pose in result.backdrop {
-        pose.outline == scene[i].keys[0].outline and pose.falloff == scene[i].falloff
+        pose == posed(scene[i], scene[i].keys[0].outline, frame)
       }
   }
 
@@ -179,18 +188,18 @@ pub fn Shutter.expose(self, scene: [Shape], frame: Frame) -> Exposure {
 
     if not shape.is_alive(frame) { continue }
     if travels[at] == 0 {
-      backdrop.push(pose_at(shape, time_of(frame)))
+      backdrop.push(pose_at(shape, frame, time_of(frame)))
     } else {
       spec earlier = instants
       for i, edit poses in instants {
         invariant instants.size == count
         invariant every j in 0..i {
-          instants[j] == earlier[j] + [pose_at(shape, @instant(frame, j, count))]
+          instants[j] == earlier[j] + [pose_at(shape, frame, @instant(frame, j, count))]
         }
 
         invariant every j in i..count { instants[j] == earlier[j] }
 
-        poses.push(pose_at(shape, @instant(frame, i, count)))
+        poses.push(pose_at(shape, frame, @instant(frame, i, count)))
       }
     }
   }
@@ -229,7 +238,7 @@ pub proof fn resting_shape_is_exact(
 ) {
   require scene.has(shape), shape.is_alive(frame), shutter.sees_at_rest(shape, frame, place)
 
-  claim shutter.expose(scene, frame).backdrop.has(Pose { outline: place, falloff: shape.falloff })
+  claim shutter.expose(scene, frame).backdrop.has(posed(shape, place, frame))
 
   prove shape.outline_at(time_of(frame)) == place
   prove shutter.travel(shape, frame) == 0
@@ -242,12 +251,12 @@ pub proof fn only_the_living_count(shutter: Shutter, one: [Shape], other: [Shape
 }
 
 // Whether each shape is alive in neither of two frames, or else is alive and rests at the same
-// place in both, whatever it does between them.
+// place and opacity in both, whatever it does between them.
 pub spec fn Shutter.sees_same_rest(self, scene: [Shape], one: Frame, other: Frame) -> Bool {
   every shape in scene {
     shape.is_alive(one) == shape.is_alive(other)
       and if shape.is_alive(one) {
-        any key in shape.keys {
+        shape.opacity.at(one) == shape.opacity.at(other) and any key in shape.keys {
           @sees_at_rest(shape, one, key.outline) and @sees_at_rest(shape, other, key.outline)
         }
       }
@@ -272,7 +281,7 @@ pub proof fn same_rest_gives_same_exposure(
   }
 
   prove every shape in alive {
-    pose_at(shape, time_of(one)) == pose_at(shape, time_of(other))
+    pose_at(shape, one, time_of(one)) == pose_at(shape, other, time_of(other))
   }
 
   prove shutter.still_poses(alive, one) == shutter.still_poses(alive, other)

@@ -1,3 +1,4 @@
+import ./fade { FadeKey }
 import ./fixtures { keyed, square }
 
 const half_open = Shutter { reach: ticks_per_frame / 4, max_instants: 64 }
@@ -38,6 +39,14 @@ test "a shape only counts in the frames of its life, and then for the whole expo
   brief = Shape { ..sliding(20.0), first: 2, last: 2 }
   expect [1, 2, 3].map(frame => instant_count([sliding(4.0), brief], frame)) == [2, 10, 2]
   expect half_open.expose([brief], 2) == half_open.expose([sliding(20.0)], 2)
+}
+
+test "a fade adds no instants, and every instant has the frame's own opacity" {
+  keys = [FadeKey { frame: 2, value: 0 }, FadeKey { frame: 4, value: full_opacity }]
+  expect instant_count([Shape { ..sliding(0.0), opacity: :keyed(keys) }], 3) == 1
+  (frame, opacity) = each((2, 0), (3, full_opacity / 2))
+  exposed = half_open.expose([Shape { ..sliding(8.0), opacity: :keyed(keys) }], frame)
+  expect exposed.instants.map(poses => poses[0].opacity) == List.filled(4, opacity)
 }
 
 test "instants are spread evenly around the frame" {

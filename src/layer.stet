@@ -1,6 +1,8 @@
 // The opacity of a few rows of the picture at one instant, sampled 16 times in each pixel. Paint
 // can only raise a sample to its own opacity, which is what keeps folds from doubling up.
+import ./fade { Opacity, full_opacity }
 import ./outline { units_per_pixel }
+import ./picture { dimmed }
 import ./pixel_set { PixelSet }
 
 pub const opaque: u16 = 65_535
@@ -146,6 +148,32 @@ pub fn Layer.paint_solid(edit self, start: Size, end: Size) {
 
   @solid.add_run(start, end)
 }
+
+// Paints what another layer shows, at some opacity.
+pub simd fn Layer.add(edit self, shape: Layer, opacity: Opacity) {
+  claim every pixel: Int {
+    every k in 0..samples_per_pixel {
+      @at(pixel, k) == max((old self).at(pixel, k), dimmed(shape.at(pixel, k), opacity))
+    }
+  }
+
+  core = dim([opaque; samples_per_pixel], opacity)
+  for (start, end) in shape.solid.runs() { @paint(start, end, _ => core) }
+  for (start, end) in shape.painted.runs() {
+    @paint(start, end, i => dim(shape.samples[start + i], opacity))
+  }
+}
+
+inline fn dim(samples: Samples, opacity: Opacity) -> Samples {
+  claim every k in 0..samples_per_pixel { result[k] == dimmed(samples[k], opacity) }
+
+  var levels = samples
+  for k in 0..samples_per_pixel { levels[k] = nearest_level(Int(samples[k]) * opacity) }
+  levels
+}
+
+// Rounds a level that has been multiplied by an Opacity.
+inline fn nearest_level(product: Int) -> u16 { u16((product + full_opacity / 2) / full_opacity) }
 
 pub fn Layer.clear(edit self) {
   claim @is_clear()

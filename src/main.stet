@@ -65,7 +65,8 @@ fn encode_mask(exposed: Exposure, width: u16, height: u16) -> List<u8> {
   encoder.finish()
 }
 
-// Two frames get identical files if each shape rests at the same place in both, or is in neither.
+// Two frames get identical files if each shape is in neither, or rests at the same place and
+// opacity in both.
 pub proof fn still_frames_are_identical(
   shot: Shot,
   shutter: Shutter,

@@ -54,13 +54,16 @@ test "the limit on instants can be set" with scenarios {
   })
 }
 
-test "the default frames take in the ends of a life, and the keys outside it" with scenarios {
+test "the default frames run from the earliest that is named anywhere to the latest"
+    with scenarios {
   (fields, first, last) = each(
     (`"first": 6`, 6, 11),
     (`"last": 6`, 6, 11),
     (`"first": 13`, 8, 13),
     (`"first": 9, "last": 13`, 8, 13),
     (`"first": 9, "last": 9`, 8, 11),
+    (`"opacity": 0.5`, 8, 11),
+    (`"opacity": [{"frame": 12, "value": 1}, {"frame": 7, "value": 0}]`, 7, 12),
   )
   with_tool(() => {
     write_file("ends", triangle.replace(`"keys"`, "{fields}, \"keys\""))
@@ -184,6 +187,28 @@ test "a life that ends before it begins is a mistake in the shot" with scenarios
     expect run_command("bad -o out") == CommandResult {
       exit_code: 1,
       stderr: "matte: bad: shapes[1]: has its first frame, 4, after its last, 3\n",
+    }
+  })
+}
+
+test "a shape fades in, and goes once its life ends" with scenarios {
+  fading = `[{"frame": 5, "value": 1}, {"frame": 1, "value": 0}, {"frame": 6, "value": 1}]`
+  with_tool(() => {
+    write_bars("fade", 40, [bar("\"last\": 5, \"opacity\": {fading}", [(2, 10, 20)])])
+    expect run_command("fade -o out") == report([1, 1, 1, 1, 1, 1])
+    for i, level in [u16(0), 16_384, 32_768, 49_151, 65_535, 0] {
+      expect mask("out/{file_name(i + 1)}") == striped([(10, 0), (10, level), (20, 0)])
+    }
+  })
+}
+
+test "an opacity above 1 is a mistake in the shot" with scenarios {
+  fading = `"opacity": [{"frame": 1, "value": 0}, {"frame": 3, "value": 1.5}]`
+  with_tool(() => {
+    write_bars("bad", 40, [bar(fading, [(1, 0, 30)])])
+    expect run_command("bad -o out") == CommandResult {
+      exit_code: 1,
+      stderr: "matte: bad: shapes[0].opacity[1].value: must be 0 to 1\n",
     }
   })
 }

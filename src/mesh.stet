@@ -1,6 +1,7 @@
 // Turns a pose's curves into straight pieces: a polygon for the core, and triangles for the
 // feather.
 import ./exposure { Exposure, Pose, most_instants }
+import ./fade { Opacity, full_opacity }
 import ./layer { Band }
 import ./outline { Coordinate, Point, Spoke, units_per_pixel }
 import ./shapes { Falloff }
@@ -13,6 +14,7 @@ const flatness = F64(units_per_pixel) / 32.0
 pub type Mesh {
   pub readonly spokes: List<Spoke>,
   pub readonly falloff: Falloff,
+  pub readonly opacity: Opacity,
   groups: List<Extent>,
 }
   claim @spokes.size <= i32.max_value()
@@ -37,13 +39,17 @@ pub const inner_level = 2
 pub data Corner { at: Point, level: Int where 0 <= it <= inner_level }
 pub type Triangle = [Corner; 3]
 
-pub fn Mesh.new(take spokes: List<Spoke>, falloff: Falloff) -> Mesh {
+pub fn Mesh.new(
+  take spokes: List<Spoke>,
+  falloff: Falloff,
+  opacity: Opacity = full_opacity,
+) -> Mesh {
   require spokes.size <= i32.max_value()  // That's 64 GB of them. It lets a winding fit an i32.
 
-  claim result.spokes == spokes, result.falloff == falloff
+  claim result.spokes == spokes, result.falloff == falloff, result.opacity == opacity
 
   groups = List.filled_by(spokes.size.ceil_div(group_panels), i => Extent.of_group(spokes, i))
-  Mesh { spokes, falloff, groups }
+  Mesh { spokes, falloff, opacity, groups }
 }
 
 spec fn Extent.spans(self, spoke: Spoke) -> Bool {
@@ -79,7 +85,7 @@ fn Extent.meets(self, band: Band) -> Bool {
 }
 
 pub fn Mesh.of(pose: Pose) -> Mesh {
-  claim result.falloff == pose.falloff
+  claim result.falloff == pose.falloff, result.opacity == pose.opacity
   claim result.spokes
     == range_list(0, pose.outline.size.ceil_div(3)).flat_map(i => cut_segment(pose.outline, i))
 
@@ -90,7 +96,7 @@ pub fn Mesh.of(pose: Pose) -> Mesh {
     spokes.append(cut_segment(pose.outline, i))
   }
 
-  Mesh(spokes, pose.falloff)
+  Mesh(spokes, pose.falloff, pose.opacity)
 }
 
 // Both curves are cut at the same parameters, so that every inner point keeps its partner.

@@ -3,6 +3,7 @@
 part rules, lemmas/picture, lemmas/rules
 
 import ./exposure { Exposure, Instants, Pose, Shutter }
+import ./fade { Opacity, full_opacity }
 import ./layer { Band, Sample, opaque, samples_per_pixel }
 import ./mesh { Mesh, Meshes, Triangle, inner_level, spoke_after }
 import ./outline { Outline, Point, Spoke }
@@ -119,20 +120,33 @@ pub spec fn feather_opacity(shape: Mesh, panels: Int, sample: Sample) -> Int {
   max(feather_opacity(shape, panels - 1, sample), panel_opacity(from, to, shape.falloff, sample))
 }
 
+// What a shape gives alone, before its own opacity is applied.
 pub spec fn shape_opacity(shape: Mesh, sample: Sample) -> Int {
   if is_in_core(shape, sample) { opaque } else { feather_opacity(shape, shape.spokes.size, sample) }
 }
 
-pub spec fn strongest_of(shapes: [Mesh], sample: Sample) -> Int {
+// A level times an opacity, rounded to the nearest level.
+pub spec fn dimmed(level: Int, opacity: Opacity) -> Int {
+  opaque
+
+  claim if level >= 0 { 0 <= result <= level }
+  claim if opacity == full_opacity { result == level }
+
+  (level * opacity + full_opacity / 2).floor_div(full_opacity)
+}
+
+// A sample starts clear, and each shape raises it to its own strength.
+pub spec fn stacked(shapes: [Mesh], sample: Sample) -> Int {
   claim 0 <= result <= opaque
 
   last = shapes.last() else return 0
-  max(strongest_of(shapes[..shapes.size - 1], sample), shape_opacity(last, sample))
+  below = stacked(shapes[..shapes.size - 1], sample)
+  max(below, dimmed(shape_opacity(last, sample), last.opacity))
 }
 
-// The strongest layer of any shape at one instant.
+// What all the shapes give at one instant.
 pub spec fn opacity_at(moving: [Mesh], backdrop: [Mesh], sample: Sample) -> Int {
-  max(strongest_of(moving, sample), strongest_of(backdrop, sample))
+  max(stacked(moving, sample), stacked(backdrop, sample))
 }
 
 // The sum of a pixel's samples at one instant.
@@ -156,8 +170,7 @@ pub spec fn mean(total: Int, instants: Instants) -> Int {
   (total + 8 * instants).floor_div(16 * instants)
 }
 
-// A pixel's level is the mean, over its samples and the instants, of the strongest layer of any
-// shape.
+// A pixel's level is the mean, over its samples and the instants, of what the shapes give.
 pub spec fn level(meshes: Meshes, column: Int, row: Int) -> Int {
   mean(total(meshes, meshes.instants.size, column, row), meshes.instants.size)
 }

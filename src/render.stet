@@ -2,18 +2,20 @@
 part lemmas/render
 
 import ./exposure { Exposure }
+import ./fade { full_opacity }
 import ./feather
 import ./fill { Filler }
 import ./film { Film }
 import ./layer { Band, Layer, Sample, opaque }
 import ./mesh { Mesh, Meshes }
-import ./picture { is_in_core, is_row_of, strongest_of }
+import ./picture { is_in_core, is_row_of, stacked, strongest_of }
 
 const band_rows = 16
 
 // What bands are drawn on. Each band leaves it blank for the next.
-type Scratch { filler: Filler, backdrop: Layer, instant: Layer, sums: Film }
-  claim @filler.is_blank(), @backdrop.is_clear(), @instant.is_clear(), @sums.is_blank()
+type Scratch { filler: Filler, spare: Layer, backdrop: Layer, instant: Layer, sums: Film }
+  claim @filler.is_blank(), @sums.is_blank()
+  claim @spare.is_clear(), @backdrop.is_clear(), @instant.is_clear()
 
 // Calls `add_row` with each row of the mask, from the top.
 pub fn each_row<E>(exposed: Exposure, width: u16, height: u16, add_row: fn([u16]) fails E) {
@@ -21,6 +23,7 @@ pub fn each_row<E>(exposed: Exposure, width: u16, height: u16, add_row: fn([u16]
   size = Band { width, top: 0, bottom: band_rows }.size()
   var scratch = Scratch {
     filler: Filler(size),
+    spare: Layer(size),
     backdrop: Layer(size),
     instant: Layer(size),
     sums: Film(size),
@@ -40,7 +43,7 @@ fn Scratch.render(edit self, meshes: Meshes, band: Band, edit levels: [u16]) {
 
   claim has_band(levels, meshes, band)
 
-  draw(meshes.backdrop, band, edit @filler, edit @backdrop)
+  draw(meshes.backdrop, band, edit @filler, edit @spare, edit @backdrop)
   proof nothing_is_added(@sums, @backdrop, meshes, band)
   for done, moving in meshes.instants {
     // The film and the backdrop hold each pixel's total over the instants so far.
@@ -51,7 +54,7 @@ fn Scratch.render(edit self, meshes: Meshes, band: Band, edit levels: [u16]) {
       continue
     }
 
-    draw(moving, band, edit @filler, edit @instant)
+    draw(moving, band, edit @filler, edit @spare, edit @instant)
     spec earlier = @sums
     @sums.add(@instant, @backdrop)
     proof one_more_instant(earlier, @sums, @instant, @backdrop, meshes, done, band)
@@ -64,13 +67,39 @@ fn Scratch.render(edit self, meshes: Meshes, band: Band, edit levels: [u16]) {
   @backdrop.clear()
 }
 
-// The cores come first, so that no time goes into shading a feather that one of them hides.
-fn draw(meshes: [Mesh], band: Band, edit filler: Filler, edit onto: Layer) {
-  proved require filler.is_blank(), onto.is_clear()
+// A plain shape can be painted straight onto a layer, in any order with its plain neighbors.
+fn is_plain(shape: Mesh) -> Bool { shape.opacity == full_opacity }
+
+// Takes the shapes in order. One that isn't plain is first drawn alone, on `spare`.
+fn draw(meshes: [Mesh], band: Band, edit filler: Filler, edit spare: Layer, edit onto: Layer) {
+  proved require filler.is_blank(), spare.is_clear(), onto.is_clear()
+
+  claim filler.is_blank(), spare.is_clear(), is_drawn(onto, meshes, band)
+
+  var done: Size = 0
+  for at, shape in meshes {
+    if is_plain(shape) { continue }
+    paint(meshes[done..at], band, edit filler, edit onto)
+    done = at + 1
+    if not shape.meets(band) { continue }
+    paint(meshes[at..done], band, edit filler, edit spare)
+    onto.add(spare, shape.opacity)
+    spare.clear()
+  }
+
+  paint(meshes[done..], band, edit filler, edit onto)
+}
+
+// Paints shapes as if they were plain. The cores come first, so that no time goes into shading a
+// feather that one of them hides.
+fn paint(meshes: [Mesh], band: Band, edit filler: Filler, edit onto: Layer) {
+  proved require filler.is_blank()
 
   claim filler.is_blank()
   claim every sample: Sample {
-    if band.has(sample) { onto.shows(band, sample) == strongest_of(meshes, sample) }
+    if band.has(sample) {
+      onto.shows(band, sample) == max((old onto).shows(band, sample), strongest_of(meshes, sample))
+    }
   } by {
     picture.strongest_is_one_of_them(meshes, sample)
   }
@@ -79,7 +108,11 @@ fn draw(meshes: [Mesh], band: Band, edit filler: Filler, edit onto: Layer) {
     invariant every sample: Sample {
       if band.has(sample) {
         onto.shows(band, sample)
-          == if any i in 0..at { is_in_core(meshes[i], sample) } { opaque } else { 0 }
+          == if any i in 0..at { is_in_core(meshes[i], sample) } {
+            opaque
+          } else {
+            (old onto).shows(band, sample)
+          }
       }
     }
 

@@ -35,6 +35,13 @@ test "the core is solid, the outside is clear, and the feather runs between" {
     == [[0, 16_384, 49_151, 65_535, 65_535, 65_535, 49_151, 16_384, 0]]
 }
 
+test "opacity dims the core and the feather, and the strongest shape still wins" {
+  veil = keyed([(0, square(3.0, -1.0, 3.0, feather: 2.0))])
+  half = Shape { ..veil, opacity: :steady(full_opacity / 2) }
+  expect mask_of([half, keyed([(0, square(5.0, -1.0, 2.0))]), half], 0, 9, 1)
+    == [[0, 8_192, 24_576, 32_768, 32_768, 65_535, 65_535, 8_192, 0]]
+}
+
 test "a square that moves its own width in a frame is smeared evenly" {
   shape = keyed([(0, square(0.0, 0.0, 4.0)), (2, square(8.0, 0.0, 4.0))])
   eighths = [0, 0, 1, 3, 5, 7, 7, 5, 3, 1, 0, 0]

@@ -32,11 +32,14 @@ pub proof fn folds_never_add_up(meshes: Meshes, column: Int, row: Int, cap: u16)
   level_is_between(meshes, column, row, 0, samples_per_pixel * cap)
 }
 
-// A pixel that's inside the cores at every instant is solid, even if several have to share it.
+// A pixel that's inside cores of full opacity at every instant is solid, even if several have to
+// share it.
 pub proof fn cores_are_solid(meshes: Meshes, column: Int, row: Int) {
   require every moving in meshes.instants {
     every k in 0..samples_per_pixel {
-      any shape in meshes.backdrop + moving { is_in_core(shape, Sample { column, row, k }) }
+      any shape in meshes.backdrop + moving {
+        shape.opacity == full_opacity and is_in_core(shape, Sample { column, row, k })
+      }
     }
   }
 
@@ -105,7 +108,8 @@ pub spec fn is_alone_at(meshes: Meshes, shape: Mesh, column: Int, row: Int) -> B
 }
 
 // Wherever no other shape reaches, one that's at rest gives each pixel a level that depends on its
-// keyed outline alone. So that's the same in every frame of its rest, however the others move.
+// keyed outline and its opacity alone. So that's the same in every frame of its rest, however the
+// others move.
 pub proof fn resting_shape_never_flickers(
   shutter: Shutter,
   scene: [Shape],
@@ -120,7 +124,7 @@ pub proof fn resting_shape_never_flickers(
 ) {
   require exposed == shutter.expose(scene, frame), meshes == Meshes.of(exposed)
   require scene.has(shape), shape.is_alive(frame), shutter.sees_at_rest(shape, frame, place)
-  require still == Mesh.of(Pose { outline: place, falloff: shape.falloff })
+  require still == Mesh.of(exposure.posed(shape, place, frame))
   require is_alone_at(meshes, still, column, row)
 
   claim level(meshes, column, row) == mean(own_total(still, column, row), 1)
@@ -130,5 +134,5 @@ pub proof fn resting_shape_never_flickers(
 }
 
 pub spec fn own_total(shape: Mesh, column: Int, row: Int) -> Int {
-  range_list(0, samples_per_pixel).sum(k => shape_opacity(shape, Sample { column, row, k }))
+  range_list(0, samples_per_pixel).sum(k => stacked([shape], Sample { column, row, k }))
 }

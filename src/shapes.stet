@@ -1,6 +1,7 @@
 // Shapes as the artist keyed them, and where they are between the keys.
 part lemmas/shapes
 
+import ./fade { Fade, full_opacity }
 import ./outline {
   Outline, Progress, Share, Spoke, blend, lies_along, lies_between, lies_on_the_way, whole_way,
 }
@@ -24,6 +25,7 @@ pub data KeyFrame { frame: Frame, outline: Outline, motion: Motion = :linear }
 pub data Shape {
   keys: List<KeyFrame>,
   falloff: Falloff = :linear,
+  opacity: Fade = :steady(full_opacity),
   first: Frame? = none,  // The ends of the shape's life. One that's missing is open.
   last: Frame? = none,
 }
@@ -40,7 +42,7 @@ pub fn Shape.is_alive(self, frame: Frame) -> Bool {
 }
 
 pub fn Shape.named_frames(self) -> List<Frame> {
-  @keys.map(key => key.frame) + [@first, @last].filter_map(end => end)
+  @keys.map(key => key.frame) + @opacity.named_frames() + [@first, @last].filter_map(end => end)
 }
 
 pub spec fn Shape.holds_still(self) -> Bool {

@@ -1,6 +1,7 @@
 // Reads a shot file, whose format README.md describes. Every number's range is checked here.
 import json { Json }
 import ./exposure { Reach }
+import ./fade { Fade, FadeKey, Opacity }
 import ./outline { Outline, Point, Spoke }
 import ./shapes { Falloff, Frame, KeyFrame, Motion, Shape }
 
@@ -27,18 +28,22 @@ data WrittenShot {
 data WrittenShape {
   name: Text??,  // This may be null, but a frame may not.
   falloff: Falloff = :linear,
+  opacity: WrittenFade = :steady(1.0),
   first: Frame?,
   last: Frame?,
   keys: List<WrittenKey>,
 }
 
 data WrittenKey { frame: Frame, motion: Motion = :linear, inner: List<Knot>, outer: List<Knot> }
+data WrittenFadeKey { frame: Frame, value: F64 }
+type WrittenFade = steady(F64) | keyed(List<WrittenFadeKey>)
 
 // A point on a curve, and perhaps the offsets from it to its incoming and outgoing handles.
 type Knot = List<F64>
 
 WrittenShot is Json
 WrittenShape is Json { null_is_none = false }
+WrittenFade is Json { tag = :untagged }
 
 pub fn parse(source: [u8]) -> Shot fails Invalid {
   written = json.decode_strict<WrittenShot>(source, accepts_non_finite: false) catch e {
@@ -80,7 +85,35 @@ fn read_shape(written: WrittenShape, place: Str) -> Shape {
     fail Invalid { place, reason: "has its first frame, {first}, after its last, {last}" }
   }
 
-  Shape { keys, falloff: written.falloff, first: written.first, last: written.last }
+  opacity = read_fade(written.opacity, "{place}.opacity")
+  Shape { keys, falloff: written.falloff, opacity, first: written.first, last: written.last }
+}
+
+fn read_fade(written: WrittenFade, place: Str) -> Fade {
+  match written {
+    :steady(share) => :steady(read_opacity(share, place))
+    :keyed(listed) => {
+      var keys = List<FadeKey>()
+      for i, key in listed {
+        value = read_opacity(key.value, "{place}[{i}].value")
+        keys.push(FadeKey { frame: key.frame, value })
+      }
+
+      keys.sort_by(key => key.frame)
+      if keys.is_empty() { fail Invalid { place, reason: "needs at least one key" } }
+      for i in 1..keys.size {
+        if keys[i - 1].frame == keys[i].frame {
+          fail Invalid { place, reason: "has two keys at frame {keys[i].frame}" }
+        }
+      }
+
+      :keyed(keys)
+    }
+  }
+}
+
+fn read_opacity(share: F64, place: Str) -> Opacity {
+  fade.opacity_of(share) else fail Invalid { place, reason: "must be 0 to 1" }
 }
 
 fn read_outline(key: WrittenKey, place: Str) -> Outline {

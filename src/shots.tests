@@ -83,6 +83,37 @@ test "a mistake in a life is reported with its place" {
   expect complaint(with_fields(fields)) == message
 }
 
+test "an opacity is a number, or keys in any order" {
+  half = fade.full_opacity / 2
+  expect parse(with_fields(`"opacity": 0.5`)).scene[0].opacity == :steady(half)
+  listed = `"opacity": [{"frame": 5, "value": 1}, {"frame": 1, "value": 0}]`
+  expect parse(with_fields(listed)).scene[0].opacity
+    == :keyed([FadeKey { frame: 1, value: 0 }, FadeKey { frame: 5, value: 2 * half }])
+}
+
+test "a mistake in an opacity is reported with its place" {
+  (opacity, message) = each(
+    (`1.00000000001`, ": must be 0 to 1"),
+    (`-1e-300`, ": must be 0 to 1"),
+    (`"half"`, ": must be a number"),
+    (`null`, ": is null"),
+    (`[]`, ": needs at least one key"),
+    (`[{"frame": 3, "value": 0}, {"frame": 1, "value": 1.5}]`, "[1].value: must be 0 to 1"),
+    (`[{"frame": 10000000, "value": 0}]`, "[0].frame: must be 0 to 9999999"),
+    (`[{"frame": 1.5, "value": 0}]`, "[0].frame: must be a whole number"),
+    (`[{"frame": 1}]`, "[0].value: is needed"),
+    (
+      `[{"frame": 1, "value": 0, "motion": "ease"}]`,
+      "[0].motion: line 1: the name at column 98 isn't allowed here",
+    ),
+    (
+      `[{"frame": 3, "value": 0}, {"frame": 1, "value": 1}, {"frame": 3, "value": 0}]`,
+      ": has two keys at frame 3",
+    ),
+  )
+  expect complaint(with_fields("\"opacity\": {opacity}")) == "shapes[0].opacity{message}"
+}
+
 test "a shape needs a key" {
   expect complaint(`{"width": 1, "height": 1, "shapes": [{"keys": []}]}`)
     == "shapes[0]: needs at least one key"

@@ -68,6 +68,14 @@ pub proof fn missed_shape_is_clear(shape: Mesh, band: Band) {
   missed_panels_add_nothing(shape, band, 0, shape.spokes.size)
 }
 
+// What some shapes give together, if they all add at full opacity.
+pub spec fn strongest_of(shapes: [Mesh], sample: Sample) -> Int {
+  claim 0 <= result <= opaque
+
+  last = shapes.last() else return 0
+  max(strongest_of(shapes[..shapes.size - 1], sample), shape_opacity(last, sample))
+}
+
 pub proof fn strongest_is_one_of_them(shapes: [Mesh], sample: Sample) {
   spec strongest = strongest_of(shapes, sample)
 

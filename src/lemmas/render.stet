@@ -20,7 +20,7 @@ spec fn has_band(levels: [u16], meshes: Meshes, band: Band) -> Bool {
 
 spec fn is_drawn(drawn: Layer, shapes: [Mesh], band: Band) -> Bool {
   every sample: Sample {
-    if band.has(sample) { drawn.shows(band, sample) == strongest_of(shapes, sample) }
+    if band.has(sample) { drawn.shows(band, sample) == stacked(shapes, sample) }
   }
 }
 
