@@ -3,7 +3,7 @@ part lemmas/exposure
 
 import ./fade { Opacity, full_opacity }
 import ./outline { Outline, Point, Spoke, lies_near, lies_on_the_way, units_per_pixel }
-import ./shapes { Falloff, Frame, Shape, Time, ticks_per_frame, time_of }
+import ./shapes { Falloff, Frame, Mode, Shape, Time, ticks_per_frame, time_of }
 
 // The highest limit that a user can set. It lets a pixel's running total fit in 32 bits.
 pub const most_instants = 4096
@@ -15,12 +15,19 @@ pub type Reach = Int where 0 <= it <= ticks_per_frame / 2
 pub data Shutter { reach: Reach, max_instants: Instants }
 
 // One shape at one instant.
-pub data Pose { outline: Outline, falloff: Falloff, opacity: Opacity = full_opacity }
+pub data Pose {
+  outline: Outline,
+  falloff: Falloff,
+  mode: Mode = :add,
+  opacity: Opacity = full_opacity,
+}
 
 // All that a mask is drawn from. It has no frame number, so equal exposures give equal masks.
+// At each instant, a spot gets the stronger of what the backdrop gives and what that instant's
+// shapes give.
 pub data Exposure {
-  backdrop: List<Pose>,        // The shapes that don't move while the shutter is open.
-  instants: List<List<Pose>>,  // The other shapes, at each instant.
+  backdrop: List<Pose>,        // The still shapes that come after every moving cut.
+  instants: List<List<Pose>>,  // The other adds and all the cuts, at each instant.
 } where 1 <= instants.size <= most_instants
 
 // Returns none unless the angle is from 0 to 360 degrees, at which the shutter never closes.
@@ -122,28 +129,43 @@ fn Shutter.instant(self, frame: Frame, index: Size, count: Instants) -> Time {
 // Only the outline follows the time. The opacity is the frame's, for the whole exposure.
 fn pose_at(shape: Shape, frame: Frame, time: Time) -> Pose {
   claim result.outline == shape.outline_at(time), result.falloff == shape.falloff
-  claim result.opacity == shape.opacity.at(frame)
+  claim result.mode == shape.mode, result.opacity == shape.opacity.at(frame)
   claim never panics
 
-  Pose { outline: shape.outline_at(time), falloff: shape.falloff, opacity: shape.opacity.at(frame) }
+  Pose {
+    outline: shape.outline_at(time),
+    falloff: shape.falloff,
+    mode: shape.mode,
+    opacity: shape.opacity.at(frame),
+  }
 }
 
 pub spec fn posed(shape: Shape, place: Outline, frame: Frame) -> Pose {
-  Pose { outline: place, falloff: shape.falloff, opacity: shape.opacity.at(frame) }
+  Pose {
+    outline: place,
+    falloff: shape.falloff,
+    mode: shape.mode,
+    opacity: shape.opacity.at(frame),
+  }
 }
 
 pub spec fn living(scene: [Shape], frame: Frame) -> [Shape] {
   scene.filter(shape => shape.is_alive(frame))
 }
 
-spec fn Shutter.still_poses(self, scene: [Shape], frame: Frame) -> [Pose] {
-  scene
-    .filter(shape => @travel(shape, frame) == 0)
-    .map(shape => pose_at(shape, frame, time_of(frame)))
+// All of some shapes, in order, at one time. One that has no travel is taken at the frame's time.
+pub spec fn Shutter.poses(self, scene: [Shape], frame: Frame, time: Time) -> [Pose] {
+  scene.map(
+    shape => pose_at(shape, frame, if @travel(shape, frame) == 0 { time_of(frame) } else { time })
+  )
 }
 
-spec fn Shutter.moving_poses(self, scene: [Shape], frame: Frame, time: Time) -> [Pose] {
-  scene.filter(shape => @travel(shape, frame) != 0).map(shape => pose_at(shape, frame, time))
+// Whether an exposure has every living shape at every instant, in the shot's order. That's what a
+// mask has to show, and a backdrop is only a quicker way to draw it.
+pub spec fn Shutter.lists(self, scene: [Shape], frame: Frame, listed: Exposure) -> Bool {
+  listed.backdrop.is_empty() and every i, poses in listed.instants {
+    poses == @poses(living(scene, frame), frame, @instant(frame, i, listed.instants.size))
+  }
 }
 
 // All the shapes share the fastest one's instants. If each were blurred alone, a seam would show
@@ -160,17 +182,16 @@ pub fn Shutter.expose(self, scene: [Shape], frame: Frame) -> Exposure {
     @travel(shape, frame) > (result.instants.size - 1) * units_per_pixel
   }
 
-  // Every living shape is there once. One that has no travel is in the backdrop, where it is at the
-  // frame's time, and each of the others is in every instant, where it is then.
-  claim result.backdrop == @still_poses(alive, frame)
+  // `shapes_stack_in_order`, in src/rules.stet, shows that these add up to all the living shapes.
+  claim result.backdrop == @backdrop_poses(alive, frame)
   claim every i, poses in result.instants {
-    poses == @moving_poses(alive, frame, @instant(frame, i, result.instants.size))
+    poses == @instant_poses(alive, frame, @instant(frame, i, result.instants.size))
   }
 
   // A scene that holds still gets the same exposure in every frame, but for its fades.
   claim if every shape in scene { shape.holds_still() and shape.is_alive(frame) } {
     result.instants.size == 1
-      and result.instants[0].is_empty()
+      and (every pose in result.instants[0] { pose.mode is :cut })
       and result.backdrop.size == scene.size
       and every i, pose in result.backdrop {
         pose == posed(scene[i], scene[i].keys[0].outline, frame)
@@ -179,28 +200,27 @@ pub fn Shutter.expose(self, scene: [Shape], frame: Frame) -> Exposure {
 
   travels = scene.map(shape => if shape.is_alive(frame) { @travel(shape, frame) } else { 0 })
   count = instants_for(travels.max() else 0, @max_instants)
+
+  // A moving cut changes what's left of every shape before it, so none of those is in the backdrop.
+  var backdrop_start: Size = 0
+  for at, shape in scene {
+    if shape.mode is :cut and travels[at] != 0 { backdrop_start = at + 1 }
+  }
+
   var backdrop = List<Pose>(), instants = List.filled(count, List<Pose>())
   for at, shape in scene {
-    invariant instants.size == count
-    invariant every i, poses in instants {
-      poses == @moving_poses(living(scene[..at], frame), frame, @instant(frame, i, count))
+    if not shape.is_alive(frame) { continue }
+    is_still = travels[at] == 0
+    if is_still and at >= backdrop_start {
+      backdrop.push(pose_at(shape, frame, time_of(frame)))
+
+      // A still cut goes in the instants too, since it cuts the shapes there as well.
+      if shape.mode is :add { continue }
     }
 
-    if not shape.is_alive(frame) { continue }
-    if travels[at] == 0 {
-      backdrop.push(pose_at(shape, frame, time_of(frame)))
-    } else {
-      spec earlier = instants
-      for i, edit poses in instants {
-        invariant instants.size == count
-        invariant every j in 0..i {
-          instants[j] == earlier[j] + [pose_at(shape, frame, @instant(frame, j, count))]
-        }
-
-        invariant every j in i..count { instants[j] == earlier[j] }
-
-        poses.push(pose_at(shape, frame, @instant(frame, i, count)))
-      }
+    for i, edit poses in instants {
+      time = if is_still { time_of(frame) } else { @instant(frame, i, count) }
+      poses.push(pose_at(shape, frame, time))
     }
   }
 
@@ -228,17 +248,19 @@ pub proof fn instants_keep_up(
   travel_misses_nothing(shutter, shape, frame, early, late)
 }
 
-// A shape that's at rest is in the backdrop exactly as it was keyed, whatever the others do.
+// A shape that's at rest is in every instant exactly as it was keyed, whatever the others do.
 pub proof fn resting_shape_is_exact(
   shutter: Shutter,
   scene: [Shape],
   frame: Frame,
   shape: Shape,
   place: Outline,
+  listed: Exposure,
 ) {
+  require shutter.lists(scene, frame, listed)
   require scene.has(shape), shape.is_alive(frame), shutter.sees_at_rest(shape, frame, place)
 
-  claim shutter.expose(scene, frame).backdrop.has(posed(shape, place, frame))
+  claim every poses in listed.instants { poses.has(posed(shape, place, frame)) }
 
   prove shape.outline_at(time_of(frame)) == place
   prove shutter.travel(shape, frame) == 0
@@ -284,5 +306,5 @@ pub proof fn same_rest_gives_same_exposure(
     pose_at(shape, one, time_of(one)) == pose_at(shape, other, time_of(other))
   }
 
-  prove shutter.still_poses(alive, one) == shutter.still_poses(alive, other)
+  prove shutter.backdrop_poses(alive, one) == shutter.backdrop_poses(alive, other)
 }

@@ -70,6 +70,14 @@ test "a shape that moves at all is left out of the backdrop" {
   expect exposed.backdrop.size == 1 and exposed.instants.map(poses => poses.size) == [2, 2]
 }
 
+test "a cut counts toward the instants, and keeps still shapes before it out of the backdrop" {
+  (still, cut) = (sliding(0.0), Shape { ..sliding(4.0), mode: :cut })
+  exposed = half_open.expose([still, cut, still, Shape { ..still, mode: :cut }], 2)
+  expect exposed.backdrop.map(pose => pose.mode) == [Mode.add, :cut]
+  expect exposed.instants.size == 2
+  expect exposed.instants[0].map(pose => pose.mode) == [Mode.add, :cut, :cut]
+}
+
 test "shutter angles" {
   expect reach_of(0.0) == 0 and reach_of(180.0) == half_open.reach
   expect reach_of(each(-0.0001, 360.0001, F64.nan())) is none

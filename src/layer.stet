@@ -1,8 +1,9 @@
 // The opacity of a few rows of the picture at one instant, sampled 16 times in each pixel. Paint
-// can only raise a sample to its own opacity, which is what keeps folds from doubling up.
+// can only raise a sample to its own opacity, which is what keeps folds from doubling up. A cut
+// can only lower one, in the same way.
 import ./fade { Opacity, full_opacity }
 import ./outline { units_per_pixel }
-import ./picture { dimmed }
+import ./picture { dimmed, left_by }
 import ./pixel_set { PixelSet }
 
 pub const opaque: u16 = 65_535
@@ -126,6 +127,14 @@ pub inline fn strongest(a: Samples, b: Samples) -> Samples {
   stronger
 }
 
+inline fn weakest(a: Samples, b: Samples) -> Samples {
+  claim every k in 0..samples_per_pixel { result[k] == min(a[k], b[k]) }
+
+  var weaker = a
+  for k in 0..samples_per_pixel { weaker[k] = min(a[k], b[k]) }
+  weaker
+}
+
 // Paints a run of pixels. `shade` is given each one's distance from the start.
 pub inline fn Layer.paint(edit self, start: Size, end: Size, shade: fn(Int) -> Samples) {
   claim every pixel: Int {
@@ -170,6 +179,64 @@ inline fn dim(samples: Samples, opacity: Opacity) -> Samples {
   var levels = samples
   for k in 0..samples_per_pixel { levels[k] = nearest_level(Int(samples[k]) * opacity) }
   levels
+}
+
+// Lowers each sample to one minus what another layer shows, at some opacity.
+pub simd fn Layer.cut(edit self, shape: Layer, opacity: Opacity) {
+  claim every pixel: Int {
+    every k in 0..samples_per_pixel {
+      @at(pixel, k) == min((old self).at(pixel, k), left_by(shape.at(pixel, k), opacity))
+    }
+  }
+
+  core = remainder([opaque; samples_per_pixel], opacity)
+  for (start, end) in shape.solid.runs() {
+    if opacity == full_opacity { @erase(start, end) } else { @lower(start, end, _ => core) }
+  }
+
+  for (start, end) in shape.painted.runs() {
+    @lower(start, end, i => remainder(shape.samples[start + i], opacity))
+  }
+}
+
+inline fn remainder(samples: Samples, opacity: Opacity) -> Samples {
+  claim every k in 0..samples_per_pixel { result[k] == left_by(samples[k], opacity) }
+
+  var levels = samples
+  for k in 0..samples_per_pixel {
+    levels[k] = nearest_level(Int(opaque) * full_opacity - Int(samples[k]) * opacity)
+  }
+
+  levels
+}
+
+// The opposite of `paint`: no sample of the run is left above what `ceiling` gives.
+inline fn Layer.lower(edit self, start: Size, end: Size, ceiling: fn(Int) -> Samples) {
+  claim every pixel: Int {
+    every k in 0..samples_per_pixel {
+      limit = if start <= pixel < end { ceiling(pixel - start)[k] } else { opaque }
+      @at(pixel, k) == min((old self).at(pixel, k), limit)
+    }
+  }
+
+  @painted.add_run(start, end)
+  for i, edit pixel in @samples[start..end] {
+    pixel = if @solid.has(start + i) { ceiling(i) } else { weakest(pixel, ceiling(i)) }
+  }
+
+  @solid.remove_run(start, end)
+}
+
+// This marks no pixel as painted, so the film spends no time inside a hole.
+inline fn Layer.erase(edit self, start: Size, end: Size) {
+  claim every pixel: Int {
+    every k in 0..samples_per_pixel {
+      @at(pixel, k) == if start <= pixel < end { 0 } else { (old self).at(pixel, k) }
+    }
+  }
+
+  @samples[start..end].fill([0; samples_per_pixel])
+  @solid.remove_run(start, end)
 }
 
 // Rounds a level that has been multiplied by an Opacity.

@@ -212,3 +212,50 @@ test "an opacity above 1 is a mistake in the shot" with scenarios {
     }
   })
 }
+
+const cut = `"mode": "cut"`
+
+test "a cut only takes from earlier shapes, and a later add can fill its hole" with scenarios {
+  with_tool(() => {
+    write_bars("holes", 40, [
+      bar(cut, [(1, 32, 38)]),
+      bar(`"mode": "add"`, [(1, 0, 30)]),
+      bar(cut, [(1, 10, 20)]),
+      bar("", [(1, 14, 16)]),
+    ])
+    expect run_command("holes -o out") == report([1])
+    expect mask("out/matte.0001.png")
+      == striped([(10, 65_535), (4, 0), (2, 65_535), (4, 0), (10, 65_535), (10, 0)])
+  })
+}
+
+test "overlapping veils don't double up, and nor do overlapping cuts" with scenarios {
+  with_tool(() => {
+    half_cut = bar(`"mode": "cut", "opacity": 0.5`, [(1, 5, 25)])
+    veils = [bar(`"opacity": 0.4`, [(1, 0, 20)]), bar(`"opacity": 0.6`, [(1, 10, 30)])]
+    write_bars("veils", 40, veils + [half_cut, half_cut])
+    expect run_command("veils -o out") == report([1])
+    expect mask("out/matte.0001.png") == striped([(10, 26_214), (15, 32_768), (5, 39_321), (10, 0)])
+  })
+}
+
+const crossing: List<(Frame, Int, Int)> = [(1, 10, 14), (3, 26, 30)]
+
+test "a cut that moves with an add leaves nothing of it" with scenarios {
+  with_tool(() => {
+    write_bars("pair", 40, [bar("", crossing), bar(cut, crossing)], angle: 360)
+    expect run_command("pair -o out") == report([4, 8, 4])
+    for frame in 1..=3 { expect mask("out/{file_name(frame)}") == striped([(40, 0)]) }
+  })
+}
+
+test "a moving cut leaves a blurred hole in a still shape" with scenarios {
+  with_tool(() => {
+    write_bars("post", 40, [bar("", [(1, 0, 40)]), bar(cut, crossing)], angle: 360)
+    expect run_command("post -o out --first 2 --last 2")
+      == CommandResult { stdout: "matte.0002.png: 8 instants\n" }
+    ramp: List<(Int, u16)> = [(1, 61_439), (1, 53_247), (1, 45_055), (1, 36_863)]
+    expect mask("out/matte.0002.png")
+      == striped([(14, 65_535)] + ramp + [(4, 32_768)] + ramp.reversed() + [(14, 65_535)])
+  })
+}

@@ -4,7 +4,7 @@ import ./exposure { Exposure, Pose, most_instants }
 import ./fade { Opacity, full_opacity }
 import ./layer { Band }
 import ./outline { Coordinate, Point, Spoke, units_per_pixel }
-import ./shapes { Falloff }
+import ./shapes { Falloff, Mode }
 
 // How far a straight piece may stray from its curve.
 const flatness = F64(units_per_pixel) / 32.0
@@ -14,6 +14,7 @@ const flatness = F64(units_per_pixel) / 32.0
 pub type Mesh {
   pub readonly spokes: List<Spoke>,
   pub readonly falloff: Falloff,
+  pub readonly mode: Mode,
   pub readonly opacity: Opacity,
   groups: List<Extent>,
 }
@@ -42,14 +43,16 @@ pub type Triangle = [Corner; 3]
 pub fn Mesh.new(
   take spokes: List<Spoke>,
   falloff: Falloff,
+  mode: Mode = :add,
   opacity: Opacity = full_opacity,
 ) -> Mesh {
   require spokes.size <= i32.max_value()  // That's 64 GB of them. It lets a winding fit an i32.
 
-  claim result.spokes == spokes, result.falloff == falloff, result.opacity == opacity
+  claim result.spokes == spokes, result.falloff == falloff
+  claim result.mode == mode, result.opacity == opacity
 
   groups = List.filled_by(spokes.size.ceil_div(group_panels), i => Extent.of_group(spokes, i))
-  Mesh { spokes, falloff, opacity, groups }
+  Mesh { spokes, falloff, mode, opacity, groups }
 }
 
 spec fn Extent.spans(self, spoke: Spoke) -> Bool {
@@ -85,7 +88,7 @@ fn Extent.meets(self, band: Band) -> Bool {
 }
 
 pub fn Mesh.of(pose: Pose) -> Mesh {
-  claim result.falloff == pose.falloff, result.opacity == pose.opacity
+  claim result.falloff == pose.falloff, result.mode == pose.mode, result.opacity == pose.opacity
   claim result.spokes
     == range_list(0, pose.outline.size.ceil_div(3)).flat_map(i => cut_segment(pose.outline, i))
 
@@ -96,7 +99,7 @@ pub fn Mesh.of(pose: Pose) -> Mesh {
     spokes.append(cut_segment(pose.outline, i))
   }
 
-  Mesh(spokes, pose.falloff, pose.opacity)
+  Mesh(spokes, pose.falloff, pose.mode, pose.opacity)
 }
 
 // Both curves are cut at the same parameters, so that every inner point keeps its partner.

@@ -135,13 +135,27 @@ pub spec fn dimmed(level: Int, opacity: Opacity) -> Int {
   (level * opacity + full_opacity / 2).floor_div(full_opacity)
 }
 
-// A sample starts clear, and each shape raises it to its own strength.
+// One minus that product, rounded in the same way.
+pub spec fn left_by(level: Int, opacity: Opacity) -> Int {
+  opaque
+
+  claim if 0 <= level <= opaque { opaque - level <= result <= opaque }
+  claim if opacity == full_opacity { result == opaque - level }
+
+  (opaque * full_opacity - level * opacity + full_opacity / 2).floor_div(full_opacity)
+}
+
+// A sample starts clear, and takes the shapes in order. An add raises it to the shape's strength,
+// and a cut lowers it to one minus that.
 pub spec fn stacked(shapes: [Mesh], sample: Sample) -> Int {
   claim 0 <= result <= opaque
 
   last = shapes.last() else return 0
   below = stacked(shapes[..shapes.size - 1], sample)
-  max(below, dimmed(shape_opacity(last, sample), last.opacity))
+  match last.mode {
+    :add => max(below, dimmed(shape_opacity(last, sample), last.opacity))
+    :cut => min(below, left_by(shape_opacity(last, sample), last.opacity))
+  }
 }
 
 // What all the shapes give at one instant.

@@ -64,6 +64,27 @@ pub inline fn PixelSet.add_run(edit self, start: Size, end: Size) {
   @words[end / 64] |= mask & bits_below(end % 64)
 }
 
+pub inline fn PixelSet.remove_run(edit self, start: Size, end: Size) {
+  require start <= end < @words.size * 64
+
+  claim every pixel: Int {
+    @holds(pixel) == (not (start <= pixel < end) and (old self).holds(pixel))
+  }
+
+  var mask = ~bits_below(start % 64)
+  for i in start / 64..end / 64 {
+    invariant every bit in 0..64 { bit_of(mask, bit) == (i * 64 + bit >= start) }
+    invariant every pixel: Int {
+      bit_at(@words, pixel) == (not (start <= pixel < i * 64) and bit_at(old @words, pixel))
+    }
+
+    @words[i] &= ~mask
+    mask = ~u64(0)
+  }
+
+  @words[end / 64] &= ~(mask & bits_below(end % 64))
+}
+
 pub inline fn PixelSet.add_all(edit self, other: PixelSet) {
   claim every pixel: Int {
     @holds(pixel) == (other.holds(pixel) or (old self).holds(pixel))
@@ -153,12 +174,17 @@ pub Runs is Iterator {
   }
 }
 
-test "runs match a list of flags" (runs: List<(u8, u8)>, singles: List<u8>) {
+test "runs match a list of flags" (runs: List<(u8, u8)>, gaps: List<(u8, u8)>, singles: List<u8>) {
   var set = PixelSet(256), flags = List.filled(256, false)
   for (a, b) in runs {
     expect set.has_run(min(a, b), max(a, b)) == not flags[min(a, b)..max(a, b)].has(false)
     set.add_run(min(a, b), max(a, b))
     flags[min(a, b)..max(a, b)].fill(true)
+  }
+
+  for (a, b) in gaps {
+    set.remove_run(min(a, b), max(a, b))
+    flags[min(a, b)..max(a, b)].fill(false)
   }
 
   for pixel in singles {

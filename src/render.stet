@@ -49,7 +49,7 @@ fn Scratch.render(edit self, meshes: Meshes, band: Band, edit levels: [u16]) {
     // The film and the backdrop hold each pixel's total over the instants so far.
     invariant has_added(@sums, @backdrop, meshes, done, band)
 
-    if not moving.any(shape => shape.meets(band)) {
+    if not moving.any(shape => shape.mode is :add and shape.meets(band)) {
       proof missed_instant_adds_nothing(@sums, @backdrop, meshes, done, band)
       continue
     }
@@ -68,7 +68,7 @@ fn Scratch.render(edit self, meshes: Meshes, band: Band, edit levels: [u16]) {
 }
 
 // A plain shape can be painted straight onto a layer, in any order with its plain neighbors.
-fn is_plain(shape: Mesh) -> Bool { shape.opacity == full_opacity }
+fn is_plain(shape: Mesh) -> Bool { shape.mode is :add and shape.opacity == full_opacity }
 
 // Takes the shapes in order. One that isn't plain is first drawn alone, on `spare`.
 fn draw(meshes: [Mesh], band: Band, edit filler: Filler, edit spare: Layer, edit onto: Layer) {
@@ -83,7 +83,11 @@ fn draw(meshes: [Mesh], band: Band, edit filler: Filler, edit spare: Layer, edit
     done = at + 1
     if not shape.meets(band) { continue }
     paint(meshes[at..done], band, edit filler, edit spare)
-    onto.add(spare, shape.opacity)
+    match shape.mode {
+      :add => onto.add(spare, shape.opacity)
+      :cut => onto.cut(spare, shape.opacity)
+    }
+
     spare.clear()
   }
 

@@ -2,6 +2,40 @@
 // each mask is encoded from that picture's levels.
 part of picture
 
+// Setting some shapes aside as a backdrop changes no pixel. So the rules below can be read with
+// `listed` as their meshes, where each instant has every living shape in the shot's order.
+pub proof fn shapes_stack_in_order(
+  shutter: Shutter,
+  scene: [Shape],
+  frame: Frame,
+  exposed: Exposure,
+  listed: Exposure,
+  column: Int,
+  row: Int,
+) {
+  require exposed == shutter.expose(scene, frame)
+  require shutter.lists(scene, frame, listed), listed.instants.size == exposed.instants.size
+
+  claim level(Meshes.of(exposed), column, row) == level(Meshes.of(listed), column, row)
+}
+
+// A cut only takes away, and only from the shapes that are listed before it.
+pub proof fn cut_only_takes_away(earlier: [Mesh], cut: Mesh, later: [Mesh], sample: Sample) {
+  require cut.mode is :cut
+
+  spec left = stacked(earlier + [cut] + later, sample)
+
+  claim stacked(later, sample) <= left <= stacked(earlier + later, sample)
+
+  // Inside its core, at full opacity, nothing of them is left.
+  claim if cut.opacity == full_opacity and is_in_core(cut, sample) {
+    left == stacked(later, sample)
+  }
+
+  // It takes nothing where it doesn't reach, or at no opacity.
+  claim if cut.opacity == 0 or not reaches(cut, sample) { left == stacked(earlier + later, sample) }
+}
+
 // Whether a sample is outside a shape's core, and no layer of its feather is above `cap` there.
 pub spec fn is_capped(shape: Mesh, sample: Sample, cap: Int) -> Bool {
   not is_in_core(shape, sample) and every at, from in shape.spokes {
@@ -12,12 +46,13 @@ pub spec fn is_capped(shape: Mesh, sample: Sample, cap: Int) -> Bool {
   }
 }
 
-// Outside the cores, a pixel is never more opaque than the strongest single layer that lies over
-// it, however many folds, shapes and instants there are.
+// Outside the adds' cores, a pixel is never more opaque than their strongest single layer that lies
+// over it, however many folds, shapes and instants there are.
 pub proof fn folds_never_add_up(meshes: Meshes, column: Int, row: Int, cap: u16) {
   require every moving in meshes.instants {
     every shape in meshes.backdrop + moving {
-      every k in 0..samples_per_pixel { is_capped(shape, Sample { column, row, k }, cap) }
+      shape.mode is :cut
+        or every k in 0..samples_per_pixel { is_capped(shape, Sample { column, row, k }, cap) }
     }
   }
 
@@ -32,14 +67,23 @@ pub proof fn folds_never_add_up(meshes: Meshes, column: Int, row: Int, cap: u16)
   level_is_between(meshes, column, row, 0, samples_per_pixel * cap)
 }
 
-// A pixel that's inside cores of full opacity at every instant is solid, even if several have to
-// share it.
+// Whether a sample is in the core of an add at full opacity, and no later cut reaches it.
+pub spec fn is_in_solid_core(shapes: [Mesh], sample: Sample) -> Bool {
+  any at, shape in shapes {
+    shape.mode is :add
+      and shape.opacity == full_opacity
+      and is_in_core(shape, sample)
+      and every later in at + 1..shapes.size {
+        shapes[later].mode is :add or not reaches(shapes[later], sample)
+      }
+  }
+}
+
+// A pixel that's inside such cores at every instant is solid, even if several have to share it.
 pub proof fn cores_are_solid(meshes: Meshes, column: Int, row: Int) {
   require every moving in meshes.instants {
     every k in 0..samples_per_pixel {
-      any shape in meshes.backdrop + moving {
-        shape.opacity == full_opacity and is_in_core(shape, Sample { column, row, k })
-      }
+      is_in_solid_core(meshes.backdrop + moving, Sample { column, row, k })
     }
   }
 
@@ -64,14 +108,16 @@ pub spec fn is_in_feather(shape: Mesh, sample: Sample) -> Bool {
   any at, from in shape.spokes { is_in_panel(from, spoke_after(shape.spokes, at), sample) }
 }
 
-// A pixel that no core or feather ever reaches is clear.
+pub spec fn reaches(shape: Mesh, sample: Sample) -> Bool {
+  is_in_core(shape, sample) or is_in_feather(shape, sample)
+}
+
+// A pixel that no add ever reaches is clear.
 pub proof fn outside_is_clear(meshes: Meshes, column: Int, row: Int) {
   require every moving in meshes.instants {
     every shape in meshes.backdrop + moving {
-      every k in 0..samples_per_pixel {
-        sample = Sample { column, row, k }
-        not is_in_core(shape, sample) and not is_in_feather(shape, sample)
-      }
+      shape.mode is :cut
+        or every k in 0..samples_per_pixel { not reaches(shape, Sample { column, row, k }) }
     }
   }
 
@@ -115,6 +161,7 @@ pub proof fn resting_shape_never_flickers(
   scene: [Shape],
   frame: Frame,
   exposed: Exposure,
+  listed: Exposure,
   meshes: Meshes,
   shape: Shape,
   place: Outline,
@@ -122,14 +169,17 @@ pub proof fn resting_shape_never_flickers(
   column: Int,
   row: Int,
 ) {
-  require exposed == shutter.expose(scene, frame), meshes == Meshes.of(exposed)
+  require exposed == shutter.expose(scene, frame)
+  require shutter.lists(scene, frame, listed), listed.instants.size == exposed.instants.size
+  require meshes == Meshes.of(listed)
   require scene.has(shape), shape.is_alive(frame), shutter.sees_at_rest(shape, frame, place)
   require still == Mesh.of(exposure.posed(shape, place, frame))
   require is_alone_at(meshes, still, column, row)
 
-  claim level(meshes, column, row) == mean(own_total(still, column, row), 1)
+  claim level(Meshes.of(exposed), column, row) == mean(own_total(still, column, row), 1)
 
-  exposure.resting_shape_is_exact(shutter, scene, frame, shape, place)
+  shapes_stack_in_order(shutter, scene, frame, exposed, listed, column, row)
+  exposure.resting_shape_is_exact(shutter, scene, frame, shape, place, listed)
   lone_shape_sets_level(meshes, still, column, row)
 }
 

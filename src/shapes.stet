@@ -20,11 +20,15 @@ pub type Motion = linear | ease
 // How opacity drops across the feather: as a straight ramp, or as an S with no crease at its ends.
 pub type Falloff = linear | smooth
 
+// Whether a shape adds to those that are listed before it, or cuts a hole in them.
+pub type Mode = add | cut
+
 pub data KeyFrame { frame: Frame, outline: Outline, motion: Motion = :linear }
 
 pub data Shape {
   keys: List<KeyFrame>,
   falloff: Falloff = :linear,
+  mode: Mode = :add,
   opacity: Fade = :steady(full_opacity),
   first: Frame? = none,  // The ends of the shape's life. One that's missing is open.
   last: Frame? = none,

@@ -3,7 +3,7 @@ import json { Json }
 import ./exposure { Reach }
 import ./fade { Fade, FadeKey, Opacity }
 import ./outline { Outline, Point, Spoke }
-import ./shapes { Falloff, Frame, KeyFrame, Motion, Shape }
+import ./shapes { Falloff, Frame, KeyFrame, Mode, Motion, Shape }
 
 must not panic
 
@@ -28,6 +28,7 @@ data WrittenShot {
 data WrittenShape {
   name: Text??,  // This may be null, but a frame may not.
   falloff: Falloff = :linear,
+  mode: Mode = :add,
   opacity: WrittenFade = :steady(1.0),
   first: Frame?,
   last: Frame?,
@@ -86,7 +87,14 @@ fn read_shape(written: WrittenShape, place: Str) -> Shape {
   }
 
   opacity = read_fade(written.opacity, "{place}.opacity")
-  Shape { keys, falloff: written.falloff, opacity, first: written.first, last: written.last }
+  Shape {
+    keys,
+    falloff: written.falloff,
+    mode: written.mode,
+    opacity,
+    first: written.first,
+    last: written.last,
+  }
 }
 
 fn read_fade(written: WrittenFade, place: Str) -> Fade {

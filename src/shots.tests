@@ -114,6 +114,12 @@ test "a mistake in an opacity is reported with its place" {
   expect complaint(with_fields("\"opacity\": {opacity}")) == "shapes[0].opacity{message}"
 }
 
+test "a mode is add or cut" {
+  expect parse(with_fields(`"mode": "add"`)) == parse(sample)
+  expect parse(with_fields(`"mode": "cut"`)).scene[0].mode == :cut
+  expect complaint(with_fields(`"mode": "subtract"`)) == "shapes[0].mode: must be add or cut"
+}
+
 test "a shape needs a key" {
   expect complaint(`{"width": 1, "height": 1, "shapes": [{"keys": []}]}`)
     == "shapes[0]: needs at least one key"

@@ -1,5 +1,30 @@
-// Why three looks at a shape are enough to measure all of its travel.
+// Which shapes go in the backdrop, and why three looks at a shape measure all of its travel.
 part of exposure
+
+pub spec fn Shutter.is_still(self, shape: Shape, frame: Frame) -> Bool {
+  @travel(shape, frame) == 0
+}
+
+pub spec fn Shutter.backdrop_poses(self, scene: [Shape], frame: Frame) -> [Pose] {
+  last = scene.last() else return []
+  earlier = @backdrop_poses(scene[..scene.size - 1], frame)
+  if @is_still(last, frame) { return earlier + [pose_at(last, frame, time_of(frame))] }
+  if last.mode is :cut { [] } else { earlier }
+}
+
+pub spec fn Shutter.instant_poses(self, scene: [Shape], frame: Frame, time: Time) -> [Pose] {
+  last = scene.last() else return []
+  earlier = @instant_poses(scene[..scene.size - 1], frame, time)
+  if @is_still(last, frame) {
+    if last.mode is :cut { earlier + [pose_at(last, frame, time_of(frame))] } else { earlier }
+  } else {
+    if last.mode is :cut {
+      @poses(scene, frame, time)
+    } else {
+      earlier + [pose_at(last, frame, time)]
+    }
+  }
+}
 
 proof fn distance_covers_each_axis(a: Point, b: Point) { claim a.is_near(b, distance(a, b)) }
 

@@ -62,7 +62,7 @@ proof fn missed_instant_adds_nothing(
 ) {
   require 0 <= at < meshes.instants.size, has_added(sums, backdrop, meshes, at, band)
   require is_drawn(backdrop, meshes.backdrop, band)
-  require every shape in meshes.instants[at] { shape.misses(band) }
+  require every shape in meshes.instants[at] { shape.mode is :cut or shape.misses(band) }
 
   claim has_added(sums, backdrop, meshes, at + 1, band)
 
