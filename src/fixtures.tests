@@ -1,8 +1,9 @@
 // Outlines and shapes that several modules' tests use. Positions are in pixels.
 import math { tau }
 import random
+import ./fade { Fade, FadeKey, Opacity, full_opacity }
 import ./outline { Outline, Point, Spoke }
-import ./shapes { Falloff, Frame, KeyFrame, Motion, Shape }
+import ./shapes { Falloff, Frame, KeyFrame, Mode, Motion, Shape }
 
 pub fn point(x: F64, y: F64) -> Point { Point.from_pixels(x, y) else panic("it's in range") }
 
@@ -80,6 +81,32 @@ pub fn wanderer(edit rng: random.Rng, width: Int, height: Int) -> Shape {
   }
 
   Shape { keys, falloff: Falloff.all[rng.below(2)] }
+}
+
+// Gives a shape a mode, an opacity and a life at random, and makes some hold still.
+pub fn varied(edit rng: random.Rng, shape: Shape) -> Shape {
+  start = rng.below(5)
+  opacity: Fade = match rng.below(4) {
+    0 => :steady(any_opacity(edit rng))
+    1 => :keyed([0, 3, 4].map(after => FadeKey {
+      frame: start + after,
+      value: any_opacity(edit rng),
+    }))
+    else => :steady(full_opacity)
+  }
+
+  Shape {
+    keys: shape.keys[..if rng.below(3) == 0 { 1 } else { shape.keys.size }],
+    falloff: shape.falloff,
+    mode: Mode.all[rng.below(2)],
+    opacity,
+    first: if rng.below(4) == 0 { start } else { none },
+    last: if rng.below(4) == 0 { start + rng.below(4) } else { none },
+  }
+}
+
+fn any_opacity(edit rng: random.Rng) -> Opacity {
+  [0, full_opacity, rng.below(full_opacity), rng.below(full_opacity)][rng.below(4)]
 }
 
 // A lumpy outline of five segments. Its feather varies in width and leans, at times until it folds.

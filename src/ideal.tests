@@ -1,9 +1,10 @@
 // What a scene would look like with exact curves, worked out from its keys alone. It uses floats,
 // in pixels and frames, and has no triangles. So it shares no slip in the program's poses or
 // meshes.
+import ./fade { full_opacity }
 import ./model
 import ./outline { Point }
-import ./shapes { Falloff, Shape }
+import ./shapes { Falloff, Mode, Shape }
 
 data Spot { x: F64, y: F64 }
 
@@ -43,6 +44,24 @@ fn controls_at(shape: Shape, time: F64) -> List<Rib> {
   })
 }
 
+pub fn alive_in(scene: [Shape], frame: Int) -> List<Shape> {
+  scene.filter(shape => frame >= (shape.first else 0) and frame <= (shape.last else 9_999_999))
+}
+
+fn opacity_in(shape: Shape, frame: F64) -> F64 {
+  units = match shape.opacity {
+    :steady(value) => F64(value)
+    :keyed(keys) => {
+      from = keys.last_where(key => F64(key.frame) <= frame) else keys[0]
+      to = keys.first_where(key => F64(key.frame) > frame) else from
+      t = (frame - F64(from.frame)) / F64(max(to.frame - from.frame, 1))
+      F64(from.value) * (1.0 - t) + F64(to.value) * t
+    }
+  }
+
+  units / F64(full_opacity)
+}
+
 // Follows each control point in small steps, and returns the longest path.
 pub fn travel(scene: [Shape], opens: F64, closes: F64) -> F64 {
   var longest = 0.0
@@ -63,9 +82,9 @@ pub fn travel(scene: [Shape], opens: F64, closes: F64) -> F64 {
 }
 
 // One shape at one time, as the pairs of ribs that bound its many thin slices.
-pub type Figure { slices: List<(Rib, Rib)>, falloff: Falloff }
+pub type Figure { slices: List<(Rib, Rib)>, falloff: Falloff, mode: Mode, weight: F64 }
 
-fn Figure.of(shape: Shape, time: F64) -> Figure {
+fn Figure.of(shape: Shape, frame: F64, time: F64) -> Figure {
   controls = controls_at(shape, time)
   var ribs = List<Rib>()
   for at in 0..controls.size by 3 {
@@ -79,13 +98,14 @@ fn Figure.of(shape: Shape, time: F64) -> Figure {
   }
 
   slices = List.filled_by(ribs.size, i => (ribs[i], ribs[(i + 1) % ribs.size]))
-  Figure { slices, falloff: shape.falloff }
+  Figure { slices, falloff: shape.falloff, mode: shape.mode, weight: opacity_in(shape, frame) }
 }
 
 // Returns the whole scene at the middle of each of `count` equal parts of the exposure.
 pub fn instants(scene: [Shape], opens: F64, closes: F64, count: Int) -> List<List<Figure>> {
   List.filled_by(count, i => {
-    scene.map(shape => Figure.of(shape, opens + (closes - opens) * (F64(i) + 0.5) / F64(count)))
+    time = opens + (closes - opens) * (F64(i) + 0.5) / F64(count)
+    scene.map(shape => Figure.of(shape, (opens + closes) / 2.0, time))
   })
 }
 
@@ -96,7 +116,7 @@ fn Figure.near(self, row: Int) -> Figure {
       and min(min(a.inner.y, a.outer.y), min(b.inner.y, b.outer.y)) < F64(row) + 1.5
   })
 
-  Figure { slices, falloff: @falloff }
+  Figure { ..self, slices }
 }
 
 // Each rib that passes through a spot is one layer, and the strongest counts.
@@ -135,15 +155,26 @@ const nudges = [
 ]
 
 // Returns the least and the most opaque that a pixel gets, if each sample may be nudged that far.
+// The cuts are nudged apart from the adds, since their errors work the other way.
 pub fn bounds(exposed: [List<Figure>], column: Int, row: Int) -> (F64, F64) {
   var low = 0.0, high = 0.0
   for figures in exposed {
     nearby = figures.map(figure => figure.near(row))
     for sample in model.sample_points(column, row).map(at => Spot.of(at)) {
-      seen = nudges.map(((x, y)) => {
-        nearby.map(figure => figure.opacity(Spot { x: sample.x + x, y: sample.y + y })).max()
-          else 0.0
+      strengths = nudges.map(((x, y)) => {
+        nearby.map(
+          figure => figure.weight * figure.opacity(Spot { x: sample.x + x, y: sample.y + y })
+        )
       })
+
+      seen = strengths.flat_map(adds => strengths.map(cuts => {
+        var spot = 0.0
+        for i, figure in nearby {
+          spot = if figure.mode is :cut { min(spot, 1.0 - cuts[i]) } else { max(spot, adds[i]) }
+        }
+
+        spot
+      }))
 
       low += seen.min() else 0.0
       high += seen.max() else 0.0

@@ -1,4 +1,5 @@
 // A slow, plain account of what a mask shows, one point at a time. It calls none of the renderer.
+import ./fade { full_opacity }
 import ./mesh { Mesh }
 import ./outline { Point, Spoke }
 import ./shapes { Falloff }
@@ -58,15 +59,22 @@ pub fn feather_layers(spokes: [Spoke], falloff: Falloff, at: Point) -> List<F64>
   layers
 }
 
-// Returns a pixel's level before rounding: the mean, over its samples and the instants, of the
-// strongest layer of any shape.
+// Returns a pixel's level before rounding: the mean, over its samples and the instants, of what the
+// shapes give when they're taken in order.
 pub fn level(instants: [List<Mesh>], column: Int, row: Int) -> F64 {
   var total = 0.0
   for meshes in instants {
     for at in sample_points(column, row) {
-      var layers = meshes.flat_map(shape => feather_layers(shape.spokes, shape.falloff, at))
-      if meshes.any(shape => is_in_core(shape.spokes, at)) { layers.push(1.0) }
-      total += layers.max() else 0.0
+      var spot = 0.0
+      for shape in meshes {
+        var layers = feather_layers(shape.spokes, shape.falloff, at)
+        if is_in_core(shape.spokes, at) { layers.push(1.0) }
+        strength = (layers.max() else 0.0) * F64(shape.opacity) / F64(full_opacity)
+        if shape.mode is :add and spot < strength { spot = strength }
+        if shape.mode is :cut and spot > 1.0 - strength { spot = 1.0 - strength }
+      }
+
+      total += spot
     }
   }
 

@@ -1,10 +1,10 @@
 import random
 import ./exposure { Instants, Pose, Shutter, most_instants }
-import ./fixtures { disc, keyed, square, wanderer }
+import ./fixtures { disc, keyed, square, varied, wanderer }
 import ./ideal
 import ./model
 import ./outline { Outline, Point, Spoke }
-import ./shapes { Falloff, Frame, Shape, ticks_per_frame }
+import ./shapes { Falloff, Frame, Shape, ticks_per_frame, time_of }
 
 const wide_open = Shutter { reach: ticks_per_frame / 2, max_instants: 64 }
 
@@ -94,9 +94,7 @@ test "a scene matches the model at every pixel" (seed: u32, falloffs: [Falloff; 
 }
 
 // The picture has three bands, and each of its rows takes more than one word of a PixelSet.
-test "a moving scene is as its exact curves say" (seed: u32) {
-  var rng = random.new(seed)
-  scene = List.filled_by(3, _ => wanderer(edit rng, 70, 40))
+fn compare_with_ideal(edit rng: random.Rng, scene: [Shape], rounding: F64) {
   (frame, angle) = (1 + rng.below(6), [90.0, 172.8, 360.0][rng.below(3)])
   limit: Instants = [5, 24][rng.below(2)]
   reach = exposure.reach_of(angle) else panic("it's in range")
@@ -104,17 +102,89 @@ test "a moving scene is as its exact curves say" (seed: u32) {
 
   // Rounding positions and distances to 1/256 of a pixel changes a path by under 0.02.
   (opens, closes) = (F64(frame) - angle / 720.0, F64(frame) + angle / 720.0)
-  (count, travel) = (exposed.instants.size, ideal.travel(scene, opens, closes))
+  alive = ideal.alive_in(scene, frame)
+  (count, travel) = (exposed.instants.size, ideal.travel(alive, opens, closes))
   expect count == limit or (count < limit and travel < F64(count) + 0.02)
   expect travel > F64(count - 1) - 0.02
 
-  (rows, instants) = (rows_of(exposed, 70, 40), ideal.instants(scene, opens, closes, count))
+  (rows, instants) = (rows_of(exposed, 70, 40), ideal.instants(alive, opens, closes, count))
   for row, levels in rows {
     for column in rng.below(10)..70 by 10 {
       (low, high) = ideal.bounds(instants, column, row)
-      expect 65_535.0 * low - 1.05 <= F64(levels[column]) <= 65_535.0 * high + 1.05
+      expect 65_535.0 * low - rounding <= F64(levels[column]) <= 65_535.0 * high + rounding
     }
   }
+}
+
+test "a moving scene is as its exact curves say" (seed: u32) {
+  var rng = random.new(seed)
+  scene = List.filled_by(3, _ => wanderer(edit rng, 70, 40))
+  compare_with_ideal(edit rng, scene, 1.05)
+}
+
+// A sample that's dimmed is rounded once more.
+const dimmed_rounding = 1.55
+
+// The shapes start close together, so that the cuts have something to cut.
+fn crowd(edit rng: random.Rng, count: Int) -> List<Shape> {
+  List.filled_by(count, _ => {
+    shape = wanderer(edit rng, 70, 10)
+    varied(edit rng, shape)
+  })
+}
+
+test "a scene with cuts, fades and lives is as its exact curves say" (seed: u32) {
+  var rng = random.new(seed)
+  scene = crowd(edit rng, 5)
+  compare_with_ideal(edit rng, scene, dimmed_rounding)
+}
+
+// The model is given every living shape at every instant, and so knows nothing of the backdrop.
+test "still and moving cuts and adds match the model in any order" (seed: u32) {
+  var rng = random.new(seed)
+  scene = List.filled_by(6, _ => {
+    shape = keyed([(1, scribble(edit rng)), (3, scribble(edit rng))])
+    varied(edit rng, shape)
+  })
+
+  exposed = Shutter { ..wide_open, max_instants: 2 }.expose(scene, 2)
+  instants = [-1, 1].map(quarters => ideal.alive_in(scene, 2).map(shape => Mesh.of(Pose {
+    outline: shape.outline_at(time_of(2) + quarters * ticks_per_frame / 4),
+    falloff: shape.falloff,
+    mode: shape.mode,
+    opacity: shape.opacity.at(2),
+  })))
+
+  for row, levels in rows_of(exposed, 3, band_rows + 3) {
+    for column, level in levels {
+      expect F64(level).is_near(model.level(instants, column, row), dimmed_rounding)
+    }
+  }
+}
+
+test "a shape leaves no trace outside its life" (seed: u32) {
+  var rng = random.new(seed)
+  (scene, frame) = (crowd(edit rng, 6), rng.below(8))
+  expect wide_open.expose(scene, frame) == wide_open.expose(ideal.alive_in(scene, frame), frame)
+}
+
+test "a still hole in a still veil doesn't flicker as another cut moves" {
+  veil = Shape { ..keyed([(1, disc(4.3, 4.6, 3.0, feather: 1.5))]), opacity: :steady(700_000_000) }
+  hole = Shape { ..keyed([(1, disc(3.1, 4.2, 1.0, feather: 2.0))]), mode: :cut }
+  runner = Shape {
+    ..keyed([(1, square(0.0, 10.0, 3.0)), (3, square(16.0, 10.0, 3.0))]),
+    mode: :cut,
+  }
+
+  var scene: List<Shape> = [veil, hole]
+  scene.insert(each(0..3), runner)
+  expect mask_of(scene, each(0..4), 9, 14)[..9] == mask_of([veil, hole], 0, 9, 9)
+}
+
+test "a cut that copies a feathered add leaves a rim" {
+  shape = keyed([(0, square(3.0, -1.0, 3.0, feather: 2.0))])
+  expect mask_of([shape, Shape { ..shape, mode: :cut }], 0, 9, 1)
+    == [[0, 16_384, 16_384, 0, 0, 0, 16_384, 16_384, 0]]
 }
 
 test "a wide scene with many instants matches the model" (seed: u32) {
