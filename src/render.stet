@@ -21,9 +21,13 @@ type Scratch { filler: Filler, spare: Layer, backdrop: Layer, instant: Layer, su
 pub fn each_row<E>(exposed: Exposure, width: u16, height: u16, add_row: fn([u16]) fails E) {
   meshes = Meshes.of(exposed)
   size = Band { width, top: 0, bottom: band_rows }.size()
+
+  // Making a layer is a twentieth of the work of a simple frame, so one that isn't needed is empty.
+  is_all_plain =
+    meshes.backdrop.all(is_plain) and meshes.instants.all(moving => moving.all(is_plain))
   var scratch = Scratch {
     filler: Filler(size),
-    spare: Layer(size),
+    spare: Layer(if is_all_plain { 0 } else { size }),
     backdrop: Layer(size),
     instant: Layer(size),
     sums: Film(size),
