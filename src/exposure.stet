@@ -114,7 +114,7 @@ fn instants_for(travel: Size, limit: Instants) -> Instants {
 }
 
 // Cuts the exposure into `count` equal slices, and returns the middle of one.
-fn Shutter.instant(self, frame: Frame, index: Size, count: Instants) -> Time {
+pub fn Shutter.instant(self, frame: Frame, index: Size, count: Instants) -> Time {
   require index < count
 
   claim (result - time_of(frame)).abs() <= @reach
@@ -153,11 +153,13 @@ pub spec fn living(scene: [Shape], frame: Frame) -> [Shape] {
   scene.filter(shape => shape.is_alive(frame))
 }
 
-// All of some shapes, in order, at one time. One that has no travel is taken at the frame's time.
+// A shape that has no travel is taken at the frame's time.
+pub spec fn Shutter.pose(self, shape: Shape, frame: Frame, time: Time) -> Pose {
+  pose_at(shape, frame, if @travel(shape, frame) == 0 { time_of(frame) } else { time })
+}
+
 pub spec fn Shutter.poses(self, scene: [Shape], frame: Frame, time: Time) -> [Pose] {
-  scene.map(
-    shape => pose_at(shape, frame, if @travel(shape, frame) == 0 { time_of(frame) } else { time })
-  )
+  scene.map(shape => @pose(shape, frame, time))
 }
 
 // Whether an exposure has every living shape at every instant, in the shot's order. That's what a
@@ -201,14 +203,27 @@ pub fn Shutter.expose(self, scene: [Shape], frame: Frame) -> Exposure {
   travels = scene.map(shape => if shape.is_alive(frame) { @travel(shape, frame) } else { 0 })
   count = instants_for(travels.max() else 0, @max_instants)
 
+  prove every at, shape in scene {
+    travels[at] == if shape.is_alive(frame) { @travel(shape, frame) } else { 0 }
+  }
+
   // A moving cut changes what's left of every shape before it, so none of those is in the backdrop.
   var backdrop_start: Size = 0
   for at, shape in scene {
+    invariant @follows_moving_cuts(scene[..at], frame, backdrop_start)
+
     if shape.mode is :cut and travels[at] != 0 { backdrop_start = at + 1 }
   }
 
   var backdrop = List<Pose>(), instants = List.filled(count, List<Pose>())
   for at, shape in scene {
+    invariant instants.size == count
+    invariant backdrop == @backdrop_so_far(scene, frame, backdrop_start, at)
+    invariant every i, poses in instants {
+      poses == @instant_so_far(scene, frame, backdrop_start, at, @instant(frame, i, count))
+    }
+
+    proof one_more_shape(self, scene, frame, backdrop_start, at)
     if not shape.is_alive(frame) { continue }
     is_still = travels[at] == 0
     if is_still and at >= backdrop_start {
@@ -218,10 +233,23 @@ pub fn Shutter.expose(self, scene: [Shape], frame: Frame) -> Exposure {
       if shape.mode is :add { continue }
     }
 
+    spec earlier = instants
     for i, edit poses in instants {
+      invariant instants.size == count
+      invariant every j in 0..i {
+        instants[j] == earlier[j] + [@pose(shape, frame, @instant(frame, j, count))]
+      }
+
+      invariant every j in i..count { instants[j] == earlier[j] }
+
       time = if is_still { time_of(frame) } else { @instant(frame, i, count) }
       poses.push(pose_at(shape, frame, time))
     }
+  }
+
+  proof if every shape in scene { shape.holds_still() and shape.is_alive(frame) } {
+    prove alive == scene
+    still_shapes_are_backdrop(self, scene, frame, time_of(frame))
   }
 
   Exposure { backdrop, instants }
@@ -270,6 +298,12 @@ pub proof fn only_the_living_count(shutter: Shutter, one: [Shape], other: [Shape
   require living(one, frame) == living(other, frame)
 
   claim shutter.expose(one, frame) == shutter.expose(other, frame)
+
+  (first, second) = (shutter.expose(one, frame), shutter.expose(other, frame))
+  prove first.instants.size == second.instants.size
+  prove first.backdrop == second.backdrop
+  prove every i in 0..first.instants.size { first.instants[i] == second.instants[i] }
+  prove first.instants == second.instants
 }
 
 // Whether each shape is alive in neither of two frames, or else is alive and rests at the same
@@ -297,14 +331,22 @@ pub proof fn same_rest_gives_same_exposure(
   claim shutter.expose(scene, one).instants.size == 1
 
   alive = living(scene, one)
-  prove alive == living(scene, other)
+  same_lives_give_same_shapes(scene, one, other)
   prove every shape in alive {
     shutter.travel(shape, one) == 0 and shutter.travel(shape, other) == 0
   }
 
   prove every shape in alive {
     pose_at(shape, one, time_of(one)) == pose_at(shape, other, time_of(other))
+  } by {
+    prove scene.has(shape) and shape.is_alive(one)
+    prove shape.opacity.at(one) == shape.opacity.at(other)
+    prove shape.outline_at(time_of(one)) == shape.outline_at(time_of(other))
   }
 
-  prove shutter.backdrop_poses(alive, one) == shutter.backdrop_poses(alive, other)
+  same_poses_are_dealt_alike(shutter, alive, one, other)
+  if shutter.expose(scene, one) returns first and shutter.expose(scene, other) returns second {
+    prove first.instants.size == 1 and second.instants.size == 1
+    prove first.instants[0] == second.instants[0]
+  }
 }

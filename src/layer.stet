@@ -166,10 +166,35 @@ pub simd fn Layer.add(edit self, shape: Layer, opacity: Opacity) {
     }
   }
 
+  proof picture.core_is_strongest(opacity)
   core = dim([opaque; samples_per_pixel], opacity)
-  for (start, end) in shape.solid.runs() { @paint(start, end, _ => core) }
+  for (start, end) in shape.solid.runs() {
+    invariant every pixel: Int {
+      every k in 0..samples_per_pixel {
+        is_done = pixel < _rest.done and shape.solid.holds(pixel)
+        @at(pixel, k) == max(
+          (old self).at(pixel, k),
+          if is_done { dimmed(shape.at(pixel, k), opacity) } else { 0 },
+        )
+      }
+    }
+
+    @paint(start, end, _ => core)
+  }
+
   for (start, end) in shape.painted.runs() {
-    @paint(start, end, i => dim(shape.samples[start + i], opacity))
+    invariant every pixel: Int {
+      every k in 0..samples_per_pixel {
+        is_done = pixel < _rest.done or shape.solid.holds(pixel)
+        @at(pixel, k) == max(
+          (old self).at(pixel, k),
+          if is_done { dimmed(shape.at(pixel, k), opacity) } else { 0 },
+        )
+      }
+    }
+
+    run = shape.samples[start..end]
+    @paint(start, end, i => dim(run[i], opacity))
   }
 }
 
@@ -189,13 +214,35 @@ pub simd fn Layer.cut(edit self, shape: Layer, opacity: Opacity) {
     }
   }
 
+  proof picture.core_is_strongest(opacity)
   core = remainder([opaque; samples_per_pixel], opacity)
   for (start, end) in shape.solid.runs() {
+    invariant every pixel: Int {
+      every k in 0..samples_per_pixel {
+        is_done = pixel < _rest.done and shape.solid.holds(pixel)
+        @at(pixel, k) == min(
+          (old self).at(pixel, k),
+          if is_done { left_by(shape.at(pixel, k), opacity) } else { opaque },
+        )
+      }
+    }
+
     if opacity == full_opacity { @erase(start, end) } else { @lower(start, end, _ => core) }
   }
 
   for (start, end) in shape.painted.runs() {
-    @lower(start, end, i => remainder(shape.samples[start + i], opacity))
+    invariant every pixel: Int {
+      every k in 0..samples_per_pixel {
+        is_done = pixel < _rest.done or shape.solid.holds(pixel)
+        @at(pixel, k) == min(
+          (old self).at(pixel, k),
+          if is_done { left_by(shape.at(pixel, k), opacity) } else { opaque },
+        )
+      }
+    }
+
+    run = shape.samples[start..end]
+    @lower(start, end, i => remainder(run[i], opacity))
   }
 }
 
@@ -212,6 +259,8 @@ inline fn remainder(samples: Samples, opacity: Opacity) -> Samples {
 
 // The opposite of `paint`: no sample of the run is left above what `ceiling` gives.
 inline fn Layer.lower(edit self, start: Size, end: Size, ceiling: fn(Int) -> Samples) {
+  require end <= @samples.size
+
   claim every pixel: Int {
     every k in 0..samples_per_pixel {
       limit = if start <= pixel < end { ceiling(pixel - start)[k] } else { opaque }
@@ -220,8 +269,20 @@ inline fn Layer.lower(edit self, start: Size, end: Size, ceiling: fn(Int) -> Sam
   }
 
   @painted.add_run(start, end)
-  for i, edit pixel in @samples[start..end] {
-    pixel = if @solid.has(start + i) { ceiling(i) } else { weakest(pixel, ceiling(i)) }
+  for pixel in start..end {
+    invariant @samples.size == old @samples.size
+    invariant every other, samples in @samples {
+      every k in 0..samples_per_pixel {
+        samples[k]
+          == if start <= other < pixel {
+            min((old self).at(other, k), ceiling(other - start)[k])
+          } else {
+            (old @samples)[other][k]
+          }
+      }
+    }
+
+    @samples[pixel] = weakest(@samples_at(pixel), ceiling(pixel - start))
   }
 
   @solid.remove_run(start, end)

@@ -134,9 +134,9 @@ pub data Meshes { backdrop: List<Mesh>, instants: List<List<Mesh>> }
   where 1 <= instants.size <= most_instants
 
 pub fn Meshes.of(exposed: Exposure) -> Meshes {
-  claim result.backdrop == meshes_of(exposed.backdrop)
+  claim are_meshes_of(result.backdrop, exposed.backdrop)
   claim result.instants.size == exposed.instants.size
-  claim every i, meshes in result.instants { meshes == meshes_of(exposed.instants[i]) }
+  claim every i, meshes in result.instants { are_meshes_of(meshes, exposed.instants[i]) }
 
   Meshes {
     backdrop: meshes_of(exposed.backdrop),
@@ -144,9 +144,13 @@ pub fn Meshes.of(exposed: Exposure) -> Meshes {
   }
 }
 
+pub spec fn are_meshes_of(meshes: [Mesh], poses: [Pose]) -> Bool {
+  meshes.size == poses.size
+    and every i, pose in poses { Mesh.of(pose) returns _ and meshes[i] == Mesh.of(pose) }
+}
+
 fn meshes_of(poses: [Pose]) -> List<Mesh> {
-  claim result.size == poses.size
-  claim every i, pose in poses { result[i] == Mesh.of(pose) }
+  claim are_meshes_of(result, poses)
 
   poses.map(pose => Mesh.of(pose))
 }

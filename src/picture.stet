@@ -5,9 +5,9 @@ part rules, lemmas/picture, lemmas/rules
 import ./exposure { Exposure, Instants, Pose, Shutter }
 import ./fade { Opacity, full_opacity }
 import ./layer { Band, Sample, opaque, samples_per_pixel }
-import ./mesh { Mesh, Meshes, Triangle, inner_level, spoke_after }
+import ./mesh { Mesh, Meshes, Triangle, are_meshes_of, inner_level, spoke_after }
 import ./outline { Outline, Point, Spoke }
-import ./shapes { Falloff, Frame, Shape }
+import ./shapes { Falloff, Frame, Shape, Time }
 
 // Twice the area of the triangle that an edge makes with a point. Its sign tells the side.
 pub spec fn area(from: Point, to: Point, x: Int, y: Int) -> Int {

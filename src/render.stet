@@ -82,11 +82,23 @@ fn draw(meshes: [Mesh], band: Band, edit filler: Filler, edit spare: Layer, edit
 
   var done: Size = 0
   for at, shape in meshes {
+    invariant done <= at, every i in done..at { is_plain(meshes[i]) }
+    invariant filler.is_blank(), spare.is_clear(), is_drawn(onto, meshes[..done], band)
+
     if is_plain(shape) { continue }
     paint(meshes[done..at], band, edit filler, edit onto)
+    proof plain_shapes_stack_as_one(meshes, done, at)
+    prove is_drawn(onto, meshes[..at], band)
     done = at + 1
+    proof if shape.misses(band) { picture.missed_shape_is_clear(shape, band) }
     if not shape.meets(band) { continue }
     paint(meshes[at..done], band, edit filler, edit spare)
+    prove every sample: Sample {
+      if band.has(sample) {
+        spare.shows(band, sample) == picture.shape_opacity(shape, sample)
+      }
+    }
+
     match shape.mode {
       :add => onto.add(spare, shape.opacity)
       :cut => onto.cut(spare, shape.opacity)
@@ -96,6 +108,7 @@ fn draw(meshes: [Mesh], band: Band, edit filler: Filler, edit spare: Layer, edit
   }
 
   paint(meshes[done..], band, edit filler, edit onto)
+  proof plain_shapes_stack_as_one(meshes, done, meshes.size)
 }
 
 // Paints shapes as if they were plain. The cores come first, so that no time goes into shading a

@@ -3,20 +3,47 @@
 part of picture
 
 // Setting some shapes aside as a backdrop changes no pixel. So the rules below can be read with
-// `listed` as their meshes, where each instant has every living shape in the shot's order.
+// `plain` as their meshes, where each instant has every living shape in the shot's order.
 pub proof fn shapes_stack_in_order(
   shutter: Shutter,
   scene: [Shape],
   frame: Frame,
   exposed: Exposure,
   listed: Exposure,
+  drawn: Meshes,
+  plain: Meshes,
   column: Int,
   row: Int,
 ) {
   require exposed == shutter.expose(scene, frame)
   require shutter.lists(scene, frame, listed), listed.instants.size == exposed.instants.size
+  require drawn == Meshes.of(exposed), plain == Meshes.of(listed)
 
-  claim level(Meshes.of(exposed), column, row) == level(Meshes.of(listed), column, row)
+  claim level(drawn, column, row) == level(plain, column, row)
+
+  count = exposed.instants.size
+  prove every i in 0..count {
+    instant_total(drawn.instants[i], drawn.backdrop, column, row)
+      == instant_total(plain.instants[i], plain.backdrop, column, row)
+  } by {
+    prove every k in 0..samples_per_pixel {
+      opacity_at(drawn.instants[i], drawn.backdrop, Sample { column, row, k })
+        == opacity_at(plain.instants[i], plain.backdrop, Sample { column, row, k })
+    } by {
+      backdrop_keeps_order(
+        shutter,
+        exposure.living(scene, frame),
+        frame,
+        shutter.instant(frame, i, count),
+        plain.instants[i],
+        drawn.instants[i],
+        drawn.backdrop,
+        Sample { column, row, k },
+      )
+    }
+  }
+
+  same_instants_give_same_total(drawn, plain, count, column, row)
 }
 
 // A cut only takes away, and only from the shapes that are listed before it.
@@ -68,15 +95,19 @@ pub proof fn folds_never_add_up(meshes: Meshes, column: Int, row: Int, cap: u16)
 }
 
 // Whether a sample is in the core of an add at full opacity, and no later cut reaches it.
+pub spec fn is_solid_at(shapes: [Mesh], at: Int, sample: Sample) -> Bool {
+  require 0 <= at < shapes.size
+
+  shapes[at].mode is :add
+    and shapes[at].opacity == full_opacity
+    and is_in_core(shapes[at], sample)
+    and every later in at + 1..shapes.size {
+      shapes[later].mode is :add or not reaches(shapes[later], sample)
+    }
+}
+
 pub spec fn is_in_solid_core(shapes: [Mesh], sample: Sample) -> Bool {
-  any at, shape in shapes {
-    shape.mode is :add
-      and shape.opacity == full_opacity
-      and is_in_core(shape, sample)
-      and every later in at + 1..shapes.size {
-        shapes[later].mode is :add or not reaches(shapes[later], sample)
-      }
-  }
+  any at in 0..shapes.size { is_solid_at(shapes, at, sample) }
 }
 
 // A pixel that's inside such cores at every instant is solid, even if several have to share it.
@@ -162,7 +193,8 @@ pub proof fn resting_shape_never_flickers(
   frame: Frame,
   exposed: Exposure,
   listed: Exposure,
-  meshes: Meshes,
+  drawn: Meshes,
+  plain: Meshes,
   shape: Shape,
   place: Outline,
   still: Mesh,
@@ -171,16 +203,16 @@ pub proof fn resting_shape_never_flickers(
 ) {
   require exposed == shutter.expose(scene, frame)
   require shutter.lists(scene, frame, listed), listed.instants.size == exposed.instants.size
-  require meshes == Meshes.of(listed)
+  require drawn == Meshes.of(exposed), plain == Meshes.of(listed)
   require scene.has(shape), shape.is_alive(frame), shutter.sees_at_rest(shape, frame, place)
   require still == Mesh.of(exposure.posed(shape, place, frame))
-  require is_alone_at(meshes, still, column, row)
+  require is_alone_at(plain, still, column, row)
 
-  claim level(Meshes.of(exposed), column, row) == mean(own_total(still, column, row), 1)
+  claim level(drawn, column, row) == mean(own_total(still, column, row), 1)
 
-  shapes_stack_in_order(shutter, scene, frame, exposed, listed, column, row)
+  shapes_stack_in_order(shutter, scene, frame, exposed, listed, drawn, plain, column, row)
   exposure.resting_shape_is_exact(shutter, scene, frame, shape, place, listed)
-  lone_shape_sets_level(meshes, still, column, row)
+  lone_shape_sets_level(plain, still, column, row)
 }
 
 pub spec fn own_total(shape: Mesh, column: Int, row: Int) -> Int {

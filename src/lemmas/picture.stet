@@ -84,3 +84,18 @@ pub proof fn strongest_is_one_of_them(shapes: [Mesh], sample: Sample) {
 
   if shapes.size > 0 { strongest_is_one_of_them(shapes[..shapes.size - 1], sample) }
 }
+
+pub proof fn stack_is_capped(shapes: [Mesh], sample: Sample, cap: u16) {
+  require every shape in shapes { shape.mode is :cut or shape_opacity(shape, sample) <= cap }
+
+  claim stacked(shapes, sample) <= cap
+
+  if shapes.size > 0 { stack_is_capped(shapes[..shapes.size - 1], sample, cap) }
+}
+
+pub proof fn core_is_strongest(opacity: Opacity) {
+  claim every level in 0..=Int(opaque) {
+    dimmed(level, opacity) <= dimmed(opaque, opacity)
+      and left_by(level, opacity) >= left_by(opaque, opacity)
+  }
+}

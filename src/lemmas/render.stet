@@ -24,6 +24,18 @@ spec fn is_drawn(drawn: Layer, shapes: [Mesh], band: Band) -> Bool {
   }
 }
 
+proof fn plain_shapes_stack_as_one(shapes: [Mesh], start: Int, end: Int) {
+  require 0 <= start <= end <= shapes.size, every i in start..end { is_plain(shapes[i]) }
+  decreases end
+
+  claim every sample: Sample {
+    stacked(shapes[..end], sample)
+      == max(stacked(shapes[..start], sample), strongest_of(shapes[start..end], sample))
+  }
+
+  if start < end { plain_shapes_stack_as_one(shapes, start, end - 1) }
+}
+
 spec fn has_added(sums: Film, backdrop: Layer, meshes: Meshes, instants: Int, band: Band) -> Bool {
   opaque
   0 <= instants <= meshes.instants.size and every pixel: Pixel {
@@ -68,13 +80,15 @@ proof fn missed_instant_adds_nothing(
 
   moving = meshes.instants[at]
   prove every sample: Sample {
-    if band.has(sample) { strongest_of(moving, sample) == 0 }
+    if band.has(sample) { stacked(moving, sample) == 0 }
   } by {
-    prove every shape in moving { picture.shape_opacity(shape, sample) == 0 } by {
-      picture.missed_shape_is_clear(shape, band)
+    prove every shape in moving {
+      shape.mode is :cut or picture.shape_opacity(shape, sample) == 0
+    } by {
+      if shape.mode is :add { picture.missed_shape_is_clear(shape, band) }
     }
 
-    picture.strongest_is_one_of_them(moving, sample)
+    picture.stack_is_capped(moving, sample, 0)
   }
 
   prove every pixel: Pixel {

@@ -9,27 +9,134 @@ proof fn feather_is_capped(shape: Mesh, panels: Int, sample: Sample, cap: u16) {
   if panels > 0 { feather_is_capped(shape, panels - 1, sample, cap) }
 }
 
-proof fn strongest_is_capped(group: [Mesh], sample: Sample, cap: u16) {
-  require every shape in group { is_capped(shape, sample, cap) }
+proof fn group_is_capped(group: [Mesh], sample: Sample, cap: u16) {
+  require every shape in group { shape.mode is :cut or is_capped(shape, sample, cap) }
 
-  claim strongest_of(group, sample) <= cap
+  claim stacked(group, sample) <= cap
 
-  prove every shape in group { shape_opacity(shape, sample) <= cap } by {
-    feather_is_capped(shape, shape.spokes.size, sample, cap)
+  prove every shape in group { shape.mode is :cut or shape_opacity(shape, sample) <= cap } by {
+    if shape.mode is :add { feather_is_capped(shape, shape.spokes.size, sample, cap) }
+  }
+
+  stack_is_capped(group, sample, cap)
+}
+
+proof fn unreached_sample_is_clear(shape: Mesh, sample: Sample) {
+  require not reaches(shape, sample)
+
+  claim shape_opacity(shape, sample) == 0
+
+  feather_is_capped(shape, shape.spokes.size, sample, 0)
+}
+
+proof fn solid_core_stays_solid(shapes: [Mesh], at: Int, sample: Sample) {
+  require 0 <= at < shapes.size, is_solid_at(shapes, at, sample)
+
+  claim stacked(shapes, sample) == opaque
+
+  if at < shapes.size - 1 {
+    solid_core_stays_solid(shapes[..shapes.size - 1], at, sample)
+    last = shapes[shapes.size - 1]
+    if last.mode is :cut { unreached_sample_is_clear(last, sample) }
   }
 }
 
-proof fn strongest_of_both(moving: [Mesh], backdrop: [Mesh], sample: Sample) {
-  claim strongest_of(backdrop + moving, sample) == opacity_at(moving, backdrop, sample)
+proof fn both_in_turn_are_no_stronger(moving: [Mesh], backdrop: [Mesh], sample: Sample) {
+  claim stacked(backdrop + moving, sample) <= opacity_at(moving, backdrop, sample)
 
   if moving.size > 0 {
-    strongest_of_both(moving[..moving.size - 1], backdrop, sample)
+    rest = moving[..moving.size - 1]
+    both_in_turn_are_no_stronger(rest, backdrop, sample)
+    prove (backdrop + moving)[..backdrop.size + rest.size] == backdrop + rest
+  }
+}
+
+// A cut lowers the stronger of two levels just as it lowers each, and a moving one empties the
+// backdrop.
+proof fn backdrop_keeps_order(
+  shutter: Shutter,
+  scene: [Shape],
+  frame: Frame,
+  time: Time,
+  listed: [Mesh],
+  moving: [Mesh],
+  backdrop: [Mesh],
+  sample: Sample,
+) {
+  require are_meshes_of(listed, shutter.poses(scene, frame, time))
+  require are_meshes_of(moving, shutter.instant_poses(scene, frame, time))
+  require are_meshes_of(backdrop, shutter.backdrop_poses(scene, frame))
+  decreases scene.size
+
+  claim opacity_at(moving, backdrop, sample) == stacked(listed, sample)
+
+  if scene.last() is some(last) {
+    (rest, earlier) = (scene[..scene.size - 1], listed[..listed.size - 1])
+    top = listed[listed.size - 1]
+    prove shutter.poses(scene, frame, time)
+      == shutter.poses(rest, frame, time) + [shutter.pose(last, frame, time)]
+    prove are_meshes_of(earlier, shutter.poses(rest, frame, time))
+    prove top.mode == last.mode
+    if shutter.is_still(last, frame) {
+      prove backdrop.last() == top
+      behind = backdrop[..backdrop.size - 1]
+      if last.mode is :cut {
+        prove moving.last() == top
+        backdrop_keeps_order(
+          shutter,
+          rest,
+          frame,
+          time,
+          earlier,
+          moving[..moving.size - 1],
+          behind,
+          sample,
+        )
+      } else {
+        backdrop_keeps_order(shutter, rest, frame, time, earlier, moving, behind, sample)
+      }
+    } else if last.mode is :cut {
+      prove moving == listed and backdrop.is_empty()
+    } else {
+      prove moving.last() == top
+      backdrop_keeps_order(
+        shutter,
+        rest,
+        frame,
+        time,
+        earlier,
+        moving[..moving.size - 1],
+        backdrop,
+        sample,
+      )
+    }
+  }
+}
+
+proof fn same_instants_give_same_total(
+  one: Meshes,
+  other: Meshes,
+  count: Int,
+  column: Int,
+  row: Int,
+) {
+  require 0 <= count <= one.instants.size, count <= other.instants.size
+  require every i in 0..count {
+    instant_total(one.instants[i], one.backdrop, column, row)
+      == instant_total(other.instants[i], other.backdrop, column, row)
+  }
+
+  claim total(one, count, column, row) == total(other, count, column, row)
+
+  if count > 0 {
+    same_instants_give_same_total(one, other, count - 1, column, row)
   }
 }
 
 proof fn instant_is_capped(moving: [Mesh], backdrop: [Mesh], column: Int, row: Int, cap: u16) {
   require every shape in backdrop + moving {
-    every k in 0..samples_per_pixel { is_capped(shape, Sample { column, row, k }, cap) }
+    shape.mode is :cut
+      or every k in 0..samples_per_pixel { is_capped(shape, Sample { column, row, k }, cap) }
   }
 
   claim 0 <= instant_total(moving, backdrop, column, row) <= samples_per_pixel * cap
@@ -37,8 +144,10 @@ proof fn instant_is_capped(moving: [Mesh], backdrop: [Mesh], column: Int, row: I
   prove every k in 0..samples_per_pixel {
     opacity_at(moving, backdrop, Sample { column, row, k }) <= cap
   } by {
-    strongest_of_both(moving, backdrop, Sample { column, row, k })
-    strongest_is_capped(backdrop + moving, Sample { column, row, k }, cap)
+    prove every shape in moving { (backdrop + moving).has(shape) }
+    prove every shape in backdrop { (backdrop + moving).has(shape) }
+    group_is_capped(moving, Sample { column, row, k }, cap)
+    group_is_capped(backdrop, Sample { column, row, k }, cap)
   }
 
   sum_bounds(
@@ -51,7 +160,7 @@ proof fn instant_is_capped(moving: [Mesh], backdrop: [Mesh], column: Int, row: I
 
 proof fn instant_is_solid(moving: [Mesh], backdrop: [Mesh], column: Int, row: Int) {
   require every k in 0..samples_per_pixel {
-    any shape in backdrop + moving { is_in_core(shape, Sample { column, row, k }) }
+    is_in_solid_core(backdrop + moving, Sample { column, row, k })
   }
 
   claim instant_total(moving, backdrop, column, row) == samples_per_pixel * opaque
@@ -59,8 +168,13 @@ proof fn instant_is_solid(moving: [Mesh], backdrop: [Mesh], column: Int, row: In
   prove every k in 0..samples_per_pixel {
     opacity_at(moving, backdrop, Sample { column, row, k }) == opaque
   } by {
-    strongest_of_both(moving, backdrop, Sample { column, row, k })
-    strongest_is_one_of_them(backdrop + moving, Sample { column, row, k })
+    (shapes, sample) = (backdrop + moving, Sample { column, row, k })
+    both_in_turn_are_no_stronger(moving, backdrop, sample)
+    prove every at in 0..shapes.size {
+      if is_solid_at(shapes, at, sample) { stacked(shapes, sample) == opaque }
+    } by {
+      solid_core_stays_solid(shapes, at, sample)
+    }
   }
 }
 
@@ -80,32 +194,35 @@ proof fn level_is_between(meshes: Meshes, column: Int, row: Int, low: Int, high:
   mean_is_between(total(meshes, meshes.instants.size, column, row), meshes.instants.size, low, high)
 }
 
-proof fn lone_shape_sets_instant(
-  moving: [Mesh],
-  backdrop: [Mesh],
-  shape: Mesh,
-  column: Int,
-  row: Int,
-) {
-  require backdrop.has(shape)
-  require every other in backdrop + moving {
+proof fn lone_shape_sets_sample(shapes: [Mesh], shape: Mesh, sample: Sample) {
+  require every other in shapes { other == shape or shape_opacity(other, sample) == 0 }
+
+  claim stacked(shapes, sample) == if shapes.has(shape) { stacked([shape], sample) } else { 0 }
+
+  if shapes.size > 0 {
+    lone_shape_sets_sample(shapes[..shapes.size - 1], shape, sample)
+  }
+}
+
+proof fn lone_shape_sets_instant(moving: [Mesh], shape: Mesh, column: Int, row: Int) {
+  require moving.has(shape)
+  require every other in moving {
     other == shape
       or every k in 0..samples_per_pixel { shape_opacity(other, Sample { column, row, k }) == 0 }
   }
 
-  claim instant_total(moving, backdrop, column, row) == own_total(shape, column, row)
+  claim instant_total(moving, [], column, row) == own_total(shape, column, row)
 
   prove every k in 0..samples_per_pixel {
-    opacity_at(moving, backdrop, Sample { column, row, k })
-      == shape_opacity(shape, Sample { column, row, k })
+    opacity_at(moving, [], Sample { column, row, k }) == stacked([shape], Sample { column, row, k })
   } by {
-    strongest_of_both(moving, backdrop, Sample { column, row, k })
-    strongest_is_one_of_them(backdrop + moving, Sample { column, row, k })
+    lone_shape_sets_sample(moving, shape, Sample { column, row, k })
   }
 }
 
 proof fn lone_shape_sets_level(meshes: Meshes, shape: Mesh, column: Int, row: Int) {
-  require meshes.backdrop.has(shape), is_alone_at(meshes, shape, column, row)
+  require meshes.backdrop.is_empty(), every moving in meshes.instants { moving.has(shape) }
+  require is_alone_at(meshes, shape, column, row)
 
   spec own = own_total(shape, column, row)
 
@@ -114,7 +231,7 @@ proof fn lone_shape_sets_level(meshes: Meshes, shape: Mesh, column: Int, row: In
   prove every moving in meshes.instants {
     instant_total(moving, meshes.backdrop, column, row) == own
   } by {
-    lone_shape_sets_instant(moving, meshes.backdrop, shape, column, row)
+    lone_shape_sets_instant(moving, shape, column, row)
   }
 
   level_is_between(meshes, column, row, own, own)
