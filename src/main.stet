@@ -5,12 +5,9 @@ import cli
 import cores
 import io
 import system
-import ./exposure { Exposure, Instants, Shutter }
-import ./mesh { Meshes }
-import ./picture
-import ./png
-import ./render
-import ./shapes { Frame, Shape }
+import ./exposure { Instants, Shutter }
+import ./masks { Mask, render_mask }
+import ./shapes { Frame }
 import ./shots { Shot }
 
 // Renders keyed outlines as feathered, motion-blurred masks, with a 16-bit PNG for each frame.
@@ -34,8 +31,6 @@ type Failure =
 claim never uses files except [files.read, io.make_folders, io.save]
 claim never uses io.save except [save_mask]
 
-data Mask { frame: Frame, instants: Instants, file: List<u8> }
-
 fn frames_to_render(shot: Shot, options: Options) -> List<Frame> {
   claim if succeeds {
     result.size > 0 and every i, frame in result { frame == result[0] + i }
@@ -52,67 +47,6 @@ fn frames_to_render(shot: Shot, options: Options) -> List<Frame> {
 }
 
 fn file_name(frame: Frame) -> Text { "matte.{frame.zero_pad(4)}.png" }
-
-fn encode_mask(exposed: Exposure, width: u16, height: u16) -> List<u8> {
-  // The encoder gets each row of the picture once, from the top.
-  claim png.Encoder.add_row.calls.size == height
-  claim before png.Encoder.add_row(_, levels) {
-    picture.is_row_of(Meshes.of(exposed), width, png.Encoder.add_row.calls.size, levels)
-  }
-
-  var encoder = png.Encoder(width)
-  render.each_row(exposed, width, height, row => encoder.add_row(row))
-  encoder.finish()
-}
-
-// Two frames get identical files if each shape is in neither, or rests at the same place and
-// opacity in both.
-pub proof fn still_frames_are_identical(
-  shot: Shot,
-  shutter: Shutter,
-  one: Frame,
-  other: Frame,
-  first: Exposure,
-  second: Exposure,
-) {
-  require shutter.sees_same_rest(shot.scene, one, other)
-  require first == shutter.expose(shot.scene, one), second == shutter.expose(shot.scene, other)
-
-  claim encode_mask(first, shot.width, shot.height) == encode_mask(second, shot.width, shot.height)
-
-  exposure.same_rest_gives_same_exposure(shutter, shot.scene, one, other)
-}
-
-// Outside its life, a shape changes neither a frame's file nor its count of instants.
-pub proof fn absent_shape_leaves_no_trace(
-  shot: Shot,
-  shutter: Shutter,
-  frame: Frame,
-  at: Size,
-  others: List<Shape>,
-  whole: Exposure,
-  without: Exposure,
-) {
-  require at < shot.scene.size, not shot.scene[at].is_alive(frame), others == shot.scene.without(at)
-  require whole == shutter.expose(shot.scene, frame), without == shutter.expose(others, frame)
-
-  claim encode_mask(whole, shot.width, shot.height) == encode_mask(without, shot.width, shot.height)
-  claim whole.instants.size == without.instants.size
-
-  exposure.only_the_living_count(shutter, shot.scene, others, frame)
-}
-
-fn render_mask(shot: Shot, shutter: Shutter, frame: Frame) -> Mask {
-  claim result.frame == frame
-  claim result.file == encode_mask(shutter.expose(shot.scene, frame), shot.width, shot.height)
-
-  exposed = shutter.expose(shot.scene, frame)
-  Mask {
-    frame,
-    instants: exposed.instants.size,
-    file: encode_mask(exposed, shot.width, shot.height),
-  }
-}
 
 fn save_mask(mask: Mask, folder: Path) {
   claim if succeeds { io.save returned _ }

@@ -2,6 +2,7 @@
 import server/scenarios {
   CommandResult, check_all_or_nothing, check_concurrent, read_file_bytes, run_command, write_file,
 }
+import ./png
 
 // A triangle that waits from frame 8 to 10, and then moves 12 pixels.
 const triangle = `{"width": 8, "height": 6, "shapes": [{"keys": [`
