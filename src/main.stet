@@ -6,7 +6,7 @@ import cores
 import io
 import system
 import ./exposure { Instants, Shutter }
-import ./masks { Mask, render_mask }
+import ./masks { Mask, encode_mask, render_mask }
 import ./shapes { Frame }
 import ./shots { Shot }
 
@@ -50,7 +50,13 @@ fn file_name(frame: Frame) -> Text { "matte.{frame.zero_pad(4)}.png" }
 
 fn save_mask(mask: Mask, folder: Path) {
   claim if succeeds { io.save returned _ }
-  claim before io.save(_, file, durable) { durable and file == mask.file }
+
+  // The file is the picture of the frame that it's named for, however the run goes on.
+  claim before io.save(_, file, durable) {
+    shot = mask.shot
+    durable
+      and file == encode_mask(mask.shutter.expose(shot.scene, mask.frame), shot.width, shot.height)
+  }
 
   io.save("{folder}/{file_name(mask.frame)}", mask.file)
 }
@@ -79,9 +85,12 @@ fn save_masks(shot: Shot, shutter: Shutter, frames: [Frame], folder: Path) {
 }
 
 fn run(options: Options) {
-  // Every frame gets the shot's shutter, and the user's limit on instants.
+  // Every mask is made from the shot that was read, with its shutter and the user's limit.
+  claim shots.parse.calls.size <= 1
   claim before render_mask(shot, shutter, _) {
-    shutter.reach == shot.reach and shutter.max_instants == options.max_instants
+    (any shots.parse(_) returned parsed { parsed == shot })
+      and shutter.reach == shot.reach
+      and shutter.max_instants == options.max_instants
   }
 
   // It only succeeds once the frames that were chosen have all been saved.

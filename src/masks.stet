@@ -7,9 +7,18 @@ import ./render
 import ./shapes { Frame, Shape }
 import ./shots { Shot }
 
-pub data Mask { frame: Frame, instants: Instants, file: List<u8> }
+// A proof can't follow a value from one core to another in a run that may fail. So a mask carries
+// what it was rendered from, and its type says what's in its file. Only `render_mask` makes one.
+pub type Mask {
+  pub readonly frame: Frame,
+  pub readonly instants: Instants,
+  pub readonly file: List<u8>,
+  pub readonly shot: ProofOnly<Shot>,
+  pub readonly shutter: ProofOnly<Shutter>,
+}
+  claim @file == encode_mask(@shutter.expose(@shot.scene, @frame), @shot.width, @shot.height)
 
-fn encode_mask(exposed: Exposure, width: u16, height: u16) -> List<u8> {
+pub fn encode_mask(exposed: Exposure, width: u16, height: u16) -> List<u8> {
   // The encoder gets each row of the picture once, from the top.
   claim png.Encoder.add_row.calls.size == height
   claim before png.Encoder.add_row(_, levels) {
@@ -59,7 +68,7 @@ pub proof fn absent_shape_leaves_no_trace(
 }
 
 pub fn render_mask(shot: Shot, shutter: Shutter, frame: Frame) -> Mask {
-  claim result.frame == frame
+  claim result.frame == frame, result.shot == shot, result.shutter == shutter
   claim result.file == encode_mask(shutter.expose(shot.scene, frame), shot.width, shot.height)
 
   exposed = shutter.expose(shot.scene, frame)
@@ -67,5 +76,7 @@ pub fn render_mask(shot: Shot, shutter: Shutter, frame: Frame) -> Mask {
     frame,
     instants: exposed.instants.size,
     file: encode_mask(exposed, shot.width, shot.height),
+    shot: proof_only(shot),
+    shutter: proof_only(shutter),
   }
 }
