@@ -217,7 +217,6 @@ pub fn Shutter.expose(self, scene: [Shape], frame: Frame) -> Exposure {
 
   var backdrop = List<Pose>(), instants = List.filled(count, List<Pose>())
   for at, shape in scene {
-    invariant instants.size == count
     invariant backdrop == @backdrop_so_far(scene, frame, backdrop_start, at)
     invariant every i, poses in instants {
       poses == @instant_so_far(scene, frame, backdrop_start, at, @instant(frame, i, count))
@@ -235,12 +234,9 @@ pub fn Shutter.expose(self, scene: [Shape], frame: Frame) -> Exposure {
 
     spec earlier = instants
     for i, edit poses in instants {
-      invariant instants.size == count
       invariant every j in 0..i {
         instants[j] == earlier[j] + [@pose(shape, frame, @instant(frame, j, count))]
       }
-
-      invariant every j in i..count { instants[j] == earlier[j] }
 
       time = if is_still { time_of(frame) } else { @instant(frame, i, count) }
       poses.push(pose_at(shape, frame, time))
@@ -298,12 +294,6 @@ pub proof fn only_the_living_count(shutter: Shutter, one: [Shape], other: [Shape
   require living(one, frame) == living(other, frame)
 
   claim shutter.expose(one, frame) == shutter.expose(other, frame)
-
-  (first, second) = (shutter.expose(one, frame), shutter.expose(other, frame))
-  prove first.instants.size == second.instants.size
-  prove first.backdrop == second.backdrop
-  prove every i in 0..first.instants.size { first.instants[i] == second.instants[i] }
-  prove first.instants == second.instants
 }
 
 // Whether each shape is alive in neither of two frames, or else is alive and rests at the same
@@ -332,21 +322,13 @@ pub proof fn same_rest_gives_same_exposure(
 
   alive = living(scene, one)
   same_lives_give_same_shapes(scene, one, other)
-  prove every shape in alive {
-    shutter.travel(shape, one) == 0 and shutter.travel(shape, other) == 0
-  }
 
   prove every shape in alive {
     pose_at(shape, one, time_of(one)) == pose_at(shape, other, time_of(other))
   } by {
     prove scene.has(shape) and shape.is_alive(one)
     prove shape.opacity.at(one) == shape.opacity.at(other)
-    prove shape.outline_at(time_of(one)) == shape.outline_at(time_of(other))
   }
 
   same_poses_are_dealt_alike(shutter, alive, one, other)
-  if shutter.expose(scene, one) returns first and shutter.expose(scene, other) returns second {
-    prove first.instants.size == 1 and second.instants.size == 1
-    prove first.instants[0] == second.instants[0]
-  }
 }

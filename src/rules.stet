@@ -42,8 +42,6 @@ pub proof fn shapes_stack_in_order(
       )
     }
   }
-
-  same_instants_give_same_total(drawn, plain, count, column, row)
 }
 
 // A cut only takes away, and only from the shapes that are listed before it.

@@ -17,8 +17,6 @@ proof fn group_is_capped(group: [Mesh], sample: Sample, cap: u16) {
   prove every shape in group { shape.mode is :cut or shape_opacity(shape, sample) <= cap } by {
     if shape.mode is :add { feather_is_capped(shape, shape.spokes.size, sample, cap) }
   }
-
-  stack_is_capped(group, sample, cap)
 }
 
 proof fn unreached_sample_is_clear(shape: Mesh, sample: Sample) {
@@ -47,7 +45,6 @@ proof fn both_in_turn_are_no_stronger(moving: [Mesh], backdrop: [Mesh], sample: 
   if moving.size > 0 {
     rest = moving[..moving.size - 1]
     both_in_turn_are_no_stronger(rest, backdrop, sample)
-    prove (backdrop + moving)[..backdrop.size + rest.size] == backdrop + rest
   }
 }
 
@@ -75,7 +72,6 @@ proof fn backdrop_keeps_order(
     top = listed[listed.size - 1]
     prove shutter.poses(scene, frame, time)
       == shutter.poses(rest, frame, time) + [shutter.pose(last, frame, time)]
-    prove are_meshes_of(earlier, shutter.poses(rest, frame, time))
     prove top.mode == last.mode
     if shutter.is_still(last, frame) {
       prove backdrop.last() == top
@@ -98,7 +94,6 @@ proof fn backdrop_keeps_order(
     } else if last.mode is :cut {
       prove moving == listed and backdrop.is_empty()
     } else {
-      prove moving.last() == top
       backdrop_keeps_order(
         shutter,
         rest,
@@ -113,26 +108,6 @@ proof fn backdrop_keeps_order(
   }
 }
 
-proof fn same_instants_give_same_total(
-  one: Meshes,
-  other: Meshes,
-  count: Int,
-  column: Int,
-  row: Int,
-) {
-  require 0 <= count <= one.instants.size, count <= other.instants.size
-  require every i in 0..count {
-    instant_total(one.instants[i], one.backdrop, column, row)
-      == instant_total(other.instants[i], other.backdrop, column, row)
-  }
-
-  claim total(one, count, column, row) == total(other, count, column, row)
-
-  if count > 0 {
-    same_instants_give_same_total(one, other, count - 1, column, row)
-  }
-}
-
 proof fn instant_is_capped(moving: [Mesh], backdrop: [Mesh], column: Int, row: Int, cap: u16) {
   require every shape in backdrop + moving {
     shape.mode is :cut
@@ -144,8 +119,6 @@ proof fn instant_is_capped(moving: [Mesh], backdrop: [Mesh], column: Int, row: I
   prove every k in 0..samples_per_pixel {
     opacity_at(moving, backdrop, Sample { column, row, k }) <= cap
   } by {
-    prove every shape in moving { (backdrop + moving).has(shape) }
-    prove every shape in backdrop { (backdrop + moving).has(shape) }
     group_is_capped(moving, Sample { column, row, k }, cap)
     group_is_capped(backdrop, Sample { column, row, k }, cap)
   }
