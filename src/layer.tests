@@ -17,3 +17,34 @@ test "each sample keeps its strongest coat of paint" (coats: List<Samples>) {
   layer.clear()
   for pixel in 0..3 { expect layer.samples_at(pixel) == [0; 16] }
 }
+
+// Of its nine pixels, those in one third are solid, those in the next are painted, and the rest are
+// clear. `third` says which third a pixel is in.
+fn layer_of_thirds(coat: Samples, third: fn(Int) -> Int) -> Layer {
+  var layer = Layer(9)
+  for pixel in 0..9 {
+    if third(pixel) < 2 { layer.paint(pixel, pixel + 1, _ => coat) }
+    if third(pixel) == 0 { layer.paint_solid(pixel, pixel + 1) }
+  }
+
+  layer
+}
+
+test "every kind of pixel can be added to every other, or cut from it" (
+  coats: [Samples; 2],
+  dim: Opacity,
+) {
+  opacity = each(0, dim, full_opacity)
+  below = layer_of_thirds(coats[0], pixel => pixel % 3)
+  shape = layer_of_thirds(coats[1], pixel => pixel / 3)
+  var added = copy below, holed = copy below
+  added.add(shape, opacity)
+  holed.cut(shape, opacity)
+  for pixel in 0..9 {
+    for k, level in below.samples_at(pixel) {
+      strength = F64(shape.samples_at(pixel)[k]) * F64(opacity) / F64(full_opacity)
+      expect F64(added.samples_at(pixel)[k]) == max(F64(level), strength).round()
+      expect F64(holed.samples_at(pixel)[k]) == min(F64(level), 65_535.0 - strength).round()
+    }
+  }
+}

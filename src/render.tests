@@ -181,6 +181,15 @@ test "a still hole in a still veil doesn't flicker as another cut moves" {
   expect mask_of(scene, each(0..4), 9, 14)[..9] == mask_of([veil, hole], 0, 9, 9)
 }
 
+test "a soft cut fades a solid shape out, as far as its opacity" {
+  wall = keyed([(0, square(-1.0, -1.0, 20.0))])
+  cut = Shape { ..keyed([(0, square(3.0, -1.0, 3.0, feather: 2.0))]), mode: :cut }
+  expect mask_of([wall, cut], 0, 9, 1)
+    == [[65_535, 49_151, 16_384, 0, 0, 0, 16_384, 49_151, 65_535]]
+  expect mask_of([wall, Shape { ..cut, opacity: :steady(full_opacity / 4) }], 0, 5, 1)
+    == [[65_535, 61_439, 53_247, 49_151, 49_151]]
+}
+
 test "a cut that copies a feathered add leaves a rim" {
   shape = keyed([(0, square(3.0, -1.0, 3.0, feather: 2.0))])
   expect mask_of([shape, Shape { ..shape, mode: :cut }], 0, 9, 1)
