@@ -6,7 +6,7 @@ Renders hand-keyed outlines as soft masks, with a feather that varies around eac
     tmp/matte examples/wave.json -o tmp/masks
     tmp/matte examples/wave.json -o tmp/preview --first 3 --last 5 --max-instants 8
 
-It renders the frames from the first key to the last, unless you give `--first` or `--last`. As each is saved, it prints a line such as `matte.0003.png: 47 instants`. It exits with 1 for a mistake in the shot, 2 for a wrong option or a shot that can't be read, and 3 if its output can't be written.
+It renders from the earliest frame that the shot names anywhere to the latest, unless you give `--first` or `--last`. As each is saved, it prints a line such as `matte.0003.png: 47 instants`. It exits with 1 for a mistake in the shot, 2 for a wrong option or a shot that can't be read, and 3 if its output can't be written.
 
 ## A shot
 
@@ -33,15 +33,24 @@ This triangle has a soft top and a hard base, and slides to the right.
 | `shutter_angle` | From 0, for no blur, to 360, for a whole frame's. The default is 180. The shutter is centered on the frame. |
 | `name` | An optional label, for your own use. |
 | `falloff` | `linear`, the default, or `smooth`, which is an S-curve. |
+| `mode` | `add`, the default, or `cut`, which makes a hole in the shapes listed before it. |
+| `opacity` | From 0 to 1, which is the default, or keys such as `[{"frame": 1, "value": 0}, {"frame": 5, "value": 1}]`. It changes steadily between them, and holds before the first and after the last. A frame uses its own opacity for the whole exposure. |
+| `first`, `last` | The ends of a shape's life, both included. Leave one out to leave that end open. In a frame of its life the shape is blurred as usual, even by keys outside it. |
 | `frame` | A whole number from 0 to 9,999,999. A shape holds still before its first key and after its last. |
 | `motion` | How to get to the next key: `linear`, the default, or `ease`, which starts and stops gently. |
 | `inner`, `outer` | Closed Bézier curves, whose points pair up in order, so start both at the same place and run them the same way. The mask is solid inside the inner one, and fades to clear at the outer one. All of a shape's curves need the same number of points, and at least two. |
 
 A point is `[x, y]` for a corner, or `[x, y, in_x, in_y, out_x, out_y]` with the offsets to its two handles. They're in pixels from the top left corner, with y running down, and may be as far as ±100,000.
 
-Where feathers fold or shapes overlap, the strongest layer wins. A frame averages one instant for each pixel that its fastest point or handle travels while the shutter is open, up to `--max-instants`. That's 64 by default, and can be as high as 4,096. Each instant takes 16 samples in a pixel. The instants are evenly spaced in time, so where a shape starts or stops they can be 2 to 4 pixels apart, which stripes the blur of a very thin one.
+Where a feather folds, its strongest layer wins. A shape's strength at a spot is what it gives alone, times its opacity. At each instant a spot starts clear, and takes the shapes in the order listed. An add raises it to the shape's strength, if it's lower. A cut lowers it to 1 minus the strength, if it's higher. So a later add can fill a hole, and neither adds nor cuts double up where they overlap.
 
-Frames are rendered side by side, one on each core, and saved in order. So you can resume a stopped run with `--first`, from the frame after the last one that it printed. On four cores, 24 frames of 20 moving shapes at 3840 × 2160, with about 30 instants in each, take some 5 seconds. Memory grows with the moving shapes, the instants and the cores.
+Where two shapes meet, overlap them a little. A hard seam isn't always watertight: if one side has an extra point, rounding can leave a few pixels on it at 94%.
+
+A frame averages one instant for each pixel that its fastest point or handle travels while the shutter is open. Every living shape counts, even a cut or one at opacity 0. The limit is `--max-instants`. That's 64 by default, and can be as high as 4,096. Each instant takes 16 samples in a pixel. The instants are evenly spaced in time, so where a shape starts or stops they can be 2 to 4 pixels apart, which stripes the blur of a very thin one.
+
+Frames are rendered side by side, one on each core, and saved in order. So you can resume a stopped run with `--first`, from the frame after the last one that it printed. On four cores, 24 frames of 20 moving shapes at 3840 × 2160, with about 30 instants in each, take some 5 seconds. Making half of them cuts takes about 1.5 times as long, and making all of them see-through about 3 times.
+
+Memory isn't bounded. It grows with the moving shapes, the instants and the cores. On four cores, 200 moving shapes of 30 points have been measured at 0.5 to 1 GB with 64 instants, and at 2 to 5 GB with 300, depending on the shapes. A still shape costs as much time and memory as a moving one if it's a cut, or is listed before a moving cut.
 
 ## What's proved
 
@@ -49,37 +58,45 @@ The proofs run from a shot's keys, once they've been read, to the rows that the 
 
 **The picture.** Here the core and the outer curve are the polygons that the curves are cut into, and a feather's layers are the triangles between them. The polygons' corners are proved to lie on the curves, in pairs and in order, apart from rounding. That there are enough of them is only tested, and so is how the samples are spread over a pixel.
 
-- Each pixel is the rounded mean, over its 16 samples and the frame's instants, of the strongest layer of any shape. The encoder gets every row once, from the top.
-- Outside the cores, a pixel is never more opaque than the strongest single layer over it, however the feathers fold.
-- A pixel that's inside the cores at every instant is solid. One that no core or feather reaches is clear.
+- Each pixel is the rounded mean, over its 16 samples and the frame's instants, of what the living shapes give when they're added and cut in the order listed. Opacity rounds a sample to the nearest level. The encoder gets every row once, from the top.
+- At each instant a cut only takes away, and only from shapes listed before it. Inside its core, at opacity 1, nothing of them is left. It takes nothing at opacity 0, or where it doesn't reach.
+- Outside the adds' cores, a pixel is never more opaque than their strongest single layer over it, however the feathers fold.
+- A pixel is solid if, at every instant, it's inside cores of adds at opacity 1 that no later cut reaches there. One that no add's core or feather reaches is clear.
 - There are no cracks: every sample inside the outer curve is in the core or under a layer of the feather.
 - A layer is solid on the inner curve and clear on the outer one. Across its own triangle, it follows the straight ramp or the S-curve to within 0.7 of a level.
 
 **Motion.**
 
 - At a key frame, a shape's points and handles are exactly the key's. Between two keys, none of them overshoots, and each is within 1/256 of a pixel, on each axis, of where the exact `linear` or `ease` motion puts it.
-- A frame never has more instants than the limit. Below it, there's one for each pixel of travel, rounded up, or just one if there's no travel. Travel is the longest path that a point or handle takes from the shutter's opening, through the frame's time, to its closing.
-- No move goes uncounted. Below the limit, there's an instant for each pixel that a point or handle shifts along an axis while the shutter is open, give or take 2/256 of a pixel. That doesn't bound the gap between two neighboring instants.
-- The instants are the middles of equal parts of the exposure, to a millionth of a frame. Every shape is in each of them once, with its own falloff, where it is at that time. One with no travel is taken at the frame's time.
+- A frame never has more instants than the limit. Below it, there's one for each pixel of travel, rounded up, or just one if there's no travel. Travel is the longest path that a living shape's point or handle takes from the shutter's opening, through the frame's time, to its closing.
+- No move goes uncounted. Below the limit, there's an instant for each pixel that such a point or handle shifts along an axis while the shutter is open, give or take 2/256 of a pixel. That doesn't bound the gap between two neighboring instants.
+- The instants are the middles of equal parts of the exposure, to a millionth of a frame. Every living shape is in each of them, with its own falloff and mode and the frame's opacity, where it is at that time. One with no travel is taken at the frame's time.
+
+**Coming and going.**
+
+- An opacity is exactly its key's at a key, and holds before the first and after the last. Between two keys it never overshoots, and is within a billionth of a steady change.
+- A shape is alive from its `first` to its `last`. In any other frame, the file and the count of instants are those of the shot without it.
 
 **Holding still.** A shape is at rest in a frame if the whole exposure falls before its first key, after its last, or within a run of equal keys.
 
-- Two frames in which every shape rests at the same place get identical files, whatever happens between them.
-- While other shapes move, one that's at rest gives the same level in every frame to each pixel that they don't reach.
+- Two frames get identical files if each shape is alive in neither, or is alive in both and rests at the same place and opacity, whatever happens between them.
+- While other shapes move, one that's alive and at rest gives each pixel that they don't reach the same level in every frame where its opacity is the same.
 
 **Files.**
 
-- A mask is only written by the standard library's all-or-nothing save, and it's rendered with the shot's shutter and your limit. A run only succeeds if each frame from the first to the last was saved once, with its own picture.
+- Each mask that's saved is its own frame's picture, even in a run that then fails. That's proved in two parts: a saved file is the picture for the frame, shot and shutter that its mask was made with, and every mask is made with the shot that was read, its shutter and your limit.
+- A mask is only written by the standard library's all-or-nothing save. A run only succeeds if each frame from the first to the last was saved once, with its own picture.
 - No shot file can crash the code that reads it, short of running out of memory.
 
 ## What's only tested
 
-- Reading a shot gives the keys and the shutter angle that were written. The default frames, the files' names and the exit codes are only tested too.
-- Curves are cut finely enough. Random moving scenes of 70 × 40 pixels, with up to 24 instants, are compared with src/ideal.tests, allowing each sample to be 0.11 of a pixel out of place on each axis. That model starts from the keys, and has its own motion, travel, times and curves, and no triangles. Circles and squares are also compared with exact geometry, up to 4K.
+- Reading a shot gives the keys, modes, opacities, lives and shutter angle that were written, and refuses mistakes in them. The default frames, the files' names and the exit codes are only tested too.
+- Curves are cut finely enough. Random moving scenes of 70 × 40 pixels, with up to 24 instants and with or without cuts, fades and lives, are compared with src/ideal.tests, allowing each sample to be 0.11 of a pixel out of place on each axis. That model starts from the keys, and has its own motion, fades, travel, times and curves, and no triangles. Circles and squares are also compared with exact geometry, up to 4K.
 - The picture's definition agrees with a second one, src/model.tests, on random tangled outlines. That one is handed the program's own polygons, and so can allow for rounding alone.
 - The PNG and zlib encoders. Python's zlib reads the masks, up to the largest size, and a stricter decoder in the tests reads the compressor's output.
 - A simulated kill, power cut or failing disk leaves a mask whole, either old or new.
-- A run that's stopped has saved the right masks up to some frame, and no later ones.
+- A run that's stopped has saved every mask up to some frame, and no later ones.
+- A shot with no `mode`, `opacity`, `first` or `last` gives the same files as it did before those fields existed.
 
 ## What's checked as it runs
 
@@ -87,15 +104,15 @@ Rendering and encoding aren't proved to finish without a crash. Their indexes an
 
 ## The code
 
-A frame passes through these modules of src/ in order. src/main.stet is the only one that touches files.
+A frame passes through these modules of src/ in order. src/masks.stet takes it from one to the next, and src/main.stet is the only one that touches files.
 
 | Module | Job |
 |-|-|
 | shots | Reads and checks the file |
-| shapes, outline | Interpolate between keys |
+| shapes, outline, fade | Interpolate between keys |
 | exposure | Chooses the instants |
 | mesh | Cuts curves into a polygon and triangles |
-| render | Draws 16 rows at a time: fill and feather paint each instant on a layer, and film averages them |
+| render | Draws 16 rows at a time: fill and feather paint each instant on a layer, which other layers can add to or cut, and film averages them |
 | png, zlib, huffman | Encode the mask |
 
 picture and rules are only for proofs, and src/lemmas/ has each module's supporting steps. `stet doc src/film.stet --code` prints a module without its proofs.

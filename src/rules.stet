@@ -1,4 +1,4 @@
-// The rules that an artist relies on, stated for the finished picture. src/main.stet claims that
+// The rules that an artist relies on, stated for the finished picture. src/masks.stet claims that
 // each mask is encoded from that picture's levels.
 part of picture
 
