@@ -75,14 +75,14 @@ fn Shutter.travel(self, shape: Shape, frame: Frame) -> Size {
 
   claim is_longest_path(
     result,
-    shape.outline_at(time_of(frame) - @reach),
-    shape.outline_at(time_of(frame)),
-    shape.outline_at(time_of(frame) + @reach),
+    shape.outline_at(frame, time_of(frame) - @reach),
+    shape.outline_at(frame, time_of(frame)),
+    shape.outline_at(frame, time_of(frame) + @reach),
   )
 
-  opening = shape.outline_at(time_of(frame) - @reach)
-  middle = shape.outline_at(time_of(frame))
-  closing = shape.outline_at(time_of(frame) + @reach)
+  opening = shape.outline_at(frame, time_of(frame) - @reach)
+  middle = shape.outline_at(frame, time_of(frame))
+  closing = shape.outline_at(frame, time_of(frame) + @reach)
   var longest: Size = 0
   for i, spoke in middle {
     // So far, it's the longest of the paths before this one.
@@ -128,12 +128,12 @@ pub fn Shutter.instant(self, frame: Frame, index: Size, count: Instants) -> Time
 
 // Only the outline follows the time. The opacity is the frame's, for the whole exposure.
 fn pose_at(shape: Shape, frame: Frame, time: Time) -> Pose {
-  claim result.outline == shape.outline_at(time), result.falloff == shape.falloff
+  claim result.outline == shape.outline_at(frame, time), result.falloff == shape.falloff
   claim result.mode == shape.mode, result.opacity == shape.opacity.at(frame)
   claim never panics
 
   Pose {
-    outline: shape.outline_at(time),
+    outline: shape.outline_at(frame, time),
     falloff: shape.falloff,
     mode: shape.mode,
     opacity: shape.opacity.at(frame),
@@ -267,7 +267,11 @@ pub proof fn instants_keep_up(
   require time_of(frame) - shutter.reach <= early <= late <= time_of(frame) + shutter.reach
 
   claim count == shutter.max_instants
-    or lies_near(shape.outline_at(early), shape.outline_at(late), count * units_per_pixel + 2)
+    or lies_near(
+      shape.outline_at(frame, early),
+      shape.outline_at(frame, late),
+      count * units_per_pixel + 2,
+    )
 
   travel_misses_nothing(shutter, shape, frame, early, late)
 }
@@ -286,7 +290,7 @@ pub proof fn resting_shape_is_exact(
 
   claim every poses in listed.instants { poses.has(posed(shape, place, frame)) }
 
-  prove shape.outline_at(time_of(frame)) == place
+  prove shape.outline_at(frame, time_of(frame)) == place
   prove shutter.travel(shape, frame) == 0
 }
 

@@ -137,10 +137,12 @@ test "two runs can share a folder" with scenarios {
 }
 
 // A hard bar that runs from the top of a mask to its bottom, with a key at each of some frames.
-fn bar(fields: Str, keys: [(Frame, Int, Int)]) -> Text {
+// The keys at the frames in `holds` hold.
+fn bar(fields: Str, keys: [(Frame, Int, Int)], holds: [Frame] = []) -> Text {
   written = keys.map(((frame, left, right)) => {
     corners = "[[{left}, -1], [{right}, -1], [{right}, 5], [{left}, 5]]"
-    "\{\"frame\": {frame}, \"inner\": {corners}, \"outer\": {corners}}"
+    motion = if holds.has(frame) { `"motion": "hold", ` } else { "" }
+    "\{\"frame\": {frame}, {motion}\"inner\": {corners}, \"outer\": {corners}}"
   })
 
   "\{{fields}{if fields.is_empty() { "" } else { ", " }}\"keys\": [{written.join(", ")}]}"
@@ -258,5 +260,77 @@ test "a moving cut leaves a blurred hole in a still shape" with scenarios {
     ramp: List<(Int, u16)> = [(1, 61_439), (1, 53_247), (1, 45_055), (1, 36_863)]
     expect mask("out/matte.0002.png")
       == striped([(14, 65_535)] + ramp + [(4, 32_768)] + ramp.reversed() + [(14, 65_535)])
+  })
+}
+
+// The file of a mask that's solid in the ten columns from `left`, and clear in the rest.
+fn sharp_bar(width: Int, left: Int) -> List<u8> {
+  striped([(left, 0), (10, 65_535), (width - left - 10, 0)])
+}
+
+test "a hold keeps its outline until the next key's frame, which has only its own" with scenarios {
+  angle = each(0, 180, 360)
+  with_tool(() => {
+    write_bars("held", 40, [bar("", [(4, 20, 30), (1, 0, 10)], holds: [1])], angle)
+    expect run_command("held -o out") == report([1, 1, 1, 1])
+    for i, left in [0, 0, 0, 20] { expect mask("out/{file_name(i + 1)}") == sharp_bar(40, left) }
+  })
+}
+
+test "a long hold doesn't set off toward its next key" with scenarios {
+  with_tool(() => {
+    write_bars("held", 100, [bar("", [(1, 0, 10), (9, 80, 90)], holds: [1])])
+    expect run_command("held -o out --last 4") == report([1, 1, 1, 1])
+    for frame in 1..=4 { expect mask("out/{file_name(frame)}") == sharp_bar(100, 0) }
+  })
+}
+
+test "a move that leads up to a hold is blurred as if the shape stopped there" with scenarios {
+  with_tool(() => {
+    write_bars("held", 100, [bar("", [(1, 0, 10), (3, 40, 50), (9, 80, 90)], holds: [3])])
+    write_bars("plain", 100, [bar("", [(1, 0, 10), (3, 40, 50)])])
+    expect run_command("held -o out --last 5") == report([5, 10, 5, 1, 1])
+    expect run_command("plain -o all").exit_code == 0
+    for name in [1, 2, 3].map(frame => file_name(frame)) {
+      expect mask("out/{name}") == mask("all/{name}")
+    }
+
+    for frame in [4, 5] { expect mask("out/{file_name(frame)}") == sharp_bar(100, 40) }
+  })
+}
+
+test "a move after a hold is blurred as if the shape began there, and a last hold does nothing"
+    with scenarios {
+  with_tool(() => {
+    write_bars("held", 100, [bar("", [(1, 0, 10), (3, 20, 30), (6, 80, 90)], holds: [1, 6])])
+    write_bars("plain", 100, [bar("", [(3, 20, 30), (6, 80, 90)])])
+    expect run_command("held -o out") == report([1, 1, 5, 10, 10, 5])
+    expect run_command("plain -o all").exit_code == 0
+    for name in [3, 4, 5, 6].map(frame => file_name(frame)) {
+      expect mask("out/{name}") == mask("all/{name}")
+    }
+  })
+}
+
+test "a cut can hold, and goes on fading while it does" with scenarios {
+  fading = `"mode": "cut", "opacity": [{"frame": 1, "value": 0}, {"frame": 3, "value": 1}]`
+  with_tool(() => {
+    hole = bar(fading, [(1, 10, 20), (9, 30, 40)], holds: [1])
+    write_bars("held", 40, [bar("", [(1, 0, 40)]), hole])
+    expect run_command("held -o out --last 3") == report([1, 1, 1])
+    for i, level in [u16(65_535), 32_768, 0] {
+      expect mask("out/{file_name(i + 1)}") == striped([(10, 65_535), (10, level), (20, 65_535)])
+    }
+  })
+}
+
+test "a held shape comes and goes with its life" with scenarios {
+  with_tool(() => {
+    keys: List<(Frame, Int, Int)> = [(1, 0, 10), (3, 20, 30), (4, 30, 40)]
+    write_bars("held", 40, [bar(`"first": 2, "last": 3`, keys, holds: [1, 3])], angle: 360)
+    expect run_command("held -o out") == report([1, 1, 1, 1])
+    for i, shown in [striped([(40, 0)]), sharp_bar(40, 0), sharp_bar(40, 20), striped([(40, 0)])] {
+      expect mask("out/{file_name(i + 1)}") == shown
+    }
   })
 }

@@ -149,7 +149,7 @@ test "still and moving cuts and adds match the model in any order" (seed: u32) {
 
   exposed = Shutter { ..wide_open, max_instants: 2 }.expose(scene, 2)
   instants = [-1, 1].map(quarters => ideal.alive_in(scene, 2).map(shape => Mesh.of(Pose {
-    outline: shape.outline_at(time_of(2) + quarters * ticks_per_frame / 4),
+    outline: shape.outline_at(2, time_of(2) + quarters * ticks_per_frame / 4),
     falloff: shape.falloff,
     mode: shape.mode,
     opacity: shape.opacity.at(2),

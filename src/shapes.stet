@@ -14,8 +14,9 @@ pub type Frame = Int where 0 <= it <= max_frame
 pub const ticks_per_frame = 1 << 20
 pub type Time = Int where -ticks_per_frame <= it <= (max_frame + 1) * ticks_per_frame
 
-// How a shape gets from a key to the next: at a steady speed, or starting and stopping gently.
-pub type Motion = linear | ease
+// How a shape gets from a key to the next: at a steady speed, starting and stopping gently, or by
+// staying put until that key's frame.
+pub type Motion = linear | ease | hold
 
 // How opacity drops across the feather: as a straight ramp, or as an S with no crease at its ends.
 pub type Falloff = linear | smooth
@@ -77,7 +78,7 @@ pub proof fn usual_rests_are_covered(shape: Shape, from: Size, to: Size, start: 
 }
 
 // The share of its way that a shape has gone after `passed` of the `span` ticks between two keys.
-// With t for their ratio, that's t itself, or 3t^2 - 2t^3.
+// With t for their ratio, that's t itself, 3t^2 - 2t^3, or nothing until t is 1.
 spec fn Motion.share_after(self, passed: Int, span: Int) -> Share {
   opaque
 
@@ -86,6 +87,7 @@ spec fn Motion.share_after(self, passed: Int, span: Int) -> Share {
   match self {
     :linear => Share { part: passed, whole: span }
     :ease => Share { part: passed * passed * (3 * span - 2 * passed), whole: span * span * span }
+    :hold => Share { part: if passed < span { 0 } else { 1 }, whole: 1 }
   }
 }
 
@@ -93,8 +95,12 @@ spec fn KeyFrame.share_at(self, next: KeyFrame, time: Time) -> Share {
   @motion.share_after(time - time_of(@frame), time_of(next.frame) - time_of(@frame))
 }
 
-// Before its first key and after its last, a shape stays where that key has it.
-pub fn Shape.outline_at(self, time: Time) -> Outline {
+// Returns the outline that a frame sees at a time in its exposure. Before its first key and after
+// its last, a shape stays where that key has it.
+//
+// A hold ends between two frames, so that neither shows both of its keys. The time alone can't say
+// which side of that we're on, since at 360 degrees one frame's shutter closes as the next's opens.
+pub fn Shape.outline_at(self, frame: Frame, time: Time) -> Outline {
   claim result.size == @keys[0].outline.size
   claim every key in @keys {
     if time == time_of(key.frame) { result == key.outline }
@@ -125,6 +131,7 @@ pub fn Shape.outline_at(self, time: Time) -> Outline {
   if passed == 0 { return @keys[0].outline }
   from = @keys[passed - 1]
   to = @keys.get(passed) else return from.outline
+  if from.motion is :hold and frame >= to.frame { return to.outline }
   from.toward(to, time)
 }
 
@@ -154,7 +161,7 @@ fn Motion.pace(self, share: Progress) -> Progress {
   claim if self is :ease {
     0 <= eased(share, whole_way) - result * whole_way * whole_way <= 4 * whole_way * whole_way
   } else {
-    result == share
+    result == if self is :hold { 0 } else { share }
   }
 
   spec square = share * share / whole_way
@@ -164,5 +171,6 @@ fn Motion.pace(self, share: Progress) -> Progress {
   match self {
     :linear => share
     :ease => share * share / whole_way * (3 * whole_way - 2 * share) / whole_way
+    :hold => 0
   }
 }

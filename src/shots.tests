@@ -120,6 +120,18 @@ test "a mode is add or cut" {
   expect complaint(with_fields(`"mode": "subtract"`)) == "shapes[0].mode: must be add or cut"
 }
 
+test "a motion is linear, ease or hold" {
+  motion = each(Motion.all)
+  expect parse(sample.replace("ease", motion.name)).scene[0].keys[0].motion == motion
+  expect complaint(sample.replace("ease", "step"))
+    == "shapes[0].keys[1].motion: must be linear, ease or hold"
+}
+
+test "a hold's two keys need the same number of points" {
+  expect complaint(sample.replace("ease", "hold").replace("[6,5], ", ""))
+    == "shapes[0]: has different numbers of points at frames 2 and 7"
+}
+
 test "a shape needs a key" {
   expect complaint(`{"width": 1, "height": 1, "shapes": [{"keys": []}]}`)
     == "shapes[0]: needs at least one key"

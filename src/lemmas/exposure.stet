@@ -157,10 +157,15 @@ proof fn stays_on_path(shape: Shape, frame: Frame, reach: Reach, time: Time) {
   require now - reach <= time <= now + reach
 
   claim lies_on_the_way(
-    shape.outline_at(time),
-    shape.outline_at(now - reach),
-    shape.outline_at(now),
-  ) or lies_on_the_way(shape.outline_at(time), shape.outline_at(now), shape.outline_at(now + reach))
+    shape.outline_at(frame, time),
+    shape.outline_at(frame, now - reach),
+    shape.outline_at(frame, now),
+  )
+    or lies_on_the_way(
+      shape.outline_at(frame, time),
+      shape.outline_at(frame, now),
+      shape.outline_at(frame, now + reach),
+    )
 
   if time <= now {
     shapes.never_turns_within_a_frame(shape, frame - 1, now - reach, time, now)
@@ -180,16 +185,20 @@ proof fn travel_misses_nothing(
 
   require now - shutter.reach <= early <= late <= now + shutter.reach
 
-  claim lies_near(shape.outline_at(early), shape.outline_at(late), shutter.travel(shape, frame) + 2)
+  claim lies_near(
+    shape.outline_at(frame, early),
+    shape.outline_at(frame, late),
+    shutter.travel(shape, frame) + 2,
+  )
 
   stays_on_path(shape, frame, shutter.reach, early)
   stays_on_path(shape, frame, shutter.reach, late)
   path_covers_stops(
     shutter.travel(shape, frame),
-    shape.outline_at(now - shutter.reach),
-    shape.outline_at(now),
-    shape.outline_at(now + shutter.reach),
-    shape.outline_at(early),
-    shape.outline_at(late),
+    shape.outline_at(frame, now - shutter.reach),
+    shape.outline_at(frame, now),
+    shape.outline_at(frame, now + shutter.reach),
+    shape.outline_at(frame, early),
+    shape.outline_at(frame, late),
   )
 }

@@ -68,7 +68,7 @@ proof fn shares_grow(motion: Motion, early: Int, middle: Int, late: Int, span: I
   ease_is_gentle(middle, late, span)
 }
 
-proof fn follows_move(shape: Shape, next: Int, time: Time) {
+proof fn follows_move(shape: Shape, next: Int, frame: Frame, time: Time) {
   require 1 <= next < shape.keys.size
 
   spec from = shape.keys[next - 1]
@@ -76,7 +76,7 @@ proof fn follows_move(shape: Shape, next: Int, time: Time) {
 
   require time_of(from.frame) <= time <= time_of(to.frame)
 
-  claim lies_along(shape.outline_at(time), from.outline, to.outline, from.share_at(to, time))
+  claim lies_along(shape.outline_at(frame, time), from.outline, to.outline, from.share_at(to, time))
 }
 
 // From one whole frame to the next, no control point turns back.
@@ -89,18 +89,23 @@ pub proof fn never_turns_within_a_frame(
 ) {
   require frame * ticks_per_frame <= early <= middle <= late <= (frame + 1) * ticks_per_frame
 
-  claim lies_on_the_way(shape.outline_at(middle), shape.outline_at(early), shape.outline_at(late))
+  claim lies_on_the_way(
+    shape.outline_at(frame, middle),
+    shape.outline_at(frame, early),
+    shape.outline_at(frame, late),
+  )
 
-  (a, b, c) = (shape.outline_at(early), shape.outline_at(middle), shape.outline_at(late))
+  (a, b, c) =
+    (shape.outline_at(frame, early), shape.outline_at(frame, middle), shape.outline_at(frame, late))
   next = shape.keys.find_where(key => key.frame > frame) else shape.keys.size
   if 0 < next < shape.keys.size {
     (from, to) = (shape.keys[next - 1], shape.keys[next])
     start = time_of(from.frame)
 
     // All three times fall in the same move.
-    follows_move(shape, next, early)
-    follows_move(shape, next, middle)
-    follows_move(shape, next, late)
+    follows_move(shape, next, frame, early)
+    follows_move(shape, next, frame, middle)
+    follows_move(shape, next, frame, late)
     shares_grow(from.motion, early - start, middle - start, late - start, time_of(to.frame) - start)
     outline.keeps_order(
       from.share_at(to, early),
