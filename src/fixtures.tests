@@ -67,13 +67,13 @@ fn scatter(edit rng: random.Rng, side: Int, grid: Int) -> Int {
 }
 
 // Returns a shape that wanders over a picture and past its edges, with keys among frames 0 to 12.
-// It pauses between some of them.
+// It pauses between some of them, and holds at others.
 pub fn wanderer(edit rng: random.Rng, width: Int, height: Int) -> Shape {
   var x = F64(width) * rng.float(), y = F64(height) * rng.float(), frame = rng.below(4)
   feather = [0.0, 3.0, 12.0][rng.below(3)]
   var keys = List<KeyFrame>(), drawn = blob(edit rng, x, y, feather)
   for _ in 0..1 + rng.below(4) {
-    keys.push(KeyFrame { frame, outline: drawn, motion: Motion.all[rng.below(2)] })
+    keys.push(KeyFrame { frame, outline: drawn, motion: Motion.all[rng.below(3)] })
     frame += 1 + rng.below(3)
     if rng.below(4) == 0 { continue }
     (x, y) = (x + 60.0 * rng.float() - 30.0, y + 30.0 * rng.float() - 15.0)

@@ -4,7 +4,7 @@
 import ./fade { full_opacity }
 import ./model
 import ./outline { Point }
-import ./shapes { Falloff, Mode, Shape }
+import ./shapes { Falloff, KeyFrame, Mode, Shape }
 
 data Spot { x: F64, y: F64 }
 
@@ -28,9 +28,25 @@ fn Rib.side(self, at: Spot) -> F64 {
   (@outer.x - @inner.x) * (at.y - @inner.y) - (@outer.y - @inner.y) * (at.x - @inner.x)
 }
 
-fn controls_at(shape: Shape, time: F64) -> List<Rib> {
-  from = shape.keys.last_where(key => F64(key.frame) <= time) else shape.keys[0]
-  to = shape.keys.first_where(key => F64(key.frame) > time) else from
+// Holds break a shape's keys into runs, and a frame only sees the latest run that has begun.
+pub fn keys_seen(shape: Shape, frame: Int) -> List<KeyFrame> {
+  var run = List<KeyFrame>()
+  for key in shape.keys {
+    if run.last() is some(previous) and previous.motion is :hold {
+      if frame < key.frame { break }
+      run.clear()
+    }
+
+    run.push(key)
+  }
+
+  run
+}
+
+fn controls_at(shape: Shape, frame: Int, time: F64) -> List<Rib> {
+  keys = keys_seen(shape, frame)
+  from = keys.last_where(key => F64(key.frame) <= time) else keys[0]
+  to = keys.first_where(key => F64(key.frame) > time) else from
   t = if from.frame == to.frame {
     0.0
   } else {
@@ -63,10 +79,11 @@ fn opacity_in(shape: Shape, frame: F64) -> F64 {
 }
 
 // Follows each control point in small steps, and returns the longest path.
-pub fn travel(scene: [Shape], opens: F64, closes: F64) -> F64 {
+pub fn travel(scene: [Shape], frame: Int, opens: F64, closes: F64) -> F64 {
   var longest = 0.0
   for shape in scene {
-    stops = List.filled_by(17, i => controls_at(shape, opens + (closes - opens) * F64(i) / 16.0))
+    stops =
+      List.filled_by(17, i => controls_at(shape, frame, opens + (closes - opens) * F64(i) / 16.0))
     for point in 0..stops[0].size {
       var inner = 0.0, outer = 0.0
       for i in 1..stops.size {
@@ -84,8 +101,8 @@ pub fn travel(scene: [Shape], opens: F64, closes: F64) -> F64 {
 // One shape at one time, as the pairs of ribs that bound its many thin slices.
 pub type Figure { slices: List<(Rib, Rib)>, falloff: Falloff, mode: Mode, weight: F64 }
 
-fn Figure.of(shape: Shape, frame: F64, time: F64) -> Figure {
-  controls = controls_at(shape, time)
+fn Figure.of(shape: Shape, frame: Int, time: F64) -> Figure {
+  controls = controls_at(shape, frame, time)
   var ribs = List<Rib>()
   for at in 0..controls.size by 3 {
     (a, b, c, d) =
@@ -98,14 +115,20 @@ fn Figure.of(shape: Shape, frame: F64, time: F64) -> Figure {
   }
 
   slices = List.filled_by(ribs.size, i => (ribs[i], ribs[(i + 1) % ribs.size]))
-  Figure { slices, falloff: shape.falloff, mode: shape.mode, weight: opacity_in(shape, frame) }
+  Figure { slices, falloff: shape.falloff, mode: shape.mode, weight: opacity_in(shape, F64(frame)) }
 }
 
 // Returns the whole scene at the middle of each of `count` equal parts of the exposure.
-pub fn instants(scene: [Shape], opens: F64, closes: F64, count: Int) -> List<List<Figure>> {
+pub fn instants(
+  scene: [Shape],
+  frame: Int,
+  opens: F64,
+  closes: F64,
+  count: Int,
+) -> List<List<Figure>> {
   List.filled_by(count, i => {
     time = opens + (closes - opens) * (F64(i) + 0.5) / F64(count)
-    scene.map(shape => Figure.of(shape, (opens + closes) / 2.0, time))
+    scene.map(shape => Figure.of(shape, frame, time))
   })
 }
 

@@ -103,11 +103,11 @@ fn compare_with_ideal(edit rng: random.Rng, scene: [Shape], rounding: F64) {
   // Rounding positions and distances to 1/256 of a pixel changes a path by under 0.02.
   (opens, closes) = (F64(frame) - angle / 720.0, F64(frame) + angle / 720.0)
   alive = ideal.alive_in(scene, frame)
-  (count, travel) = (exposed.instants.size, ideal.travel(alive, opens, closes))
+  (count, travel) = (exposed.instants.size, ideal.travel(alive, frame, opens, closes))
   expect count == limit or (count < limit and travel < F64(count) + 0.02)
   expect travel > F64(count - 1) - 0.02
 
-  (rows, instants) = (rows_of(exposed, 70, 40), ideal.instants(alive, opens, closes, count))
+  (rows, instants) = (rows_of(exposed, 70, 40), ideal.instants(alive, frame, opens, closes, count))
   for row, levels in rows {
     for column in rng.below(10)..70 by 10 {
       (low, high) = ideal.bounds(instants, column, row)
@@ -166,6 +166,16 @@ test "a shape leaves no trace outside its life" (seed: u32) {
   var rng = random.new(seed)
   (scene, frame) = (crowd(edit rng, 6), rng.below(8))
   expect wide_open.expose(scene, frame) == wide_open.expose(ideal.alive_in(scene, frame), frame)
+}
+
+test "a frame is drawn as if the keys beyond a hold weren't there" (seed: u32) {
+  var rng = random.new(seed)
+  scene = crowd(edit rng, 6)
+  shutter = Shutter { reach: each(0, 1, ticks_per_frame / 4, wide_open.reach), max_instants: 8 }
+  for frame in 0..14 {
+    trimmed = scene.map(shape => Shape { ..shape, keys: ideal.keys_seen(shape, frame) })
+    expect shutter.expose(scene, frame) == shutter.expose(trimmed, frame)
+  }
 }
 
 test "a still hole in a still veil doesn't flicker as another cut moves" {
