@@ -1,6 +1,6 @@
 #!/usr/bin/env python3
-"""A shot with no mode, opacity, first or last has to give the files that it always has. The digest
-was taken from the last version of the program that didn't have those fields."""
+"""A shot that doesn't use a newer feature has to give the files that it always has. Each digest
+was taken from the last version of the program that didn't have that feature."""
 import hashlib
 import json
 import os
@@ -8,7 +8,8 @@ import random
 import subprocess
 from pathlib import Path
 
-DIGEST = "6b19d036f81a87c051b4aa90daa07d143417af560737048568b1a97be165569c"
+BEFORE_CUTS = "6b19d036f81a87c051b4aa90daa07d143417af560737048568b1a97be165569c"
+BEFORE_HOLDS = "4fed4286310f2f60227a83cdf020cfef48dc136a49c02e65ba7c846b8742be52"
 draw = random.Random(1).random
 
 
@@ -30,12 +31,23 @@ def shape():
     return {"falloff": "smooth" if draw() < 0.5 else "linear", "keys": keys}
 
 
-digest = hashlib.sha256()
-for count in range(12):
-    shapes, folder = [shape() for _ in range(count)], Path(f"masks-{count}")
-    shot = {"width": 130, "height": 50, "shutter_angle": 30 * count, "shapes": shapes}
-    Path("shot.json").write_text(json.dumps(shot))
-    digest.update(subprocess.check_output([os.environ["PROGRAM"], "shot.json", "-o", folder]))
-    for mask in sorted(folder.iterdir()):
-        digest.update(mask.read_bytes())
-assert digest.hexdigest() == DIGEST, digest.hexdigest()
+def varied_shape():
+    fade = [{"frame": 1, "value": draw()}, {"frame": 4, "value": draw()}]
+    fields = {"mode": "cut", "opacity": fade, "first": 2, "last": 4}
+    return shape() | {name: value for name, value in fields.items() if draw() < 0.3}
+
+
+def check(make_shape, expected):
+    digest = hashlib.sha256()
+    for count in range(12):
+        shapes, folder = [make_shape() for _ in range(count)], Path(f"{expected[:8]}-{count}")
+        shot = {"width": 130, "height": 50, "shutter_angle": 30 * count, "shapes": shapes}
+        Path("shot.json").write_text(json.dumps(shot))
+        digest.update(subprocess.check_output([os.environ["PROGRAM"], "shot.json", "-o", folder]))
+        for mask in sorted(folder.iterdir()):
+            digest.update(mask.read_bytes())
+    assert digest.hexdigest() == expected, digest.hexdigest()
+
+
+check(shape, BEFORE_CUTS)
+check(varied_shape, BEFORE_HOLDS)
