@@ -61,7 +61,7 @@ spec fn is_longest_path(length: Int, a: [Spoke], b: [Spoke], c: [Spoke]) -> Bool
 
 // Whether the keys leave a shape at `place` for as long as the shutter is open.
 pub spec fn Shutter.sees_at_rest(self, shape: Shape, frame: Frame, place: [Spoke]) -> Bool {
-  shape.rests_at(place, time_of(frame) - @reach, time_of(frame) + @reach)
+  shape.rests_at(place, frame, time_of(frame) - @reach, time_of(frame) + @reach)
 }
 
 // Returns the longest path that a control point takes while the shutter is open. No point of a
@@ -292,6 +292,49 @@ pub proof fn resting_shape_is_exact(
 
   prove shape.outline_at(frame, time_of(frame)) == place
   prove shutter.travel(shape, frame) == 0
+}
+
+// No instant shows an outline partway through a hold, and no frame shows both of its keys.
+pub proof fn hold_is_never_blended(
+  shutter: Shutter,
+  shape: Shape,
+  next: Size,
+  frame: Frame,
+  time: Time,
+) {
+  require 1 <= next < shape.keys.size, (time - time_of(frame)).abs() <= shutter.reach
+
+  spec held = shape.keys[next - 1]
+  spec after = shape.keys[next]
+  spec shown = shutter.pose(shape, frame, time).outline
+
+  require held.motion is :hold
+
+  claim if time_of(held.frame) <= time and frame < after.frame { shown == held.outline }
+  claim if frame == after.frame and time <= time_of(frame) { shown == after.outline }
+}
+
+// A frame before a hold's jump sees the shape as if the held key were its last, and any later frame
+// as if the next key were its first. So the jump adds no travel, and the moves beside it are as
+// usual.
+pub proof fn hold_hides_its_far_side(
+  shutter: Shutter,
+  shape: Shape,
+  next: Size,
+  frame: Frame,
+  near: Shape,
+  time: Time,
+) {
+  require 1 <= next < shape.keys.size, (time - time_of(frame)).abs() <= shutter.reach
+  require shape.keys[next - 1].motion is :hold, shape.is_near_side(next, frame, near)
+
+  claim shutter.travel(shape, frame) == shutter.travel(near, frame)
+  claim shutter.pose(shape, frame, time).outline == shutter.pose(near, frame, time).outline
+
+  shapes.near_side_is_enough(shape, next, frame, near, time_of(frame) - shutter.reach)
+  shapes.near_side_is_enough(shape, next, frame, near, time_of(frame))
+  shapes.near_side_is_enough(shape, next, frame, near, time_of(frame) + shutter.reach)
+  shapes.near_side_is_enough(shape, next, frame, near, time)
 }
 
 pub proof fn only_the_living_count(shutter: Shutter, one: [Shape], other: [Shape], frame: Frame) {

@@ -40,6 +40,11 @@ pub data Shape {
 
 pub fn time_of(frame: Frame) -> Time { frame * ticks_per_frame }
 
+// Whether some shutter is open at this time for this frame.
+pub spec fn is_in_frame(time: Int, frame: Frame) -> Bool {
+  (time - time_of(frame)).abs() <= ticks_per_frame / 2
+}
+
 pub fn Shape.is_alive(self, frame: Frame) -> Bool {
   claim result == not (@first is some(born) and frame < born or @last is some(end) and frame > end)
 
@@ -54,27 +59,49 @@ pub spec fn Shape.holds_still(self) -> Bool {
   every key in @keys { key.outline == @keys[0].outline }
 }
 
-// Whether the keys leave the shape at `place` from `start` to `end`. A key has a say at any time
-// that's after the key before it, and before the key after it.
-pub spec fn Shape.rests_at(self, place: [Spoke], start: Int, end: Int) -> Bool {
+// Whether the keys leave the shape at `place` in a frame, from `start` to `end`. A key has a say at
+// any time that's after the key before it, and before the key after it, but none across a hold.
+pub spec fn Shape.rests_at(self, place: [Spoke], frame: Frame, start: Int, end: Int) -> Bool {
   every i, key in @keys {
-    is_ahead = i > 0 and end <= time_of(@keys[i - 1].frame)
-    is_behind = i + 1 < @keys.size and time_of(@keys[i + 1].frame) <= start
+    is_ahead = i > 0
+      and (end <= time_of(@keys[i - 1].frame)
+        or (@keys[i - 1].motion is :hold and frame < key.frame))
+    is_behind = i + 1 < @keys.size
+      and (time_of(@keys[i + 1].frame) <= start
+        or (key.motion is :hold and @keys[i + 1].frame <= frame))
     is_ahead or is_behind or key.outline == place
   }
 }
 
 // A shape rests before its first key, after its last, and between any two keys that are equal and
-// have no different one between them.
-pub proof fn usual_rests_are_covered(shape: Shape, from: Size, to: Size, start: Int, end: Int) {
+// have no different one between them. A hold at either end of those stretches the rest to its jump.
+pub proof fn usual_rests_are_covered(
+  shape: Shape,
+  from: Size,
+  to: Size,
+  frame: Frame,
+  start: Int,
+  end: Int,
+) {
   spec keys = shape.keys
 
   require from <= to < keys.size
   require every i in from..=to { keys[i].outline == keys[from].outline }
-  require from == 0 or time_of(keys[from].frame) <= start
-  require to == keys.size - 1 or end <= time_of(keys[to].frame)
+  require from == 0
+    or time_of(keys[from].frame) <= start
+    or (keys[from - 1].motion is :hold and keys[from].frame <= frame and is_in_frame(start, frame))
+  require to == keys.size - 1
+    or end <= time_of(keys[to].frame)
+    or (keys[to].motion is :hold and frame < keys[to + 1].frame and is_in_frame(end, frame))
 
-  claim shape.rests_at(keys[from].outline, start, end)
+  claim shape.rests_at(keys[from].outline, frame, start, end)
+}
+
+// Whether `near` has just the keys on a frame's own side of the jump to the key at `next`.
+pub spec fn Shape.is_near_side(self, next: Size, frame: Frame, near: Shape) -> Bool {
+  require next < @keys.size
+
+  near.keys == if frame < @keys[next].frame { @keys[..next] } else { @keys[next..] }
 }
 
 // The share of its way that a shape has gone after `passed` of the `span` ticks between two keys.
@@ -103,7 +130,7 @@ spec fn KeyFrame.share_at(self, next: KeyFrame, time: Time) -> Share {
 pub fn Shape.outline_at(self, frame: Frame, time: Time) -> Outline {
   claim result.size == @keys[0].outline.size
   claim every key in @keys {
-    if time == time_of(key.frame) { result == key.outline }
+    if frame == key.frame and time == time_of(frame) { result == key.outline }
   }
 
   claim every i in 1..@keys.size {
@@ -115,22 +142,39 @@ pub fn Shape.outline_at(self, frame: Frame, time: Time) -> Outline {
   // Between two keys, it has gone as far as the first one's motion says.
   claim every i in 1..@keys.size {
     (from, to) = (@keys[i - 1], @keys[i])
-    if time_of(from.frame) <= time < time_of(to.frame) {
+    if from.motion is not :hold and time_of(from.frame) <= time < time_of(to.frame) {
       lies_along(result, from.outline, to.outline, from.share_at(to, time))
     }
   }
 
+  // In a hold, the frame alone says which of the two keys it's at.
+  claim every i in 1..@keys.size {
+    (from, to) = (@keys[i - 1], @keys[i])
+    if from.motion is :hold and time_of(from.frame) <= time < time_of(to.frame) {
+      result == if frame < to.frame { from.outline } else { to.outline }
+    }
+  }
+
   claim if @holds_still() { result == @keys[0].outline }
-  claim if time <= time_of(@keys[0].frame) { result == @keys[0].outline }
+  claim if is_in_frame(time, frame) and time <= time_of(@keys[0].frame) {
+    result == @keys[0].outline
+  }
+
   claim if @keys.last() is some(key) and time >= time_of(key.frame) { result == key.outline }
   claim every place: Outline {
-    if @rests_at(place, time, time) { result == place }
+    if is_in_frame(time, frame) and @rests_at(place, frame, time, time) { result == place }
   }
 
   passed = @keys.partition_point(key => time_of(key.frame) <= time)
   if passed == 0 { return @keys[0].outline }
   from = @keys[passed - 1]
   to = @keys.get(passed) else return from.outline
+
+  // No other two keys have this time between them.
+  prove every i in 1..@keys.size {
+    if time_of(@keys[i - 1].frame) <= time < time_of(@keys[i].frame) { i == passed }
+  }
+
   if from.motion is :hold and frame >= to.frame { return to.outline }
   from.toward(to, time)
 }
@@ -140,7 +184,9 @@ fn KeyFrame.toward(self, next: KeyFrame, time: Time) -> Outline {
 
   claim lies_between(result, @outline, next.outline)
   claim lies_along(result, @outline, next.outline, @share_at(next, time))
-  claim if time == time_of(@frame) or @outline == next.outline { result == @outline }
+  claim if time == time_of(@frame) or @motion is :hold or @outline == next.outline {
+    result == @outline
+  }
 
   share = elapsed(@frame, next.frame, time)
   proof pace_is_close(@motion, share, time - time_of(@frame), time_of(next.frame) - time_of(@frame))

@@ -168,9 +168,9 @@ proof fn stays_on_path(shape: Shape, frame: Frame, reach: Reach, time: Time) {
     )
 
   if time <= now {
-    shapes.never_turns_within_a_frame(shape, frame - 1, now - reach, time, now)
+    shapes.never_turns_within_a_frame(shape, frame, frame - 1, now - reach, time, now)
   } else {
-    shapes.never_turns_within_a_frame(shape, frame, now, time, now + reach)
+    shapes.never_turns_within_a_frame(shape, frame, frame, now, time, now + reach)
   }
 }
 

@@ -74,20 +74,23 @@ proof fn follows_move(shape: Shape, next: Int, frame: Frame, time: Time) {
   spec from = shape.keys[next - 1]
   spec to = shape.keys[next]
 
+  require from.motion is not :hold, is_in_frame(time, frame)
   require time_of(from.frame) <= time <= time_of(to.frame)
 
   claim lies_along(shape.outline_at(frame, time), from.outline, to.outline, from.share_at(to, time))
 }
 
-// From one whole frame to the next, no control point turns back.
+// In either half of a frame's exposure, no control point turns back.
 pub proof fn never_turns_within_a_frame(
   shape: Shape,
-  frame: Int,
+  frame: Frame,
+  whole: Int,
   early: Time,
   middle: Time,
   late: Time,
 ) {
-  require frame * ticks_per_frame <= early <= middle <= late <= (frame + 1) * ticks_per_frame
+  require whole * ticks_per_frame <= early <= middle <= late <= (whole + 1) * ticks_per_frame
+  require is_in_frame(early, frame), is_in_frame(late, frame)
 
   claim lies_on_the_way(
     shape.outline_at(frame, middle),
@@ -97,8 +100,8 @@ pub proof fn never_turns_within_a_frame(
 
   (a, b, c) =
     (shape.outline_at(frame, early), shape.outline_at(frame, middle), shape.outline_at(frame, late))
-  next = shape.keys.find_where(key => key.frame > frame) else shape.keys.size
-  if 0 < next < shape.keys.size {
+  next = shape.keys.find_where(key => key.frame > whole) else shape.keys.size
+  if 0 < next < shape.keys.size and shape.keys[next - 1].motion is not :hold {
     (from, to) = (shape.keys[next - 1], shape.keys[next])
     start = time_of(from.frame)
 
@@ -118,4 +121,37 @@ pub proof fn never_turns_within_a_frame(
       to.outline,
     )
   }
+}
+
+pub proof fn near_side_is_enough(shape: Shape, next: Size, frame: Frame, near: Shape, time: Time) {
+  require 1 <= next < shape.keys.size, is_in_frame(time, frame)
+  require shape.keys[next - 1].motion is :hold, shape.is_near_side(next, frame, near)
+
+  claim shape.outline_at(frame, time) == near.outline_at(frame, time)
+
+  skipped = if frame < shape.keys[next].frame { 0 } else { next }
+  ahead = near.keys.find_where(key => time_of(key.frame) > time) else near.keys.size
+  if 0 < ahead < near.keys.size {
+    // Both shapes are between the same two keys.
+    prove near.keys[ahead - 1] == shape.keys[skipped + ahead - 1]
+    prove near.keys[ahead] == shape.keys[skipped + ahead]
+    two_keys_decide(near, ahead, frame, time)
+    two_keys_decide(shape, skipped + ahead, frame, time)
+  } else {
+    place = near.keys[max(ahead - 1, 0)].outline
+    prove near.outline_at(frame, time) == place
+    prove shape.rests_at(place, frame, time, time)
+  }
+}
+
+proof fn two_keys_decide(shape: Shape, next: Int, frame: Frame, time: Time) {
+  require 1 <= next < shape.keys.size
+
+  spec from = shape.keys[next - 1]
+  spec to = shape.keys[next]
+
+  require time_of(from.frame) <= time < time_of(to.frame)
+
+  claim shape.outline_at(frame, time)
+    == if from.motion is :hold and frame >= to.frame { to.outline } else { from.toward(to, time) }
 }
