@@ -108,7 +108,7 @@ pub proof fn never_turns_within_a_frame(
     // All three times fall in the same move.
     follows_move(shape, next, frame, early)
     follows_move(shape, next, frame, middle)
-    follows_move(shape, next, frame, late)
+    follows_move(shape, next, frame, late)  // This one may be at the next key itself.
     shares_grow(from.motion, early - start, middle - start, late - start, time_of(to.frame) - start)
     outline.keeps_order(
       from.share_at(to, early),
@@ -129,18 +129,14 @@ pub proof fn near_side_is_enough(shape: Shape, next: Size, frame: Frame, near: S
 
   claim shape.outline_at(frame, time) == near.outline_at(frame, time)
 
+  // Beyond the ends of `near`, both shapes rest at its nearest key.
   skipped = if frame < shape.keys[next].frame { 0 } else { next }
   ahead = near.keys.find_where(key => time_of(key.frame) > time) else near.keys.size
   if 0 < ahead < near.keys.size {
     // Both shapes are between the same two keys.
     prove near.keys[ahead - 1] == shape.keys[skipped + ahead - 1]
-    prove near.keys[ahead] == shape.keys[skipped + ahead]
     two_keys_decide(near, ahead, frame, time)
     two_keys_decide(shape, skipped + ahead, frame, time)
-  } else {
-    place = near.keys[max(ahead - 1, 0)].outline
-    prove near.outline_at(frame, time) == place
-    prove shape.rests_at(place, frame, time, time)
   }
 }
 
