@@ -37,10 +37,12 @@ This triangle has a soft top and a hard base, and slides to the right.
 | `opacity` | From 0 to 1, which is the default, or keys such as `[{"frame": 1, "value": 0}, {"frame": 5, "value": 1}]`. It changes steadily between them, and holds before the first and after the last. A frame uses its own opacity for the whole exposure. |
 | `first`, `last` | The ends of a shape's life, both included. Leave one out to leave that end open. In a frame of its life the shape is blurred as usual, even by keys outside it. |
 | `frame` | A whole number from 0 to 9,999,999. A shape holds still before its first key and after its last. |
-| `motion` | How to get to the next key: `linear`, the default, or `ease`, which starts and stops gently. |
+| `motion` | How to get to the next key: `linear`, the default, `ease`, which starts and stops gently, or `hold`, which stays put until that key's frame. One shape may mix them. |
 | `inner`, `outer` | Closed Bézier curves, whose points pair up in order, so start both at the same place and run them the same way. The mask is solid inside the inner one, and fades to clear at the outer one. All of a shape's curves need the same number of points, and at least two. |
 
 A point is `[x, y]` for a corner, or `[x, y, in_x, in_y, out_x, out_y]` with the offsets to its two handles. They're in pixels from the top left corner, with y running down, and may be as far as ±100,000.
+
+Use `hold` for stop-motion, cartoons and freeze frames. With a hold key at frame 1 and the next key at frame 4, frames 1 to 3 have the first outline and frame 4 has the second. The jump falls between frames 3 and 4, so at any shutter angle it leaves no blur or double image, and adds no instants. A move that leads up to the hold key, or leaves the next one, is blurred as usual. Only the outline is held, and not the opacity. On a shape's last key, `hold` changes nothing.
 
 Where a feather folds, its strongest layer wins. A shape's strength at a spot is what it gives alone, times its opacity. At each instant a spot starts clear, and takes the shapes in the order listed. An add raises it to the shape's strength, if it's lower. A cut lowers it to 1 minus the strength, if it's higher. So a later add can fill a hole, and neither adds nor cuts double up where they overlap.
 
@@ -67,7 +69,9 @@ The proofs run from a shot's keys, once they've been read, to the rows that the 
 
 **Motion.**
 
-- At a key frame, a shape's points and handles are exactly the key's. Between two keys, none of them overshoots, and each is within 1/256 of a pixel, on each axis, of where the exact `linear` or `ease` motion puts it.
+- At a key frame, a shape's points and handles are exactly the key's. Between two keys, none of them overshoots. In a move, each is within 1/256 of a pixel, on each axis, of where the exact `linear` or `ease` motion puts it.
+- A hold never shows an outline partway between its keys. From the hold key's time on, each frame before the next key's has exactly the held outline. The next key's frame has exactly that key's, from the shutter's opening to the frame's time.
+- Before a hold's jump, a shape has the outlines and travel that it would if the hold key were its last. After the jump, it has those that it would if the next key were its first.
 - A frame never has more instants than the limit. Below it, there's one for each pixel of travel, rounded up, or just one if there's no travel. Travel is the longest path that a living shape's point or handle takes from the shutter's opening, through the frame's time, to its closing.
 - No move goes uncounted. Below the limit, there's an instant for each pixel that such a point or handle shifts along an axis while the shutter is open, give or take 2/256 of a pixel. That doesn't bound the gap between two neighboring instants.
 - The instants are the middles of equal parts of the exposure, to a millionth of a frame. Every living shape is in each of them, with its own falloff and mode and the frame's opacity, where it is at that time. One with no travel is taken at the frame's time.
@@ -77,7 +81,7 @@ The proofs run from a shot's keys, once they've been read, to the rows that the 
 - An opacity is exactly its key's at a key, and holds before the first and after the last. Between two keys it never overshoots, and is within a billionth of a steady change.
 - A shape is alive from its `first` to its `last`. In any other frame, the file and the count of instants are those of the shot without it.
 
-**Holding still.** A shape is at rest in a frame if the whole exposure falls before its first key, after its last, or within a run of equal keys.
+**Holding still.** A shape is at rest in a frame if the whole exposure falls before its first key, after its last, or within a hold or a run of equal keys. A hold lasts until its jump, and the next key counts from there.
 
 - Two frames get identical files if each shape is alive in neither, or is alive in both and rests at the same place and opacity, whatever happens between them.
 - While other shapes move, one that's alive and at rest gives each pixel that they don't reach the same level in every frame where its opacity is the same.
@@ -90,13 +94,13 @@ The proofs run from a shot's keys, once they've been read, to the rows that the 
 
 ## What's only tested
 
-- Reading a shot gives the keys, modes, opacities, lives and shutter angle that were written, and refuses mistakes in them. The default frames, the files' names and the exit codes are only tested too.
-- Curves are cut finely enough. Random moving scenes of 70 × 40 pixels, with up to 24 instants and with or without cuts, fades and lives, are compared with src/ideal.tests, allowing each sample to be 0.11 of a pixel out of place on each axis. That model starts from the keys, and has its own motion, fades, travel, times and curves, and no triangles. Circles and squares are also compared with exact geometry, up to 4K.
+- Reading a shot gives the keys, motions, modes, opacities, lives and shutter angle that were written, and refuses mistakes in them. The default frames, the files' names and the exit codes are only tested too.
+- Curves are cut finely enough. Random moving scenes of 70 × 40 pixels, with up to 24 instants and with or without holds, cuts, fades and lives, are compared with src/ideal.tests, allowing each sample to be 0.11 of a pixel out of place on each axis. That model starts from the keys, and has its own motion, fades, travel, times and curves, and no triangles. Circles and squares are also compared with exact geometry, up to 4K.
 - The picture's definition agrees with a second one, src/model.tests, on random tangled outlines. That one is handed the program's own polygons, and so can allow for rounding alone.
 - The PNG and zlib encoders. Python's zlib reads the masks, up to the largest size, and a stricter decoder in the tests reads the compressor's output.
 - A simulated kill, power cut or failing disk leaves a mask whole, either old or new.
 - A run that's stopped has saved every mask up to some frame, and no later ones.
-- A shot with no `mode`, `opacity`, `first` or `last` gives the same files as it did before those fields existed.
+- A shot with no `mode`, `opacity`, `first` or `last` gives the same files as it did before those fields existed, and one with no `hold` the same as before holds did.
 
 ## What's checked as it runs
 
