@@ -56,7 +56,7 @@ Memory isn't bounded. It grows with the moving shapes, the instants and the core
 
 ## What's proved
 
-The proofs run from a shot's keys, once they've been read, to the rows that the PNG encoder is given. They cover every frame that finishes rendering. src/picture.stet defines what a mask has to show, and src/rules.stet states the rules that follow from that.
+The proofs run from a shot's keys, once they've been read, to the rows that the PNG encoder is given. They cover every frame that finishes rendering. Reading the keys and encoding the rows are only tested. src/picture.stet defines what a mask has to show, and src/rules.stet states the rules that follow from that.
 
 **The picture.** Here the core and the outer curve are the polygons that the curves are cut into, and a feather's layers are the triangles between them. The polygons' corners are proved to lie on the curves, in pairs and in order, apart from rounding. That there are enough of them is only tested, and so is how the samples are spread over a pixel.
 
@@ -69,9 +69,9 @@ The proofs run from a shot's keys, once they've been read, to the rows that the 
 
 **Motion.**
 
-- At a key frame, a shape's points and handles are exactly the key's. Between two keys, none of them overshoots. In a move, each is within 1/256 of a pixel, on each axis, of where the exact `linear` or `ease` motion puts it.
-- A hold never shows an outline partway between its keys. From the hold key's time on, each frame before the next key's has exactly the held outline. The next key's frame has exactly that key's, from the shutter's opening to the frame's time.
-- Before a hold's jump, a shape has the outlines and travel that it would if the hold key were its last. After the jump, it has those that it would if the next key were its first.
+- At a key's own time, a shape's points and handles are exactly the key's, though that frame's mask is still blurred by any move beside it. Between two keys, none of them overshoots. In a move, each is within 1/256 of a pixel, on each axis, of where the exact `linear` or `ease` motion puts it.
+- A hold never shows an outline partway between its keys. The shape has exactly the held outline from the hold key's time through the last frame before the next key. In the next key's frame, it has that key's outline as soon as the shutter opens.
+- The jump that ends a hold adds no blur and no instants. Before it, the shape moves as if the hold key were its last, and after it, as if the next key were its first.
 - A frame never has more instants than the limit. Below it, there's one for each pixel of travel, rounded up, or just one if there's no travel. Travel is the longest path that a living shape's point or handle takes from the shutter's opening, through the frame's time, to its closing.
 - No move goes uncounted. Below the limit, there's an instant for each pixel that such a point or handle shifts along an axis while the shutter is open, give or take 2/256 of a pixel. That doesn't bound the gap between two neighboring instants.
 - The instants are the middles of equal parts of the exposure, to a millionth of a frame. Every living shape is in each of them, with its own falloff and mode and the frame's opacity, where it is at that time. One with no travel is taken at the frame's time.
@@ -84,17 +84,17 @@ The proofs run from a shot's keys, once they've been read, to the rows that the 
 **Holding still.** A shape is at rest in a frame if the whole exposure falls before its first key, after its last, or within a hold or a run of equal keys. A hold lasts until its jump, and the next key counts from there.
 
 - Two frames get identical files if each shape is alive in neither, or is alive in both and rests at the same place and opacity, whatever happens between them.
-- While other shapes move, one that's alive and at rest gives each pixel that they don't reach the same level in every frame where its opacity is the same.
+- A shape that's alive and at rest doesn't flicker while others move. At the same place and opacity, it gives the same level to each pixel that no other shape reaches, whether moving or still.
 
 **Files.**
 
-- Each mask that's saved is its own frame's picture, even in a run that then fails. That's proved in two parts: a saved file is the picture for the frame, shot and shutter that its mask was made with, and every mask is made with the shot that was read, its shutter and your limit.
+- Each mask that's saved is its own frame's picture, even in a run that then fails. It's made from the shot that was read, with that shot's shutter and your limit. That it goes in your folder, under that frame's number, is only tested.
 - A mask is only written by the standard library's all-or-nothing save. A run only succeeds if each frame from the first to the last was saved once, with its own picture.
 - No shot file can crash the code that reads it, short of running out of memory.
 
 ## What's only tested
 
-- Reading a shot gives the keys, motions, modes, opacities, lives and shutter angle that were written, and refuses mistakes in them. The default frames, the files' names and the exit codes are only tested too.
+- Reading a shot gives the keys, motions, modes, opacities, lives and shutter angle that were written, and refuses mistakes in them. The default frames, the files' names, the printed counts of instants and the exit codes are only tested too.
 - Curves are cut finely enough. Random moving scenes of 70 × 40 pixels, with up to 24 instants and with or without holds, cuts, fades and lives, are compared with src/ideal.tests, allowing each sample to be 0.11 of a pixel out of place on each axis. That model starts from the keys, and has its own motion, fades, travel, times and curves, and no triangles. Circles and squares are also compared with exact geometry, up to 4K.
 - The picture's definition agrees with a second one, src/model.tests, on random tangled outlines. That one is handed the program's own polygons, and so can allow for rounding alone.
 - The PNG and zlib encoders. Python's zlib reads the masks, up to the largest size, and a stricter decoder in the tests reads the compressor's output.
