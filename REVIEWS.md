@@ -36,3 +36,35 @@ print(json.dumps({"width": 3840, "height": 2160, "shapes": still + [cut]}))
 6. **Should a symbolic link in a mask's place be replaced?** Held frames are often kept as links. The run stops there with "access is denied", and harms nothing, but NOTES.md says that masks of the same frames are replaced.
 
 The gaps that you settled in the ticket on cuts are still as described. Hard seams leave up to 5 pixels in 100 rows at 94%. A thin wire's blur is striped where it sets off, which now includes the key after a hold. Badly paired curves get no warning. And 200 moving shapes at 300 instants took 3 GB.
+
+## 2027-01-08, at d9fe989
+I looked where the review above didn't, and found one small bug. The code hasn't changed since then, so that review's bug and questions still stand. Times are on four cores.
+
+### Tried
+- Cores that overlap themselves, with and without a twist.
+- 120 large curved shapes, with corners and feathers that vary from 0 to 120 pixels. At 28,758 spots in the feathers' wider parts, the shading was within 0.08 of a pixel of the exact curves'. Drawing each backward from another point changed no level.
+- Go's PNG decoder on 100 masks, including noisy ones of up to 2.7 MB. It read them all. One core gave the same bytes as four.
+- 15 runs stopped by SIGINT, SIGTERM or SIGHUP, and resumed as README.md says. Each ended with the files of an unbroken run, and no others.
+- A limit on file size, and a folder that's renamed or a shot that's overwritten during a run. No mask was harmed.
+- Some 25 odd command lines, such as names that aren't UTF-8, `..` after a link, and frames 9,999 to 10,000. Some 45 odd spellings of numbers, opacities, modes and names. None was misread.
+- Speed, for 2,000 see-through raindrops at 4K (9 s for 24 frames), 30,000 shapes that live one frame each (2 s for 3,000), 5,000 tracked keys (5 s for 5,000), 200,000 opacity keys, and very wide feathers.
+
+### Bug: a core that twists and loops over itself gets a clear hole
+**Input.** One outline of a body, with an arm that bends back to put the hand over the chest. The arm's two sides cross at the wrist, as they would if the hand were turned over.
+
+```python
+import json
+curve = [[10, 10], [90, 10], [90, 60], [70, 60], [20, 40], [20, 70],
+         [70, 50], [80, 50], [80, 20], [60, 20], [60, 90], [10, 90]]
+key = {"frame": 1, "inner": curve, "outer": curve}
+print(json.dumps({"width": 100, "height": 100, "shapes": [{"keys": [key]}]}))
+```
+
+**Right answer.** The body, in columns 10–59 of rows 10–89, is all solid. NOTES.md says that "a core that loops over itself stays solid", with no exception. It is all solid if `[20, 40]` and `[20, 70]` change places, which undoes the twist, or if the body and the arm are two shapes.
+
+**What it did.** It left a hole in the body in the shape of the hand, with no warning. 525 pixels are 0, such as column 30 of row 55. A 2-pixel feather leaves that pixel at 0 too.
+
+It takes both a twist and an overlap, so it should be rare: 2,500 random swings of an arm, looked at halfway between two sound keys, never made one. Drawing programs that fill by the nonzero rule leave the same hole, so it may be NOTES.md that promises too much.
+
+### For the owner to decide
+1. **Should one small, fast shape set the cost of a large, slow one?** A disc with a 1,500-pixel feather that drifts a pixel a frame takes 1.4 s for 24 frames at 3840 × 2160. Add a 20-pixel dot that crosses the picture, and it takes 53 s. There's no cut here. It follows from the rule that all the shapes share the fastest one's instants.
