@@ -19,7 +19,8 @@ None.
 
 ## Other rules
 - Positions are rounded to 1/256 of a pixel as they're read, and curves are drawn to within about 1/32.
-- A shape may run either way around, as long as its two curves run the same way. A core that loops over itself stays solid, and so does one whose outer curve strays inside it.
+- A shape may run either way around, as long as its two curves run the same way. A core stays solid where its outer curve strays inside it.
+- A spot is in the core unless the inner curve's turns around it, one way as plus and the other as minus, come to zero.
 - Badly paired curves aren't refused. An outer curve that runs the opposite way from the inner one, or starts at another point, gives a twisted feather. Swapping the two gives a hard edge.
 - Points move in straight lines from key to key, so a wide turn needs keys along the way.
 - Keys, of an outline or of an opacity, may be listed in any order, but two at one frame are refused, and so is an unknown field.

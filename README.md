@@ -42,6 +42,8 @@ This triangle has a soft top and a hard base, and slides to the right.
 
 A point is `[x, y]` for a corner, or `[x, y, in_x, in_y, out_x, out_y]` with the offsets to its two handles. They're in pixels from the top left corner, with y running down, and may be as far as ±100,000.
 
+An inner curve may cross itself. Count the turns that it makes around a spot, one way as plus and the other as minus. The spot is in the core unless they come to zero. So a limb that bends back over the body stays solid, and the gap that it encloses stays clear. But if the limb is twisted, so that its two sides cross, it leaves a hole where it lies over the shape's own core, with no warning. Draw such a limb as its own shape.
+
 Use `hold` for stop-motion, cartoons and freeze frames. With a hold key at frame 1 and the next key at frame 4, frames 1 to 3 have the first outline and frame 4 has the second. The jump falls between frames 3 and 4, so at any shutter angle it leaves no blur or double image, and adds no instants. A move that leads up to the hold key, or leaves the next one, is blurred as usual. Only the outline is held, and not the opacity. On a shape's last key, `hold` changes nothing.
 
 Where a feather folds, its strongest layer wins. A shape's strength at a spot is what it gives alone, times its opacity. At each instant a spot starts clear, and takes the shapes in the order listed. An add raises it to the shape's strength, if it's lower. A cut lowers it to 1 minus the strength, if it's higher. So a later add can fill a hole, and neither adds nor cuts double up where they overlap.

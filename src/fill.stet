@@ -1,4 +1,4 @@
-// Fills a shape's core by the nonzero winding rule, so a core that loops over itself stays solid.
+// Fills a shape's core, which is wherever the inner curve's turns around a spot don't come to zero.
 part lemmas/fill
 
 import ./layer { Band, Layer, Sample, Samples, opaque, sample_spacing, sample_x, samples_per_pixel }

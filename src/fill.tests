@@ -22,6 +22,13 @@ test "a core that's circled twice has no hole" {
   expect coverage(Mesh(once + once, :linear)) == coverage(Mesh(once, :linear))
 }
 
+test "a core is wherever the turns around a spot don't come to zero" {
+  once = square(0.5, 0.25, 3.25)
+  (plus, minus) = (each(1..4), each(0..4))
+  turns = List.filled(plus, once).join([]) + List.filled(minus, once.reversed()).join([])
+  expect coverage(Mesh(turns, :linear))[1][1] == if plus == minus { 0 } else { 16 }
+}
+
 test "two tangled cores match the model at every sample" (seed: u32) {
   var rng = random.new(seed)
   band = Band { width: 9, top: 2, bottom: 9 }

@@ -1,6 +1,6 @@
 import random
 import ./exposure { Instants, Pose, Shutter, most_instants }
-import ./fixtures { disc, keyed, square, varied, wanderer }
+import ./fixtures { disc, keyed, point, polygon, square, varied, wanderer }
 import ./ideal
 import ./model
 import ./outline { Outline, Point, Spoke }
@@ -33,6 +33,29 @@ test "the core is solid, the outside is clear, and the feather runs between" {
   shape = keyed([(0, square(3.0, -1.0, 3.0, feather: 2.0))])
   expect mask_of([shape], 0, 9, 1)
     == [[0, 16_384, 49_151, 65_535, 65_535, 65_535, 49_151, 16_384, 0]]
+}
+
+fn hard_shape(corners: [(Int, Int)]) -> Shape {
+  points = corners.map(((x, y)) => point(F64(x), F64(y)))
+  keyed([(1, polygon(points.map(at => Spoke { inner: at, outer: at })))])
+}
+
+test "an arm that bends back over the chest leaves a hole only if it's twisted" {
+  shoulder: List<(Int, Int)> = [(10, 10), (90, 10), (90, 60), (70, 60)]
+  hand: List<(Int, Int)> = [(20, 70), (20, 40)]
+  rest: List<(Int, Int)> = [(70, 50), (80, 50), (80, 20), (60, 20), (60, 90), (10, 90)]
+  straight = mask_of([hard_shape(shoulder + hand + rest)], 1, 100, 100)
+  twisted = hard_shape(shoulder + hand.reversed() + rest)
+  holed = mask_of([twisted], 1, 100, 100)
+  expect straight[55][30] == 65_535 and holed[55][30] == 0
+
+  // The gap between the arm and the body is clear either way.
+  expect straight[30][70] == 0 and holed[30][70] == 0
+
+  // As a shape of its own, the twisted arm leaves the body solid.
+  body = hard_shape([(10, 10), (60, 10), (60, 90), (10, 90)])
+  arm = hard_shape([(60, 10)] + shoulder[1..] + hand.reversed() + rest[..4])
+  expect mask_of([body, arm], 1, 100, 100)[10..90].all(row => row[10..60].min() == 65_535)
 }
 
 test "opacity dims the core and the feather, and the strongest shape still wins" {
