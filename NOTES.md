@@ -32,5 +32,5 @@ None.
 - A hold's own key is blurred by a move that leads up to it, and the next key by a move that leaves it, as a last and a first key would be.
 - A shape that moves outside the picture still counts toward the number of instants.
 - A shot with no shapes gives clear masks. By default it has one frame, which is frame 1.
-- The output folder is made if it's missing. Masks of the same frames are replaced, and other files are left alone.
+- The output folder is made if it's missing. Masks of the same frames are replaced, and other files are left alone. But a symbolic link in a mask's place is refused: the run stops there with exit 3, and leaves both the link and its target alone.
 - A run stops at the first mask that can't be saved, or if its standard output is closed. However it stops, the masks that it has saved stay, and no later frame's is touched.

@@ -102,6 +102,7 @@ The proofs run from a shot's keys, once they've been read, to the rows that the 
 - The PNG and zlib encoders. Python's zlib reads the masks, up to the largest size, and a stricter decoder in the tests reads the compressor's output.
 - A simulated kill, power cut or failing disk leaves a mask whole, either old or new.
 - A run that's stopped has saved every mask up to some frame, and no later ones.
+- A symbolic link in a mask's place stops the run, and both it and its target are left alone.
 - A shot with no `mode`, `opacity`, `first` or `last` gives the same files as it did before those fields existed, and one with no `hold` the same as before holds did.
 
 ## What's checked as it runs

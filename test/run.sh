@@ -38,6 +38,24 @@ expect_exit 3 "$PROGRAM" landing.json -o stopped --first 1 --last 20
 [ ! -s out ]
 [ "$(ls -A stopped)" = matte.0001.png ] || { echo "it went on to save" stopped/*; exit 1; }
 
+# A link in frame 2's place stops the run, whether it leads to a mask, out of the folder or nowhere.
+# The second shot's masks differ from the first's, and its frame 2 from its frame 1.
+for target in matte.0001.png matte.0003.png ../outside gone.png; do
+  rm -rf linked
+  expect_exit 0 "$PROGRAM" still.json -o linked --first 1 --last 3
+  ln -sf "$target" linked/matte.0002.png
+  echo keep > outside
+  expect_exit 0 "$PROGRAM" landing.json -o alone --first 1 --last 1 --max-instants 4
+  expect_exit 3 "$PROGRAM" landing.json -o linked --first 1 --last 3 --max-instants 4
+  [ "$(cat out)" = 'matte.0001.png: 4 instants' ]
+  expect_text err linked/matte.0002.png
+  [ "$(readlink linked/matte.0002.png)" = "$target" ]
+  cmp linked/matte.0001.png alone/matte.0001.png
+  cmp linked/matte.0003.png new/masks/matte.0003.png
+  [ "$(cat outside)" = keep ]
+  [ "$(ls -A linked | wc -l)" -eq 3 ]
+done
+
 printf '{\n"width": 64,,' > broken.json
 expect_exit 1 "$PROGRAM" broken.json -o unmade
 expect_text err 'line 2, column 13'
