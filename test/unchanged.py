@@ -1,6 +1,6 @@
 #!/usr/bin/env python3
-"""A shot that doesn't use a newer feature has to give the files that it always has. Each digest
-was taken from the last version of the program that didn't have that feature."""
+"""A shot has to give the files and counts of instants that it always has. Each digest was taken
+from the last version of the program before a feature was added, or before it was made faster."""
 import hashlib
 import json
 import os
@@ -10,6 +10,7 @@ from pathlib import Path
 
 BEFORE_CUTS = "6b19d036f81a87c051b4aa90daa07d143417af560737048568b1a97be165569c"
 BEFORE_HOLDS = "4fed4286310f2f60227a83cdf020cfef48dc136a49c02e65ba7c846b8742be52"
+BEFORE_QUICK_CUTS = "d1e6c4918e8023c602216f93d2ad6c475a48b86130c37b2fb4760eddf6cb6edd"
 draw = random.Random(1).random
 
 
@@ -37,6 +38,13 @@ def varied_shape():
     return shape() | {name: value for name, value in fields.items() if draw() < 0.3}
 
 
+def still_or_moving_shape():
+    keys = [key(0)] if draw() < 0.5 else [key(0), key(2) | {"motion": "hold"}, key(4), key(6)]
+    fade = [{"frame": 2, "value": 1}, {"frame": 4, "value": 0}]
+    opacity = [1, 1, 1, 0, draw(), fade][int(6 * draw())]
+    return {"mode": "cut" if draw() < 0.4 else "add", "opacity": opacity, "keys": keys}
+
+
 def check(make_shape, expected):
     digest = hashlib.sha256()
     for count in range(12):
@@ -51,3 +59,4 @@ def check(make_shape, expected):
 
 check(shape, BEFORE_CUTS)
 check(varied_shape, BEFORE_HOLDS)
+check(still_or_moving_shape, BEFORE_QUICK_CUTS)
