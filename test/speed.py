@@ -1,0 +1,57 @@
+#!/usr/bin/env python3
+"""Times shots at 3840 x 2160 against twins that should cost about as much. It counts processor
+time, and takes the best of a few runs, since other scripts run beside it."""
+import json
+import os
+import resource
+import subprocess
+from pathlib import Path
+
+
+def box(x, y, width, height, feather):
+    left, top, right, bottom = x - feather, y - feather, x + width + feather, y + height + feather
+    return [[left, top], [right, top], [right, bottom], [left, bottom]]
+
+
+def shape(x, y, width, height, feather=0, move=(0, 0), **fields):
+    """A box that moves by `move` between frames 1 and 24."""
+    keys = [
+        {"frame": frame, "inner": box(*at, width, height, 0), "outer": box(*at, width, height, feather)}
+        for frame, at in [(1, (x, y)), (24, (x + move[0], y + move[1]))]
+    ]
+    return fields | {"keys": keys}
+
+
+def render(shapes, first, last):
+    """Returns the seconds that a run took, its counts of instants and its masks."""
+    Path("shot.json").write_text(json.dumps({"width": 3840, "height": 2160, "shapes": shapes}))
+    arguments = f"shot.json -o masks --first {first} --last {last}".split()
+    before = resource.getrusage(resource.RUSAGE_CHILDREN)
+    lines = subprocess.check_output([os.environ["PROGRAM"], *arguments], text=True).splitlines()
+    after = resource.getrusage(resource.RUSAGE_CHILDREN)
+    seconds = after.ru_utime + after.ru_stime - before.ru_utime - before.ru_stime
+    masks = [Path("masks", line.split(":")[0]).read_bytes() for line in lines]
+    return seconds, [int(line.split()[1]) for line in lines], masks
+
+
+def race(name, shapes, twin, first, last):
+    """Checks that a shot takes at most three times as long as its twin. Returns its counts of
+    instants, its masks and its twin's masks."""
+    runs, twin_runs = [], []
+    for _ in range(3):
+        runs.append(render(shapes, first, last))
+        twin_runs.append(render(twin, first, last))
+        (seconds, counts, masks), (twin_seconds, _, twin_masks) = min(runs), min(twin_runs)
+        if seconds <= 3 * twin_seconds:
+            return counts, masks, twin_masks
+    raise AssertionError(f"{name} took {seconds:.2f} s, and its twin {twin_seconds:.2f} s")
+
+
+def check_faded_shapes():
+    fade = [{"frame": 1, "value": 1}, {"frame": 2, "value": 0}]
+    faded = [shape(100 * i, 580, 1000, 1000, 60, (1400, 0), opacity=fade) for i in range(20)]
+    counts, masks, clear = race("twenty faded shapes", faded, [], 2, 5)
+    assert counts == [31] * 4 and masks == clear
+
+
+check_faded_shapes()
