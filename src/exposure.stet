@@ -190,6 +190,11 @@ pub fn Shutter.expose(self, scene: [Shape], frame: Frame) -> Exposure {
     poses == @instant_poses(alive, frame, @instant(frame, i, result.instants.size))
   }
 
+  // No time goes into drawing a shape that can't be seen.
+  claim every poses in result.instants {
+    every pose in result.backdrop + poses { pose.opacity > 0 }
+  }
+
   // A scene that holds still gets the same exposure in every frame, but for its fades.
   claim if every shape in scene { shape.holds_still() and shape.is_alive(frame) } {
     result.instants.size == 1
