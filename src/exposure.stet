@@ -217,7 +217,7 @@ pub fn Shutter.expose(self, scene: [Shape], frame: Frame) -> Exposure {
   for at, shape in scene {
     invariant @follows_moving_cuts(scene[..at], frame, backdrop_start)
 
-    if shape.mode is :cut and travels[at] != 0 { backdrop_start = at + 1 }
+    if shape.mode is :cut and travels[at] != 0 and shape.is_shown(frame) { backdrop_start = at + 1 }
   }
 
   var backdrop = List<Pose>(), instants = List.filled(count, List<Pose>())
@@ -228,7 +228,7 @@ pub fn Shutter.expose(self, scene: [Shape], frame: Frame) -> Exposure {
     }
 
     proof one_more_shape(self, scene, frame, backdrop_start, at)
-    if not shape.is_alive(frame) { continue }
+    if not shape.is_shown(frame) { continue }
     is_still = travels[at] == 0
     if is_still and at >= backdrop_start {
       backdrop.push(pose_at(shape, frame, time_of(frame)))

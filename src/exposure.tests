@@ -1,4 +1,4 @@
-import ./fade { FadeKey }
+import ./fade { Fade, FadeKey }
 import ./fixtures { keyed, square }
 
 const half_open = Shutter { reach: ticks_per_frame / 4, max_instants: 64 }
@@ -42,11 +42,20 @@ test "a shape only counts in the frames of its life, and then for the whole expo
 }
 
 test "a fade adds no instants, and every instant has the frame's own opacity" {
-  keys = [FadeKey { frame: 2, value: 0 }, FadeKey { frame: 4, value: full_opacity }]
+  keys = [FadeKey { frame: 2, value: full_opacity / 4 }, FadeKey { frame: 4, value: full_opacity }]
   expect instant_count([Shape { ..sliding(0.0), opacity: :keyed(keys) }], 3) == 1
-  (frame, opacity) = each((2, 0), (3, full_opacity / 2))
+  (frame, opacity) = each((2, full_opacity / 4), (3, full_opacity / 8 * 5))
   exposed = half_open.expose([Shape { ..sliding(8.0), opacity: :keyed(keys) }], frame)
   expect exposed.instants.map(poses => poses[0].opacity) == List.filled(4, opacity)
+}
+
+test "a shape at opacity 0 counts toward the instants, and changes nothing else" {
+  keys = [FadeKey { frame: 2, value: 0 }, FadeKey { frame: 4, value: full_opacity }]
+  opacity: Fade = each(:steady(0), :keyed(keys))
+  faded = Shape { ..sliding(8.0), mode: each(Mode.all), opacity }
+  expect instant_count([faded], 2) == 4
+  expect half_open.expose([sliding(0.0), sliding(8.0), faded], 2)
+    == half_open.expose([sliding(0.0), sliding(8.0)], 2)
 }
 
 test "instants are spread evenly around the frame" {

@@ -263,6 +263,31 @@ test "a moving cut leaves a blurred hole in a still shape" with scenarios {
   })
 }
 
+test "a cut at opacity 0 takes nothing, but sets the instants of one that shows" with scenarios {
+  with_tool(() => {
+    bars = [
+      bar(`"opacity": 0.5`, [(1, 0, 40)]),
+      bar(cut, [(1, 6, 16), (3, 14, 24)]),
+      bar(`"opacity": 0.25`, [(1, 14, 16)]),
+      bar(`"mode": "cut", "opacity": 0`, [(1, 20, 30), (3, 36, 46)]),
+    ]
+
+    write_bars("faded", 40, bars, angle: 360)
+    expect run_command("faded -o out --first 2 --last 2")
+      == CommandResult { stdout: "matte.0002.png: 8 instants\n" }
+    half: List<(Int, u16)> = [
+      (8, 32_768),
+      (1, 28_672),
+      (1, 20_480),
+      (1, 12_288),
+      (1, 4_096),
+      (2, 0),
+    ]
+    expect mask("out/matte.0002.png")
+      == striped(half + [(2, 16_384)] + half.reversed() + [(10, 32_768)])
+  })
+}
+
 // The file of a mask that's solid in the ten columns from `left`, and clear in the rest.
 fn sharp_bar(width: Int, left: Int) -> List<u8> {
   striped([(left, 0), (10, 65_535), (width - left - 10, 0)])

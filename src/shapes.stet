@@ -51,6 +51,8 @@ pub fn Shape.is_alive(self, frame: Frame) -> Bool {
   (@first else frame) <= frame <= (@last else frame)
 }
 
+pub fn Shape.is_shown(self, frame: Frame) -> Bool { @is_alive(frame) and @opacity.at(frame) > 0 }
+
 pub fn Shape.named_frames(self) -> List<Frame> {
   @keys.map(key => key.frame) + @opacity.named_frames() + [@first, @last].filter_map(end => end)
 }
