@@ -1,6 +1,7 @@
 #!/usr/bin/env python3
 """Times shots at 3840 x 2160 against twins that should cost about as much. It counts processor
 time, and takes the best of a few runs, since other scripts run beside it."""
+import hashlib
 import json
 import os
 import resource
@@ -54,4 +55,16 @@ def check_faded_shapes():
     assert counts == [31] * 4 and masks == clear
 
 
+def check_small_cut(name, bounds, digest):
+    """The digest is of the masks that the program gave while this was slow."""
+    still = [shape(150 * i, 580, 1000, 1000, 60, opacity=0.5) for i in range(20)]
+    cut, add = (shape(*bounds, move=(3000, 0), mode=mode) for mode in ["cut", "add"])
+    counts, masks, _ = race(name, still + [cut], still + [add], 1, 4)
+    assert counts == [33, 64, 64, 64]
+    assert hashlib.sha256(b"".join(masks)).hexdigest().startswith(digest), name
+
+
 check_faded_shapes()
+check_small_cut("a cut that touches nothing", (90, 90, 20, 20), "c829eb2a0b376ac3")
+check_small_cut("a cut that crosses the squares", (90, 1070, 20, 20), "fbcb1e29f7456cd5")
+check_small_cut("a post", (590, 0, 20, 2160), "b7eb5200bab14f52")
