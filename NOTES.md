@@ -18,6 +18,7 @@ None.
 12. A shot that has no `hold` gives the same files as it did before that motion existed, no slower.
 
 ## Other rules
+- A small cut that moves through a still set takes at most three times as long as it would as an add, wherever it's listed.
 - An add or a cut costs next to nothing in a frame where its opacity is 0, whether that's keyed or a plain number.
 - Positions are rounded to 1/256 of a pixel as they're read, and curves are drawn to within about 1/32.
 - A shape may run either way around, as long as its two curves run the same way. A core stays solid where its outer curve strays inside it.

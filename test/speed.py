@@ -4,6 +4,7 @@ time, and takes the best of a few runs, since other scripts run beside it."""
 import hashlib
 import json
 import os
+import random
 import resource
 import subprocess
 from pathlib import Path
@@ -64,7 +65,30 @@ def check_small_cut(name, bounds, digest):
     assert hashlib.sha256(b"".join(masks)).hexdigest().startswith(digest), name
 
 
+def check_any_small_cuts(seed):
+    """Dots, posts and wires pass through a still set of adds and cuts, from anywhere in its list."""
+    draw = random.Random(seed)
+    shapes = []
+    for _ in range(24):
+        bounds = draw.randrange(3000), draw.randrange(1200), 900, 900
+        mode, opacity = draw.choice(["add"] * 7 + ["cut"]), draw.choice([1, 0.3, 0.7])
+        shapes.append(shape(*bounds, draw.choice([0, 60]), mode=mode, opacity=opacity))
+
+    twin = list(shapes)
+    for _ in range(1 + seed % 3):
+        x, y = draw.randrange(3000), draw.randrange(2000)
+        bounds = draw.choice([(x, y, 20, 20), (x, 0, 20, 2160), (0, y, 3840, 20)])
+        move = draw.randrange(1000, 3000), draw.randrange(-1000, 1000)
+        small = shape(*bounds, draw.choice([0, 4]), move, opacity=draw.choice([1, 0.5]))
+        at = draw.randrange(8, len(shapes) + 1)
+        shapes.insert(at, small | {"mode": "cut"})
+        twin.insert(at, small)
+    race(f"the small cuts of seed {seed}", shapes, twin, 2, 2)
+
+
 check_faded_shapes()
 check_small_cut("a cut that touches nothing", (90, 90, 20, 20), "c829eb2a0b376ac3")
 check_small_cut("a cut that crosses the squares", (90, 1070, 20, 20), "fbcb1e29f7456cd5")
 check_small_cut("a post", (590, 0, 20, 2160), "b7eb5200bab14f52")
+for seed in range(12):
+    check_any_small_cuts(seed)
