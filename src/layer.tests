@@ -48,3 +48,22 @@ test "every kind of pixel can be added to every other, or cut from it" (
     }
   }
 }
+
+test "every kind of pixel can be lifted, and painted on every other" (coats: [Samples; 2]) {
+  (start, end) = each((0, 9), (1, 7), (4, 4))
+  whole = layer_of_thirds(coats[0], pixel => pixel / 3)
+  below = layer_of_thirds(coats[1], pixel => pixel % 3)
+  var rest = copy whole, patched = copy below, patch = Patch()
+  patch.lift(edit rest, start, end)
+  patch.paint(edit patched)
+  for pixel in 0..9 {
+    (shown, under, clear) = (whole.samples_at(pixel), below.samples_at(pixel), [u16(0); 16])
+    expect (rest.samples_at(pixel), patched.samples_at(pixel))
+      == if start <= pixel < end { (clear, strongest(shown, under)) } else { (shown, under) }
+  }
+
+  // What has been lifted once costs nothing to lift again.
+  var second = Patch()
+  second.lift(edit rest, start, end)
+  expect second.is_empty()
+}

@@ -174,6 +174,20 @@ pub Runs is Iterator {
   }
 }
 
+pub data Run { start: Size, end: Size }
+
+// Returns the parts of the runs that lie from `start` up to `end`, and reads no farther.
+pub fn PixelSet.runs_within(self, start: Size, end: Size) -> List<Run> {
+  words = @words[..end / 64 + 1]
+  var runs = List<Run>(), done = start
+  while find_bit(words, done, true) is some(first) and first < end {
+    done = min(find_bit(words, first, false) else end, end)
+    runs.push(Run { start: first, end: done })
+  }
+
+  runs
+}
+
 test "runs match a list of flags" (runs: List<(u8, u8)>, gaps: List<(u8, u8)>, singles: List<u8>) {
   var set = PixelSet(256), flags = List.filled(256, false)
   for (a, b) in runs {
@@ -200,4 +214,15 @@ test "runs match a list of flags" (runs: List<(u8, u8)>, gaps: List<(u8, u8)>, s
 
   expect visits == flags.map(flag => Int(flag))
   expect List.filled_by(256, pixel => set.has(pixel)) == flags
+}
+
+test "the runs within a range have just its pixels" (runs: List<(u8, u8)>, ends: (u8, u8)) {
+  var set = PixelSet(256)
+  for (a, b) in runs { set.add_run(min(a, b), max(a, b)) }
+  (start, end) = (Int(min(ends.0, ends.1)), Int(max(ends.0, ends.1)))
+  found = set.runs_within(start, end)
+  for pixel in 0..256 {
+    expect found.count(run => run.start <= pixel < run.end)
+      == Int(start <= pixel < end and set.has(pixel))
+  }
 }
