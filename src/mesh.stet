@@ -177,6 +177,19 @@ pub fn Mesh.meets(self, band: Band) -> Bool {
   @groups.any(group => group.meets(band))
 }
 
+// Returns the start and end of the columns that the shape may reach in a band, if there are any.
+pub fn Mesh.columns(self, band: Band) -> (Size, Size)? {
+  var left = Int(band.width) * units_per_pixel, right = -1
+  for (from, to) in @panels(band) {
+    left = min(left, min(min(from.inner.x, from.outer.x), min(to.inner.x, to.outer.x)))
+    right = max(right, max(max(from.inner.x, from.outer.x), max(to.inner.x, to.outer.x)))
+  }
+
+  start = max(left.floor_div(units_per_pixel), 0)
+  end = min(right.floor_div(units_per_pixel) + 1, band.width)
+  if start < end { (start, end) } else { none }
+}
+
 // The two spokes of each panel that reaches into a band. The first `done` panels are dealt with.
 pub type Panels { pub readonly shape: read Mesh, pub readonly band: Band, pub readonly done: Size }
 
