@@ -23,12 +23,22 @@ pub data Pose {
 }
 
 // All that a mask is drawn from. It has no frame number, so equal exposures give equal masks.
-// At each instant, a spot gets the stronger of what the backdrop gives and what that instant's
-// shapes give.
 pub data Exposure {
-  backdrop: List<Pose>,        // The still shapes that come after every moving cut.
-  instants: List<List<Pose>>,  // The other adds and all the cuts, at each instant.
-} where 1 <= instants.size <= most_instants
+  instants: Instants,
+  // In the shot's order, each shape's pose at every instant, or just one pose if it's still.
+  shapes: List<List<Pose>>,
+}
+  where every track in shapes {
+    (track.size == 1 or track.size == instants)
+      and every pose in track { pose.mode == track[0].mode }
+  }
+
+// The shapes at one instant.
+pub spec fn Exposure.at(self, instant: Int) -> [Pose] {
+  require 0 <= instant < @instants
+
+  @shapes.map(track => track[if track.size == 1 { 0 } else { instant }])
+}
 
 // Returns none unless the angle is from 0 to 360 degrees, at which the shutter never closes.
 pub fn reach_of(degrees: F64) -> Reach? {
@@ -153,6 +163,10 @@ pub spec fn living(scene: [Shape], frame: Frame) -> [Shape] {
   scene.filter(shape => shape.is_alive(frame))
 }
 
+pub spec fn shown(scene: [Shape], frame: Frame) -> [Shape] {
+  living(scene, frame).filter(shape => shape.opacity.at(frame) > 0)
+}
+
 // A shape that has no travel is taken at the frame's time.
 pub spec fn Shutter.pose(self, shape: Shape, frame: Frame, time: Time) -> Pose {
   pose_at(shape, frame, if @travel(shape, frame) == 0 { time_of(frame) } else { time })
@@ -163,11 +177,15 @@ pub spec fn Shutter.poses(self, scene: [Shape], frame: Frame, time: Time) -> [Po
 }
 
 // Whether an exposure has every living shape at every instant, in the shot's order. That's what a
-// mask has to show, and a backdrop is only a quicker way to draw it.
+// mask has to show, and leaving out those at opacity 0 is only a quicker way to draw it.
 pub spec fn Shutter.lists(self, scene: [Shape], frame: Frame, listed: Exposure) -> Bool {
-  listed.backdrop.is_empty() and every i, poses in listed.instants {
-    poses == @poses(living(scene, frame), frame, @instant(frame, i, listed.instants.size))
+  every i in 0..listed.instants {
+    listed.at(i) == @poses(living(scene, frame), frame, @instant(frame, i, listed.instants))
   }
+}
+
+fn Shutter.track(self, shape: Shape, frame: Frame, count: Instants) -> List<Pose> {
+  List.filled_by(count, i => pose_at(shape, frame, @instant(frame, i, count)))
 }
 
 // All the shapes share the fastest one's instants. If each were blurred alone, a seam would show
@@ -175,34 +193,33 @@ pub spec fn Shutter.lists(self, scene: [Shape], frame: Frame, listed: Exposure) 
 pub fn Shutter.expose(self, scene: [Shape], frame: Frame) -> Exposure {
   spec alive = living(scene, frame)
 
-  claim result.instants.size <= @max_instants
-  claim result.instants.size == @max_instants or every shape in alive {
-    @travel(shape, frame) <= result.instants.size * units_per_pixel
+  claim result.instants <= @max_instants
+  claim result.instants == @max_instants
+    or every shape in alive { @travel(shape, frame) <= result.instants * units_per_pixel }
+
+  claim result.instants == 1 or any shape in alive {
+    @travel(shape, frame) > (result.instants - 1) * units_per_pixel
   }
 
-  claim result.instants.size == 1 or any shape in alive {
-    @travel(shape, frame) > (result.instants.size - 1) * units_per_pixel
+  // `shapes_stack_in_order`, in src/rules.stet, shows that the other living shapes aren't missed.
+  claim every i in 0..result.instants {
+    result.at(i) == @poses(shown(scene, frame), frame, @instant(frame, i, result.instants))
   }
 
-  // `shapes_stack_in_order`, in src/rules.stet, shows that these add up to all the living shapes.
-  claim result.backdrop == @backdrop_poses(alive, frame)
-  claim every i, poses in result.instants {
-    poses == @instant_poses(alive, frame, @instant(frame, i, result.instants.size))
+  // No time goes into drawing a shape that can't be seen, or into posing a still one twice.
+  claim every track in result.shapes {
+    every pose in track { pose.opacity > 0 }
   }
 
-  // No time goes into drawing a shape that can't be seen.
-  claim every poses in result.instants {
-    every pose in result.backdrop + poses { pose.opacity > 0 }
+  claim every at, shape in shown(scene, frame) {
+    result.shapes[at].size == if @is_still(shape, frame) { 1 } else { result.instants }
   }
 
   // A scene that holds still gets the same exposure in every frame, but for its fades.
-  claim if every shape in scene { shape.holds_still() and shape.is_alive(frame) } {
-    result.instants.size == 1
-      and (every pose in result.instants[0] { pose.mode is :cut })
-      and result.backdrop.size == scene.size
-      and every i, pose in result.backdrop {
-        pose == posed(scene[i], scene[i].keys[0].outline, frame)
-      }
+  claim if every shape in scene { shape.holds_still() } {
+    result.instants == 1
+      and result.at(0)
+        == shown(scene, frame).map(shape => posed(shape, shape.keys[0].outline, frame))
   }
 
   travels = scene.map(shape => if shape.is_alive(frame) { @travel(shape, frame) } else { 0 })
@@ -212,48 +229,13 @@ pub fn Shutter.expose(self, scene: [Shape], frame: Frame) -> Exposure {
     travels[at] == if shape.is_alive(frame) { @travel(shape, frame) } else { 0 }
   }
 
-  // A moving cut changes what's left of every shape before it, so none of those is in the backdrop.
-  var backdrop_start: Size = 0
+  var tracks = List<List<Pose>>()
   for at, shape in scene {
-    invariant @follows_moving_cuts(scene[..at], frame, backdrop_start)
-
-    if shape.mode is :cut and travels[at] != 0 and shape.is_shown(frame) { backdrop_start = at + 1 }
-  }
-
-  var backdrop = List<Pose>(), instants = List.filled(count, List<Pose>())
-  for at, shape in scene {
-    invariant backdrop == @backdrop_so_far(scene, frame, backdrop_start, at)
-    invariant every i, poses in instants {
-      poses == @instant_so_far(scene, frame, backdrop_start, at, @instant(frame, i, count))
-    }
-
-    proof one_more_shape(self, scene, frame, backdrop_start, at)
     if not shape.is_shown(frame) { continue }
-    is_still = travels[at] == 0
-    if is_still and at >= backdrop_start {
-      backdrop.push(pose_at(shape, frame, time_of(frame)))
-
-      // A still cut goes in the instants too, since it cuts the shapes there as well.
-      if shape.mode is :add { continue }
-    }
-
-    spec earlier = instants
-    for i, edit poses in instants {
-      invariant every j in 0..i {
-        instants[j] == earlier[j] + [@pose(shape, frame, @instant(frame, j, count))]
-      }
-
-      time = if is_still { time_of(frame) } else { @instant(frame, i, count) }
-      poses.push(pose_at(shape, frame, time))
-    }
+    tracks.push(@track(shape, frame, if travels[at] == 0 { 1 } else { count }))
   }
 
-  proof if every shape in scene { shape.holds_still() and shape.is_alive(frame) } {
-    prove alive == scene
-    still_shapes_are_backdrop(self, scene, frame, time_of(frame))
-  }
-
-  Exposure { backdrop, instants }
+  Exposure { instants: count, shapes: tracks }
 }
 
 // Unless it has reached the limit, a frame has an instant for each pixel that any control point
@@ -266,7 +248,7 @@ pub proof fn instants_keep_up(
   early: Time,
   late: Time,
 ) {
-  spec count = shutter.expose(scene, frame).instants.size
+  spec count = shutter.expose(scene, frame).instants
 
   require scene.has(shape), shape.is_alive(frame)
   require time_of(frame) - shutter.reach <= early <= late <= time_of(frame) + shutter.reach
@@ -293,7 +275,7 @@ pub proof fn resting_shape_is_exact(
   require shutter.lists(scene, frame, listed)
   require scene.has(shape), shape.is_alive(frame), shutter.sees_at_rest(shape, frame, place)
 
-  claim every poses in listed.instants { poses.has(posed(shape, place, frame)) }
+  claim every i in 0..listed.instants { listed.at(i).has(posed(shape, place, frame)) }
 
   prove shape.outline_at(frame, time_of(frame)) == place
   prove shutter.travel(shape, frame) == 0
@@ -311,12 +293,12 @@ pub proof fn hold_is_never_blended(
 
   spec held = shape.keys[next - 1]
   spec after = shape.keys[next]
-  spec shown = shutter.pose(shape, frame, time).outline
+  spec seen = shutter.pose(shape, frame, time).outline
 
   require held.motion is :hold
 
-  claim if time_of(held.frame) <= time and frame < after.frame { shown == held.outline }
-  claim if frame == after.frame and time <= time_of(frame) { shown == after.outline }
+  claim if time_of(held.frame) <= time and frame < after.frame { seen == held.outline }
+  claim if frame == after.frame and time <= time_of(frame) { seen == after.outline }
 }
 
 // A frame before a hold's jump sees the shape as if the held key were its last, and any later frame
@@ -370,7 +352,7 @@ pub proof fn same_rest_gives_same_exposure(
   require shutter.sees_same_rest(scene, one, other)
 
   claim shutter.expose(scene, one) == shutter.expose(scene, other)
-  claim shutter.expose(scene, one).instants.size == 1
+  claim shutter.expose(scene, one).instants == 1
 
   alive = living(scene, one)
   same_lives_give_same_shapes(scene, one, other)
@@ -381,6 +363,4 @@ pub proof fn same_rest_gives_same_exposure(
     prove scene.has(shape) and shape.is_alive(one)
     prove shape.opacity.at(one) == shape.opacity.at(other)
   }
-
-  same_poses_are_dealt_alike(shutter, alive, one, other)
 }

@@ -7,9 +7,7 @@ fn sliding(pixels_a_frame: F64) -> Shape {
   keyed([(0, square(0.0, 0.0, 4.0)), (4, square(4.0 * pixels_a_frame, 0.0, 4.0))])
 }
 
-fn instant_count(scene: [Shape], frame: Frame) -> Int {
-  half_open.expose(scene, frame).instants.size
-}
+fn instant_count(scene: [Shape], frame: Frame) -> Int { half_open.expose(scene, frame).instants }
 
 test "the count follows the travel, up to the limit" {
   speeds = [0.0, 2.0, 2.5, 20.0, -20.0, 126.0, 128.0, 5000.0]
@@ -46,7 +44,7 @@ test "a fade adds no instants, and every instant has the frame's own opacity" {
   expect instant_count([Shape { ..sliding(0.0), opacity: :keyed(keys) }], 3) == 1
   (frame, opacity) = each((2, full_opacity / 4), (3, full_opacity / 8 * 5))
   exposed = half_open.expose([Shape { ..sliding(8.0), opacity: :keyed(keys) }], frame)
-  expect exposed.instants.map(poses => poses[0].opacity) == List.filled(4, opacity)
+  expect exposed.shapes[0].map(pose => pose.opacity) == List.filled(4, opacity)
 }
 
 test "a shape at opacity 0 counts toward the instants, and changes nothing else" {
@@ -59,32 +57,32 @@ test "a shape at opacity 0 counts toward the instants, and changes nothing else"
 }
 
 test "instants are spread evenly around the frame" {
-  lefts = half_open.expose([sliding(8.0)], 2).instants.map(poses => poses[0].outline[0].inner.x)
+  lefts = half_open.expose([sliding(8.0)], 2).shapes[0].map(pose => pose.outline[0].inner.x)
   expect lefts.map(x => F64(x) / 256.0) == [14.5, 15.5, 16.5, 17.5]
 }
 
 test "instants are even in time, and so are farther apart where a shape sets off" {
-  lefts = half_open.expose([sliding(16.0)], 0).instants.map(poses => poses[0].outline[0].inner.x)
+  lefts = half_open.expose([sliding(16.0)], 0).shapes[0].map(pose => pose.outline[0].inner.x)
   expect lefts.map(x => F64(x) / 256.0) == [0.0, 0.0, 1.0, 3.0]
 }
 
 test "a closed shutter sees only the frame's own time" {
   exposed = Shutter { reach: 0, max_instants: 64 }.expose([sliding(8.0)], 2)
-  expect exposed.backdrop == [Pose { outline: square(16.0, 0.0, 4.0), falloff: :linear }]
-  expect exposed.instants.size == 1 and exposed.instants[0].is_empty()
+  expect exposed.shapes == [[Pose { outline: square(16.0, 0.0, 4.0), falloff: :linear }]]
+  expect exposed.instants == 1
 }
 
-test "a shape that moves at all is left out of the backdrop" {
+test "a shape that moves at all is posed at each instant" {
   exposed = half_open.expose([sliding(0.0), sliding(1.0 / 64.0), sliding(4.0)], 2)
-  expect exposed.backdrop.size == 1 and exposed.instants.map(poses => poses.size) == [2, 2]
+  expect exposed.shapes.map(track => track.size) == [1, 2, 2]
 }
 
-test "a cut counts toward the instants, and keeps still shapes before it out of the backdrop" {
+test "a cut counts toward the instants, and still shapes around it are posed once" {
   (still, cut) = (sliding(0.0), Shape { ..sliding(4.0), mode: :cut })
   exposed = half_open.expose([still, cut, still, Shape { ..still, mode: :cut }], 2)
-  expect exposed.backdrop.map(pose => pose.mode) == [Mode.add, :cut]
-  expect exposed.instants.size == 2
-  expect exposed.instants[0].map(pose => pose.mode) == [Mode.add, :cut, :cut]
+  expect exposed.instants == 2
+  expect exposed.shapes.map(track => (track[0].mode, track.size))
+    == [(Mode.add, 1), (:cut, 2), (:add, 1), (:cut, 1)]
 }
 
 test "shutter angles" {

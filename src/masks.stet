@@ -62,7 +62,7 @@ pub proof fn absent_shape_leaves_no_trace(
   require whole == shutter.expose(shot.scene, frame), without == shutter.expose(others, frame)
 
   claim encode_mask(whole, shot.width, shot.height) == encode_mask(without, shot.width, shot.height)
-  claim whole.instants.size == without.instants.size
+  claim whole.instants == without.instants
 
   exposure.only_the_living_count(shutter, shot.scene, others, frame)
 }
@@ -74,7 +74,7 @@ pub fn render_mask(shot: Shot, shutter: Shutter, frame: Frame) -> Mask {
   exposed = shutter.expose(shot.scene, frame)
   Mask {
     frame,
-    instants: exposed.instants.size,
+    instants: exposed.instants,
     file: encode_mask(exposed, shot.width, shot.height),
     shot: proof_only(shot),
     shutter: proof_only(shutter),

@@ -1,6 +1,6 @@
 // Turns a pose's curves into straight pieces: a polygon for the core, and triangles for the
 // feather.
-import ./exposure { Exposure, Pose, most_instants }
+import ./exposure { Exposure, Instants, Pose }
 import ./fade { Opacity, full_opacity }
 import ./layer { Band }
 import ./outline { Coordinate, Point, Spoke, units_per_pixel }
@@ -130,18 +130,23 @@ fn cut_segment(controls: [Spoke], segment: Int) -> List<Spoke> {
 }
 
 // An exposure whose curves have been cut into straight pieces.
-pub data Meshes { backdrop: List<Mesh>, instants: List<List<Mesh>> }
-  where 1 <= instants.size <= most_instants
+pub data Meshes { instants: Instants, shapes: List<List<Mesh>> }
+  where every track in shapes {
+    (track.size == 1 or track.size == instants)
+      and every shape in track { shape.mode == track[0].mode }
+  }
+
+pub spec fn Meshes.at(self, instant: Int) -> [Mesh] {
+  require 0 <= instant < @instants
+
+  @shapes.map(track => track[if track.size == 1 { 0 } else { instant }])
+}
 
 pub fn Meshes.of(exposed: Exposure) -> Meshes {
-  claim are_meshes_of(result.backdrop, exposed.backdrop)
-  claim result.instants.size == exposed.instants.size
-  claim every i, meshes in result.instants { are_meshes_of(meshes, exposed.instants[i]) }
+  claim result.instants == exposed.instants
+  claim every i in 0..exposed.instants { are_meshes_of(result.at(i), exposed.at(i)) }
 
-  Meshes {
-    backdrop: meshes_of(exposed.backdrop),
-    instants: exposed.instants.map(poses => meshes_of(poses)),
-  }
+  Meshes { instants: exposed.instants, shapes: exposed.shapes.map(poses => meshes_of(poses)) }
 }
 
 pub spec fn are_meshes_of(meshes: [Mesh], poses: [Pose]) -> Bool {

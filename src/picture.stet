@@ -158,24 +158,18 @@ pub spec fn stacked(shapes: [Mesh], sample: Sample) -> Int {
   }
 }
 
-// What all the shapes give at one instant.
-pub spec fn opacity_at(moving: [Mesh], backdrop: [Mesh], sample: Sample) -> Int {
-  max(stacked(moving, sample), stacked(backdrop, sample))
-}
-
 // The sum of a pixel's samples at one instant.
-pub spec fn instant_total(moving: [Mesh], backdrop: [Mesh], column: Int, row: Int) -> Int {
+pub spec fn instant_total(shapes: [Mesh], column: Int, row: Int) -> Int {
   opaque
-  range_list(0, samples_per_pixel).sum(k => opacity_at(moving, backdrop, Sample { column, row, k }))
+  range_list(0, samples_per_pixel).sum(k => stacked(shapes, Sample { column, row, k }))
 }
 
 // The same, over the first few instants.
 pub spec fn total(meshes: Meshes, instants: Int, column: Int, row: Int) -> Int {
-  require 0 <= instants <= meshes.instants.size
+  require 0 <= instants <= meshes.instants
 
   if instants == 0 { return 0 }
-  total(meshes, instants - 1, column, row)
-    + instant_total(meshes.instants[instants - 1], meshes.backdrop, column, row)
+  total(meshes, instants - 1, column, row) + instant_total(meshes.at(instants - 1), column, row)
 }
 
 // The mean of a pixel's samples over some instants, rounded to the nearest level, or up in a tie.
@@ -186,7 +180,7 @@ pub spec fn mean(total: Int, instants: Instants) -> Int {
 
 // A pixel's level is the mean, over its samples and the instants, of what the shapes give.
 pub spec fn level(meshes: Meshes, column: Int, row: Int) -> Int {
-  mean(total(meshes, meshes.instants.size, column, row), meshes.instants.size)
+  mean(total(meshes, meshes.instants, column, row), meshes.instants)
 }
 
 pub spec fn is_row_of(meshes: Meshes, width: Int, row: Int, levels: [u16]) -> Bool {

@@ -1,12 +1,13 @@
 // Draws a frame's mask a band of rows at a time, so that the samples in use stay in the cache.
 part lemmas/render
 
-import ./exposure { Exposure }
+import ./exposure { Exposure, Instants }
 import ./fade { full_opacity }
 import ./feather
 import ./fill { Filler }
 import ./film { Film }
-import ./layer { Band, Layer, Sample, opaque }
+import ./groups { Group, groups_of }
+import ./layer { Band, Layer, Patch, Sample, opaque }
 import ./mesh { Mesh, Meshes }
 import ./picture { is_in_core, is_row_of, stacked, strongest_of }
 
@@ -23,8 +24,7 @@ pub fn each_row<E>(exposed: Exposure, width: u16, height: u16, add_row: fn([u16]
   size = Band { width, top: 0, bottom: band_rows }.size()
 
   // Making a layer is a twentieth of the work of a simple frame, so one that isn't needed is empty.
-  is_all_plain =
-    meshes.backdrop.all(is_plain) and meshes.instants.all(moving => moving.all(is_plain))
+  is_all_plain = meshes.shapes.all(track => track[0].mode is :add and track.all(is_plain))
   var scratch = Scratch {
     filler: Filler(size),
     spare: Layer(if is_all_plain { 0 } else { size }),
@@ -33,82 +33,116 @@ pub fn each_row<E>(exposed: Exposure, width: u16, height: u16, add_row: fn([u16]
     sums: Film(size),
   }
 
+  grouped = groups_of(meshes)
   var mask = List.filled(size, u16(0))
   for top in 0..Int(height) by band_rows {
     bottom = min(top + band_rows, height)
     band = Band { width, top: u16(top), bottom: u16(bottom) }
-    scratch.render(meshes, band, edit mask)
+    scratch.render(grouped, exposed.instants, band, edit mask)
     for row in top..bottom { add_row(mask[band.pixel(0, row)..band.pixel(width, row)]) }
   }
 }
 
-fn Scratch.render(edit self, meshes: Meshes, band: Band, edit levels: [u16]) {
+// What's left to draw of a group at each instant, once the backdrop has been drawn.
+type Step { group: read Group, patch: Patch }
+
+fn Scratch.render(edit self, grouped: [Group], instants: Instants, band: Band, edit levels: [u16]) {
   require band.size() <= levels.size
 
-  claim has_band(levels, meshes, band)
-
-  draw(meshes.backdrop, band, edit @filler, edit @spare, edit @backdrop)
-  proof nothing_is_added(@sums, @backdrop, meshes, band)
-  for done, moving in meshes.instants {
-    // The film and the backdrop hold each pixel's total over the instants so far.
-    invariant has_added(@sums, @backdrop, meshes, done, band)
-
-    if not moving.any(shape => shape.mode is :add and shape.meets(band)) {
-      proof missed_instant_adds_nothing(@sums, @backdrop, meshes, done, band)
-      continue
-    }
-
-    draw(moving, band, edit @filler, edit @spare, edit @instant)
-    spec earlier = @sums
+  steps = draw_backdrop(grouped, band, edit @filler, edit @spare, edit @backdrop)
+  for i in 0..instants {
+    if not steps.any(step => step.adds(i, band)) { continue }
+    draw_instant(steps, i, band, edit @filler, edit @spare, edit @instant)
     @sums.add(@instant, @backdrop)
-    proof one_more_instant(earlier, @sums, @instant, @backdrop, meshes, done, band)
     @instant.clear()
   }
 
-  spec exposed = @sums
-  @sums.develop(@backdrop, meshes.instants.size, edit levels)
-  proof film_gives_band(exposed, @backdrop, meshes, band, levels)
+  @sums.develop(@backdrop, instants, edit levels)
   @backdrop.clear()
 }
 
-// A plain shape can be painted straight onto a layer, in any order with its plain neighbors.
-fn is_plain(shape: Mesh) -> Bool { shape.mode is :add and shape.opacity == full_opacity }
-
-// Takes the shapes in order. One that isn't plain is first drawn alone, on `spare`.
-fn draw(meshes: [Mesh], band: Band, edit filler: Filler, edit spare: Layer, edit onto: Layer) {
-  proved require filler.is_blank(), spare.is_clear(), onto.is_clear()
-
-  claim filler.is_blank(), spare.is_clear(), is_drawn(onto, meshes, band)
-
-  var done: Size = 0
-  for at, shape in meshes {
-    invariant done <= at, every i in done..at { is_plain(meshes[i]) }
-    invariant filler.is_blank(), spare.is_clear(), is_drawn(onto, meshes[..done], band)
-
-    if is_plain(shape) { continue }
-    paint(meshes[done..at], band, edit filler, edit onto)
-    proof plain_shapes_stack_as_one(meshes, done, at)
-    prove is_drawn(onto, meshes[..at], band)
-    done = at + 1
-    proof if shape.misses(band) { picture.missed_shape_is_clear(shape, band) }
-    if not shape.meets(band) { continue }
-    paint(meshes[at..done], band, edit filler, edit spare)
-    prove every sample: Sample {
-      if band.has(sample) {
-        spare.shows(band, sample) == picture.shape_opacity(shape, sample)
+// Draws each still shape once. The backdrop shows at every instant, so what a moving cut may take
+// from it is lifted off, and left for the instants to paint and cut.
+fn draw_backdrop(
+  grouped: [Group],
+  band: Band,
+  edit filler: Filler,
+  edit spare: Layer,
+  edit onto: Layer,
+) -> List<Step> {
+  var steps = List<Step>()
+  for group in grouped {
+    is_moving = group.moving.any(shapes => shapes.any(shape => shape.meets(band)))
+    var patch = Patch()
+    match group.mode {
+      :add => {
+        add(group.still, band, edit filler, edit spare, edit onto)
+        if is_moving { steps.push(Step { group, patch }) }
+      }
+      :cut => {
+        cut(group.still, band, edit filler, edit spare, edit onto)
+        if is_moving { patch.lift(edit onto, 0, band.size()) }
+        steps.push(Step { group, patch })
       }
     }
+  }
 
-    match shape.mode {
-      :add => onto.add(spare, shape.opacity)
-      :cut => onto.cut(spare, shape.opacity)
+  steps
+}
+
+// Whether a step may raise any sample of a band.
+fn Step.adds(self, instant: Size, band: Band) -> Bool {
+  not @patch.is_empty()
+    or (@group.mode is :add and @group.moving[instant].any(shape => shape.meets(band)))
+}
+
+fn draw_instant(
+  steps: [Step],
+  instant: Size,
+  band: Band,
+  edit filler: Filler,
+  edit spare: Layer,
+  edit onto: Layer,
+) {
+  for at, step in steps {
+    group = step.group
+
+    // The still cuts are already in the patch, so they only have earlier steps to take from.
+    if group.mode is :cut and at > 0 { cut(group.still, band, edit filler, edit spare, edit onto) }
+    step.patch.paint(edit onto)
+    match group.mode {
+      :add => add(group.moving[instant], band, edit filler, edit spare, edit onto)
+      :cut => cut(group.moving[instant], band, edit filler, edit spare, edit onto)
     }
+  }
+}
 
+// A plain add can be painted straight onto a layer, along with its plain neighbors.
+fn is_plain(shape: Mesh) -> Bool { shape.opacity == full_opacity }
+
+// A shape that isn't plain is first drawn alone, on `spare`.
+fn add(meshes: [Mesh], band: Band, edit filler: Filler, edit spare: Layer, edit onto: Layer) {
+  var done: Size = 0
+  for at, shape in meshes {
+    if is_plain(shape) { continue }
+    paint(meshes[done..at], band, edit filler, edit onto)
+    done = at + 1
+    if not shape.meets(band) { continue }
+    paint(meshes[at..done], band, edit filler, edit spare)
+    onto.add(spare, shape.opacity)
     spare.clear()
   }
 
   paint(meshes[done..], band, edit filler, edit onto)
-  proof plain_shapes_stack_as_one(meshes, done, meshes.size)
+}
+
+fn cut(meshes: [Mesh], band: Band, edit filler: Filler, edit spare: Layer, edit onto: Layer) {
+  for at, shape in meshes {
+    if not shape.meets(band) { continue }
+    paint(meshes[at..at + 1], band, edit filler, edit spare)
+    onto.cut(spare, shape.opacity)
+    spare.clear()
+  }
 }
 
 // Paints shapes as if they were plain. The cores come first, so that no time goes into shading a

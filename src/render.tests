@@ -1,5 +1,5 @@
 import random
-import ./exposure { Instants, Pose, Shutter, most_instants }
+import ./exposure { Pose, Shutter, most_instants }
 import ./fixtures { disc, keyed, point, polygon, square, varied, wanderer }
 import ./ideal
 import ./model
@@ -16,6 +16,10 @@ fn rows_of(exposed: Exposure, width: u16, height: u16) -> List<List<u16>> {
 
 fn mask_of(scene: [Shape], frame: Frame, width: u16, height: u16) -> List<List<u16>> {
   rows_of(wide_open.expose(scene, frame), width, height)
+}
+
+fn meshes_by_instant(exposed: Exposure) -> List<List<Mesh>> {
+  List.filled_by(exposed.instants, i => exposed.shapes.map(track => Mesh.of(track[i % track.size])))
 }
 
 // Two segments that loop and fold at random, near the row where two bands meet.
@@ -95,8 +99,11 @@ test "a still shape doesn't flicker as another one speeds up" {
 test "the most instants don't overflow a pixel's total" {
   // The outline doubles back through the second pixel, so that one is added up sample by sample.
   pose = Pose { outline: square(-9.0, -5.0, 10.5) + square(1.5, -5.0, 10.0), falloff: :linear }
-  expect rows_of(Exposure { backdrop: [], instants: List.filled(most_instants, [pose]) }, 3, 1)
-    == [[65_535, 65_535, 65_535]]
+  expect rows_of(
+    Exposure { instants: most_instants, shapes: [List.filled(most_instants, pose)] },
+    3,
+    1,
+  ) == [[65_535, 65_535, 65_535]]
 }
 
 test "a scene matches the model at every pixel" (seed: u32, falloffs: [Falloff; 3]) {
@@ -107,7 +114,7 @@ test "a scene matches the model at every pixel" (seed: u32, falloffs: [Falloff; 
   })
 
   exposed = Shutter { ..wide_open, max_instants: 3 }.expose(scene, 1)
-  instants = exposed.instants.map(poses => (poses + exposed.backdrop).map(pose => Mesh.of(pose)))
+  instants = meshes_by_instant(exposed)
   for row, levels in rows_of(exposed, 3, band_rows + 3) {
     for column, level in levels {
       // Each sample is rounded to 16 bits, and then so is their mean.
@@ -126,7 +133,7 @@ fn compare_with_ideal(edit rng: random.Rng, scene: [Shape], rounding: F64) {
   // Rounding positions and distances to 1/256 of a pixel changes a path by under 0.02.
   (opens, closes) = (F64(frame) - angle / 720.0, F64(frame) + angle / 720.0)
   alive = ideal.alive_in(scene, frame)
-  (count, travel) = (exposed.instants.size, ideal.travel(alive, frame, opens, closes))
+  (count, travel) = (exposed.instants, ideal.travel(alive, frame, opens, closes))
   expect count == limit or (count < limit and travel < F64(count) + 0.02)
   expect travel > F64(count - 1) - 0.02
 
@@ -233,7 +240,7 @@ test "a wide scene with many instants matches the model" (seed: u32) {
   var rng = random.new(seed)
   scene = List.filled_by(4, _ => wanderer(edit rng, 140, 40))
   exposed = Shutter { ..wide_open, max_instants: 12 }.expose(scene, 1 + rng.below(6))
-  instants = exposed.instants.map(poses => (poses + exposed.backdrop).map(pose => Mesh.of(pose)))
+  instants = meshes_by_instant(exposed)
   for row, levels in rows_of(exposed, 140, 40) {
     for column in rng.below(70)..140 by 70 {
       expect F64(levels[column]).is_near(model.level(instants, column, row), 1.05)

@@ -2,8 +2,8 @@
 // each mask is encoded from that picture's levels.
 part of picture
 
-// Setting some shapes aside as a backdrop changes no pixel. So the rules below can be read with
-// `plain` as their meshes, where each instant has every living shape in the shot's order.
+// Leaving out the shapes at opacity 0 changes no pixel. So the rules below can be read with `plain`
+// as their meshes, where each instant has every living shape in the shot's order.
 pub proof fn shapes_stack_in_order(
   shutter: Shutter,
   scene: [Shape],
@@ -16,28 +16,25 @@ pub proof fn shapes_stack_in_order(
   row: Int,
 ) {
   require exposed == shutter.expose(scene, frame)
-  require shutter.lists(scene, frame, listed), listed.instants.size == exposed.instants.size
+  require shutter.lists(scene, frame, listed), listed.instants == exposed.instants
   require drawn == Meshes.of(exposed), plain == Meshes.of(listed)
 
   claim level(drawn, column, row) == level(plain, column, row)
 
-  count = exposed.instants.size
-  prove every i in 0..count {
-    instant_total(drawn.instants[i], drawn.backdrop, column, row)
-      == instant_total(plain.instants[i], plain.backdrop, column, row)
+  prove every i in 0..exposed.instants {
+    instant_total(drawn.at(i), column, row) == instant_total(plain.at(i), column, row)
   } by {
     prove every k in 0..samples_per_pixel {
-      opacity_at(drawn.instants[i], drawn.backdrop, Sample { column, row, k })
-        == opacity_at(plain.instants[i], plain.backdrop, Sample { column, row, k })
+      stacked(drawn.at(i), Sample { column, row, k })
+        == stacked(plain.at(i), Sample { column, row, k })
     } by {
-      backdrop_keeps_order(
+      faded_shapes_add_nothing(
         shutter,
         exposure.living(scene, frame),
         frame,
-        shutter.instant(frame, i, count),
-        plain.instants[i],
-        drawn.instants[i],
-        drawn.backdrop,
+        shutter.instant(frame, i, exposed.instants),
+        plain.at(i),
+        drawn.at(i),
         Sample { column, row, k },
       )
     }
@@ -74,8 +71,8 @@ pub spec fn is_capped(shape: Mesh, sample: Sample, cap: Int) -> Bool {
 // Outside the adds' cores, a pixel is never more opaque than their strongest single layer that lies
 // over it, however many folds, shapes and instants there are.
 pub proof fn folds_never_add_up(meshes: Meshes, column: Int, row: Int, cap: u16) {
-  require every moving in meshes.instants {
-    every shape in meshes.backdrop + moving {
+  require every i in 0..meshes.instants {
+    every shape in meshes.at(i) {
       shape.mode is :cut
         or every k in 0..samples_per_pixel { is_capped(shape, Sample { column, row, k }, cap) }
     }
@@ -83,10 +80,10 @@ pub proof fn folds_never_add_up(meshes: Meshes, column: Int, row: Int, cap: u16)
 
   claim 0 <= level(meshes, column, row) <= cap
 
-  prove every moving in meshes.instants {
-    0 <= instant_total(moving, meshes.backdrop, column, row) <= samples_per_pixel * cap
+  prove every i in 0..meshes.instants {
+    0 <= instant_total(meshes.at(i), column, row) <= samples_per_pixel * cap
   } by {
-    instant_is_capped(moving, meshes.backdrop, column, row, cap)
+    instant_is_capped(meshes.at(i), column, row, cap)
   }
 
   level_is_between(meshes, column, row, 0, samples_per_pixel * cap)
@@ -110,18 +107,16 @@ pub spec fn is_in_solid_core(shapes: [Mesh], sample: Sample) -> Bool {
 
 // A pixel that's inside such cores at every instant is solid, even if several have to share it.
 pub proof fn cores_are_solid(meshes: Meshes, column: Int, row: Int) {
-  require every moving in meshes.instants {
-    every k in 0..samples_per_pixel {
-      is_in_solid_core(meshes.backdrop + moving, Sample { column, row, k })
-    }
+  require every i in 0..meshes.instants {
+    every k in 0..samples_per_pixel { is_in_solid_core(meshes.at(i), Sample { column, row, k }) }
   }
 
   claim level(meshes, column, row) == 65_535
 
-  prove every moving in meshes.instants {
-    instant_total(moving, meshes.backdrop, column, row) == samples_per_pixel * opaque
+  prove every i in 0..meshes.instants {
+    instant_total(meshes.at(i), column, row) == samples_per_pixel * opaque
   } by {
-    instant_is_solid(moving, meshes.backdrop, column, row)
+    instant_is_solid(meshes.at(i), column, row)
   }
 
   level_is_between(meshes, column, row, samples_per_pixel * opaque, samples_per_pixel * opaque)
@@ -143,8 +138,8 @@ pub spec fn reaches(shape: Mesh, sample: Sample) -> Bool {
 
 // A pixel that no add ever reaches is clear.
 pub proof fn outside_is_clear(meshes: Meshes, column: Int, row: Int) {
-  require every moving in meshes.instants {
-    every shape in meshes.backdrop + moving {
+  require every i in 0..meshes.instants {
+    every shape in meshes.at(i) {
       shape.mode is :cut
         or every k in 0..samples_per_pixel { not reaches(shape, Sample { column, row, k }) }
     }
@@ -174,8 +169,8 @@ pub proof fn feather_has_no_cracks(shape: Mesh, sample: Sample) {
 }
 
 pub spec fn is_alone_at(meshes: Meshes, shape: Mesh, column: Int, row: Int) -> Bool {
-  every moving in meshes.instants {
-    every other in meshes.backdrop + moving {
+  every i in 0..meshes.instants {
+    every other in meshes.at(i) {
       other == shape
         or every k in 0..samples_per_pixel { shape_opacity(other, Sample { column, row, k }) == 0 }
     }
@@ -200,7 +195,7 @@ pub proof fn resting_shape_never_flickers(
   row: Int,
 ) {
   require exposed == shutter.expose(scene, frame)
-  require shutter.lists(scene, frame, listed), listed.instants.size == exposed.instants.size
+  require shutter.lists(scene, frame, listed), listed.instants == exposed.instants
   require drawn == Meshes.of(exposed), plain == Meshes.of(listed)
   require scene.has(shape), shape.is_alive(frame), shutter.sees_at_rest(shape, frame, place)
   require still == Mesh.of(exposure.posed(shape, place, frame))

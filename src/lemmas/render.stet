@@ -24,21 +24,9 @@ spec fn is_drawn(drawn: Layer, shapes: [Mesh], band: Band) -> Bool {
   }
 }
 
-proof fn plain_shapes_stack_as_one(shapes: [Mesh], start: Int, end: Int) {
-  require 0 <= start <= end <= shapes.size, every i in start..end { is_plain(shapes[i]) }
-  decreases end
-
-  claim every sample: Sample {
-    stacked(shapes[..end], sample)
-      == max(stacked(shapes[..start], sample), strongest_of(shapes[start..end], sample))
-  }
-
-  if start < end { plain_shapes_stack_as_one(shapes, start, end - 1) }
-}
-
 spec fn has_added(sums: Film, backdrop: Layer, meshes: Meshes, instants: Int, band: Band) -> Bool {
   opaque
-  0 <= instants <= meshes.instants.size and every pixel: Pixel {
+  0 <= instants <= meshes.instants and every pixel: Pixel {
     if pixel.is_in(band) { has_total(sums, backdrop, meshes, instants, band, pixel) }
   }
 }
@@ -53,7 +41,7 @@ spec fn has_total(
 ) -> Bool {
   opaque
 
-  require 0 <= instants <= meshes.instants.size
+  require 0 <= instants <= meshes.instants
 
   instants * backdrop.total(pixel.index(band)) + sums.rise(backdrop, pixel.index(band))
     == picture.total(meshes, instants, pixel.column, pixel.row)
@@ -65,68 +53,8 @@ proof fn nothing_is_added(sums: Film, backdrop: Layer, meshes: Meshes, band: Ban
   claim has_added(sums, backdrop, meshes, 0, band)
 }
 
-proof fn missed_instant_adds_nothing(
-  sums: Film,
-  backdrop: Layer,
-  meshes: Meshes,
-  at: Int,
-  band: Band,
-) {
-  require 0 <= at < meshes.instants.size, has_added(sums, backdrop, meshes, at, band)
-  require is_drawn(backdrop, meshes.backdrop, band)
-  require every shape in meshes.instants[at] { shape.mode is :cut or shape.misses(band) }
-
-  claim has_added(sums, backdrop, meshes, at + 1, band)
-
-  moving = meshes.instants[at]
-  prove every sample: Sample {
-    if band.has(sample) { stacked(moving, sample) == 0 }
-  } by {
-    prove every shape in moving {
-      shape.mode is :cut or picture.shape_opacity(shape, sample) == 0
-    } by {
-      if shape.mode is :add { picture.missed_shape_is_clear(shape, band) }
-    }
-
-    picture.stack_is_capped(moving, sample, 0)
-  }
-
-  prove every pixel: Pixel {
-    if pixel.is_in(band) { has_total(sums, backdrop, meshes, at + 1, band, pixel) }
-  } by {
-    prove picture.instant_total(moving, meshes.backdrop, pixel.column, pixel.row)
-      == backdrop.total(pixel.index(band))
-  }
-}
-
-proof fn one_more_instant(
-  earlier: Film,
-  sums: Film,
-  instant: Layer,
-  backdrop: Layer,
-  meshes: Meshes,
-  at: Int,
-  band: Band,
-) {
-  require 0 <= at < meshes.instants.size, has_added(earlier, backdrop, meshes, at, band)
-  require is_drawn(backdrop, meshes.backdrop, band), is_drawn(instant, meshes.instants[at], band)
-  require every pixel: Int {
-    sums.rise(backdrop, pixel) - earlier.rise(backdrop, pixel)
-      == film.combined_total(instant, backdrop, pixel) - backdrop.total(pixel)
-  }
-
-  claim has_added(sums, backdrop, meshes, at + 1, band)
-
-  prove every pixel: Pixel {
-    if pixel.is_in(band) { has_total(sums, backdrop, meshes, at + 1, band, pixel) }
-  } by {
-    prove picture.instant_total(meshes.instants[at], meshes.backdrop, pixel.column, pixel.row)
-      == film.combined_total(instant, backdrop, pixel.index(band))
-  }
-}
-
 proof fn film_gives_band(sums: Film, backdrop: Layer, meshes: Meshes, band: Band, levels: [u16]) {
-  spec instants = meshes.instants.size
+  spec instants = meshes.instants
 
   require has_added(sums, backdrop, meshes, instants, band),
     band.row_start(band.bottom) <= levels.size

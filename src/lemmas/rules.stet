@@ -39,110 +39,53 @@ proof fn solid_core_stays_solid(shapes: [Mesh], at: Int, sample: Sample) {
   }
 }
 
-proof fn both_in_turn_are_no_stronger(moving: [Mesh], backdrop: [Mesh], sample: Sample) {
-  claim stacked(backdrop + moving, sample) <= opacity_at(moving, backdrop, sample)
-
-  if moving.size > 0 {
-    rest = moving[..moving.size - 1]
-    both_in_turn_are_no_stronger(rest, backdrop, sample)
-  }
-}
-
-// A cut lowers the stronger of two levels just as it lowers each, and a moving one empties the
-// backdrop.
-proof fn backdrop_keeps_order(
+proof fn faded_shapes_add_nothing(
   shutter: Shutter,
   scene: [Shape],
   frame: Frame,
   time: Time,
   listed: [Mesh],
-  moving: [Mesh],
-  backdrop: [Mesh],
+  drawn: [Mesh],
   sample: Sample,
 ) {
+  spec visible = scene.filter(shape => shape.opacity.at(frame) > 0)
+
   require are_meshes_of(listed, shutter.poses(scene, frame, time))
-  require are_meshes_of(moving, shutter.instant_poses(scene, frame, time))
-  require are_meshes_of(backdrop, shutter.backdrop_poses(scene, frame))
+  require are_meshes_of(drawn, shutter.poses(visible, frame, time))
   decreases scene.size
 
-  claim opacity_at(moving, backdrop, sample) == stacked(listed, sample)
-
-  if scene.last() is some(last) {
-    (rest, earlier) = (scene[..scene.size - 1], listed[..listed.size - 1])
-    top = listed[listed.size - 1]
-    prove shutter.poses(scene, frame, time)
-      == shutter.poses(rest, frame, time) + [shutter.pose(last, frame, time)]
-    prove top.mode == last.mode
-    if shutter.is_still(last, frame) {
-      prove backdrop.last() == top
-      behind = backdrop[..backdrop.size - 1]
-      if last.mode is :cut {
-        prove moving.last() == top
-        backdrop_keeps_order(
-          shutter,
-          rest,
-          frame,
-          time,
-          earlier,
-          moving[..moving.size - 1],
-          behind,
-          sample,
-        )
-      } else {
-        backdrop_keeps_order(shutter, rest, frame, time, earlier, moving, behind, sample)
-      }
-    } else if last.mode is :cut {
-      prove moving == listed and backdrop.is_empty()
-    } else {
-      backdrop_keeps_order(
-        shutter,
-        rest,
-        frame,
-        time,
-        earlier,
-        moving[..moving.size - 1],
-        backdrop,
-        sample,
-      )
-    }
-  }
+  claim stacked(drawn, sample) == stacked(listed, sample)
 }
 
-proof fn instant_is_capped(moving: [Mesh], backdrop: [Mesh], column: Int, row: Int, cap: u16) {
-  require every shape in backdrop + moving {
+proof fn instant_is_capped(shapes: [Mesh], column: Int, row: Int, cap: u16) {
+  require every shape in shapes {
     shape.mode is :cut
       or every k in 0..samples_per_pixel { is_capped(shape, Sample { column, row, k }, cap) }
   }
 
-  claim 0 <= instant_total(moving, backdrop, column, row) <= samples_per_pixel * cap
+  claim 0 <= instant_total(shapes, column, row) <= samples_per_pixel * cap
 
-  prove every k in 0..samples_per_pixel {
-    opacity_at(moving, backdrop, Sample { column, row, k }) <= cap
-  } by {
-    group_is_capped(moving, Sample { column, row, k }, cap)
-    group_is_capped(backdrop, Sample { column, row, k }, cap)
+  prove every k in 0..samples_per_pixel { stacked(shapes, Sample { column, row, k }) <= cap } by {
+    group_is_capped(shapes, Sample { column, row, k }, cap)
   }
 
   sum_bounds(
     range_list(0, samples_per_pixel),
-    k => opacity_at(moving, backdrop, Sample { column, row, k }),
+    k => stacked(shapes, Sample { column, row, k }),
     0,
     cap,
   )
 }
 
-proof fn instant_is_solid(moving: [Mesh], backdrop: [Mesh], column: Int, row: Int) {
-  require every k in 0..samples_per_pixel {
-    is_in_solid_core(backdrop + moving, Sample { column, row, k })
-  }
+proof fn instant_is_solid(shapes: [Mesh], column: Int, row: Int) {
+  require every k in 0..samples_per_pixel { is_in_solid_core(shapes, Sample { column, row, k }) }
 
-  claim instant_total(moving, backdrop, column, row) == samples_per_pixel * opaque
+  claim instant_total(shapes, column, row) == samples_per_pixel * opaque
 
   prove every k in 0..samples_per_pixel {
-    opacity_at(moving, backdrop, Sample { column, row, k }) == opaque
+    stacked(shapes, Sample { column, row, k }) == opaque
   } by {
-    (shapes, sample) = (backdrop + moving, Sample { column, row, k })
-    both_in_turn_are_no_stronger(moving, backdrop, sample)
+    sample = Sample { column, row, k }
     prove every at in 0..shapes.size {
       if is_solid_at(shapes, at, sample) { stacked(shapes, sample) == opaque }
     } by {
@@ -158,13 +101,11 @@ proof fn mean_is_between(sum: Int, instants: Instants, low: Int, high: Int) {
 }
 
 proof fn level_is_between(meshes: Meshes, column: Int, row: Int, low: Int, high: Int) {
-  require every moving in meshes.instants {
-    low <= instant_total(moving, meshes.backdrop, column, row) <= high
-  }
+  require every i in 0..meshes.instants { low <= instant_total(meshes.at(i), column, row) <= high }
 
   claim (low + 8).floor_div(16) <= level(meshes, column, row) <= (high + 8).floor_div(16)
 
-  mean_is_between(total(meshes, meshes.instants.size, column, row), meshes.instants.size, low, high)
+  mean_is_between(total(meshes, meshes.instants, column, row), meshes.instants, low, high)
 }
 
 proof fn lone_shape_sets_sample(shapes: [Mesh], shape: Mesh, sample: Sample) {
@@ -177,34 +118,32 @@ proof fn lone_shape_sets_sample(shapes: [Mesh], shape: Mesh, sample: Sample) {
   }
 }
 
-proof fn lone_shape_sets_instant(moving: [Mesh], shape: Mesh, column: Int, row: Int) {
-  require moving.has(shape)
-  require every other in moving {
+proof fn lone_shape_sets_instant(shapes: [Mesh], shape: Mesh, column: Int, row: Int) {
+  require shapes.has(shape)
+  require every other in shapes {
     other == shape
       or every k in 0..samples_per_pixel { shape_opacity(other, Sample { column, row, k }) == 0 }
   }
 
-  claim instant_total(moving, [], column, row) == own_total(shape, column, row)
+  claim instant_total(shapes, column, row) == own_total(shape, column, row)
 
   prove every k in 0..samples_per_pixel {
-    opacity_at(moving, [], Sample { column, row, k }) == stacked([shape], Sample { column, row, k })
+    stacked(shapes, Sample { column, row, k }) == stacked([shape], Sample { column, row, k })
   } by {
-    lone_shape_sets_sample(moving, shape, Sample { column, row, k })
+    lone_shape_sets_sample(shapes, shape, Sample { column, row, k })
   }
 }
 
 proof fn lone_shape_sets_level(meshes: Meshes, shape: Mesh, column: Int, row: Int) {
-  require meshes.backdrop.is_empty(), every moving in meshes.instants { moving.has(shape) }
+  require every i in 0..meshes.instants { meshes.at(i).has(shape) }
   require is_alone_at(meshes, shape, column, row)
 
   spec own = own_total(shape, column, row)
 
   claim level(meshes, column, row) == (own + 8).floor_div(16)
 
-  prove every moving in meshes.instants {
-    instant_total(moving, meshes.backdrop, column, row) == own
-  } by {
-    lone_shape_sets_instant(moving, shape, column, row)
+  prove every i in 0..meshes.instants { instant_total(meshes.at(i), column, row) == own } by {
+    lone_shape_sets_instant(meshes.at(i), shape, column, row)
   }
 
   level_is_between(meshes, column, row, own, own)
