@@ -9,6 +9,8 @@ import ./film { Film }
 import ./groups { Group, groups_of }
 import ./layer { Band, Layer, Patch, Sample, opaque }
 import ./mesh { Mesh, Meshes }
+import ./pixel_set { PixelSet }
+import ./shapes { Mode }
 import ./picture { is_in_core, is_row_of, stacked, strongest_of }
 
 const band_rows = 16
@@ -44,7 +46,12 @@ pub fn each_row<E>(exposed: Exposure, width: u16, height: u16, add_row: fn([u16]
 }
 
 // What's left to draw of a group at each instant, once the backdrop has been drawn.
-type Step { group: read Group, patch: Patch }
+type Step {
+  still_cuts: [Mesh],  // These take from the earlier steps. The patch has already been cut.
+  patch: Patch,
+  mode: Mode,
+  moving: [List<Mesh>],
+}
 
 fn Scratch.render(edit self, grouped: [Group], instants: Instants, band: Band, edit levels: [u16]) {
   require band.size() <= levels.size
@@ -70,30 +77,59 @@ fn draw_backdrop(
   edit spare: Layer,
   edit onto: Layer,
 ) -> List<Step> {
-  var steps = List<Step>()
+  var steps = List<Step>(), is_clear = true
   for group in grouped {
-    is_moving = group.moving.any(shapes => shapes.any(shape => shape.meets(band)))
     var patch = Patch()
     match group.mode {
       :add => {
         add(group.still, band, edit filler, edit spare, edit onto)
-        if is_moving { steps.push(Step { group, patch }) }
+        if any_meets(group.still, band) { is_clear = false }
       }
-      :cut => {
+      :cut if not is_clear => {
         cut(group.still, band, edit filler, edit spare, edit onto)
-        if is_moving { patch.lift(edit onto, 0, band.size()) }
-        steps.push(Step { group, patch })
+        patch = lift_swept(group, band, edit onto)
       }
+      :cut => {}
     }
+
+    still_cuts = if group.mode is :cut and not steps.is_empty() { group.still[..] } else { [] }
+    step = Step { still_cuts, patch, mode: group.mode, moving: group.moving }
+    if step.meets(band) { steps.push(step) }
   }
 
   steps
 }
 
+fn any_meets(shapes: [Mesh], band: Band) -> Bool { shapes.any(shape => shape.meets(band)) }
+
+// Lifts the columns that a group's moving shapes may reach at any instant.
+fn lift_swept(group: Group, band: Band, edit from: Layer) -> Patch {
+  var swept = PixelSet(band.width), patch = Patch()
+  for shapes in group.moving {
+    for shape in shapes {
+      if shape.columns(band) is some((start, end)) { swept.add_run(start, end) }
+    }
+  }
+
+  for (start, end) in swept.runs() {
+    for row in Int(band.top)..band.bottom {
+      patch.lift(edit from, band.pixel(start, row), band.pixel(end, row))
+    }
+  }
+
+  patch
+}
+
+// Whether a step has anything to draw in a band, at any instant.
+fn Step.meets(self, band: Band) -> Bool {
+  not @patch.is_empty()
+    or any_meets(@still_cuts, band)
+    or @moving.any(shapes => any_meets(shapes, band))
+}
+
 // Whether a step may raise any sample of a band.
 fn Step.adds(self, instant: Size, band: Band) -> Bool {
-  not @patch.is_empty()
-    or (@group.mode is :add and @group.moving[instant].any(shape => shape.meets(band)))
+  not @patch.is_empty() or (@mode is :add and any_meets(@moving[instant], band))
 }
 
 fn draw_instant(
@@ -104,15 +140,12 @@ fn draw_instant(
   edit spare: Layer,
   edit onto: Layer,
 ) {
-  for at, step in steps {
-    group = step.group
-
-    // The still cuts are already in the patch, so they only have earlier steps to take from.
-    if group.mode is :cut and at > 0 { cut(group.still, band, edit filler, edit spare, edit onto) }
+  for step in steps {
+    cut(step.still_cuts, band, edit filler, edit spare, edit onto)
     step.patch.paint(edit onto)
-    match group.mode {
-      :add => add(group.moving[instant], band, edit filler, edit spare, edit onto)
-      :cut => cut(group.moving[instant], band, edit filler, edit spare, edit onto)
+    match step.mode {
+      :add => add(step.moving[instant], band, edit filler, edit spare, edit onto)
+      :cut => cut(step.moving[instant], band, edit filler, edit spare, edit onto)
     }
   }
 }

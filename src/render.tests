@@ -192,6 +192,28 @@ test "still and moving cuts and adds match the model in any order" (seed: u32) {
   }
 }
 
+// A shape that's posed at every instant is drawn at every instant, and never on the backdrop.
+test "drawing still shapes once changes no pixel, wherever the moving cuts are" (seed: u32) {
+  var rng = random.new(seed)
+  scene = List.filled_by(12, _ => {
+    shape = wanderer(edit rng, 100, 30)
+    Shape {
+      ..varied(edit rng, shape),
+      keys: shape.keys[..if rng.below(2) == 0 { 1 } else { shape.keys.size }],
+    }
+  })
+
+  exposed = Shutter { ..wide_open, max_instants: 3 }.expose(scene, 2 + rng.below(3))
+  redrawn = Exposure {
+    instants: exposed.instants,
+    shapes: exposed.shapes.map(
+      track => List.filled_by(exposed.instants, i => track[i % track.size])
+    ),
+  }
+
+  expect rows_of(exposed, 100, 36) == rows_of(redrawn, 100, 36)
+}
+
 test "a shape leaves no trace outside its life" (seed: u32) {
   var rng = random.new(seed)
   (scene, frame) = (crowd(edit rng, 6), rng.below(8))
