@@ -11,6 +11,8 @@ pub data Group {
   moving: List<List<Mesh>>,  // The other shapes, at each instant.
 }
 
+pub fn Group.has_moving_cuts(self) -> Bool { @mode is :cut and not @moving[0].is_empty() }
+
 pub fn groups_of(take meshes: Meshes) -> List<Group> {
   instants = meshes.instants
   var groups = List<Group>()

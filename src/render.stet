@@ -77,13 +77,21 @@ fn draw_backdrop(
   edit spare: Layer,
   edit onto: Layer,
 ) -> List<Step> {
+  last_moving_cut = grouped.find_last_where(group => group.has_moving_cuts()) else 0
   var steps = List<Step>(), is_clear = true
-  for group in grouped {
+  for at, group in grouped {
     var patch = Patch()
     match group.mode {
       :add => {
         add(group.still, band, edit filler, edit spare, edit onto)
         if any_meets(group.still, band) { is_clear = false }
+
+        // Solid pixels are quick to paint at each instant, and spare the feathers that they hide.
+        if at < last_moving_cut
+            and not is_clear
+            and group.moving.any(shapes => any_meets(shapes, band)) {
+          patch.lift_solid(edit onto, 0, band.size())
+        }
       }
       :cut if not is_clear => {
         cut(group.still, band, edit filler, edit spare, edit onto)
