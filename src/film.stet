@@ -111,8 +111,7 @@ inline fn Film.add_gains(edit self, instant: Layer, backdrop: Layer) {
       }
 
       if instant.solid.has(pixel) { continue }
-      behind = backdrop.samples[pixel]
-      @gains[pixel] += total_of(layer.strongest(instant.samples[pixel], behind)) - total_of(behind)
+      @gains[pixel] += total_of(excess(instant.samples[pixel], backdrop.samples[pixel]))
     }
   }
 }
@@ -183,6 +182,12 @@ inline fn fill_solid(solid: PixelSet, edit mask: [u16]) {
 
     mask[start..end].fill(opaque)
   }
+}
+
+inline fn excess(front: Samples, behind: Samples) -> Samples {
+  var rises = front
+  for k in 0..samples_per_pixel { rises[k] = max(front[k], behind[k]) - behind[k] }
+  rises
 }
 
 inline fn total_of(samples: Samples) -> u32 {
