@@ -67,3 +67,15 @@ test "every kind of pixel can be lifted, and painted on every other" (coats: [Sa
   second.lift(edit rest, start, end)
   expect second.is_empty()
 }
+
+test "a long run that's flat but for one pixel is lifted as it was" (coats: [Samples; 2]) {
+  (size, odd) = (3 * piece_pixels, each(0, piece_pixels, piece_pixels + 1, 3 * piece_pixels - 1))
+  var whole = Layer(size), patched = Layer(size), patch = Patch()
+  whole.paint(0, size, i => coats[Int(i == odd)])
+  patch.lift(edit whole, 1, size)
+  patch.paint(edit patched)
+  for pixel in 1..size {
+    expect patched.samples_at(pixel) == coats[Int(pixel == odd)]
+      and whole.samples_at(pixel) == [0; 16]
+  }
+}
