@@ -3,7 +3,7 @@
 import ./exposure { Exposure, Instants, Pose }
 import ./fade { Opacity, full_opacity }
 import ./layer { Band }
-import ./outline { Coordinate, Point, Spoke, units_per_pixel }
+import ./outline { Coordinate, Point, Spoke, max_units, units_per_pixel }
 import ./shapes { Falloff, Mode }
 
 // How far a straight piece may stray from its curve.
@@ -16,9 +16,11 @@ pub type Mesh {
   pub readonly falloff: Falloff,
   pub readonly mode: Mode,
   pub readonly opacity: Opacity,
+  whole: Extent,
   groups: List<Extent>,
 }
   claim @spokes.size <= i32.max_value()
+  claim every spoke in @spokes { @whole.spans(spoke) }
   claim @groups.size == @spokes.size.ceil_div(group_panels)
   claim every at, spoke in @spokes {
     @groups[at / group_panels].spans(spoke)
@@ -52,7 +54,12 @@ pub fn Mesh.new(
   claim result.mode == mode, result.opacity == opacity
 
   groups = List.filled_by(spokes.size.ceil_div(group_panels), i => Extent.of_group(spokes, i))
-  Mesh { spokes, falloff, mode, opacity, groups }
+  var whole = Extent { top: max_units, bottom: -max_units }
+  for group in groups {
+    whole = Extent { top: min(whole.top, group.top), bottom: max(whole.bottom, group.bottom) }
+  }
+
+  Mesh { spokes, falloff, mode, opacity, whole, groups }
 }
 
 spec fn Extent.spans(self, spoke: Spoke) -> Bool {
@@ -179,11 +186,12 @@ pub spec fn Mesh.misses(self, band: Band) -> Bool {
 pub fn Mesh.meets(self, band: Band) -> Bool {
   claim result or @misses(band)
 
-  @groups.any(group => group.meets(band))
+  @whole.meets(band) and @groups.any(group => group.meets(band))
 }
 
 // Returns the start and end of the columns that the shape may reach in a band, if there are any.
-pub fn Mesh.columns(self, band: Band) -> (Size, Size)? {
+pub inline fn Mesh.columns(self, band: Band) -> (Size, Size)? {
+  if not @whole.meets(band) { return none }
   var left = Int(band.width) * units_per_pixel, right = -1
   for (from, to) in @panels(band) {
     left = min(left, min(min(from.inner.x, from.outer.x), min(to.inner.x, to.outer.x)))
