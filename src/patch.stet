@@ -27,8 +27,17 @@ pub fn Patch.new() -> Patch { Patch { pieces: [] } }
 
 pub fn Patch.is_empty(self) -> Bool { @pieces.is_empty() }
 
+// Moves some of a band's columns to the patch, and leaves them clear on the layer.
+pub fn Patch.lift_columns(edit self, edit from: Layer, band: Band, columns: PixelSet) {
+  for (start, end) in columns.runs() {
+    for row in Int(band.top)..band.bottom {
+      @lift(edit from, band.pixel(start, row), band.pixel(end, row))
+    }
+  }
+}
+
 // Moves a run of pixels to the patch, and leaves it clear on the layer.
-pub simd fn Patch.lift(edit self, edit from: Layer, start: Size, end: Size) {
+simd fn Patch.lift(edit self, edit from: Layer, start: Size, end: Size) {
   @lift_solid(edit from, start, end)
   for run in from.painted.runs_within(start, end) {
     var at = run.start

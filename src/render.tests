@@ -1,5 +1,6 @@
 import random
 import ./exposure { Pose, Shutter, most_instants }
+import ./fade { full_opacity }
 import ./fixtures { disc, keyed, point, polygon, square, varied, wanderer }
 import ./ideal
 import ./model
