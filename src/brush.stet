@@ -4,7 +4,7 @@ import ./feather
 import ./fill { Filler }
 import ./layer { Band, Layer, Sample, opaque }
 import ./mesh { Mesh, Meshes }
-import ./picture { is_in_core, strongest_of }
+import ./picture { added, is_in_core, left_by_all, shape_opacity, strongest_of }
 
 // A shape that can't be painted straight onto a layer is first drawn alone, on `spare`.
 pub type Brush { filler: Filler, spare: Layer }
@@ -20,24 +20,71 @@ pub fn Brush.new(size: Size, meshes: Meshes) -> Brush {
 fn is_plain(shape: Mesh) -> Bool { shape.opacity == full_opacity }
 
 pub fn Brush.add(edit self, meshes: [Mesh], band: Band, edit onto: Layer) {
+  claim every sample: Sample {
+    if band.has(sample) {
+      onto.shows(band, sample) == max((old onto).shows(band, sample), added(meshes, sample))
+    }
+  }
+
   var done: Size = 0
   for at, shape in meshes {
+    invariant done <= at, every i in done..at { is_plain(meshes[i]) }
+    invariant @filler.is_blank(), @spare.is_clear()
+    invariant every sample: Sample {
+      if band.has(sample) {
+        onto.shows(band, sample)
+          == max((old onto).shows(band, sample), added(meshes[..done], sample))
+      }
+    }
+
     if is_plain(shape) { continue }
     paint(meshes[done..at], band, edit @filler, edit onto)
+    proof picture.full_shapes_add_as_one(meshes, done, at)
+    prove every sample: Sample {
+      if band.has(sample) {
+        onto.shows(band, sample) == max((old onto).shows(band, sample), added(meshes[..at], sample))
+      }
+    }
+
     done = at + 1
+    proof if shape.misses(band) { picture.missed_shape_is_clear(shape, band) }
     if not shape.meets(band) { continue }
     paint(meshes[at..done], band, edit @filler, edit @spare)
+    prove every sample: Sample {
+      if band.has(sample) { @spare.shows(band, sample) == shape_opacity(shape, sample) }
+    }
+
     onto.add(@spare, shape.opacity)
     @spare.clear()
   }
 
   paint(meshes[done..], band, edit @filler, edit onto)
+  proof picture.full_shapes_add_as_one(meshes, done, meshes.size)
 }
 
 pub fn Brush.cut(edit self, meshes: [Mesh], band: Band, edit from: Layer) {
+  claim every sample: Sample {
+    if band.has(sample) {
+      from.shows(band, sample) == min((old from).shows(band, sample), left_by_all(meshes, sample))
+    }
+  }
+
   for at, shape in meshes {
+    invariant @filler.is_blank(), @spare.is_clear()
+    invariant every sample: Sample {
+      if band.has(sample) {
+        from.shows(band, sample)
+          == min((old from).shows(band, sample), left_by_all(meshes[..at], sample))
+      }
+    }
+
+    proof if shape.misses(band) { picture.missed_shape_is_clear(shape, band) }
     if not shape.meets(band) { continue }
     paint(meshes[at..at + 1], band, edit @filler, edit @spare)
+    prove every sample: Sample {
+      if band.has(sample) { @spare.shows(band, sample) == shape_opacity(shape, sample) }
+    }
+
     from.cut(@spare, shape.opacity)
     @spare.clear()
   }

@@ -184,7 +184,13 @@ pub spec fn Shutter.lists(self, scene: [Shape], frame: Frame, listed: Exposure) 
   }
 }
 
+spec fn Shutter.poses_over(self, shape: Shape, frame: Frame, count: Instants) -> [Pose] {
+  range_list(0, count).map(i => pose_at(shape, frame, @instant(frame, i, count)))
+}
+
 fn Shutter.track(self, shape: Shape, frame: Frame, count: Instants) -> List<Pose> {
+  claim result == @poses_over(shape, frame, count)
+
   List.filled_by(count, i => pose_at(shape, frame, @instant(frame, i, count)))
 }
 
@@ -211,15 +217,13 @@ pub fn Shutter.expose(self, scene: [Shape], frame: Frame) -> Exposure {
     every pose in track { pose.opacity > 0 }
   }
 
-  claim every at, shape in shown(scene, frame) {
-    result.shapes[at].size == if @is_still(shape, frame) { 1 } else { result.instants }
-  }
+  claim @has_tracks(result.shapes, shown(scene, frame), frame, result.instants)
 
-  // A scene that holds still gets the same exposure in every frame, but for its fades.
+  // A scene that holds still gets the same exposure in every frame, but for its fades and lives.
   claim if every shape in scene { shape.holds_still() } {
-    result.instants == 1
-      and result.at(0)
-        == shown(scene, frame).map(shape => posed(shape, shape.keys[0].outline, frame))
+    result.instants == 1 and every at, shape in shown(scene, frame) {
+      result.shapes[at] == [posed(shape, shape.keys[0].outline, frame)]
+    }
   }
 
   travels = scene.map(shape => if shape.is_alive(frame) { @travel(shape, frame) } else { 0 })
@@ -231,11 +235,16 @@ pub fn Shutter.expose(self, scene: [Shape], frame: Frame) -> Exposure {
 
   var tracks = List<List<Pose>>()
   for at, shape in scene {
+    invariant @has_tracks(tracks, shown(scene[..at], frame), frame, count)
+
+    proof one_more_shape(scene, frame, at)
     if not shape.is_shown(frame) { continue }
     tracks.push(@track(shape, frame, if travels[at] == 0 { 1 } else { count }))
   }
 
-  Exposure { instants: count, shapes: tracks }
+  exposed = Exposure { instants: count, shapes: tracks }
+  proof tracks_give_poses(self, shown(scene, frame), frame, exposed)
+  exposed
 }
 
 // Unless it has reached the limit, a frame has an instant for each pixel that any control point
@@ -354,13 +363,21 @@ pub proof fn same_rest_gives_same_exposure(
   claim shutter.expose(scene, one) == shutter.expose(scene, other)
   claim shutter.expose(scene, one).instants == 1
 
-  alive = living(scene, one)
+  (first, second) = (shutter.expose(scene, one), shutter.expose(scene, other))
   same_lives_give_same_shapes(scene, one, other)
-
-  prove every shape in alive {
-    pose_at(shape, one, time_of(one)) == pose_at(shape, other, time_of(other))
+  prove every shape in living(scene, one) {
+    shutter.is_still(shape, one)
+      and shutter.is_still(shape, other)
+      and pose_at(shape, one, time_of(one)) == pose_at(shape, other, time_of(other))
   } by {
     prove scene.has(shape) and shape.is_alive(one)
     prove shape.opacity.at(one) == shape.opacity.at(other)
+  }
+
+  prove first.instants == 1 and second.instants == 1
+  prove every at, shape in shown(scene, one) { first.shapes[at] == second.shapes[at] } by {
+    prove living(scene, one).has(shape)
+    prove first.shapes[at] == [pose_at(shape, one, time_of(one))]
+    prove second.shapes[at] == [pose_at(shape, other, time_of(other))]
   }
 }

@@ -185,6 +185,8 @@ inline fn fill_solid(solid: PixelSet, edit mask: [u16]) {
 }
 
 inline fn excess(front: Samples, behind: Samples) -> Samples {
+  claim result.sum() == layer.strongest(front, behind).sum() - behind.sum()
+
   var rises = front
   for k in 0..samples_per_pixel { rises[k] = max(front[k], behind[k]) - behind[k] }
   rises

@@ -1,7 +1,10 @@
 // Sorts a frame's shapes into groups, so that the still ones can be drawn once for all its
 // instants.
-import ./exposure { Instants }
+part lemmas/groups
+
+import ./layer { Sample, opaque }
 import ./mesh { Mesh, Meshes }
+import ./picture { added, left_by_all, stacked }
 import ./shapes { Mode }
 
 // Neighbors in the shot's list that all add, or all cut, and so can be drawn in any order.
@@ -13,21 +16,41 @@ pub data Group {
 
 pub fn Group.has_moving_cuts(self) -> Bool { @mode is :cut and not @moving[0].is_empty() }
 
+fn Group.join(edit self, take track: List<Mesh>) {
+  claim @is_joined(old self, old track)
+
+  if track.size == 1 {
+    @still.append(track)
+    return
+  }
+
+  for i, shape in take track {
+    invariant @moving.size == old @moving.size, i <= @moving.size
+    invariant every j, shapes in @moving {
+      shapes == if j < i { (old @moving)[j] + [(old track)[j]] } else { (old @moving)[j] }
+    }
+
+    @moving[i].push(shape)
+  }
+}
+
 pub fn groups_of(take meshes: Meshes) -> List<Group> {
+  claim stand_for(result, old meshes, old meshes.shapes.size)
+
   instants = meshes.instants
   var groups = List<Group>()
-  for track in take meshes.shapes {
+  for at, track in take meshes.shapes {
+    invariant stand_for(groups, old meshes, at)
+
     mode = track[0].mode
     if groups.last()?.mode != mode {
       groups.push(Group { mode, still: [], moving: List.filled(instants, List<Mesh>()) })
+      proof empty_group_changes_nothing(groups, old meshes, at)
     }
 
-    edit group = groups[groups.size - 1]
-    if track.size == 1 {
-      group.still.append(track)
-    } else {
-      for i, shape in take track { group.moving[i].push(shape) }
-    }
+    spec earlier = groups
+    groups[groups.size - 1].join(track)
+    proof one_more_shape(earlier, groups, old meshes, at)
   }
 
   groups

@@ -1,12 +1,12 @@
 // The opacity of a few rows of the picture at one instant, sampled 16 times in each pixel. Paint
 // can only raise a sample to its own opacity, which is what keeps folds from doubling up. A cut
 // can only lower one, in the same way.
-part patch
+part patch, lemmas/patch
 
 import ./fade { Opacity, full_opacity }
 import ./outline { units_per_pixel }
 import ./picture { dimmed, left_by }
-import ./pixel_set { PixelSet, Run }
+import ./pixel_set { PixelSet, Run, is_in_any }
 
 pub const opaque: u16 = 65_535
 pub const samples_per_pixel = 16

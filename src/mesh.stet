@@ -2,8 +2,9 @@
 // feather.
 import ./exposure { Exposure, Instants, Pose }
 import ./fade { Opacity, full_opacity }
-import ./layer { Band }
+import ./layer { Band, Sample }
 import ./outline { Coordinate, Point, Spoke, max_units, units_per_pixel }
+import ./picture { missed_shape_is_clear, shape_is_clear_beside, shape_opacity }
 import ./shapes { Falloff, Mode }
 
 // How far a straight piece may stray from its curve.
@@ -55,8 +56,16 @@ pub fn Mesh.new(
 
   groups = List.filled_by(spokes.size.ceil_div(group_panels), i => Extent.of_group(spokes, i))
   var whole = Extent { top: max_units, bottom: -max_units }
-  for group in groups {
+  for i, group in groups {
+    invariant every j in 0..i {
+      whole.top <= groups[j].top and groups[j].bottom <= whole.bottom
+    }
+
     whole = Extent { top: min(whole.top, group.top), bottom: max(whole.bottom, group.bottom) }
+  }
+
+  prove every at, spoke in spokes { whole.spans(spoke) } by {
+    prove groups[at / group_panels].spans(spoke)
   }
 
   Mesh { spokes, falloff, mode, opacity, whole, groups }
@@ -189,15 +198,35 @@ pub fn Mesh.meets(self, band: Band) -> Bool {
   @whole.meets(band) and @groups.any(group => group.meets(band))
 }
 
+// Whether each of the first few panels misses the band, or has its corners from `left` to `right`.
+pub spec fn Mesh.lies_between(self, left: Int, right: Int, panels: Int, band: Band) -> Bool {
+  0 <= panels <= @spokes.size and every at in 0..panels {
+    (from, to) = (@spokes[at], spoke_after(@spokes, at))
+    @panel_misses(at, band)
+      or (left <= min(min(from.inner.x, from.outer.x), min(to.inner.x, to.outer.x))
+        and right >= max(max(from.inner.x, from.outer.x), max(to.inner.x, to.outer.x)))
+  }
+}
+
 // Returns the start and end of the columns that the shape may reach in a band, if there are any.
 pub inline fn Mesh.columns(self, band: Band) -> (Size, Size)? {
+  claim every sample: Sample {
+    if band.has(sample) and shape_opacity(self, sample) != 0 {
+      result is some((start, end)) and start <= sample.column < end
+    }
+  }
+
+  proof if not @whole.meets(band) { missed_shape_is_clear(self, band) }
   if not @whole.meets(band) { return none }
   var left = Int(band.width) * units_per_pixel, right = -1
   for (from, to) in @panels(band) {
+    invariant _rest.shape == self, _rest.band == band, @lies_between(left, right, _rest.done, band)
+
     left = min(left, min(min(from.inner.x, from.outer.x), min(to.inner.x, to.outer.x)))
     right = max(right, max(max(from.inner.x, from.outer.x), max(to.inner.x, to.outer.x)))
   }
 
+  proof shape_is_clear_beside(self, band, left, right)
   start = max(left.floor_div(units_per_pixel), 0)
   end = min(right.floor_div(units_per_pixel) + 1, band.width)
   if start < end { (start, end) } else { none }

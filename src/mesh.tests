@@ -2,7 +2,7 @@ import random
 import ./fixtures { disc, tangle }
 import ./model
 
-const picture = Band { width: 201, top: 0, bottom: 201 }
+const whole_picture = Band { width: 201, top: 0, bottom: 201 }
 
 fn spokes_of(controls: [Spoke]) -> List<Spoke> {
   Mesh.of(Pose { outline: controls, falloff: :linear }).spokes
@@ -11,7 +11,7 @@ fn spokes_of(controls: [Spoke]) -> List<Spoke> {
 test "the pieces of a circle stay close to it" {
   radius = each(1.0, 10.0, 100.0)
   ring = Mesh.of(Pose { outline: disc(0.0, 100.0, radius), falloff: :linear })
-  for (from, to) in ring.panels(picture) {
+  for (from, to) in ring.panels(whole_picture) {
     middle = length(from.inner.x + to.inner.x, from.inner.y + to.inner.y - 200 * 256) / 512.0
     expect middle.is_near(radius, 1.0 / 32.0 + 0.0002 * radius)
   }
@@ -56,7 +56,7 @@ test "a tangled shape reaches no sample outside its columns" (seed: u32) {
 
 test "neighboring spokes differ by at most a pixel, and some rounding" {
   ring = Mesh.of(Pose { outline: disc(0.0, 100.0, 5.0, feather: 80.0), falloff: :linear })
-  for (from, to) in ring.panels(picture) {
+  for (from, to) in ring.panels(whole_picture) {
     x = (to.outer.x - to.inner.x) - (from.outer.x - from.inner.x)
     y = (to.outer.y - to.inner.y) - (from.outer.y - from.inner.y)
     expect length(x, y) <= 256.0 + 3.0

@@ -176,11 +176,21 @@ pub Runs is Iterator {
 
 pub data Run { start: Size, end: Size }
 
+pub spec fn is_in_any(runs: [Run], pixel: Int) -> Bool {
+  any run in runs { run.start <= pixel < run.end }
+}
+
 // Returns the parts of the runs that lie from `start` up to `end`, and reads no farther.
 pub fn PixelSet.runs_within(self, start: Size, end: Size) -> List<Run> {
+  claim every run in result { start <= run.start < run.end <= end }
+  claim every pixel in start..end { @holds(pixel) == is_in_any(result, pixel) }
+
   words = @words[..end / 64 + 1]
   var runs = List<Run>(), done = start
   while find_bit(words, done, true) is some(first) and first < end {
+    invariant start <= done, every run in runs { start <= run.start < run.end <= min(done, end) }
+    invariant every pixel in start..min(done, end) { @holds(pixel) == is_in_any(runs, pixel) }
+
     done = min(find_bit(words, first, false) else end, end)
     runs.push(Run { start: first, end: done })
   }

@@ -4,11 +4,11 @@ part lemmas/render
 import ./brush { Brush }
 import ./exposure { Exposure, Instants }
 import ./film { Film }
-import ./groups { Group, groups_of }
+import ./groups { Group, groups_of, piled, stand_for }
 import ./layer { Band, Layer, Sample }
 import ./mesh { Mesh, Meshes }
 import ./picture { is_row_of, stacked }
-import ./steps { draw_backdrop, draw_instant, may_add }
+import ./steps { Step, draw_backdrop, draw_instant, make_up, may_add, replayed }
 
 const band_rows = 16
 
@@ -27,27 +27,51 @@ pub fn each_row<E>(exposed: Exposure, width: u16, height: u16, add_row: fn([u16]
     sums: Film(size),
   }
 
+  spec listed = meshes
   groups = groups_of(meshes)
   var mask = List.filled(size, u16(0))
   for top in 0..Int(height) by band_rows {
     bottom = min(top + band_rows, height)
     band = Band { width, top: u16(top), bottom: u16(bottom) }
-    scratch.render(groups, exposed.instants, band, edit mask)
+    scratch.render(groups, proof_only(listed), exposed.instants, band, edit mask)
     for row in top..bottom { add_row(mask[band.pixel(0, row)..band.pixel(width, row)]) }
   }
 }
 
-fn Scratch.render(edit self, groups: [Group], instants: Instants, band: Band, edit levels: [u16]) {
+fn Scratch.render(
+  edit self,
+  groups: [Group],
+  meshes: ProofOnly<Meshes>,
+  instants: Instants,
+  band: Band,
+  edit levels: [u16],
+) {
   require band.size() <= levels.size
+  proved require stand_for(groups, meshes, meshes.shapes.size), instants == meshes.instants
+
+  claim has_band(levels, meshes, band)
 
   steps = draw_backdrop(groups, band, edit @brush, edit @backdrop)
+  proof nothing_is_added(@sums, @backdrop, meshes, band)
   for i in 0..instants {
-    if not may_add(steps, i, band) { continue }
+    // The film and the backdrop hold each pixel's total over the instants so far.
+    invariant has_added(@sums, @backdrop, meshes, i, band), @instant.is_clear()
+
+    proof steps_give_instant(groups, @backdrop, steps, meshes, i, band)
+    if not may_add(steps, i, band) {
+      proof missed_instant_adds_nothing(@sums, @backdrop, meshes, i, band)
+      continue
+    }
+
     draw_instant(steps, i, band, edit @brush, edit @instant)
+    spec earlier = @sums
     @sums.add(@instant, @backdrop)
+    proof one_more_instant(earlier, @sums, @instant, @backdrop, meshes, i, band)
     @instant.clear()
   }
 
+  spec exposed = @sums
   @sums.develop(@backdrop, instants, edit levels)
+  proof film_gives_band(exposed, @backdrop, meshes, band, levels)
   @backdrop.clear()
 }

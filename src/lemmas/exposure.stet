@@ -5,13 +5,52 @@ pub spec fn Shutter.is_still(self, shape: Shape, frame: Frame) -> Bool {
   @travel(shape, frame) == 0
 }
 
-proof fn same_lives_give_same_shapes(scene: [Shape], one: Frame, other: Frame) {
-  require every shape in scene { shape.is_alive(one) == shape.is_alive(other) }
+// Whether each shape has a pose for every instant, or just one if it's still.
+spec fn Shutter.has_tracks(
+  self,
+  tracks: [List<Pose>],
+  scene: [Shape],
+  frame: Frame,
+  count: Instants,
+) -> Bool {
+  tracks.size == scene.size and every at, shape in scene {
+    tracks[at] == @poses_over(shape, frame, if @is_still(shape, frame) { 1 } else { count })
+  }
+}
 
-  claim living(scene, one) == living(scene, other)
+proof fn tracks_give_poses(shutter: Shutter, scene: [Shape], frame: Frame, exposed: Exposure) {
+  require shutter.has_tracks(exposed.shapes, scene, frame, exposed.instants)
+
+  claim every i in 0..exposed.instants {
+    exposed.at(i) == shutter.poses(scene, frame, shutter.instant(frame, i, exposed.instants))
+  } by {
+    prove every at, shape in scene {
+      exposed.at(i)[at] == shutter.pose(shape, frame, shutter.instant(frame, i, exposed.instants))
+    }
+  }
+}
+
+proof fn one_more_shape(scene: [Shape], frame: Frame, at: Int) {
+  require 0 <= at < scene.size
+
+  claim shown(scene[..at + 1], frame)
+    == shown(scene[..at], frame) + if scene[at].is_shown(frame) { [scene[at]] } else { [] }
+
+  prove living(scene[..at + 1], frame)
+    == living(scene[..at], frame) + if scene[at].is_alive(frame) { [scene[at]] } else { [] }
+}
+
+proof fn same_lives_give_same_shapes(scene: [Shape], one: Frame, other: Frame) {
+  require every shape in scene {
+    shape.is_alive(one) == shape.is_alive(other) and shape.is_shown(one) == shape.is_shown(other)
+  }
+
+  claim living(scene, one) == living(scene, other), shown(scene, one) == shown(scene, other)
 
   if scene.size > 0 {
     same_lives_give_same_shapes(scene[..scene.size - 1], one, other)
+    one_more_shape(scene, one, scene.size - 1)
+    one_more_shape(scene, other, scene.size - 1)
   }
 }
 

@@ -85,17 +85,111 @@ pub proof fn strongest_is_one_of_them(shapes: [Mesh], sample: Sample) {
   if shapes.size > 0 { strongest_is_one_of_them(shapes[..shapes.size - 1], sample) }
 }
 
-pub proof fn stack_is_capped(shapes: [Mesh], sample: Sample, cap: u16) {
-  require every shape in shapes { shape.mode is :cut or shape_opacity(shape, sample) <= cap }
-
-  claim stacked(shapes, sample) <= cap
-
-  if shapes.size > 0 { stack_is_capped(shapes[..shapes.size - 1], sample, cap) }
-}
-
 pub proof fn core_is_strongest(opacity: Opacity) {
   claim every level in 0..=Int(opaque) {
     dimmed(level, opacity) <= dimmed(opaque, opacity)
       and left_by(level, opacity) >= left_by(opaque, opacity)
+  }
+}
+
+// What some shapes give together, if they all add.
+pub spec fn added(shapes: [Mesh], sample: Sample) -> Int {
+  claim 0 <= result <= opaque
+
+  last = shapes.last() else return 0
+  max(added(shapes[..shapes.size - 1], sample), dimmed(shape_opacity(last, sample), last.opacity))
+}
+
+// The most that they leave, if they all cut.
+pub spec fn left_by_all(shapes: [Mesh], sample: Sample) -> Int {
+  claim 0 <= result <= opaque
+
+  last = shapes.last() else return opaque
+  min(
+    left_by_all(shapes[..shapes.size - 1], sample),
+    left_by(shape_opacity(last, sample), last.opacity),
+  )
+}
+
+pub proof fn clear_shapes_change_nothing(shapes: [Mesh], sample: Sample) {
+  require every shape in shapes { shape_opacity(shape, sample) == 0 }
+
+  claim added(shapes, sample) == 0, left_by_all(shapes, sample) == opaque
+
+  if shapes.size > 0 {
+    clear_shapes_change_nothing(shapes[..shapes.size - 1], sample)
+  }
+}
+
+pub proof fn full_shapes_add_as_one(shapes: [Mesh], start: Int, end: Int) {
+  require 0 <= start <= end <= shapes.size,
+    every i in start..end { shapes[i].opacity == full_opacity }
+  decreases end
+
+  claim every sample: Sample {
+    added(shapes[..end], sample)
+      == max(added(shapes[..start], sample), strongest_of(shapes[start..end], sample))
+  }
+
+  if start < end { full_shapes_add_as_one(shapes, start, end - 1) }
+}
+
+proof fn edge_beside_sample(from: Point, to: Point, sample: Sample) {
+  claim if sample.x() < min(from.x, to.x) { crossing(from, to, sample) == 0 }
+  claim if sample.x() > max(from.x, to.x) {
+    crossing(from, to, sample) == Int(to.y > sample.y()) - Int(from.y > sample.y())
+  }
+}
+
+// No edge passes to the left of a sample that's left of them all. Every edge at its height passes
+// to the left of one on their right, and those cancel out once the curve has closed.
+proof fn panels_beside_sample(
+  shape: Mesh,
+  band: Band,
+  left: Int,
+  right: Int,
+  panels: Int,
+  sample: Sample,
+) {
+  require shape.lies_between(left, right, shape.spokes.size, band), 1 <= panels <= shape.spokes.size
+  require band.has(sample), not (left <= sample.x() <= right)
+
+  spec from = shape.spokes[panels - 1]
+  spec to = spoke_after(shape.spokes, panels - 1)
+
+  claim feather_opacity(shape, panels, sample) == 0
+  claim winding(shape, panels, sample)
+    == if sample.x() < left {
+      0
+    } else {
+      Int(to.inner.y > sample.y()) - Int(shape.spokes[0].inner.y > sample.y())
+    }
+
+  if panels > 1 {
+    panels_beside_sample(shape, band, left, right, panels - 1, sample)
+  }
+
+  if shape.panel_misses(panels - 1, band) {
+    missed_panel_is_clear(shape, band, panels - 1, sample)
+    prove (from.inner.y > sample.y()) == (to.inner.y > sample.y())
+  } else {
+    edge_beside_sample(from.inner, to.inner, sample)
+    prove every triangle in mesh.triangles(from, to) { not covers(triangle, sample) } by {
+      if covers(triangle, sample) { covered_sample_is_in_box(triangle, sample) }
+    }
+
+    prove panel_opacity(from, to, shape.falloff, sample) == 0
+  }
+}
+
+pub proof fn shape_is_clear_beside(shape: Mesh, band: Band, left: Int, right: Int) {
+  require shape.lies_between(left, right, shape.spokes.size, band)
+
+  claim every sample: Sample {
+    if band.has(sample) and not (left <= sample.x() <= right) { shape_opacity(shape, sample) == 0 }
+  } by {
+    if shape.spokes.size > 0 {
+      panels_beside_sample(shape, band, left, right, shape.spokes.size, sample)
+    }
   }
 }

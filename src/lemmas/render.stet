@@ -53,6 +53,80 @@ proof fn nothing_is_added(sums: Film, backdrop: Layer, meshes: Meshes, band: Ban
   claim has_added(sums, backdrop, meshes, 0, band)
 }
 
+proof fn steps_give_instant(
+  groups: [Group],
+  backdrop: Layer,
+  steps: [Step],
+  meshes: Meshes,
+  at: Int,
+  band: Band,
+) {
+  require 0 <= at < meshes.instants, stand_for(groups, meshes, meshes.shapes.size)
+  require make_up(groups, backdrop, steps, band)
+
+  claim every sample: Sample {
+    if band.has(sample) {
+      max(backdrop.shows(band, sample), replayed(steps, at, band, sample))
+        == stacked(meshes.at(at), sample)
+    }
+  } by {
+    prove meshes.at(at)[..meshes.shapes.size] == meshes.at(at)
+    prove piled(groups, at, sample) == stacked(meshes.at(at), sample)
+  }
+}
+
+proof fn missed_instant_adds_nothing(
+  sums: Film,
+  backdrop: Layer,
+  meshes: Meshes,
+  at: Int,
+  band: Band,
+) {
+  require 0 <= at < meshes.instants, has_added(sums, backdrop, meshes, at, band)
+  require is_drawn(backdrop, meshes.at(at), band)
+
+  claim has_added(sums, backdrop, meshes, at + 1, band)
+
+  prove every pixel: Pixel {
+    if pixel.is_in(band) { has_total(sums, backdrop, meshes, at + 1, band, pixel) }
+  } by {
+    prove picture.instant_total(meshes.at(at), pixel.column, pixel.row)
+      == backdrop.total(pixel.index(band))
+  }
+}
+
+proof fn one_more_instant(
+  earlier: Film,
+  sums: Film,
+  instant: Layer,
+  backdrop: Layer,
+  meshes: Meshes,
+  at: Int,
+  band: Band,
+) {
+  require 0 <= at < meshes.instants, has_added(earlier, backdrop, meshes, at, band)
+  require every sample: Sample {
+    if band.has(sample) {
+      max(backdrop.shows(band, sample), instant.shows(band, sample))
+        == stacked(meshes.at(at), sample)
+    }
+  }
+
+  require every pixel: Int {
+    sums.rise(backdrop, pixel) - earlier.rise(backdrop, pixel)
+      == film.combined_total(instant, backdrop, pixel) - backdrop.total(pixel)
+  }
+
+  claim has_added(sums, backdrop, meshes, at + 1, band)
+
+  prove every pixel: Pixel {
+    if pixel.is_in(band) { has_total(sums, backdrop, meshes, at + 1, band, pixel) }
+  } by {
+    prove picture.instant_total(meshes.at(at), pixel.column, pixel.row)
+      == film.combined_total(instant, backdrop, pixel.index(band))
+  }
+}
+
 proof fn film_gives_band(sums: Film, backdrop: Layer, meshes: Meshes, band: Band, levels: [u16]) {
   spec instants = meshes.instants
 

@@ -55,6 +55,21 @@ proof fn faded_shapes_add_nothing(
   decreases scene.size
 
   claim stacked(drawn, sample) == stacked(listed, sample)
+
+  if scene.last() is some(last) {
+    (rest, earlier) = (scene[..scene.size - 1], listed[..listed.size - 1])
+    top = listed[listed.size - 1]
+    seen = rest.filter(shape => shape.opacity.at(frame) > 0)
+    prove top.opacity == last.opacity.at(frame)
+    if top.opacity > 0 {
+      prove visible == seen + [last]
+      prove drawn.last() == top
+      faded_shapes_add_nothing(shutter, rest, frame, time, earlier, drawn[..drawn.size - 1], sample)
+    } else {
+      prove visible == seen
+      faded_shapes_add_nothing(shutter, rest, frame, time, earlier, drawn, sample)
+    }
+  }
 }
 
 proof fn instant_is_capped(shapes: [Mesh], column: Int, row: Int, cap: u16) {

@@ -1,0 +1,80 @@
+// What groups give at a sample, and why that's what their shapes give in the shot's order.
+part of groups
+
+pub spec fn at_instant(moving: [List<Mesh>], instant: Int) -> [Mesh] {
+  if 0 <= instant < moving.size { moving[instant] } else { [] }
+}
+
+// What becomes of a level when some shapes are all added to it, or all cut from it.
+pub spec fn applied(mode: Mode, shapes: [Mesh], below: Int, sample: Sample) -> Int {
+  match mode {
+    :add => max(below, added(shapes, sample))
+    :cut => min(below, left_by_all(shapes, sample))
+  }
+}
+
+pub spec fn Group.over(self, below: Int, instant: Int, sample: Sample) -> Int {
+  applied(@mode, at_instant(@moving, instant), applied(@mode, @still, below, sample), sample)
+}
+
+pub spec fn piled(groups: [Group], instant: Int, sample: Sample) -> Int {
+  claim 0 <= result <= opaque
+
+  last = groups.last() else return 0
+  last.over(piled(groups[..groups.size - 1], instant, sample), instant, sample)
+}
+
+// Whether some groups give what the first few shapes do.
+pub spec fn stand_for(groups: [Group], meshes: Meshes, shapes: Int) -> Bool {
+  opaque
+  0 <= shapes <= meshes.shapes.size and every i in 0..meshes.instants {
+    every sample: Sample {
+      piled(groups, i, sample) == stacked(meshes.at(i)[..shapes], sample)
+    }
+  }
+}
+
+spec fn Group.is_joined(self, earlier: Group, track: [Mesh]) -> Bool {
+  @mode == earlier.mode
+    and @moving.size == earlier.moving.size
+    and if track.size == 1 {
+      @still == earlier.still + track and @moving == earlier.moving
+    } else {
+      @still == earlier.still and every i, shape in track {
+        at_instant(@moving, i) == at_instant(earlier.moving, i) + [shape]
+      }
+    }
+}
+
+proof fn empty_group_changes_nothing(groups: [Group], meshes: Meshes, shapes: Int) {
+  require groups.size > 0, stand_for(groups[..groups.size - 1], meshes, shapes)
+
+  spec last = groups[groups.size - 1]
+
+  require last.still.is_empty(), every moving in last.moving { moving.is_empty() }
+
+  claim stand_for(groups, meshes, shapes)
+}
+
+proof fn one_more_shape(earlier: [Group], groups: [Group], meshes: Meshes, at: Int) {
+  spec end = groups.size - 1
+
+  require 0 <= at < meshes.shapes.size, stand_for(earlier, meshes, at)
+  require end >= 0, earlier.size == groups.size, earlier[..end] == groups[..end]
+  require groups[end].is_joined(earlier[end], meshes.shapes[at])
+  require groups[end].mode == meshes.shapes[at][0].mode
+
+  claim stand_for(groups, meshes, at + 1)
+
+  prove every i in 0..meshes.instants {
+    every sample: Sample {
+      piled(groups, i, sample) == stacked(meshes.at(i)[..at + 1], sample)
+    }
+  } by {
+    (shape, below) = (meshes.at(i)[at], piled(groups[..end], i, sample))
+    prove shape.mode == groups[end].mode
+    prove groups[end].over(below, i, sample)
+      == applied(shape.mode, [shape], earlier[end].over(below, i, sample), sample)
+    prove piled(earlier, i, sample) == stacked(meshes.at(i)[..at], sample)
+  }
+}
