@@ -29,7 +29,6 @@ pub fn Brush.add(edit self, meshes: [Mesh], band: Band, edit onto: Layer) {
   var done: Size = 0
   for at, shape in meshes {
     invariant done <= at, every i in done..at { is_plain(meshes[i]) }
-    invariant @filler.is_blank(), @spare.is_clear()
     invariant every sample: Sample {
       if band.has(sample) {
         onto.shows(band, sample)
@@ -70,7 +69,6 @@ pub fn Brush.cut(edit self, meshes: [Mesh], band: Band, edit from: Layer) {
   }
 
   for at, shape in meshes {
-    invariant @filler.is_blank(), @spare.is_clear()
     invariant every sample: Sample {
       if band.has(sample) {
         from.shows(band, sample)

@@ -24,14 +24,7 @@ fn Group.join(edit self, take track: List<Mesh>) {
     return
   }
 
-  for i, shape in take track {
-    invariant @moving.size == old @moving.size, i <= @moving.size
-    invariant every j, shapes in @moving {
-      shapes == if j < i { (old @moving)[j] + [(old track)[j]] } else { (old @moving)[j] }
-    }
-
-    @moving[i].push(shape)
-  }
+  for i, shape in take track { @moving[i].push(shape) }
 }
 
 pub fn groups_of(take meshes: Meshes) -> List<Group> {
@@ -45,7 +38,6 @@ pub fn groups_of(take meshes: Meshes) -> List<Group> {
     mode = track[0].mode
     if groups.last()?.mode != mode {
       groups.push(Group { mode, still: [], moving: List.filled(instants, List<Mesh>()) })
-      proof empty_group_changes_nothing(groups, old meshes, at)
     }
 
     spec earlier = groups

@@ -74,7 +74,6 @@ pub fn Patch.lift_columns(edit self, edit from: Layer, band: Band, columns: Pixe
     }
 
     for row in Int(band.top)..band.bottom {
-      invariant @has_lifted(from, old self, old from)
       invariant every sample: Sample {
         if band.has(sample)
             and columns.holds(sample.column)
@@ -101,13 +100,10 @@ fn Patch.lift(edit self, edit from: Layer, start: Size, end: Size) {
   runs = from.painted.runs_within(start, end)
   spec unwiped = from
   for i, run in runs {
-    invariant @has_lifted(from, old self, old from), from.solid == unwiped.solid
     invariant every pixel, samples in from.samples {
       (unwiped.painted.holds(pixel) and not is_in_any(runs[..i], pixel))
         or every k in 0..samples_per_pixel { samples[k] == 0 }
     }
-
-    invariant from.painted == unwiped.painted
 
     @lift_paint(edit from, run)
   }

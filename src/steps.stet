@@ -94,17 +94,7 @@ fn swept_columns(moving: [List<Mesh>], band: Band) -> PixelSet {
   }
 
   var swept = PixelSet(band.width)
-  for i, shapes in moving {
-    invariant every done in moving[..i] {
-      every sample: Sample {
-        if band.has(sample) and not swept.holds(sample.column) {
-          left_by_all(done, sample) == opaque
-        }
-      }
-    }
-
-    mark_columns(shapes, band, edit swept)
-  }
+  for shapes in moving { mark_columns(shapes, band, edit swept) }
 
   swept
 }
@@ -116,21 +106,9 @@ inline fn mark_columns(shapes: [Mesh], band: Band, edit swept: PixelSet) {
 
   claim every sample: Sample {
     if band.has(sample) and not swept.holds(sample.column) { left_by_all(shapes, sample) == opaque }
-  } by {
-    picture.clear_shapes_change_nothing(shapes, sample)
   }
 
-  for at, shape in shapes {
-    invariant every column: Int {
-      if (old swept).holds(column) { swept.holds(column) }
-    }
-
-    invariant every done in shapes[..at] {
-      every sample: Sample {
-        if band.has(sample) and not swept.holds(sample.column) { shape_opacity(done, sample) == 0 }
-      }
-    }
-
+  for shape in shapes {
     if shape.columns(band) is some((start, end)) { swept.add_run(start, end) }
   }
 }

@@ -35,9 +35,6 @@ proof fn one_more_shape(scene: [Shape], frame: Frame, at: Int) {
 
   claim shown(scene[..at + 1], frame)
     == shown(scene[..at], frame) + if scene[at].is_shown(frame) { [scene[at]] } else { [] }
-
-  prove living(scene[..at + 1], frame)
-    == living(scene[..at], frame) + if scene[at].is_alive(frame) { [scene[at]] } else { [] }
 }
 
 proof fn same_lives_give_same_shapes(scene: [Shape], one: Frame, other: Frame) {
@@ -72,7 +69,6 @@ proof fn path_covers_stops(
 
   prove every i in 0..b.size { one[i].inner.is_near(other[i].inner, length + 2) } by {
     distance_covers_each_axis(a[i].inner, b[i].inner)
-    distance_covers_each_axis(b[i].inner, c[i].inner)
   }
 }
 

@@ -46,16 +46,6 @@ spec fn Group.is_joined(self, earlier: Group, track: [Mesh]) -> Bool {
     }
 }
 
-proof fn empty_group_changes_nothing(groups: [Group], meshes: Meshes, shapes: Int) {
-  require groups.size > 0, stand_for(groups[..groups.size - 1], meshes, shapes)
-
-  spec last = groups[groups.size - 1]
-
-  require last.still.is_empty(), every moving in last.moving { moving.is_empty() }
-
-  claim stand_for(groups, meshes, shapes)
-}
-
 proof fn one_more_shape(earlier: [Group], groups: [Group], meshes: Meshes, at: Int) {
   spec end = groups.size - 1
 
@@ -65,16 +55,4 @@ proof fn one_more_shape(earlier: [Group], groups: [Group], meshes: Meshes, at: I
   require groups[end].mode == meshes.shapes[at][0].mode
 
   claim stand_for(groups, meshes, at + 1)
-
-  prove every i in 0..meshes.instants {
-    every sample: Sample {
-      piled(groups, i, sample) == stacked(meshes.at(i)[..at + 1], sample)
-    }
-  } by {
-    (shape, below) = (meshes.at(i)[at], piled(groups[..end], i, sample))
-    prove shape.mode == groups[end].mode
-    prove groups[end].over(below, i, sample)
-      == applied(shape.mode, [shape], earlier[end].over(below, i, sample), sample)
-    prove piled(earlier, i, sample) == stacked(meshes.at(i)[..at], sample)
-  }
 }

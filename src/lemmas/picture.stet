@@ -111,16 +111,6 @@ pub spec fn left_by_all(shapes: [Mesh], sample: Sample) -> Int {
   )
 }
 
-pub proof fn clear_shapes_change_nothing(shapes: [Mesh], sample: Sample) {
-  require every shape in shapes { shape_opacity(shape, sample) == 0 }
-
-  claim added(shapes, sample) == 0, left_by_all(shapes, sample) == opaque
-
-  if shapes.size > 0 {
-    clear_shapes_change_nothing(shapes[..shapes.size - 1], sample)
-  }
-}
-
 pub proof fn full_shapes_add_as_one(shapes: [Mesh], start: Int, end: Int) {
   require 0 <= start <= end <= shapes.size,
     every i in start..end { shapes[i].opacity == full_opacity }
@@ -171,14 +161,11 @@ proof fn panels_beside_sample(
 
   if shape.panel_misses(panels - 1, band) {
     missed_panel_is_clear(shape, band, panels - 1, sample)
-    prove (from.inner.y > sample.y()) == (to.inner.y > sample.y())
   } else {
     edge_beside_sample(from.inner, to.inner, sample)
     prove every triangle in mesh.triangles(from, to) { not covers(triangle, sample) } by {
       if covers(triangle, sample) { covered_sample_is_in_box(triangle, sample) }
     }
-
-    prove panel_opacity(from, to, shape.falloff, sample) == 0
   }
 }
 

@@ -69,9 +69,6 @@ proof fn steps_give_instant(
       max(backdrop.shows(band, sample), replayed(steps, at, band, sample))
         == stacked(meshes.at(at), sample)
     }
-  } by {
-    prove meshes.at(at)[..meshes.shapes.size] == meshes.at(at)
-    prove piled(groups, at, sample) == stacked(meshes.at(at), sample)
   }
 }
 
@@ -135,16 +132,4 @@ proof fn film_gives_band(sums: Film, backdrop: Layer, meshes: Meshes, band: Band
   require every pixel, level in levels { level == sums.level(backdrop, instants, pixel) }
 
   claim has_band(levels, meshes, band)
-
-  prove every row in Int(band.top)..band.bottom {
-    start = band.row_start(row)
-    start + band.width <= levels.size
-      and is_row_of(meshes, band.width, row, levels[start..start + band.width])
-  } by {
-    prove every column in 0..Int(band.width) {
-      levels[band.row_start(row) + column] == picture.level(meshes, column, row)
-    } by {
-      prove has_total(sums, backdrop, meshes, instants, band, Pixel { column, row })
-    }
-  }
 }

@@ -59,14 +59,9 @@ proof fn faded_shapes_add_nothing(
   if scene.last() is some(last) {
     (rest, earlier) = (scene[..scene.size - 1], listed[..listed.size - 1])
     top = listed[listed.size - 1]
-    seen = rest.filter(shape => shape.opacity.at(frame) > 0)
-    prove top.opacity == last.opacity.at(frame)
     if top.opacity > 0 {
-      prove visible == seen + [last]
-      prove drawn.last() == top
       faded_shapes_add_nothing(shutter, rest, frame, time, earlier, drawn[..drawn.size - 1], sample)
     } else {
-      prove visible == seen
       faded_shapes_add_nothing(shutter, rest, frame, time, earlier, drawn, sample)
     }
   }

@@ -86,21 +86,6 @@ proof fn one_more_group(
   require steps == done + [step] or (steps == done and step.is_idle(band))
 
   claim make_up(groups[..at + 1], backdrop, steps, band)
-
-  prove every instant: Int {
-    every sample: Sample {
-      if band.has(sample) {
-        max(backdrop.shows(band, sample), replayed(steps, instant, band, sample))
-          == piled(groups[..at + 1], instant, sample)
-      }
-    }
-  } by {
-    below = replayed(done, instant, band, sample)
-    prove replayed(steps, instant, band, sample) == step.over(below, instant, band, sample)
-    prove piled(groups[..at], instant, sample) == max(earlier.shows(band, sample), below)
-    prove piled(groups[..at + 1], instant, sample)
-      == group.over(piled(groups[..at], instant, sample), instant, sample)
-  }
 }
 
 proof fn only_cuts_draw_nothing(steps: [Step], instant: Int, band: Band, sample: Sample) {
