@@ -86,7 +86,16 @@ def check_any_small_cuts(seed):
     race(f"the small cuts of seed {seed}", shapes, twin, 2, 2)
 
 
+def check_hidden_feather():
+    """A wall spares the wide feather that moves behind it, whether or not it moves too."""
+    rest = [shape(1500, 1000, 100, 100, 900, (700, 0)), shape(90, 90, 20, 20, 0, (700, 0), mode="cut")]
+    still, moving = (shape(-900, 0, 5000, 2160, move=(x, 0)) for x in [0, 700])
+    _, masks, twin_masks = race("a feather behind a wall", [still] + rest, [moving] + rest, 2, 2)
+    assert masks == twin_masks
+
+
 check_faded_shapes()
+check_hidden_feather()
 check_small_cut("a cut that touches nothing", (90, 90, 20, 20), "c829eb2a0b376ac3")
 check_small_cut("a cut that crosses the squares", (90, 1070, 20, 20), "fbcb1e29f7456cd5")
 check_small_cut("a post", (590, 0, 20, 2160), "b7eb5200bab14f52")
