@@ -1,7 +1,7 @@
 # Notes
 
 ## Open questions about the spec
-None.
+1. Is one exception to rule 13's "no slower" acceptable? A still feather that's listed before a moving cut is now shaded once a frame. If moving solid shapes hid nearly all of it, it used not to be shaded at all. With a 900-pixel feather and 2 instants, a 4K frame went from 0.08 s to 0.18 s, and with 31 instants from 1.05 s to 0.20 s. Sparing it would take a second pass over the moving cores, which would slow other shots.
 
 ## Rules that must always hold
 1. A folded feather never comes out more opaque than its strongest layer.
@@ -16,10 +16,9 @@ None.
 10. A shot that has no `mode`, `opacity`, `first` or `last` gives the same files as it did before those fields existed, no slower.
 11. A hold never shows an outline partway between its two keys. Every frame before the next key's has the held outline, and that key's frame has nothing of it, at any shutter angle.
 12. A shot that has no `hold` gives the same files as it did before that motion existed, no slower.
+13. Every shot gives the same files and counts of instants as it did before small cuts and faded shapes were made faster, no slower.
 
 ## Other rules
-- A small cut that moves through a still set takes at most three times as long as it would as an add, wherever it's listed.
-- An add or a cut costs next to nothing in a frame where its opacity is 0, whether that's keyed or a plain number.
 - Positions are rounded to 1/256 of a pixel as they're read, and curves are drawn to within about 1/32.
 - A shape may run either way around, as long as its two curves run the same way. A core stays solid where its outer curve strays inside it.
 - A spot is in the core unless the inner curve's turns around it, one way as plus and the other as minus, come to zero.

@@ -54,7 +54,13 @@ A frame averages one instant for each pixel that its fastest point or handle tra
 
 Frames are rendered side by side, one on each core, and saved in order. So you can resume a stopped run with `--first`, from the frame after the last one that it printed. On four cores, 24 frames of 20 moving shapes at 3840 × 2160, with about 30 instants in each, take some 5 seconds. Making half of them cuts takes about 1.5 times as long, and making all of them see-through about 3 times.
 
-Memory isn't bounded. It grows with the moving shapes, the instants and the cores. On four cores, 200 moving shapes of 30 points have been measured at 0.5 to 1 GB with 64 instants, and at 2 to 5 GB with 300, depending on the shapes. A still shape costs as much time and memory as a moving one if it's a cut, or is listed before a moving cut.
+All the shapes share the fastest one's instants, so one small, fast shape slows down every moving one. A 20-pixel dot that crosses the picture can make a slow, widely feathered shape take 40 times as long.
+
+A still shape is drawn once a frame, wherever it's listed, except that a still cut is drawn at each instant in the rows that it shares with a moving shape listed before it. A moving cut costs about what it would as an add, plus some work at each instant for the part of the still shapes that it sweeps while the shutter is open. So a 20-pixel dot or post that crosses twenty still, see-through squares at 130 pixels a frame takes about as long as a cut as it does as an add. A very long sweep costs more: the post takes twice as long as the add at 2,000 pixels a frame, and 4.5 times as long if it's also allowed 1,000 instants.
+
+An add or a cut costs next to nothing in a frame where its opacity is 0, though its travel still counts toward the instants.
+
+Memory isn't bounded. It grows with the moving shapes, the instants and the cores. On four cores, 200 moving shapes of 30 points have been measured at 0.5 to 1 GB with 64 instants, and at 2 to 5 GB with 300, depending on the shapes.
 
 ## What's proved
 
@@ -76,7 +82,7 @@ The proofs run from a shot's keys, once they've been read, to the rows that the 
 - The jump that ends a hold adds no blur and no instants. Before it, the shape moves as if the hold key were its last, and after it, as if the next key were its first.
 - A frame never has more instants than the limit. Below it, there's one for each pixel of travel, rounded up, or just one if there's no travel. Travel is the longest path that a living shape's point or handle takes from the shutter's opening, through the frame's time, to its closing.
 - No move goes uncounted. Below the limit, there's an instant for each pixel that such a point or handle shifts along an axis while the shutter is open, give or take 2/256 of a pixel. That doesn't bound the gap between two neighboring instants.
-- The instants are the middles of equal parts of the exposure, to a millionth of a frame. Every living shape is in each of them, with its own falloff and mode and the frame's opacity, where it is at that time. One with no travel is taken at the frame's time.
+- The instants are the middles of equal parts of the exposure, to a millionth of a frame. Every living shape is in each of them, with its own falloff and mode and the frame's opacity, where it is at that time. One with no travel is taken at the frame's time. One at opacity 0 is left out, which changes no pixel.
 
 **Coming and going.**
 
@@ -103,7 +109,8 @@ The proofs run from a shot's keys, once they've been read, to the rows that the 
 - A simulated kill, power cut or failing disk leaves a mask whole, either old or new.
 - A run that's stopped has saved every mask up to some frame, and no later ones.
 - A symbolic link in a mask's place stops the run, and both it and its target are left alone.
-- A shot with no `mode`, `opacity`, `first` or `last` gives the same files as it did before those fields existed, and one with no `hold` the same as before holds did.
+- A shot with no `mode`, `opacity`, `first` or `last` gives the same files as it did before those fields existed, and one with no `hold` the same as before holds did. Shots with still and moving cuts and faded shapes give the same files as before those were made faster.
+- Speed. In test/speed.py, small cuts that pass through still sets, from anywhere in the list, take at most three times as long as adds would. Twenty faded shapes take at most three times as long as none.
 
 ## What's checked as it runs
 
@@ -119,7 +126,10 @@ A frame passes through these modules of src/ in order. src/masks.stet takes it f
 | shapes, outline, fade | Interpolate between keys |
 | exposure | Chooses the instants |
 | mesh | Cuts curves into a polygon and triangles |
-| render | Draws 16 rows at a time: fill and feather paint each instant on a layer, which other layers can add to or cut, and film averages them |
+| groups | Gathers neighbors that all add or all cut, and sets the still ones apart |
+| render | Draws 16 rows at a time, and has film average their instants |
+| steps, patch | Draw the still shapes once, on a backdrop, and lift off what a moving cut sweeps, to paint and cut it at each instant |
+| brush, fill, feather | Add shapes to a layer of samples, or cut them from it |
 | png, zlib, huffman | Encode the mask |
 
 picture and rules are only for proofs, and src/lemmas/ has each module's supporting steps. `stet doc src/film.stet --code` prints a module without its proofs.
