@@ -16,6 +16,52 @@ fn with_tool(scene: fn()) {
 
 fn mask(name: Str) -> List<u8> { read_file_bytes(name) else panic("the mask is missing") }
 
+// What a run prints, given the instants in each frame from frame 1.
+fn report(counts: [Int]) -> CommandResult {
+  var stdout = ""
+  for i, count in counts {
+    stdout.add("matte.000{i + 1}.png: {count} instant{if count == 1 { "" } else { "s" }}\n")
+  }
+
+  CommandResult { stdout }
+}
+
+// A hard bar that runs from the top of a mask to its bottom, with a key at each of some frames.
+// The keys at the frames in `holds` hold.
+fn bar(fields: Str, keys: [(Frame, Int, Int)], holds: [Frame] = []) -> Text {
+  written = keys.map(((frame, left, right)) => {
+    corners = "[[{left}, -1], [{right}, -1], [{right}, 5], [{left}, 5]]"
+    motion = if holds.has(frame) { `"motion": "hold", ` } else { "" }
+    "\{\"frame\": {frame}, {motion}\"inner\": {corners}, \"outer\": {corners}}"
+  })
+
+  "\{{fields}{if fields.is_empty() { "" } else { ", " }}\"keys\": [{written.join(", ")}]}"
+}
+
+// A field and some keys for a bar.
+const cut = `"mode": "cut"`
+const crossing: List<(Frame, Int, Int)> = [(1, 10, 14), (3, 26, 30)]
+
+fn write_bars(name: Str, width: Int, bars: [Text], angle: Int = 180) {
+  size = "\"width\": {width}, \"height\": 4, \"shutter_angle\": {angle}"
+  write_file(name, "\{{size}, \"shapes\": [{bars.join(", ")}]}")
+}
+
+// The file of a mask whose four rows are the same. Each run has a number of columns and a level.
+fn striped(runs: [(Int, u16)]) -> List<u8> {
+  row = runs.flat_map(((columns, level)) => List.filled(columns, level))
+  var encoder = png.Encoder(u16(row.size))
+  for _ in 0..4 { encoder.add_row(row) }
+  encoder.finish()
+}
+
+// The file of a mask that's solid in the ten columns from `left`, and clear in the rest.
+fn sharp_bar(width: Int, left: Int) -> List<u8> {
+  striped([(left, 0), (10, 65_535), (width - left - 10, 0)])
+}
+
+// ---- Frames
+
 test "each frame from the first key to the last gets a mask, and still frames are identical"
     with scenarios {
   with_tool(() => {
@@ -34,24 +80,6 @@ test "a frame is the same when it's rendered alone" with scenarios {
     expect run_command("shot -o all").exit_code == 0
     expect run_command("shot -o one --first 10 --last 10").stdout == "matte.0010.png: 3 instants\n"
     expect mask("one/matte.0010.png") == mask("all/matte.0010.png")
-  })
-}
-
-test "the default limit is 64, and the shot's shutter angle is used" with scenarios {
-  with_tool(() => {
-    write_file("fast", triangle.replace("[16,1]", "[900,1]"))
-    expect run_command("fast -o out --first 11").stdout == "matte.0011.png: 64 instants\n"
-    write_file("open", triangle.replace(`"shapes"`, `"shutter_angle": 360, "shapes"`))
-    expect run_command("open -o out --first 11").stdout == "matte.0011.png: 6 instants\n"
-  })
-}
-
-test "the limit on instants can be set" with scenarios {
-  with_tool(() => {
-    expect run_command("shot -o out --first 11 --max-instants 2").stdout
-      == "matte.0011.png: 2 instants\n"
-    expect run_command("shot -o out --max-instants 0").exit_code == 2
-    expect run_command("shot -o out --max-instants 4097").exit_code == 2
   })
 }
 
@@ -80,96 +108,27 @@ test "a shot with no shapes has one frame" with scenarios {
   })
 }
 
-test "each failure has its message and exit code" with scenarios {
+// ---- Instants
+
+test "the default limit is 64, and the shot's shutter angle is used" with scenarios {
   with_tool(() => {
-    write_file("bad", `{"width": 8, "shapes": []}`)
-    expect run_command("bad -o out")
-      == CommandResult { exit_code: 1, stderr: "matte: bad: height: is needed\n" }
-    expect run_command("gone -o out")
-      == CommandResult { exit_code: 2, stderr: "matte: \"gone\": no such file or folder\n" }
-    expect run_command("shot -o out --first 12") == CommandResult {
-      exit_code: 2,
-      stderr: "matte: the first frame, 12, is after the last, 11\n",
-    }
-
-    expect run_command("shot -o bad").exit_code == 3
+    write_file("fast", triangle.replace("[16,1]", "[900,1]"))
+    expect run_command("fast -o out --first 11").stdout == "matte.0011.png: 64 instants\n"
+    write_file("open", triangle.replace(`"shapes"`, `"shutter_angle": 360, "shapes"`))
+    expect run_command("open -o out --first 11").stdout == "matte.0011.png: 6 instants\n"
   })
 }
 
-test "a second run replaces its own frames, and leaves other files alone" with scenarios {
+test "the limit on instants can be set" with scenarios {
   with_tool(() => {
-    expect run_command("shot -o out").exit_code == 0
-    (blurred, neighbor) = (mask("out/matte.0010.png"), mask("out/matte.0011.png"))
-    write_file("out/notes.txt", "keep")
-    expect run_command("shot -o out --first 10 --last 10 --max-instants 1").exit_code == 0
-    expect mask("out/matte.0010.png") != blurred
-    expect mask("out/matte.0010.png") == mask("out/matte.0009.png")
-    expect mask("out/matte.0011.png") == neighbor and mask("out/notes.txt") == "keep".bytes
+    expect run_command("shot -o out --first 11 --max-instants 2").stdout
+      == "matte.0011.png: 2 instants\n"
+    expect run_command("shot -o out --max-instants 0").exit_code == 2
+    expect run_command("shot -o out --max-instants 4097").exit_code == 2
   })
 }
 
-test "a mask that can't be saved stops the run, and the earlier ones stay" with scenarios {
-  with_tool(() => {
-    expect run_command("shot -o out/matte.0010.png --last 8").exit_code == 0
-    stopped = run_command("shot -o out")
-    expect stopped.exit_code == 3
-    expect stopped.stdout == "matte.0008.png: 1 instant\nmatte.0009.png: 1 instant\n"
-    expect mask("out/matte.0009.png") == mask("out/matte.0010.png/matte.0008.png")
-  })
-}
-
-test "a crash or a failing disk never leaves part of a mask" with scenarios {
-  earlier = each(10, 11)
-  with_tool(() => {
-    // An earlier run leaves either a mask to replace, or only its neighbor.
-    expect run_command("shot -o out --first {earlier} --max-instants 1").exit_code == 0
-    check_all_or_nothing("shot -o out --first 10 --last 10")
-  })
-}
-
-test "two runs can share a folder" with scenarios {
-  with_tool(
-    () => check_concurrent(
-      "shot -o out --first 10 --last 10",
-      "shot -o out --last 10 --max-instants 1",
-    )
-  )
-}
-
-// A hard bar that runs from the top of a mask to its bottom, with a key at each of some frames.
-// The keys at the frames in `holds` hold.
-fn bar(fields: Str, keys: [(Frame, Int, Int)], holds: [Frame] = []) -> Text {
-  written = keys.map(((frame, left, right)) => {
-    corners = "[[{left}, -1], [{right}, -1], [{right}, 5], [{left}, 5]]"
-    motion = if holds.has(frame) { `"motion": "hold", ` } else { "" }
-    "\{\"frame\": {frame}, {motion}\"inner\": {corners}, \"outer\": {corners}}"
-  })
-
-  "\{{fields}{if fields.is_empty() { "" } else { ", " }}\"keys\": [{written.join(", ")}]}"
-}
-
-fn write_bars(name: Str, width: Int, bars: [Text], angle: Int = 180) {
-  size = "\"width\": {width}, \"height\": 4, \"shutter_angle\": {angle}"
-  write_file(name, "\{{size}, \"shapes\": [{bars.join(", ")}]}")
-}
-
-// What a run prints, given the instants in each frame from frame 1.
-fn report(counts: [Int]) -> CommandResult {
-  var stdout = ""
-  for i, count in counts {
-    stdout.add("matte.000{i + 1}.png: {count} instant{if count == 1 { "" } else { "s" }}\n")
-  }
-
-  CommandResult { stdout }
-}
-
-// The file of a mask whose four rows are the same. Each run has a number of columns and a level.
-fn striped(runs: [(Int, u16)]) -> List<u8> {
-  row = runs.flat_map(((columns, level)) => List.filled(columns, level))
-  var encoder = png.Encoder(u16(row.size))
-  for _ in 0..4 { encoder.add_row(row) }
-  encoder.finish()
-}
+// ---- Lives and fades
 
 test "a shape is blurred as usual in its life, and is gone outside it" with scenarios {
   with_tool(() => {
@@ -180,16 +139,6 @@ test "a shape is blurred as usual in its life, and is gone outside it" with scen
     for frame in [1, 4, 5] { expect mask("out/{file_name(frame)}") == striped([(100, 0)]) }
     for frame in [2, 3] {
       expect mask("out/{file_name(frame)}") == mask("all/{file_name(frame)}")
-    }
-  })
-}
-
-test "a life that ends before it begins is a mistake in the shot" with scenarios {
-  with_tool(() => {
-    write_bars("bad", 40, [bar("", [(1, 0, 30)]), bar(`"first": 4, "last": 3`, [(1, 10, 20)])])
-    expect run_command("bad -o out") == CommandResult {
-      exit_code: 1,
-      stderr: "matte: bad: shapes[1]: has its first frame, 4, after its last, 3\n",
     }
   })
 }
@@ -205,18 +154,7 @@ test "a shape fades in, and goes once its life ends" with scenarios {
   })
 }
 
-test "an opacity above 1 is a mistake in the shot" with scenarios {
-  fading = `"opacity": [{"frame": 1, "value": 0}, {"frame": 3, "value": 1.5}]`
-  with_tool(() => {
-    write_bars("bad", 40, [bar(fading, [(1, 0, 30)])])
-    expect run_command("bad -o out") == CommandResult {
-      exit_code: 1,
-      stderr: "matte: bad: shapes[0].opacity[1].value: must be 0 to 1\n",
-    }
-  })
-}
-
-const cut = `"mode": "cut"`
+// ---- Cuts
 
 test "a cut only takes from earlier shapes, and a later add can fill its hole" with scenarios {
   with_tool(() => {
@@ -241,8 +179,6 @@ test "overlapping veils don't double up, and nor do overlapping cuts" with scena
     expect mask("out/matte.0001.png") == striped([(10, 26_214), (15, 32_768), (5, 39_321), (10, 0)])
   })
 }
-
-const crossing: List<(Frame, Int, Int)> = [(1, 10, 14), (3, 26, 30)]
 
 test "a cut that moves with an add leaves nothing of it" with scenarios {
   with_tool(() => {
@@ -288,10 +224,7 @@ test "a cut at opacity 0 takes nothing, but sets the instants of one that shows"
   })
 }
 
-// The file of a mask that's solid in the ten columns from `left`, and clear in the rest.
-fn sharp_bar(width: Int, left: Int) -> List<u8> {
-  striped([(left, 0), (10, 65_535), (width - left - 10, 0)])
-}
+// ---- Holds
 
 test "a hold keeps its outline until the next key's frame, which has only its own" with scenarios {
   angle = each(0, 180, 360)
@@ -358,4 +291,85 @@ test "a held shape comes and goes with its life" with scenarios {
       expect mask("out/{file_name(i + 1)}") == shown
     }
   })
+}
+
+// ---- Mistakes
+
+test "each failure has its message and exit code" with scenarios {
+  with_tool(() => {
+    write_file("bad", `{"width": 8, "shapes": []}`)
+    expect run_command("bad -o out")
+      == CommandResult { exit_code: 1, stderr: "matte: bad: height: is needed\n" }
+    expect run_command("gone -o out")
+      == CommandResult { exit_code: 2, stderr: "matte: \"gone\": no such file or folder\n" }
+    expect run_command("shot -o out --first 12") == CommandResult {
+      exit_code: 2,
+      stderr: "matte: the first frame, 12, is after the last, 11\n",
+    }
+
+    expect run_command("shot -o bad").exit_code == 3
+  })
+}
+
+test "a life that ends before it begins is a mistake in the shot" with scenarios {
+  with_tool(() => {
+    write_bars("bad", 40, [bar("", [(1, 0, 30)]), bar(`"first": 4, "last": 3`, [(1, 10, 20)])])
+    expect run_command("bad -o out") == CommandResult {
+      exit_code: 1,
+      stderr: "matte: bad: shapes[1]: has its first frame, 4, after its last, 3\n",
+    }
+  })
+}
+
+test "an opacity above 1 is a mistake in the shot" with scenarios {
+  fading = `"opacity": [{"frame": 1, "value": 0}, {"frame": 3, "value": 1.5}]`
+  with_tool(() => {
+    write_bars("bad", 40, [bar(fading, [(1, 0, 30)])])
+    expect run_command("bad -o out") == CommandResult {
+      exit_code: 1,
+      stderr: "matte: bad: shapes[0].opacity[1].value: must be 0 to 1\n",
+    }
+  })
+}
+
+// ---- Saving
+
+test "a second run replaces its own frames, and leaves other files alone" with scenarios {
+  with_tool(() => {
+    expect run_command("shot -o out").exit_code == 0
+    (blurred, neighbor) = (mask("out/matte.0010.png"), mask("out/matte.0011.png"))
+    write_file("out/notes.txt", "keep")
+    expect run_command("shot -o out --first 10 --last 10 --max-instants 1").exit_code == 0
+    expect mask("out/matte.0010.png") != blurred
+    expect mask("out/matte.0010.png") == mask("out/matte.0009.png")
+    expect mask("out/matte.0011.png") == neighbor and mask("out/notes.txt") == "keep".bytes
+  })
+}
+
+test "a mask that can't be saved stops the run, and the earlier ones stay" with scenarios {
+  with_tool(() => {
+    expect run_command("shot -o out/matte.0010.png --last 8").exit_code == 0
+    stopped = run_command("shot -o out")
+    expect stopped.exit_code == 3
+    expect stopped.stdout == "matte.0008.png: 1 instant\nmatte.0009.png: 1 instant\n"
+    expect mask("out/matte.0009.png") == mask("out/matte.0010.png/matte.0008.png")
+  })
+}
+
+test "a crash or a failing disk never leaves part of a mask" with scenarios {
+  earlier = each(10, 11)
+  with_tool(() => {
+    // An earlier run leaves either a mask to replace, or only its neighbor.
+    expect run_command("shot -o out --first {earlier} --max-instants 1").exit_code == 0
+    check_all_or_nothing("shot -o out --first 10 --last 10")
+  })
+}
+
+test "two runs can share a folder" with scenarios {
+  with_tool(
+    () => check_concurrent(
+      "shot -o out --first 10 --last 10",
+      "shot -o out --last 10 --max-instants 1",
+    )
+  )
 }
