@@ -42,9 +42,10 @@ fn bar(fields: Str, keys: [(Frame, Int, Int)], holds: [Frame] = []) -> Text {
 const cut = `"mode": "cut"`
 const crossing: List<(Frame, Int, Int)> = [(1, 10, 14), (3, 26, 30)]
 
-fn write_bars(name: Str, width: Int, bars: [Text], angle: Int = 180) {
+// Writes a shot that's four rows high.
+fn write_shot(name: Str, width: Int, shapes: [Text], angle: Int = 180) {
   size = "\"width\": {width}, \"height\": 4, \"shutter_angle\": {angle}"
-  write_file(name, "\{{size}, \"shapes\": [{bars.join(", ")}]}")
+  write_file(name, "\{{size}, \"shapes\": [{shapes.join(", ")}]}")
 }
 
 // The file of a mask whose four rows are the same. Each run has a number of columns and a level.
@@ -103,8 +104,35 @@ test "the default frames run from the earliest that is named anywhere to the lat
 
 test "a shot with no shapes has one frame" with scenarios {
   with_tool(() => {
-    write_file("empty", `{"width": 8, "height": 6, "shapes": []}`)
+    write_shot("empty", 8, [])
     expect run_command("empty -o out") == CommandResult { stdout: "matte.0001.png: 1 instant\n" }
+    expect mask("out/matte.0001.png") == striped([(8, 0)])
+  })
+}
+
+// ---- Feathers
+
+test "where two feathers cross in a slot, the stronger one shows" with scenarios {
+  inner = "[[0,-1], [4,-1], [4,13], [8,13], [8,-1], [12,-1], [12,16], [0,16]]"
+  outer = "[[0,-1], [8,-1], [8,13], [4,13], [4,-1], [12,-1], [12,16], [0,16]]"
+  with_tool(() => {
+    write_shot("slot", 12, [
+      "\{\"keys\": [\{\"frame\": 1, \"inner\": {inner}, \"outer\": {outer}}]}",
+    ])
+    expect run_command("slot -o out") == report([1])
+    expect mask("out/matte.0001.png")
+      == striped([(4, 65_535), (1, 57_343), (2, 40_959), (1, 57_343), (4, 65_535)])
+  })
+}
+
+test "a smooth feather follows an S-curve" with scenarios {
+  soft = `{"falloff": "smooth", "keys": [{"frame": 0,`
+    + ` "inner": [[3,-1], [6,-1], [6,5], [3,5]], "outer": [[1,-1], [8,-1], [8,5], [1,5]]}]}`
+  with_tool(() => {
+    write_shot("soft", 9, [soft])
+    expect run_command("soft -o out") == CommandResult { stdout: "matte.0000.png: 1 instant\n" }
+    ramp: List<(Int, u16)> = [(1, 0), (1, 12_280), (1, 53_256)]
+    expect mask("out/matte.0000.png") == striped(ramp + [(3, 65_535)] + ramp.reversed())
   })
 }
 
@@ -128,12 +156,30 @@ test "the limit on instants can be set" with scenarios {
   })
 }
 
+test "an eased move has the most instants in its middle" with scenarios {
+  with_tool(() => {
+    steady = bar("", [(1, 0, 10), (5, 64, 74)])
+    write_shot("eased", 80, [steady.replace(`"inner"`, `"motion": "ease", "inner"`)])
+    expect run_command("eased -o out") == report([1, 9, 12, 9, 1])
+  })
+}
+
+test "a count of a thousand has a comma, and a frame may have five digits" with scenarios {
+  with_tool(() => {
+    write_shot("far", 40, [bar("", [(9_999, -3_000, -2_990), (10_001, 3_000, 3_010)])])
+    expect run_command("far -o out --max-instants 1000") == CommandResult {
+      stdout: "matte.9999.png: 750 instants\nmatte.10000.png: 1,000 instants\n"
+        + "matte.10001.png: 750 instants\n",
+    }
+  })
+}
+
 // ---- Lives and fades
 
 test "a shape is blurred as usual in its life, and is gone outside it" with scenarios {
   with_tool(() => {
-    write_bars("brief", 100, [bar(`"first": 2, "last": 3`, [(1, 0, 12), (5, 80, 92)])])
-    write_bars("lasting", 100, [bar("", [(1, 0, 12), (5, 80, 92)])])
+    write_shot("brief", 100, [bar(`"first": 2, "last": 3`, [(1, 0, 12), (5, 80, 92)])])
+    write_shot("lasting", 100, [bar("", [(1, 0, 12), (5, 80, 92)])])
     expect run_command("brief -o out") == report([1, 10, 10, 1, 1])
     expect run_command("lasting -o all").exit_code == 0
     for frame in [1, 4, 5] { expect mask("out/{file_name(frame)}") == striped([(100, 0)]) }
@@ -146,7 +192,7 @@ test "a shape is blurred as usual in its life, and is gone outside it" with scen
 test "a shape fades in, and goes once its life ends" with scenarios {
   fading = `[{"frame": 5, "value": 1}, {"frame": 1, "value": 0}, {"frame": 6, "value": 1}]`
   with_tool(() => {
-    write_bars("fade", 40, [bar("\"last\": 5, \"opacity\": {fading}", [(2, 10, 20)])])
+    write_shot("fade", 40, [bar("\"last\": 5, \"opacity\": {fading}", [(2, 10, 20)])])
     expect run_command("fade -o out") == report([1, 1, 1, 1, 1, 1])
     for i, level in [u16(0), 16_384, 32_768, 49_151, 65_535, 0] {
       expect mask("out/{file_name(i + 1)}") == striped([(10, 0), (10, level), (20, 0)])
@@ -158,7 +204,7 @@ test "a shape fades in, and goes once its life ends" with scenarios {
 
 test "a cut only takes from earlier shapes, and a later add can fill its hole" with scenarios {
   with_tool(() => {
-    write_bars("holes", 40, [
+    write_shot("holes", 40, [
       bar(cut, [(1, 32, 38)]),
       bar(`"mode": "add"`, [(1, 0, 30)]),
       bar(cut, [(1, 10, 20)]),
@@ -174,7 +220,7 @@ test "overlapping veils don't double up, and nor do overlapping cuts" with scena
   with_tool(() => {
     half_cut = bar(`"mode": "cut", "opacity": 0.5`, [(1, 5, 25)])
     veils = [bar(`"opacity": 0.4`, [(1, 0, 20)]), bar(`"opacity": 0.6`, [(1, 10, 30)])]
-    write_bars("veils", 40, veils + [half_cut, half_cut])
+    write_shot("veils", 40, veils + [half_cut, half_cut])
     expect run_command("veils -o out") == report([1])
     expect mask("out/matte.0001.png") == striped([(10, 26_214), (15, 32_768), (5, 39_321), (10, 0)])
   })
@@ -182,7 +228,7 @@ test "overlapping veils don't double up, and nor do overlapping cuts" with scena
 
 test "a cut that moves with an add leaves nothing of it" with scenarios {
   with_tool(() => {
-    write_bars("pair", 40, [bar("", crossing), bar(cut, crossing)], angle: 360)
+    write_shot("pair", 40, [bar("", crossing), bar(cut, crossing)], angle: 360)
     expect run_command("pair -o out") == report([4, 8, 4])
     for frame in 1..=3 { expect mask("out/{file_name(frame)}") == striped([(40, 0)]) }
   })
@@ -190,7 +236,7 @@ test "a cut that moves with an add leaves nothing of it" with scenarios {
 
 test "a moving cut leaves a blurred hole in a still shape" with scenarios {
   with_tool(() => {
-    write_bars("post", 40, [bar("", [(1, 0, 40)]), bar(cut, crossing)], angle: 360)
+    write_shot("post", 40, [bar("", [(1, 0, 40)]), bar(cut, crossing)], angle: 360)
     expect run_command("post -o out --first 2 --last 2")
       == CommandResult { stdout: "matte.0002.png: 8 instants\n" }
     ramp: List<(Int, u16)> = [(1, 61_439), (1, 53_247), (1, 45_055), (1, 36_863)]
@@ -208,7 +254,7 @@ test "a cut at opacity 0 takes nothing, but sets the instants of one that shows"
       bar(`"mode": "cut", "opacity": 0`, [(1, 20, 30), (3, 36, 46)]),
     ]
 
-    write_bars("faded", 40, bars, angle: 360)
+    write_shot("faded", 40, bars, angle: 360)
     expect run_command("faded -o out --first 2 --last 2")
       == CommandResult { stdout: "matte.0002.png: 8 instants\n" }
     half: List<(Int, u16)> = [
@@ -229,7 +275,7 @@ test "a cut at opacity 0 takes nothing, but sets the instants of one that shows"
 test "a hold keeps its outline until the next key's frame, which has only its own" with scenarios {
   angle = each(0, 180, 360)
   with_tool(() => {
-    write_bars("held", 40, [bar("", [(4, 20, 30), (1, 0, 10)], holds: [1])], angle)
+    write_shot("held", 40, [bar("", [(4, 20, 30), (1, 0, 10)], holds: [1])], angle)
     expect run_command("held -o out") == report([1, 1, 1, 1])
     for i, left in [0, 0, 0, 20] { expect mask("out/{file_name(i + 1)}") == sharp_bar(40, left) }
   })
@@ -237,7 +283,7 @@ test "a hold keeps its outline until the next key's frame, which has only its ow
 
 test "a long hold doesn't set off toward its next key" with scenarios {
   with_tool(() => {
-    write_bars("held", 100, [bar("", [(1, 0, 10), (9, 80, 90)], holds: [1])])
+    write_shot("held", 100, [bar("", [(1, 0, 10), (9, 80, 90)], holds: [1])])
     expect run_command("held -o out --last 4") == report([1, 1, 1, 1])
     for frame in 1..=4 { expect mask("out/{file_name(frame)}") == sharp_bar(100, 0) }
   })
@@ -245,8 +291,8 @@ test "a long hold doesn't set off toward its next key" with scenarios {
 
 test "a move that leads up to a hold is blurred as if the shape stopped there" with scenarios {
   with_tool(() => {
-    write_bars("held", 100, [bar("", [(1, 0, 10), (3, 40, 50), (9, 80, 90)], holds: [3])])
-    write_bars("plain", 100, [bar("", [(1, 0, 10), (3, 40, 50)])])
+    write_shot("held", 100, [bar("", [(1, 0, 10), (3, 40, 50), (9, 80, 90)], holds: [3])])
+    write_shot("plain", 100, [bar("", [(1, 0, 10), (3, 40, 50)])])
     expect run_command("held -o out --last 5") == report([5, 10, 5, 1, 1])
     expect run_command("plain -o all").exit_code == 0
     for name in [1, 2, 3].map(frame => file_name(frame)) {
@@ -260,8 +306,8 @@ test "a move that leads up to a hold is blurred as if the shape stopped there" w
 test "a move after a hold is blurred as if the shape began there, and a last hold does nothing"
     with scenarios {
   with_tool(() => {
-    write_bars("held", 100, [bar("", [(1, 0, 10), (3, 20, 30), (6, 80, 90)], holds: [1, 6])])
-    write_bars("plain", 100, [bar("", [(3, 20, 30), (6, 80, 90)])])
+    write_shot("held", 100, [bar("", [(1, 0, 10), (3, 20, 30), (6, 80, 90)], holds: [1, 6])])
+    write_shot("plain", 100, [bar("", [(3, 20, 30), (6, 80, 90)])])
     expect run_command("held -o out") == report([1, 1, 5, 10, 10, 5])
     expect run_command("plain -o all").exit_code == 0
     for name in [3, 4, 5, 6].map(frame => file_name(frame)) {
@@ -274,7 +320,7 @@ test "a cut can hold, and goes on fading while it does" with scenarios {
   fading = `"mode": "cut", "opacity": [{"frame": 1, "value": 0}, {"frame": 3, "value": 1}]`
   with_tool(() => {
     hole = bar(fading, [(1, 10, 20), (9, 30, 40)], holds: [1])
-    write_bars("held", 40, [bar("", [(1, 0, 40)]), hole])
+    write_shot("held", 40, [bar("", [(1, 0, 40)]), hole])
     expect run_command("held -o out --last 3") == report([1, 1, 1])
     for i, level in [u16(65_535), 32_768, 0] {
       expect mask("out/{file_name(i + 1)}") == striped([(10, 65_535), (10, level), (20, 65_535)])
@@ -285,7 +331,7 @@ test "a cut can hold, and goes on fading while it does" with scenarios {
 test "a held shape comes and goes with its life" with scenarios {
   with_tool(() => {
     keys: List<(Frame, Int, Int)> = [(1, 0, 10), (3, 20, 30), (4, 30, 40)]
-    write_bars("held", 40, [bar(`"first": 2, "last": 3`, keys, holds: [1, 3])], angle: 360)
+    write_shot("held", 40, [bar(`"first": 2, "last": 3`, keys, holds: [1, 3])], angle: 360)
     expect run_command("held -o out") == report([1, 1, 1, 1])
     for i, shown in [striped([(40, 0)]), sharp_bar(40, 0), sharp_bar(40, 20), striped([(40, 0)])] {
       expect mask("out/{file_name(i + 1)}") == shown
@@ -313,7 +359,7 @@ test "each failure has its message and exit code" with scenarios {
 
 test "a life that ends before it begins is a mistake in the shot" with scenarios {
   with_tool(() => {
-    write_bars("bad", 40, [bar("", [(1, 0, 30)]), bar(`"first": 4, "last": 3`, [(1, 10, 20)])])
+    write_shot("bad", 40, [bar("", [(1, 0, 30)]), bar(`"first": 4, "last": 3`, [(1, 10, 20)])])
     expect run_command("bad -o out") == CommandResult {
       exit_code: 1,
       stderr: "matte: bad: shapes[1]: has its first frame, 4, after its last, 3\n",
@@ -324,11 +370,30 @@ test "a life that ends before it begins is a mistake in the shot" with scenarios
 test "an opacity above 1 is a mistake in the shot" with scenarios {
   fading = `"opacity": [{"frame": 1, "value": 0}, {"frame": 3, "value": 1.5}]`
   with_tool(() => {
-    write_bars("bad", 40, [bar(fading, [(1, 0, 30)])])
+    write_shot("bad", 40, [bar(fading, [(1, 0, 30)])])
     expect run_command("bad -o out") == CommandResult {
       exit_code: 1,
       stderr: "matte: bad: shapes[0].opacity[1].value: must be 0 to 1\n",
     }
+  })
+}
+
+test "a run that's refused says why, and writes no mask" with scenarios {
+  (arguments, exit_code, message) = each(
+    ("good -o out --first 7", u8(2), "the first frame, 7, is after the last, 3"),
+    ("bad -o out", 1, "bad: shapes[0]: has different numbers of points at frames 1 and 2"),
+    ("good -o taken", 3, "\"taken\": it isn't a folder"),
+  )
+  with_tool(() => {
+    write_shot("good", 40, [bar("", [(1, 0, 10), (3, 20, 30)])])
+
+    // It has two keys at frame 3, but the corner that frame 2 lacks is the earlier mistake.
+    bad = bar("", [(3, 0, 10), (3, 20, 30), (1, 0, 10), (2, 0, 9)]).replace("[9, 5], ", "")
+    write_shot("bad", 40, [bad])
+    write_file("taken", "This is a file.")
+    expect run_command(arguments) == CommandResult { exit_code, stderr: "matte: {message}\n" }
+    for frame in 1..=7 { expect read_file_bytes("out/{file_name(frame)}") is none }
+    expect read_file_bytes("taken") == "This is a file.".bytes
   })
 }
 

@@ -6,6 +6,18 @@ const sample = `{"width": 16, "height": 9, "shutter_angle": 90, "shapes": [`
   + `{"frame": 2, "motion": "ease",`
   + ` "inner": [[5,5], [6,5], [6,6], [5,6]], "outer": [[5,5], [6,5], [6,6], [5,6]]}]}]}`
 
+fn with_fields(fields: Str) -> Text { sample.replace(`"name": "box"`, fields) }
+
+// A shot of one shape. Each key is a frame and its number of points.
+fn with_keys(keys: [(Int, Int)], fields: Str) -> Text {
+  written = keys.map(((frame, points)) => {
+    curve = "[{List.filled(points, "[0,0]").join(", ")}]"
+    "\{\"frame\": {frame}, \"inner\": {curve}, \"outer\": {curve}}"
+  })
+
+  "\{\"width\": 1, \"height\": 1, \"shapes\": [\{{fields}, \"keys\": [{written.join(", ")}]}]}"
+}
+
 fn complaint(source: Str) -> Text {
   _ = parse(source) catch e { return e.message() }
   "accepted"
@@ -59,8 +71,6 @@ test "a mistake is reported with its place" {
   )
   expect complaint(sample.replace(right, wrong)) == message
 }
-
-fn with_fields(fields: Str) -> Text { sample.replace(`"name": "box"`, fields) }
 
 test "either end of a life can be left open" {
   (fields, first, last): (Str, Frame?, Frame?) = each(
@@ -135,6 +145,26 @@ test "a hold's two keys need the same number of points" {
 test "a shape needs a key" {
   expect complaint(`{"width": 1, "height": 1, "shapes": [{"keys": []}]}`)
     == "shapes[0]: needs at least one key"
+}
+
+test "of a shape's mistakes, those in its keys come first, and then its life's" {
+  (keys, message): (List<(Int, Int)>, Str) = each(
+    ([], ": needs at least one key"),
+    ([(1, 2), (1, 3), (5, 1), (2, 0)], ".keys[2].inner: needs at least two points"),
+    ([(3, 2), (3, 2), (1, 2), (2, 3)], ": has different numbers of points at frames 1 and 2"),
+    ([(3, 3), (2, 2), (1, 2), (2, 2)], ": has two keys at frame 2"),
+    ([(1, 2), (2, 3), (2, 2)], ": has different numbers of points at frames 1 and 2"),
+    ([(1, 2), (2, 2), (2, 3)], ": has two keys at frame 2"),
+    ([(1, 2), (4, 3), (2, 2)], ": has different numbers of points at frames 2 and 4"),
+    ([(1, 2), (2, 2)], ": has its first frame, 4, after its last, 3"),
+  )
+  expect complaint(with_keys(keys, `"opacity": 2, "first": 4, "last": 3`)) == "shapes[0]{message}"
+}
+
+test "of an opacity's mistakes, a value comes before two keys at one frame" {
+  listed = `[{"frame": 1, "value": 0}, {"frame": 1, "value": 0}, {"frame": 2, "value": 2}]`
+  expect complaint(with_fields("\"opacity\": {listed}"))
+    == "shapes[0].opacity[2].value: must be 0 to 1"
 }
 
 test "a file that's cut short is refused" {
