@@ -1,7 +1,10 @@
+import random
 import ./fade { Fade, FadeKey }
-import ./fixtures { keyed, square }
+import ./fixtures { crowd, keyed, square }
+import ./ideal
 
 const half_open = Shutter { reach: ticks_per_frame / 4, max_instants: 64 }
+const wide_open = Shutter { reach: ticks_per_frame / 2, max_instants: 64 }
 
 fn sliding(pixels_a_frame: F64) -> Shape {
   keyed([(0, square(0.0, 0.0, 4.0)), (4, square(4.0 * pixels_a_frame, 0.0, 4.0))])
@@ -37,6 +40,22 @@ test "a shape only counts in the frames of its life, and then for the whole expo
   brief = Shape { ..sliding(20.0), first: 2, last: 2 }
   expect [1, 2, 3].map(frame => instant_count([sliding(4.0), brief], frame)) == [2, 10, 2]
   expect half_open.expose([brief], 2) == half_open.expose([sliding(20.0)], 2)
+}
+
+test "a shape leaves no trace outside its life" (seed: u32) {
+  var rng = random.new(seed)
+  (scene, frame) = (crowd(edit rng, 6), rng.below(8))
+  expect wide_open.expose(scene, frame) == wide_open.expose(ideal.alive_in(scene, frame), frame)
+}
+
+test "a frame is drawn as if the keys beyond a hold weren't there" (seed: u32) {
+  var rng = random.new(seed)
+  scene = crowd(edit rng, 6)
+  shutter = Shutter { reach: each(0, 1, ticks_per_frame / 4, wide_open.reach), max_instants: 8 }
+  for frame in 0..14 {
+    trimmed = scene.map(shape => Shape { ..shape, keys: ideal.keys_seen(shape, frame) })
+    expect shutter.expose(scene, frame) == shutter.expose(trimmed, frame)
+  }
 }
 
 test "a fade adds no instants, and every instant has the frame's own opacity" {

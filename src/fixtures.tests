@@ -31,6 +31,12 @@ pub fn keyed(keys: [(Frame, Outline)]) -> Shape {
   Shape { keys: keys.map(((frame, drawn)) => KeyFrame { frame, outline: drawn }) }
 }
 
+// A still polygon with no feather.
+pub fn hard_shape(corners: [(Int, Int)]) -> Shape {
+  points = corners.map(((x, y)) => point(F64(x), F64(y)))
+  keyed([(1, polygon(points.map(at => Spoke { inner: at, outer: at })))])
+}
+
 // Two circles around one center, each made of four Bezier segments.
 pub fn disc(x: F64, y: F64, radius: F64, feather: F64 = 0.0) -> Outline {
   handle = 0.5519  // This keeps a segment within 0.02% of a quarter circle.
@@ -103,6 +109,14 @@ pub fn varied(edit rng: random.Rng, shape: Shape) -> Shape {
     first: if rng.below(4) == 0 { start } else { none },
     last: if rng.below(4) == 0 { start + rng.below(4) } else { none },
   }
+}
+
+// The shapes start close together, so that the cuts have something to cut.
+pub fn crowd(edit rng: random.Rng, count: Int) -> List<Shape> {
+  List.filled_by(count, _ => {
+    shape = wanderer(edit rng, 70, 10)
+    varied(edit rng, shape)
+  })
 }
 
 fn any_opacity(edit rng: random.Rng) -> Opacity {
