@@ -1,9 +1,8 @@
 #!/usr/bin/env python3
 """Renders the largest mask with the most instants, and checks every row of it."""
-import json
-import os
-import subprocess
 import zlib
+
+from program import render, write_shot
 
 SIDE = 65535
 
@@ -14,12 +13,9 @@ def key(frame, left):
     return {"frame": frame, "inner": bar, "outer": bar}
 
 
-shapes = [{"keys": [key(0, 0), key(2, 32768)]}]
-with open("shot.json", "w") as file:
-    json.dump({"width": SIDE, "height": SIDE, "shapes": shapes}, file)
-arguments = "shot.json -o masks --first 1 --last 1 --max-instants 4096".split()
-printed = subprocess.check_output([os.environ["PROGRAM"], *arguments])
-assert printed == b"matte.0001.png: 4,096 instants\n", printed
+write_shot(SIDE, SIDE, [{"keys": [key(0, 0), key(2, 32768)]}])
+printed = render("masks", first=1, last=1, max_instants=4096)
+assert printed == "matte.0001.png: 4,096 instants\n", printed
 
 # While the shutter is open, the bar covers eight times its length. So its streak is an eighth opaque.
 blank = b"\x02" + bytes(2 * SIDE)

@@ -1,19 +1,19 @@
 #!/usr/bin/env python3
 """Reads the built program's masks with Python's zlib, and compares them with exact geometry."""
-import json
 import math
-import os
 import struct
-import subprocess
 import zlib
 
+from program import render, write_shot
 
-def render(name, width, height, keys, frame):
+# Each sample is rounded to 16 bits, and then so is their mean. The rest is for F32 arithmetic.
+ROUNDING = 1.05 / 65535
+
+
+def rows_of(name, width, height, keys, frame):
     """Renders one frame of one shape, and returns the mask's filtered rows."""
-    with open(f"{name}.json", "w") as file:
-        json.dump({"width": width, "height": height, "shapes": [{"keys": keys}]}, file)
-    frames = ["--first", str(frame), "--last", str(frame)]
-    subprocess.run([os.environ["PROGRAM"], f"{name}.json", "-o", name, *frames], check=True)
+    write_shot(width, height, [{"keys": keys}])
+    render(name, first=frame, last=frame)
     with open(f"{name}/matte.{frame:04}.png", "rb") as file:
         assert file.read(8) == b"\x89PNG\r\n\x1a\n"
         chunks = {}
@@ -49,7 +49,7 @@ def check_moving_disc():
         {"frame": frame, "inner": circle(x, 1080, 900), "outer": circle(x, 1080, 960)}
         for frame, x in [(0, 1840), (2, 2000)]
     ]
-    rows = render("disc", 3840, 2160, keys, 1)
+    rows = rows_of("disc", 3840, 2160, keys, 1)
     centers = [1900 + (i + 0.5) * 0.4 for i in range(100)]
     for x in [0, 950, 1000, 1300, 1920, 2600, 2830, 2890, 3839]:
         for y, opacity in enumerate(column(rows, x)):
@@ -66,12 +66,12 @@ def check_longest_sides():
     """A ramp runs across the whole range of coordinates, on the widest and the tallest mask."""
     far = 100_000
     inner, outer = [[-far, -far], [-far, far]], [[far, -far], [far, far]]
-    wide = render("wide", 65535, 1, [{"frame": 0, "inner": inner, "outer": outer}], 0)
+    wide = rows_of("wide", 65535, 1, [{"frame": 0, "inner": inner, "outer": outer}], 0)
     inner, outer = [[y, x] for x, y in inner], [[y, x] for x, y in outer]
-    tall = render("tall", 1, 65535, [{"frame": 0, "inner": inner, "outer": outer}], 9_999_999)
+    tall = rows_of("tall", 1, 65535, [{"frame": 0, "inner": inner, "outer": outer}], 9_999_999)
     for line in [[next(column(wide, x)) for x in range(65535)], column(tall, 0)]:
         for at, opacity in enumerate(line):
-            assert abs(opacity - (far - at - 0.5) / (2 * far)) < 1.05 / 65535, (at, opacity)
+            assert abs(opacity - (far - at - 0.5) / (2 * far)) < ROUNDING, (at, opacity)
 
 
 check_moving_disc()

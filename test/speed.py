@@ -2,12 +2,11 @@
 """Times shots at 3840 x 2160 against twins that should cost about as much. It counts processor
 time, and takes the best of a few runs, since other scripts run beside it."""
 import hashlib
-import json
-import os
 import random
 import resource
-import subprocess
 from pathlib import Path
+
+from program import render, write_shot
 
 
 def box(x, y, width, height, feather):
@@ -24,12 +23,11 @@ def shape(x, y, width, height, feather=0, move=(0, 0), **fields):
     return fields | {"keys": keys}
 
 
-def render(shapes, first, last):
+def time_run(shapes, first, last):
     """Returns the seconds that a run took, its counts of instants and its masks."""
-    Path("shot.json").write_text(json.dumps({"width": 3840, "height": 2160, "shapes": shapes}))
-    arguments = f"shot.json -o masks --first {first} --last {last}".split()
+    write_shot(3840, 2160, shapes)
     before = resource.getrusage(resource.RUSAGE_CHILDREN)
-    lines = subprocess.check_output([os.environ["PROGRAM"], *arguments], text=True).splitlines()
+    lines = render("masks", first=first, last=last).splitlines()
     after = resource.getrusage(resource.RUSAGE_CHILDREN)
     seconds = after.ru_utime + after.ru_stime - before.ru_utime - before.ru_stime
     masks = [Path("masks", line.split(":")[0]).read_bytes() for line in lines]
@@ -41,8 +39,8 @@ def race(name, shapes, twin, first, last):
     instants, its masks and its twin's masks."""
     runs, twin_runs = [], []
     for _ in range(3):
-        runs.append(render(shapes, first, last))
-        twin_runs.append(render(twin, first, last))
+        runs.append(time_run(shapes, first, last))
+        twin_runs.append(time_run(twin, first, last))
         (seconds, counts, masks), (twin_seconds, _, twin_masks) = min(runs), min(twin_runs)
         if seconds <= 3 * twin_seconds:
             return counts, masks, twin_masks
@@ -57,7 +55,7 @@ def check_faded_shapes():
 
 
 def check_small_cut(name, bounds, digest):
-    """The digest is of the masks that the program gave while this was slow."""
+    """A cut passes twenty still, see-through squares. The digest pins the four masks."""
     still = [shape(150 * i, 580, 1000, 1000, 60, opacity=0.5) for i in range(20)]
     cut, add = (shape(*bounds, move=(3000, 0), mode=mode) for mode in ["cut", "add"])
     counts, masks, _ = race(name, still + [cut], still + [add], 1, 4)

@@ -1,19 +1,16 @@
 #!/usr/bin/env python3
 """Stops the built program in each way, while slow frames are lagging behind quick ones. It has to
 have replaced the masks up to some frame, reported them, and touched no others."""
-import json
 import os
 import signal
 import subprocess
 import time
 from pathlib import Path
 
+from program import render, start, write_shot
+
+FRAMES = {"first": 1, "last": 12}
 NAMES = [f"matte.{frame:04}.png" for frame in range(1, 13)]
-
-
-def start(folder, stdout=subprocess.PIPE):
-    command = [os.environ["PROGRAM"], "shot.json", "-o", folder, "--first", "1", "--last", "12"]
-    return subprocess.Popen(command, stdout=stdout, stderr=subprocess.DEVNULL, text=True)
 
 
 def with_old_masks(name):
@@ -39,28 +36,28 @@ def check_stops(quick):
         {"frame": frame, "inner": [[x, 30], [x, 60]], "outer": [[160, 0], [160, 90]]}
         for frame, x in [(quick + 1, 0), (quick + 2, 256)]
     ]
-    shot = {"width": 160, "height": 90, "shapes": [{"keys": keys}]}
-    Path("shot.json").write_text(json.dumps(shot))
+    write_shot(160, 90, [{"keys": keys}])
     whole = Path(f"whole-{quick}")
-    lines = start(whole).stdout.readlines()
+    lines = render(whole, **FRAMES).splitlines(keepends=True)
     assert [line.split(":")[0] for line in lines] == NAMES
 
     for blocked in [quick, quick + 1, quick + 2]:
         folder = with_old_masks(f"blocked-{quick}-{blocked}")
         (folder / NAMES[blocked]).unlink()
         (folder / NAMES[blocked]).mkdir()
-        run = start(folder)
+        run = start(folder, stderr=subprocess.DEVNULL, **FRAMES)
         assert run.stdout.readlines() == lines[:blocked] and run.wait() == 3
         assert count_saved(folder, whole) == blocked
 
     folder = with_old_masks(f"unheard-{quick}")
     reader, writer = os.pipe()
     os.close(reader)
-    assert start(folder, stdout=writer).wait() == 3 and count_saved(folder, whole) == 1
+    run = start(folder, stdout=writer, stderr=subprocess.DEVNULL, **FRAMES)
+    assert run.wait() == 3 and count_saved(folder, whole) == 1
 
     for stop in [signal.SIGTERM, signal.SIGKILL]:
         folder = with_old_masks(f"{stop.name}-{quick}")
-        run = start(folder)
+        run = start(folder, **FRAMES)
         printed = [run.stdout.readline() for _ in range(quick)]
         time.sleep(0.01)
         run.send_signal(stop)

@@ -1,16 +1,15 @@
 #!/usr/bin/env python3
-"""A shot has to give the files and counts of instants that it always has. Each digest was taken
-from the last version of the program before a feature was added, or before it was made faster."""
+"""Pins the exact files and counts of instants of three sets of random shots, by their digests.
+The sets share one stream of random numbers, so they have to be checked in this order."""
 import hashlib
-import json
-import os
 import random
-import subprocess
 from pathlib import Path
 
-BEFORE_CUTS = "6b19d036f81a87c051b4aa90daa07d143417af560737048568b1a97be165569c"
-BEFORE_HOLDS = "4fed4286310f2f60227a83cdf020cfef48dc136a49c02e65ba7c846b8742be52"
-BEFORE_QUICK_CUTS = "d1e6c4918e8023c602216f93d2ad6c475a48b86130c37b2fb4760eddf6cb6edd"
+from program import render, write_shot
+
+PLAIN_ADDS = "6b19d036f81a87c051b4aa90daa07d143417af560737048568b1a97be165569c"
+CUTS_FADES_AND_LIVES = "4fed4286310f2f60227a83cdf020cfef48dc136a49c02e65ba7c846b8742be52"
+STILL_AND_HELD_SHAPES = "d1e6c4918e8023c602216f93d2ad6c475a48b86130c37b2fb4760eddf6cb6edd"
 draw = random.Random(1).random
 
 
@@ -27,7 +26,7 @@ def key(frame):
     return {"frame": frame, "motion": motion, "inner": inner, "outer": outer}
 
 
-def shape():
+def plain_add():
     keys = [key(frame) for frame in range(6) if draw() < 0.3] or [key(3)]
     return {"falloff": "smooth" if draw() < 0.5 else "linear", "keys": keys}
 
@@ -35,10 +34,10 @@ def shape():
 def varied_shape():
     fade = [{"frame": 1, "value": draw()}, {"frame": 4, "value": draw()}]
     fields = {"mode": "cut", "opacity": fade, "first": 2, "last": 4}
-    return shape() | {name: value for name, value in fields.items() if draw() < 0.3}
+    return plain_add() | {name: value for name, value in fields.items() if draw() < 0.3}
 
 
-def still_or_moving_shape():
+def still_or_held_shape():
     keys = [key(0)] if draw() < 0.5 else [key(0), key(2) | {"motion": "hold"}, key(4), key(6)]
     fade = [{"frame": 2, "value": 1}, {"frame": 4, "value": 0}]
     opacity = [1, 1, 1, 0, draw(), fade][int(6 * draw())]
@@ -48,15 +47,14 @@ def still_or_moving_shape():
 def check(make_shape, expected):
     digest = hashlib.sha256()
     for count in range(12):
-        shapes, folder = [make_shape() for _ in range(count)], Path(f"{expected[:8]}-{count}")
-        shot = {"width": 130, "height": 50, "shutter_angle": 30 * count, "shapes": shapes}
-        Path("shot.json").write_text(json.dumps(shot))
-        digest.update(subprocess.check_output([os.environ["PROGRAM"], "shot.json", "-o", folder]))
+        write_shot(130, 50, [make_shape() for _ in range(count)], shutter_angle=30 * count)
+        folder = Path(f"{make_shape.__name__}-{count}")
+        digest.update(render(folder).encode())
         for mask in sorted(folder.iterdir()):
             digest.update(mask.read_bytes())
-    assert digest.hexdigest() == expected, digest.hexdigest()
+    assert digest.hexdigest() == expected, (make_shape.__name__, digest.hexdigest())
 
 
-check(shape, BEFORE_CUTS)
-check(varied_shape, BEFORE_HOLDS)
-check(still_or_moving_shape, BEFORE_QUICK_CUTS)
+check(plain_add, PLAIN_ADDS)
+check(varied_shape, CUTS_FADES_AND_LIVES)
+check(still_or_held_shape, STILL_AND_HELD_SHAPES)
