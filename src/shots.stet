@@ -1,7 +1,7 @@
 // Reads a shot file, whose format README.md describes. Every number's range is checked here.
 import json { Json }
 import ./exposure { Reach }
-import ./fade { Fade, FadeKey, Opacity }
+import ./fade { Fade, FadeKey, FadeKeys, Opacity }
 import ./outline { Outline, Point, Spoke }
 import ./shapes { Falloff, Frame, KeyFrame, Mode, Motion, Shape }
 
@@ -59,65 +59,86 @@ pub fn parse(source: [u8]) -> Shot fails Invalid {
   Shot { width: u16(written.width), height: u16(written.height), reach, scene }
 }
 
+// Only the first mistake is reported, so the order of these checks is part of the answer.
 fn read_shape(written: WrittenShape, place: Str) -> Shape {
-  var keys = List<KeyFrame>()
-  for i, key in written.keys {
-    drawn = read_outline(key, "{place}.keys[{i}]")
-    keys.push(KeyFrame { frame: key.frame, outline: drawn, motion: key.motion })
-  }
-
-  keys.sort_by(key => key.frame)
-  if keys.is_empty() { fail Invalid { place, reason: "needs at least one key" } }
-  for i in 1..keys.size {
-    (earlier, later) = (keys[i - 1].frame, keys[i].frame)
-    if earlier == later {
-      fail Invalid { place, reason: "has two keys at frame {later}" }
-    }
-
-    if keys[i].outline.size != keys[0].outline.size {
-      fail Invalid {
-        place,
-        reason: "has different numbers of points at frames {earlier} and {later}",
-      }
-    }
-  }
-
-  if written.first is some(first) and written.last is some(last) and first > last {
-    fail Invalid { place, reason: "has its first frame, {first}, after its last, {last}" }
-  }
-
-  opacity = read_fade(written.opacity, "{place}.opacity")
+  keys = read_keys(written.keys, place)
+  check_life(written.first, written.last, place)
   Shape {
     keys,
     falloff: written.falloff,
     mode: written.mode,
-    opacity,
+    opacity: read_fade(written.opacity, "{place}.opacity"),
     first: written.first,
     last: written.last,
+  }
+}
+
+fn read_keys(written: [WrittenKey], place: Str) -> List<KeyFrame> {
+  var keys = List<KeyFrame>()
+  for i, key in written {
+    drawn = read_outline(key, "{place}.keys[{i}]")
+    keys.push(KeyFrame { frame: key.frame, outline: drawn, motion: key.motion })
+  }
+
+  put_in_order(
+    edit keys,
+    place,
+    key => key.frame,
+    (earlier, later) => {
+      if earlier.outline.size != later.outline.size {
+        fail Invalid {
+          place,
+          reason: "has different numbers of points at frames {earlier.frame} and {later.frame}",
+        }
+      }
+    },
+  )
+
+  keys
+}
+
+// Sorts the keys of an outline or an opacity, and refuses them if there are none, or two at one
+// frame. `check_pair` may refuse two neighbors too, and the earliest pair's mistake is reported.
+inline fn put_in_order<K>(
+  edit keys: List<K>,
+  place: Str,
+  frame_of: fn(K) -> Frame,
+  check_pair: fn(K, K) fails Invalid,
+) {
+  if keys.is_empty() { fail Invalid { place, reason: "needs at least one key" } }
+  keys.sort_by(key => frame_of(key))
+  for i in 1..keys.size {
+    frame = frame_of(keys[i])
+    if frame_of(keys[i - 1]) == frame {
+      fail Invalid { place, reason: "has two keys at frame {frame}" }
+    }
+
+    check_pair(keys[i - 1], keys[i])
+  }
+}
+
+fn check_life(first: Frame?, last: Frame?, place: Str) {
+  if first is some(start) and last is some(end) and start > end {
+    fail Invalid { place, reason: "has its first frame, {start}, after its last, {end}" }
   }
 }
 
 fn read_fade(written: WrittenFade, place: Str) -> Fade {
   match written {
     :steady(share) => :steady(read_opacity(share, place))
-    :keyed(listed) => {
-      var keys = List<FadeKey>()
-      for i, key in listed {
-        value = read_opacity(key.value, "{place}[{i}].value")
-        keys.push(FadeKey { frame: key.frame, value })
-      }
-
-      keys.sort_by(key => key.frame)
-      if keys.is_empty() { fail Invalid { place, reason: "needs at least one key" } }
-      for i in 1..keys.size {
-        if keys[i - 1].frame == keys[i].frame {
-          fail Invalid { place, reason: "has two keys at frame {keys[i].frame}" }
-        }
-      }
-
-      :keyed(keys)
-    }
+    :keyed(listed) => :keyed(read_fade_keys(listed, place))
   }
+}
+
+fn read_fade_keys(written: [WrittenFadeKey], place: Str) -> FadeKeys {
+  var keys = List<FadeKey>()
+  for i, key in written {
+    value = read_opacity(key.value, "{place}[{i}].value")
+    keys.push(FadeKey { frame: key.frame, value })
+  }
+
+  put_in_order(edit keys, place, key => key.frame, (_, _) => {})
+  keys
 }
 
 fn read_opacity(share: F64, place: Str) -> Opacity {
