@@ -3,21 +3,16 @@ import ./fade { full_opacity }
 import ./feather
 import ./fill { Filler }
 import ./layer { Band, Layer, Sample, opaque }
-import ./mesh { Mesh, Meshes }
+import ./mesh { Mesh }
 import ./picture { added, is_in_core, left_by_all, shape_opacity, strongest_of }
 
-// A shape that can't be painted straight onto a layer is first drawn alone, on `spare`.
-pub type Brush { filler: Filler, spare: Layer }
-  claim @filler.is_blank(), @spare.is_clear()
+// Adds at full opacity are painted straight onto a layer. Any other shape is first drawn alone, on
+// a spare one. Making a layer is a twentieth of the work of a simple frame, so the spare is only
+// made once a shape needs it.
+pub type Brush { filler: Filler, size: Size, spare: Layer? }
+  claim @filler.is_blank(), if @spare is some(layer) { layer.is_clear() }
 
-// Making a layer is a twentieth of the work of a simple frame, so one that isn't needed is empty.
-pub fn Brush.new(size: Size, meshes: Meshes) -> Brush {
-  is_all_plain = meshes.shapes.all(track => track[0].mode is :add and track.all(is_plain))
-  Brush { filler: Filler(size), spare: Layer(if is_all_plain { 0 } else { size }) }
-}
-
-// A plain add can be painted straight onto a layer, along with its plain neighbors.
-fn is_plain(shape: Mesh) -> Bool { shape.opacity == full_opacity }
+pub fn Brush.new(size: Size) -> Brush { Brush { filler: Filler(size), size, spare: none } }
 
 pub fn Brush.add(edit self, meshes: [Mesh], band: Band, edit onto: Layer) {
   claim every sample: Sample {
@@ -28,7 +23,7 @@ pub fn Brush.add(edit self, meshes: [Mesh], band: Band, edit onto: Layer) {
 
   var done: Size = 0
   for at, shape in meshes {
-    invariant done <= at, every i in done..at { is_plain(meshes[i]) }
+    invariant done <= at, every i in done..at { meshes[i].opacity == full_opacity }
     invariant every sample: Sample {
       if band.has(sample) {
         onto.shows(band, sample)
@@ -36,7 +31,7 @@ pub fn Brush.add(edit self, meshes: [Mesh], band: Band, edit onto: Layer) {
       }
     }
 
-    if is_plain(shape) { continue }
+    if shape.opacity == full_opacity { continue }
     paint(meshes[done..at], band, edit @filler, edit onto)
     proof picture.full_shapes_add_as_one(meshes, done, at)
     prove every sample: Sample {
@@ -48,13 +43,9 @@ pub fn Brush.add(edit self, meshes: [Mesh], band: Band, edit onto: Layer) {
     done = at + 1
     proof if shape.misses(band) { picture.missed_shape_is_clear(shape, band) }
     if not shape.meets(band) { continue }
-    paint(meshes[at..done], band, edit @filler, edit @spare)
-    prove every sample: Sample {
-      if band.has(sample) { @spare.shows(band, sample) == shape_opacity(shape, sample) }
-    }
-
-    onto.add(@spare, shape.opacity)
-    @spare.clear()
+    alone = @draw_alone(meshes[at..done], band)
+    onto.add(alone, shape.opacity)
+    @put_back(alone)
   }
 
   paint(meshes[done..], band, edit @filler, edit onto)
@@ -78,18 +69,30 @@ pub fn Brush.cut(edit self, meshes: [Mesh], band: Band, edit from: Layer) {
 
     proof if shape.misses(band) { picture.missed_shape_is_clear(shape, band) }
     if not shape.meets(band) { continue }
-    paint(meshes[at..at + 1], band, edit @filler, edit @spare)
-    prove every sample: Sample {
-      if band.has(sample) { @spare.shows(band, sample) == shape_opacity(shape, sample) }
-    }
-
-    from.cut(@spare, shape.opacity)
-    @spare.clear()
+    alone = @draw_alone(meshes[at..at + 1], band)
+    from.cut(alone, shape.opacity)
+    @put_back(alone)
   }
 }
 
-// Paints shapes as if they were plain. The cores come first, so that no time goes into shading a
-// feather that one of them hides.
+// Lends out the spare layer, with some shapes painted on it.
+fn Brush.draw_alone(edit self, meshes: [Mesh], band: Band) -> Layer {
+  claim every sample: Sample {
+    if band.has(sample) { result.shows(band, sample) == strongest_of(meshes, sample) }
+  }
+
+  var alone = @spare.take() else Layer(@size)
+  paint(meshes, band, edit @filler, edit alone)
+  alone
+}
+
+fn Brush.put_back(edit self, take spare: Layer) {
+  spare.clear()
+  @spare = spare
+}
+
+// Paints shapes at full opacity, whatever their own. The cores come first, so that no time goes
+// into shading a feather that one of them hides.
 fn paint(meshes: [Mesh], band: Band, edit filler: Filler, edit onto: Layer) {
   proved require filler.is_blank()
 

@@ -21,7 +21,7 @@ pub fn each_row<E>(exposed: Exposure, width: u16, height: u16, add_row: fn([u16]
   meshes = Meshes.of(exposed)
   size = Band { width, top: 0, bottom: band_rows }.size()
   var scratch = Scratch {
-    brush: Brush(size, meshes),
+    brush: Brush(size),
     backdrop: Layer(size),
     instant: Layer(size),
     sums: Film(size),
