@@ -4,6 +4,7 @@ part lemmas/exposure
 import ./fade { Opacity, full_opacity }
 import ./outline { Outline, Point, Spoke, lies_near, lies_on_the_way, units_per_pixel }
 import ./shapes { Falloff, Frame, Mode, Shape, Time, ticks_per_frame, time_of }
+import ./tracks { HasMode, Timeline, Track }
 
 // The highest limit that a user can set. It lets a pixel's running total fit in 32 bits.
 pub const most_instants = 4096
@@ -22,23 +23,12 @@ pub data Pose {
   opacity: Opacity = full_opacity,
 }
 
+pub Pose is HasMode {
+  fn mode(self) -> Mode { @mode }
+}
+
 // All that a mask is drawn from. It has no frame number, so equal exposures give equal masks.
-pub data Exposure {
-  instants: Instants,
-  // In the shot's order, each shape's pose at every instant, or just one pose if it's still.
-  shapes: List<List<Pose>>,
-}
-  where every track in shapes {
-    (track.size == 1 or track.size == instants)
-      and every pose in track { pose.mode == track[0].mode }
-  }
-
-// The shapes at one instant.
-pub spec fn Exposure.at(self, instant: Int) -> [Pose] {
-  require 0 <= instant < @instants
-
-  @shapes.map(track => track[if track.size == 1 { 0 } else { instant }])
-}
+pub type Exposure = Timeline<Pose>
 
 // Returns none unless the angle is from 0 to 360 degrees, at which the shutter never closes.
 pub fn reach_of(degrees: F64) -> Reach? {
@@ -184,14 +174,29 @@ pub spec fn Shutter.lists(self, scene: [Shape], frame: Frame, listed: Exposure) 
   }
 }
 
-spec fn Shutter.poses_over(self, shape: Shape, frame: Frame, count: Instants) -> [Pose] {
-  range_list(0, count).map(i => pose_at(shape, frame, @instant(frame, i, count)))
+// With just one instant, even a shape that travels is as good as still.
+spec fn Shutter.is_track_of(
+  self,
+  track: Track<Pose>,
+  shape: Shape,
+  frame: Frame,
+  count: Instants,
+) -> Bool {
+  if @is_still(shape, frame) or count == 1 {
+    return track is :still(pose) and pose == pose_at(shape, frame, time_of(frame))
+  }
+
+  track is :moving(course)
+    and course == range_list(0, count).map(i => pose_at(shape, frame, @instant(frame, i, count)))
 }
 
-fn Shutter.track(self, shape: Shape, frame: Frame, count: Instants) -> List<Pose> {
-  claim result == @poses_over(shape, frame, count)
+fn Shutter.track(self, shape: Shape, frame: Frame, travel: Size, count: Instants) -> Track<Pose> {
+  proved require travel == @travel(shape, frame)
 
-  List.filled_by(count, i => pose_at(shape, frame, @instant(frame, i, count)))
+  claim @is_track_of(result, shape, frame, count)
+
+  if travel == 0 or count == 1 { return :still(pose_at(shape, frame, time_of(frame))) }
+  :moving(List.filled_by(count, i => pose_at(shape, frame, @instant(frame, i, count))))
 }
 
 // All the shapes share the fastest one's instants. If each were blurred alone, a seam would show
@@ -213,16 +218,16 @@ pub fn Shutter.expose(self, scene: [Shape], frame: Frame) -> Exposure {
   }
 
   // No time goes into drawing a shape that can't be seen, or into posing a still one twice.
-  claim every track in result.shapes {
-    every pose in track { pose.opacity > 0 }
+  claim every i in 0..result.instants {
+    every pose in result.at(i) { pose.opacity > 0 }
   }
 
-  claim @has_tracks(result.shapes, shown(scene, frame), frame, result.instants)
+  claim @has_tracks(result.tracks, shown(scene, frame), frame, result.instants)
 
   // A scene that holds still gets the same exposure in every frame, but for its fades and lives.
   claim if every shape in scene { shape.holds_still() } {
     result.instants == 1 and every at, shape in shown(scene, frame) {
-      result.shapes[at] == [posed(shape, shape.keys[0].outline, frame)]
+      result.tracks[at] == :still(posed(shape, shape.keys[0].outline, frame))
     }
   }
 
@@ -233,16 +238,16 @@ pub fn Shutter.expose(self, scene: [Shape], frame: Frame) -> Exposure {
     travels[at] == if shape.is_alive(frame) { @travel(shape, frame) } else { 0 }
   }
 
-  var tracks = List<List<Pose>>()
+  var tracks = List<Track<Pose>>()
   for at, shape in scene {
     invariant @has_tracks(tracks, shown(scene[..at], frame), frame, count)
 
     proof one_more_shape(scene, frame, at)
     if not shape.is_shown(frame) { continue }
-    tracks.push(@track(shape, frame, if travels[at] == 0 { 1 } else { count }))
+    tracks.push(@track(shape, frame, travels[at], count))
   }
 
-  exposed = Exposure { instants: count, shapes: tracks }
+  exposed = Exposure { instants: count, tracks }
   proof tracks_give_poses(self, shown(scene, frame), frame, exposed)
   exposed
 }
@@ -375,9 +380,9 @@ pub proof fn same_rest_gives_same_exposure(
   }
 
   prove first.instants == 1 and second.instants == 1
-  prove every at, shape in shown(scene, one) { first.shapes[at] == second.shapes[at] } by {
+  prove every at, shape in shown(scene, one) { first.tracks[at] == second.tracks[at] } by {
     prove living(scene, one).has(shape)
-    prove first.shapes[at] == [pose_at(shape, one, time_of(one))]
-    prove second.shapes[at] == [pose_at(shape, other, time_of(other))]
+    prove first.tracks[at] == :still(pose_at(shape, one, time_of(one)))
+    prove second.tracks[at] == :still(pose_at(shape, other, time_of(other)))
   }
 }

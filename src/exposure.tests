@@ -12,6 +12,14 @@ fn sliding(pixels_a_frame: F64) -> Shape {
 
 fn instant_count(scene: [Shape], frame: Frame) -> Int { half_open.expose(scene, frame).instants }
 
+// The poses that a track keeps.
+fn poses_in(track: Track<Pose>) -> List<Pose> {
+  match track {
+    :still(pose) => [pose]
+    :moving(course) => course
+  }
+}
+
 test "the count follows the travel, up to the limit" {
   speeds = [0.0, 2.0, 2.5, 20.0, -20.0, 126.0, 128.0, 5000.0]
   expect speeds.map(speed => instant_count([sliding(speed)], 2)) == [1, 1, 2, 10, 10, 63, 64, 64]
@@ -63,7 +71,7 @@ test "a fade adds no instants, and every instant has the frame's own opacity" {
   expect instant_count([Shape { ..sliding(0.0), opacity: :keyed(keys) }], 3) == 1
   (frame, opacity) = each((2, full_opacity / 4), (3, full_opacity / 8 * 5))
   exposed = half_open.expose([Shape { ..sliding(8.0), opacity: :keyed(keys) }], frame)
-  expect exposed.shapes[0].map(pose => pose.opacity) == List.filled(4, opacity)
+  expect poses_in(exposed.tracks[0]).map(pose => pose.opacity) == List.filled(4, opacity)
 }
 
 test "a shape at opacity 0 counts toward the instants, and changes nothing else" {
@@ -76,31 +84,38 @@ test "a shape at opacity 0 counts toward the instants, and changes nothing else"
 }
 
 test "instants are spread evenly around the frame" {
-  lefts = half_open.expose([sliding(8.0)], 2).shapes[0].map(pose => pose.outline[0].inner.x)
+  exposed = half_open.expose([sliding(8.0)], 2)
+  lefts = poses_in(exposed.tracks[0]).map(pose => pose.outline[0].inner.x)
   expect lefts.map(x => F64(x) / 256.0) == [14.5, 15.5, 16.5, 17.5]
 }
 
 test "instants are even in time, and so are farther apart where a shape sets off" {
-  lefts = half_open.expose([sliding(16.0)], 0).shapes[0].map(pose => pose.outline[0].inner.x)
+  exposed = half_open.expose([sliding(16.0)], 0)
+  lefts = poses_in(exposed.tracks[0]).map(pose => pose.outline[0].inner.x)
   expect lefts.map(x => F64(x) / 256.0) == [0.0, 0.0, 1.0, 3.0]
 }
 
 test "a closed shutter sees only the frame's own time" {
   exposed = Shutter { reach: 0, max_instants: 64 }.expose([sliding(8.0)], 2)
-  expect exposed.shapes == [[Pose { outline: square(16.0, 0.0, 4.0), falloff: :linear }]]
+  expect exposed.tracks == [:still(Pose { outline: square(16.0, 0.0, 4.0), falloff: :linear })]
   expect exposed.instants == 1
 }
 
 test "a shape that moves at all is posed at each instant" {
   exposed = half_open.expose([sliding(0.0), sliding(1.0 / 64.0), sliding(4.0)], 2)
-  expect exposed.shapes.map(track => track.size) == [1, 2, 2]
+  expect exposed.tracks.map(track => poses_in(track).size) == [1, 2, 2]
+}
+
+test "a shape that travels is still if the frame has just one instant" {
+  exposed = Shutter { ..half_open, max_instants: 1 }.expose([sliding(8.0)], 2)
+  expect exposed.tracks == [:still(Pose { outline: square(16.0, 0.0, 4.0), falloff: :linear })]
 }
 
 test "a cut counts toward the instants, and still shapes around it are posed once" {
   (still, cut) = (sliding(0.0), Shape { ..sliding(4.0), mode: :cut })
   exposed = half_open.expose([still, cut, still, Shape { ..still, mode: :cut }], 2)
   expect exposed.instants == 2
-  expect exposed.shapes.map(track => (track[0].mode, track.size))
+  expect exposed.tracks.map(track => (track.mode(), poses_in(track).size))
     == [(Mode.add, 1), (:cut, 2), (:add, 1), (:cut, 1)]
 }
 

@@ -6,6 +6,7 @@ import ./layer { Sample, opaque }
 import ./mesh { Mesh, Meshes }
 import ./picture { added, left_by_all, stacked }
 import ./shapes { Mode }
+import ./tracks { Track }
 
 // Neighbors in the shot's list that all add, or all cut, and so can be drawn in any order.
 pub data Group {
@@ -16,26 +17,24 @@ pub data Group {
 
 pub fn Group.has_moving_cuts(self) -> Bool { @mode is :cut and not @moving[0].is_empty() }
 
-fn Group.join(edit self, take track: List<Mesh>) {
+fn Group.join(edit self, take track: Track<Mesh>) {
   claim @is_joined(old self, old track)
 
-  if track.size == 1 {
-    @still.append(track)
-    return
+  match take track {
+    :still(shape) => @still.push(shape)
+    :moving(course) => for i, shape in take course { @moving[i].push(shape) }
   }
-
-  for i, shape in take track { @moving[i].push(shape) }
 }
 
 pub fn groups_of(take meshes: Meshes) -> List<Group> {
-  claim stand_for(result, old meshes, old meshes.shapes.size)
+  claim stand_for(result, old meshes, old meshes.tracks.size)
 
   instants = meshes.instants
   var groups = List<Group>()
-  for at, track in take meshes.shapes {
+  for at, track in take meshes.tracks {
     invariant stand_for(groups, old meshes, at)
 
-    mode = track[0].mode
+    mode = track.mode()
     if groups.last()?.mode != mode {
       groups.push(Group { mode, still: [], moving: List.filled(instants, List<Mesh>()) })
     }

@@ -1,6 +1,6 @@
 // Turns one frame of a shot into the contents of its file.
 import ./exposure { Exposure, Instants, Shutter }
-import ./mesh { Meshes }
+import ./mesh { meshes_of }
 import ./picture
 import ./png
 import ./render
@@ -22,7 +22,7 @@ pub fn encode_mask(exposed: Exposure, width: u16, height: u16) -> List<u8> {
   // The encoder gets each row of the picture once, from the top.
   claim png.Encoder.add_row.calls.size == height
   claim before png.Encoder.add_row(_, levels) {
-    picture.is_row_of(Meshes.of(exposed), width, png.Encoder.add_row.calls.size, levels)
+    picture.is_row_of(meshes_of(exposed), width, png.Encoder.add_row.calls.size, levels)
   }
 
   var encoder = png.Encoder(width)

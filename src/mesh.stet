@@ -6,6 +6,7 @@ import ./layer { Band, Sample }
 import ./outline { Coordinate, Point, Spoke, max_units, units_per_pixel }
 import ./picture { missed_shape_is_clear, shape_is_clear_beside, shape_opacity }
 import ./shapes { Falloff, Mode }
+import ./tracks { HasMode, Timeline, Track }
 
 // How far a straight piece may stray from its curve.
 const flatness = F64(units_per_pixel) / 32.0
@@ -27,6 +28,10 @@ pub type Mesh {
     @groups[at / group_panels].spans(spoke)
       and @groups[at / group_panels].spans(spoke_after(@spokes, at))
   }
+
+pub Mesh is HasMode {
+  fn mode(self) -> Mode { @mode }
+}
 
 pub spec fn spoke_after(spokes: [Spoke], at: Int) -> Spoke {
   require 0 <= at < spokes.size
@@ -146,23 +151,20 @@ fn cut_segment(controls: [Spoke], segment: Int) -> List<Spoke> {
 }
 
 // An exposure whose curves have been cut into straight pieces.
-pub data Meshes { instants: Instants, shapes: List<List<Mesh>> }
-  where every track in shapes {
-    (track.size == 1 or track.size == instants)
-      and every shape in track { shape.mode == track[0].mode }
-  }
+pub type Meshes = Timeline<Mesh>
 
-pub spec fn Meshes.at(self, instant: Int) -> [Mesh] {
-  require 0 <= instant < @instants
-
-  @shapes.map(track => track[if track.size == 1 { 0 } else { instant }])
-}
-
-pub fn Meshes.of(exposed: Exposure) -> Meshes {
+pub fn meshes_of(exposed: Exposure) -> Meshes {
   claim result.instants == exposed.instants
   claim every i in 0..exposed.instants { are_meshes_of(result.at(i), exposed.at(i)) }
 
-  Meshes { instants: exposed.instants, shapes: exposed.shapes.map(poses => meshes_of(poses)) }
+  Meshes { instants: exposed.instants, tracks: exposed.tracks.map(track => mesh_track(track)) }
+}
+
+fn mesh_track(track: Track<Pose>) -> Track<Mesh> {
+  match track {
+    :still(pose) => :still(Mesh.of(pose))
+    :moving(course) => :moving(mesh_each(course))
+  }
 }
 
 pub spec fn are_meshes_of(meshes: [Mesh], poses: [Pose]) -> Bool {
@@ -170,7 +172,7 @@ pub spec fn are_meshes_of(meshes: [Mesh], poses: [Pose]) -> Bool {
     and every i, pose in poses { Mesh.of(pose) returns _ and meshes[i] == Mesh.of(pose) }
 }
 
-fn meshes_of(poses: [Pose]) -> List<Mesh> {
+fn mesh_each(poses: [Pose]) -> List<Mesh> {
   claim are_meshes_of(result, poses)
 
   poses.map(pose => Mesh.of(pose))

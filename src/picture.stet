@@ -5,7 +5,7 @@ part rules, lemmas/picture, lemmas/rules
 import ./exposure { Exposure, Instants, Pose, Shutter }
 import ./fade { Opacity, full_opacity }
 import ./layer { Band, Sample, opaque, samples_per_pixel }
-import ./mesh { Mesh, Meshes, Triangle, are_meshes_of, inner_level, spoke_after }
+import ./mesh { Mesh, Meshes, Triangle, are_meshes_of, inner_level, meshes_of, spoke_after }
 import ./outline { Outline, Point, Spoke }
 import ./shapes { Falloff, Frame, Shape, Time }
 

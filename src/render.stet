@@ -6,7 +6,7 @@ import ./exposure { Exposure, Instants }
 import ./film { Film }
 import ./groups { Group, groups_of, piled, stand_for }
 import ./layer { Band, Layer, Sample }
-import ./mesh { Mesh, Meshes }
+import ./mesh { Mesh, Meshes, meshes_of }
 import ./picture { is_row_of, stacked }
 import ./steps { Step, draw_backdrop, draw_instant, make_up, may_add, replayed }
 
@@ -18,7 +18,7 @@ type Scratch { brush: Brush, backdrop: Layer, instant: Layer, sums: Film }
 
 // Calls `add_row` with each row of the mask, from the top.
 pub fn each_row<E>(exposed: Exposure, width: u16, height: u16, add_row: fn([u16]) fails E) {
-  meshes = Meshes.of(exposed)
+  meshes = meshes_of(exposed)
   size = Band { width, top: 0, bottom: band_rows }.size()
   var scratch = Scratch {
     brush: Brush(size),
@@ -47,7 +47,7 @@ fn Scratch.render(
   edit levels: [u16],
 ) {
   require band.size() <= levels.size
-  proved require stand_for(groups, meshes, meshes.shapes.size), instants == meshes.instants
+  proved require stand_for(groups, meshes, meshes.tracks.size), instants == meshes.instants
 
   claim has_band(levels, meshes, band)
 

@@ -6,6 +6,7 @@ import ./ideal
 import ./model
 import ./outline { Outline, Point, Spoke }
 import ./shapes { Falloff, Frame, Shape, ticks_per_frame, time_of }
+import ./tracks { Track }
 
 const wide_open = Shutter { reach: ticks_per_frame / 2, max_instants: 64 }
 
@@ -26,8 +27,15 @@ fn mask_of(scene: [Shape], frame: Frame, width: u16, height: u16) -> List<List<u
   rows_of(wide_open.expose(scene, frame), width, height)
 }
 
+fn pose_in(track: Track<Pose>, instant: Size) -> Pose {
+  match track {
+    :still(pose) => pose
+    :moving(course) => course[instant]
+  }
+}
+
 fn meshes_by_instant(exposed: Exposure) -> List<List<Mesh>> {
-  List.filled_by(exposed.instants, i => exposed.shapes.map(track => Mesh.of(track[i % track.size])))
+  List.filled_by(exposed.instants, i => exposed.tracks.map(track => Mesh.of(pose_in(track, i))))
 }
 
 // Two segments that loop and fold at random, near the row where two bands meet.
@@ -155,7 +163,7 @@ test "the most instants don't overflow a pixel's total" {
   // The outline doubles back through the second pixel, so that one is added up sample by sample.
   pose = Pose { outline: square(-9.0, -5.0, 10.5) + square(1.5, -5.0, 10.0), falloff: :linear }
   expect rows_of(
-    Exposure { instants: most_instants, shapes: [List.filled(most_instants, pose)] },
+    Exposure { instants: most_instants, tracks: [:moving(List.filled(most_instants, pose))] },
     3,
     1,
   ) == [[65_535, 65_535, 65_535]]
@@ -197,8 +205,8 @@ test "drawing still shapes once changes no pixel, wherever the moving cuts are" 
   exposed = Shutter { ..wide_open, max_instants: 3 }.expose(scene, 2 + rng.below(3))
   redrawn = Exposure {
     instants: exposed.instants,
-    shapes: exposed.shapes.map(
-      track => List.filled_by(exposed.instants, i => track[i % track.size])
+    tracks: exposed.tracks.map(
+      track => :moving(List.filled_by(exposed.instants, i => pose_in(track, i)))
     ),
   }
 

@@ -17,7 +17,7 @@ pub proof fn shapes_stack_in_order(
 ) {
   require exposed == shutter.expose(scene, frame)
   require shutter.lists(scene, frame, listed), listed.instants == exposed.instants
-  require drawn == Meshes.of(exposed), plain == Meshes.of(listed)
+  require drawn == meshes_of(exposed), plain == meshes_of(listed)
 
   claim level(drawn, column, row) == level(plain, column, row)
 
@@ -196,7 +196,7 @@ pub proof fn resting_shape_never_flickers(
 ) {
   require exposed == shutter.expose(scene, frame)
   require shutter.lists(scene, frame, listed), listed.instants == exposed.instants
-  require drawn == Meshes.of(exposed), plain == Meshes.of(listed)
+  require drawn == meshes_of(exposed), plain == meshes_of(listed)
   require scene.has(shape), shape.is_alive(frame), shutter.sees_at_rest(shape, frame, place)
   require still == Mesh.of(exposure.posed(shape, place, frame))
   require is_alone_at(plain, still, column, row)

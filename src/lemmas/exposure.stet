@@ -8,18 +8,17 @@ pub spec fn Shutter.is_still(self, shape: Shape, frame: Frame) -> Bool {
 // Whether each shape has a pose for every instant, or just one if it's still.
 spec fn Shutter.has_tracks(
   self,
-  tracks: [List<Pose>],
+  tracks: [Track<Pose>],
   scene: [Shape],
   frame: Frame,
   count: Instants,
 ) -> Bool {
-  tracks.size == scene.size and every at, shape in scene {
-    tracks[at] == @poses_over(shape, frame, if @is_still(shape, frame) { 1 } else { count })
-  }
+  tracks.size == scene.size
+    and every at, shape in scene { @is_track_of(tracks[at], shape, frame, count) }
 }
 
 proof fn tracks_give_poses(shutter: Shutter, scene: [Shape], frame: Frame, exposed: Exposure) {
-  require shutter.has_tracks(exposed.shapes, scene, frame, exposed.instants)
+  require shutter.has_tracks(exposed.tracks, scene, frame, exposed.instants)
 
   claim every i in 0..exposed.instants {
     exposed.at(i) == shutter.poses(scene, frame, shutter.instant(frame, i, exposed.instants))

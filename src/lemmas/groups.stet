@@ -27,32 +27,29 @@ pub spec fn piled(groups: [Group], instant: Int, sample: Sample) -> Int {
 // Whether some groups give what the first few shapes do.
 pub spec fn stand_for(groups: [Group], meshes: Meshes, shapes: Int) -> Bool {
   opaque
-  0 <= shapes <= meshes.shapes.size and every i in 0..meshes.instants {
+  0 <= shapes <= meshes.tracks.size and every i in 0..meshes.instants {
     every sample: Sample {
       piled(groups, i, sample) == stacked(meshes.at(i)[..shapes], sample)
     }
   }
 }
 
-spec fn Group.is_joined(self, earlier: Group, track: [Mesh]) -> Bool {
-  @mode == earlier.mode
-    and @moving.size == earlier.moving.size
-    and if track.size == 1 {
-      @still == earlier.still + track and @moving == earlier.moving
-    } else {
-      @still == earlier.still and every i, shape in track {
-        at_instant(@moving, i) == at_instant(earlier.moving, i) + [shape]
-      }
+spec fn Group.is_joined(self, earlier: Group, track: Track<Mesh>) -> Bool {
+  @mode == earlier.mode and @moving.size == earlier.moving.size and match track {
+    :still(shape) => @still == earlier.still + [shape] and @moving == earlier.moving
+    :moving(course) => @still == earlier.still and every i, shape in course {
+      at_instant(@moving, i) == at_instant(earlier.moving, i) + [shape]
     }
+  }
 }
 
 proof fn one_more_shape(earlier: [Group], groups: [Group], meshes: Meshes, at: Int) {
   spec end = groups.size - 1
 
-  require 0 <= at < meshes.shapes.size, stand_for(earlier, meshes, at)
+  require 0 <= at < meshes.tracks.size, stand_for(earlier, meshes, at)
   require end >= 0, earlier.size == groups.size, earlier[..end] == groups[..end]
-  require groups[end].is_joined(earlier[end], meshes.shapes[at])
-  require groups[end].mode == meshes.shapes[at][0].mode
+  require groups[end].is_joined(earlier[end], meshes.tracks[at])
+  require groups[end].mode == meshes.tracks[at].mode()
 
   claim stand_for(groups, meshes, at + 1)
 }

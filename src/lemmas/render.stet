@@ -61,7 +61,7 @@ proof fn steps_give_instant(
   at: Int,
   band: Band,
 ) {
-  require 0 <= at < meshes.instants, stand_for(groups, meshes, meshes.shapes.size)
+  require 0 <= at < meshes.instants, stand_for(groups, meshes, meshes.tracks.size)
   require make_up(groups, backdrop, steps, band)
 
   claim every sample: Sample {
