@@ -8,7 +8,7 @@ import ./layer {
 }
 import ./mesh { Mesh, Triangle, inner_level }
 import ./outline { Point, Spoke, max_units, units_per_pixel }
-import ./picture { covers, feather_opacity, layer_opacity, panel_opacity, ramp_opacity }
+import ./picture { covers, feather_opacity, triangle_opacity, panel_opacity, ramp_opacity }
 import ./shapes { Falloff }
 
 const half_pixel = units_per_pixel / 2
@@ -20,13 +20,13 @@ const offsets_x = offsets(sample_x)
 const offsets_y = offsets(sample_y)
 
 fn offsets(position: fn(Int) -> Int) -> [i8; samples_per_pixel] {
-  var steps = [i8(0); samples_per_pixel]
-  for k in 0..samples_per_pixel { steps[k] = i8((position(k) - half_pixel) / half_spacing) }
-  steps
+  var places = [i8(0); samples_per_pixel]
+  for k in 0..samples_per_pixel { places[k] = i8((position(k) - half_pixel) / half_spacing) }
+  places
 }
 
 pub fn shade(shape: Mesh, band: Band, edit onto: Layer) {
-  // However a feather folds, each sample only rises to its strongest layer.
+  // However a feather folds, each sample only rises to its strongest triangle.
   claim every sample: Sample {
     if band.has(sample) {
       onto.shows(band, sample)
@@ -236,7 +236,7 @@ simd fn shade_triangle(triangle: Triangle, falloff: Falloff, band: Band, edit on
   claim every sample: Sample {
     if band.has(sample) {
       onto.shows(band, sample)
-        == max((old onto).shows(band, sample), layer_opacity(triangle, falloff, sample))
+        == max((old onto).shows(band, sample), triangle_opacity(triangle, falloff, sample))
     }
   }
 
@@ -269,7 +269,7 @@ simd fn shade_triangle(triangle: Triangle, falloff: Falloff, band: Band, edit on
   for row in top..bottom {
     invariant every sample: Sample {
       if band.has(sample) {
-        coat = if sample.row < row { layer_opacity(triangle, falloff, sample) } else { 0 }
+        coat = if sample.row < row { triangle_opacity(triangle, falloff, sample) } else { 0 }
         onto.shows(band, sample) == max((old onto).shows(band, sample), coat)
       }
     }
@@ -281,7 +281,7 @@ simd fn shade_triangle(triangle: Triangle, falloff: Falloff, band: Band, edit on
     onto.paint(row_start + start, row_start + end, i => shader.samples(start + i, row, falloff))
     prove every sample: Sample {
       if band.has(sample) {
-        coat = if sample.row == row { layer_opacity(triangle, falloff, sample) } else { 0 }
+        coat = if sample.row == row { triangle_opacity(triangle, falloff, sample) } else { 0 }
         onto.shows(band, sample) == max(earlier.shows(band, sample), coat)
       }
     }

@@ -18,7 +18,7 @@ fn each_sample(shape: Mesh, side: u16, visit: fn(Point, F64)) {
   }
 }
 
-// Half a step for rounding to 16 bits, and a little for the F32 arithmetic before that.
+// Half a level for rounding to 16 bits, and a little for the F32 arithmetic before that.
 const rounding = 0.55 / 65_535.0
 
 test "a square's feather is a straight ramp with no cracks" {
@@ -69,11 +69,14 @@ test "two feathers that cross in a slot don't add up" {
   })
 }
 
-test "a tangled feather shows its strongest layer at every sample" (seed: u32, falloff: Falloff) {
+test "a tangled feather shows its strongest triangle at every sample" (
+  seed: u32,
+  falloff: Falloff,
+) {
   var rng = random.new(seed)
   spokes = tangle(edit rng, 7, 5)
   each_sample(Mesh(spokes, falloff), 7, (at, shaded) => {
-    expect shaded.is_near(model.feather_layers(spokes, falloff, at).max() else 0.0, rounding)
+    expect shaded.is_near(model.triangle_opacities(spokes, falloff, at).max() else 0.0, rounding)
   })
 }
 

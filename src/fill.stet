@@ -12,9 +12,9 @@ import ./pixel_set { PixelSet }
 type Windings = [i32; samples_per_pixel]
 const unwound: Windings = [0; samples_per_pixel]
 
-// Scratch space, which is blank between fills. `steps` has how each sample's winding differs from
+// Scratch space, which is blank between fills. `deltas` has how each sample's winding differs from
 // that of the same sample in the pixel to its left, and `crossed` has the pixels where any may.
-pub type Filler { steps: List<Windings>, crossed: PixelSet }
+pub type Filler { deltas: List<Windings>, crossed: PixelSet }
 
 pub spec fn Filler.is_blank(self) -> Bool {
   opaque
@@ -24,7 +24,7 @@ pub spec fn Filler.is_blank(self) -> Bool {
 pub fn Filler.new(size: Size) -> Filler {
   claim result.is_blank()
 
-  Filler { steps: List.filled(size, unwound), crossed: PixelSet(size) }
+  Filler { deltas: List.filled(size, unwound), crossed: PixelSet(size) }
 }
 
 pub fn Filler.fill(edit self, shape: Mesh, band: Band, edit onto: Layer) {
@@ -41,7 +41,7 @@ pub fn Filler.fill(edit self, shape: Mesh, band: Band, edit onto: Layer) {
   }
 
   @trace(shape, band)
-  proof steps_add_up_to_windings(self, shape, band)
+  proof deltas_add_up_to_windings(self, shape, band)
   @sweep(edit onto)
 }
 
@@ -54,7 +54,7 @@ inline fn Filler.trace(edit self, shape: Mesh, band: Band) {
   spec var done = 0
   var panels = shape.panels(band)
   while panels.next() is some((from, to)) {
-    // Along each scanline, the steps add up to the winding of the edges so far.
+    // Along each scanline, the deltas add up to the winding of the edges so far.
     invariant @has_traced(shape, band, done)
 
     proof missed_edges_add_nothing(self, shape, band, done, panels.done - 1)
@@ -66,7 +66,7 @@ inline fn Filler.trace(edit self, shape: Mesh, band: Band) {
 // A scanline is a row of samples. Returns the first that's at or below `y`.
 fn scanline_from(y: Int) -> Int { (y + sample_spacing / 2 - 1).floor_div(sample_spacing) }
 
-// On each scanline that an edge crosses, steps the winding of the first sample at or after it.
+// On each scanline that an edge crosses, changes the winding of the first sample at or after it.
 inline fn Filler.cross(edit self, from: Point, to: Point, band: Band) {
   proved require @is_within(band)
 
@@ -76,19 +76,19 @@ inline fn Filler.cross(edit self, from: Point, to: Point, band: Band) {
   end = min(scanline_from(max(from.y, to.y)), Int(band.bottom) * samples_per_pixel)
   if first >= end { return }
 
-  (upper, lower, step) = if from.y < to.y { (from, to, i32(1)) } else { (to, from, i32(-1)) }
+  (upper, lower, delta) = if from.y < to.y { (from, to, i32(1)) } else { (to, from, i32(-1)) }
   for scanline in first..end {
     invariant every sample: Sample {
       if is_in_row(band, sample) {
         is_done = first <= sample.row * samples_per_pixel + sample.k < scanline
         is_passed = sample.column == band.width or is_at_or_after(upper, lower, sample)
         @sum_to(band, sample)
-          == (old self).sum_to(band, sample) + if is_done and is_passed { step } else { 0 }
+          == (old self).sum_to(band, sample) + if is_done and is_passed { delta } else { 0 }
       }
     }
 
     (row, k) = (scanline / samples_per_pixel, scanline % samples_per_pixel)
-    @add_step(band, first_column(upper, lower, row, k).clamp(0, band.width), row, k, step)
+    @add_delta(band, first_column(upper, lower, row, k).clamp(0, band.width), row, k, delta)
   }
 }
 
@@ -107,48 +107,48 @@ inline fn first_column(upper: Point, lower: Point, row: Int, k: Int) -> Int {
   ((upper.x - sample_x(k)) * dy + (y - upper.y) * dx).ceil_div(units_per_pixel * dy)
 }
 
-inline fn Filler.add_step(edit self, band: Band, column: Int, row: Int, k: Int, step: i32) {
+inline fn Filler.add_delta(edit self, band: Band, column: Int, row: Int, k: Int, delta: i32) {
   proved require @is_within(band), 0 <= column <= band.width, band.top <= row < band.bottom
 
   claim @is_within(band)
   claim every sample: Sample {
     if is_in_row(band, sample) {
       is_after = sample.row == row and sample.k == k and sample.column >= column
-      @sum_to(band, sample) == (old self).sum_to(band, sample) + if is_after { step } else { 0 }
+      @sum_to(band, sample) == (old self).sum_to(band, sample) + if is_after { delta } else { 0 }
     }
   }
 
   pixel = band.pixel(column, row)
-  @steps[pixel][k] += step
-  proof sums_follow_a_step(old @steps, @steps, pixel, k, step)
+  @deltas[pixel][k] += delta
+  proof windings_follow_a_delta(old @deltas, @deltas, pixel, k, delta)
   @crossed.add(pixel)
 }
 
-// The outline is closed, so each row's steps add up to zero, and one pass can cover all the rows.
+// The outline is closed, so each row's deltas add up to zero, and one pass can cover all the rows.
 simd fn Filler.sweep(edit self, edit onto: Layer) {
-  proved require @is_marked(), is_closed(@steps)
+  proved require @is_marked(), is_closed(@deltas)
 
   claim @is_blank()
   claim every pixel: Int {
     every k in 0..samples_per_pixel {
       onto.at(pixel, k)
-        == if is_wound(old @steps, pixel, k) { opaque } else { (old onto).at(pixel, k) }
+        == if is_wound(old @deltas, pixel, k) { opaque } else { (old onto).at(pixel, k) }
     }
   }
 
   var windings = unwound, done: Size = 0
   for (start, end) in @crossed.runs() {
     invariant _rest.set == @crossed, _rest.done == done
-    invariant is_summed_to(done, windings, @steps, old @steps),
-      is_filled_to(done, onto, old onto, old @steps)
+    invariant is_summed_to(done, windings, @deltas, old @deltas),
+      is_filled_to(done, onto, old onto, old @deltas)
 
     proof uncrossed_run_is_even(old self, done, start)
     cover(done, start, windings, edit onto)
     for pixel in start..end {
-      invariant is_summed_to(pixel, windings, @steps, old @steps),
-        is_filled_to(pixel, onto, old onto, old @steps)
+      invariant is_summed_to(pixel, windings, @deltas, old @deltas),
+        is_filled_to(pixel, onto, old onto, old @deltas)
 
-      windings = plus(windings, replace(edit @steps[pixel], unwound))
+      windings = plus(windings, replace(edit @deltas[pixel], unwound))
       samples = inside(windings)
       onto.paint(pixel, pixel + 1, _ => samples)
     }
@@ -156,15 +156,15 @@ simd fn Filler.sweep(edit self, edit onto: Layer) {
     done = end
   }
 
-  proof uncrossed_run_is_even(old self, done, max(done, @steps.size))
+  proof uncrossed_run_is_even(old self, done, max(done, @deltas.size))
   @crossed.clear()
 }
 
-inline fn plus(windings: Windings, steps: Windings) -> Windings {
-  claim every k in 0..samples_per_pixel { result[k] == windings[k] +% steps[k] }
+inline fn plus(windings: Windings, deltas: Windings) -> Windings {
+  claim every k in 0..samples_per_pixel { result[k] == windings[k] +% deltas[k] }
 
   var sums = windings
-  for k in 0..samples_per_pixel { sums[k] = windings[k] +% steps[k] }
+  for k in 0..samples_per_pixel { sums[k] = windings[k] +% deltas[k] }
   sums
 }
 

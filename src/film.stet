@@ -13,12 +13,12 @@ pub type Film {
   // How far each pixel's samples rose above the backdrop's, over the instants when it wasn't solid.
   gains: List<u32>,
   // How many more times each pixel was solid than the one before it.
-  solid_steps: List<i16>,
-  // The pixels that may have a total or a step.
+  solid_deltas: List<i16>,
+  // The pixels that may have a total or a delta.
   marked: PixelSet,
 }
-  claim @gains.size == @solid_steps.size, @solid_steps.sum() == 0
-  claim is_blank_outside(@marked, @gains), is_blank_outside(@marked, @solid_steps)
+  claim @gains.size == @solid_deltas.size, @solid_deltas.sum() == 0
+  claim is_blank_outside(@marked, @gains), is_blank_outside(@marked, @solid_deltas)
 
 spec fn is_blank_outside(marked: PixelSet, values: [Int]) -> Bool {
   every pixel, value in values { value == 0 or marked.holds(pixel) }
@@ -28,7 +28,7 @@ spec fn is_blank_outside(marked: PixelSet, values: [Int]) -> Bool {
 pub spec fn Film.rise(self, backdrop: Layer, pixel: Int) -> Int {
   opaque
   if not (0 <= pixel < @gains.size) or backdrop.solid.holds(pixel) { return 0 }
-  sum_before(@solid_steps, pixel + 1) * (opaque_pixel - backdrop.total(pixel)) + @gains[pixel]
+  sum_before(@solid_deltas, pixel + 1) * (opaque_pixel - backdrop.total(pixel)) + @gains[pixel]
 }
 
 pub spec fn Film.is_blank(self) -> Bool { @marked.is_empty() }
@@ -49,7 +49,7 @@ pub fn Film.new(size: Size) -> Film {
 
   Film {
     gains: List.filled(size, u32(0)),
-    solid_steps: List.filled(size, i16(0)),
+    solid_deltas: List.filled(size, i16(0)),
     marked: PixelSet(size),
   }
 }
@@ -70,27 +70,27 @@ pub simd fn Film.add(edit self, instant: Layer, backdrop: Layer) {
 inline fn Film.count_solid(edit self, solid: PixelSet) {
   claim @gains == old @gains
   claim every pixel: Int {
-    sum_before(@solid_steps, pixel + 1)
-      == sum_before(old @solid_steps, pixel + 1) + Int(solid.holds(pixel))
+    sum_before(@solid_deltas, pixel + 1)
+      == sum_before(old @solid_deltas, pixel + 1) + Int(solid.holds(pixel))
   }
 
   for (start, end) in solid.runs() {
     invariant every pixel: Int {
-      sum_before(@solid_steps, pixel + 1)
-        == sum_before(old @solid_steps, pixel + 1) + Int(pixel < _rest.done and solid.holds(pixel))
+      sum_before(@solid_deltas, pixel + 1)
+        == sum_before(old @solid_deltas, pixel + 1) + Int(pixel < _rest.done and solid.holds(pixel))
     }
 
-    proof sums_follow_a_step(@solid_steps, start, 1)
-    @solid_steps[start] += 1
-    proof sums_follow_a_step(@solid_steps, end, -1)
-    @solid_steps[end] -= 1
+    proof sums_follow_a_delta(@solid_deltas, start, 1)
+    @solid_deltas[start] += 1
+    proof sums_follow_a_delta(@solid_deltas, end, -1)
+    @solid_deltas[end] -= 1
     @marked.add(start)
     @marked.add(end)
   }
 }
 
 inline fn Film.add_gains(edit self, instant: Layer, backdrop: Layer) {
-  claim @solid_steps == old @solid_steps
+  claim @solid_deltas == old @solid_deltas
   claim every pixel: Int {
     item(@gains, pixel) == item(old @gains, pixel) + gain_at(instant, backdrop, pixel)
   }
@@ -132,9 +132,9 @@ pub simd fn Film.develop(edit self, backdrop: Layer, instants: Instants, edit ma
   var times_solid = 0, done: Size = 0
   for (start, end) in @marked.runs() {
     invariant _rest.set == @marked, _rest.done == done, done <= mask.size
-    invariant times_solid == sum_before(exposed.solid_steps, done)
+    invariant times_solid == sum_before(exposed.solid_deltas, done)
     invariant is_wiped_to(done, @gains, exposed.gains),
-      is_wiped_to(done, @solid_steps, exposed.solid_steps)
+      is_wiped_to(done, @solid_deltas, exposed.solid_deltas)
     invariant every pixel in 0..done {
       backdrop.solid.holds(pixel) or mask[pixel] == exposed.level(backdrop, instants, pixel)
     }
@@ -142,14 +142,14 @@ pub simd fn Film.develop(edit self, backdrop: Layer, instants: Instants, edit ma
     proof unmarked_run_is_even(exposed, backdrop, instants, done, start)
     mask[done..start].fill(average(times_solid * opaque_pixel, instants))
     for pixel in start..end {
-      invariant times_solid == sum_before(exposed.solid_steps, pixel), pixel <= mask.size
+      invariant times_solid == sum_before(exposed.solid_deltas, pixel), pixel <= mask.size
       invariant is_wiped_to(pixel, @gains, exposed.gains),
-        is_wiped_to(pixel, @solid_steps, exposed.solid_steps)
+        is_wiped_to(pixel, @solid_deltas, exposed.solid_deltas)
       invariant every other in 0..pixel {
         backdrop.solid.holds(other) or mask[other] == exposed.level(backdrop, instants, other)
       }
 
-      times_solid += replace(edit @solid_steps[pixel], 0)
+      times_solid += replace(edit @solid_deltas[pixel], 0)
       gain = replace(edit @gains[pixel], 0)
       soft = (instants - times_solid) * total_of(backdrop.samples[pixel]) + gain
       proof level_by_parts(exposed, backdrop, instants, pixel)

@@ -78,7 +78,7 @@ fn opacity_in(shape: Shape, frame: F64) -> F64 {
   units / F64(full_opacity)
 }
 
-// Follows each control point in small steps, and returns the longest path.
+// Follows each control point through many times, and returns the longest path.
 pub fn travel(scene: [Shape], frame: Int, opens: F64, closes: F64) -> F64 {
   var longest = 0.0
   for shape in scene {
@@ -107,8 +107,8 @@ fn Figure.of(shape: Shape, frame: Int, time: F64) -> Figure {
   for at in 0..controls.size by 3 {
     (a, b, c, d) =
       (controls[at], controls[at + 1], controls[at + 2], controls[(at + 3) % controls.size])
-    for step in 0..48 {
-      t = F64(step) / 48.0
+    for slice in 0..48 {
+      t = F64(slice) / 48.0
       (ab, bc, cd) = (a.toward(b, t), b.toward(c, t), c.toward(d, t))
       ribs.push(ab.toward(bc, t).toward(bc.toward(cd, t), t))
     }
@@ -142,7 +142,7 @@ fn Figure.near(self, row: Int) -> Figure {
   Figure { ..self, slices }
 }
 
-// Each rib that passes through a spot is one layer, and the strongest counts.
+// Each rib that passes through a spot gives it an opacity, and the strongest counts.
 fn Figure.opacity(self, at: Spot) -> F64 {
   var winding = 0, ramp = 0.0
   for (a, b) in @slices {

@@ -120,7 +120,7 @@ pub inline fn Layer.samples_at(self, pixel: Size) -> Samples {
 }
 
 pub inline fn strongest(a: Samples, b: Samples) -> Samples {
-  // Where two layers overlap, the result is one of them, and it's as opaque as both.
+  // Where two coats of paint overlap, the result is one of them, and it's as opaque as both.
   claim every k in 0..samples_per_pixel { result[k] == a[k] or result[k] == b[k] }
   claim every k in 0..samples_per_pixel { result[k] >= a[k] and result[k] >= b[k] }
 

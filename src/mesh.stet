@@ -19,14 +19,14 @@ pub type Mesh {
   pub readonly mode: Mode,
   pub readonly opacity: Opacity,
   whole: Extent,
-  groups: List<Extent>,
+  sections: List<Extent>,
 }
   claim @spokes.size <= i32.max_value()
   claim every spoke in @spokes { @whole.spans(spoke) }
-  claim @groups.size == @spokes.size.ceil_div(group_panels)
+  claim @sections.size == @spokes.size.ceil_div(section_panels)
   claim every at, spoke in @spokes {
-    @groups[at / group_panels].spans(spoke)
-      and @groups[at / group_panels].spans(spoke_after(@spokes, at))
+    @sections[at / section_panels].spans(spoke)
+      and @sections[at / section_panels].spans(spoke_after(@spokes, at))
   }
 
 pub Mesh is HasMode {
@@ -39,8 +39,9 @@ pub spec fn spoke_after(spokes: [Spoke], at: Int) -> Spoke {
   if at + 1 < spokes.size { spokes[at + 1] } else { spokes[0] }
 }
 
-// Neighboring panels are grouped, so that a band can pass over most of a mesh without reading it.
-const group_panels = 16
+// A section is this many neighboring panels. Each has an extent, so that a band can pass over most
+// of a mesh without reading it.
+const section_panels = 16
 data Extent { top: Coordinate, bottom: Coordinate }
 
 // A corner's level is 0 on the outer curve, and rises to this on the inner one.
@@ -59,40 +60,40 @@ pub fn Mesh.new(
   claim result.spokes == spokes, result.falloff == falloff
   claim result.mode == mode, result.opacity == opacity
 
-  groups = List.filled_by(spokes.size.ceil_div(group_panels), i => Extent.of_group(spokes, i))
+  sections = List.filled_by(spokes.size.ceil_div(section_panels), i => Extent.of_section(spokes, i))
   var whole = Extent { top: max_units, bottom: -max_units }
-  for i, group in groups {
+  for i, section in sections {
     invariant every j in 0..i {
-      whole.top <= groups[j].top and groups[j].bottom <= whole.bottom
+      whole.top <= sections[j].top and sections[j].bottom <= whole.bottom
     }
 
-    whole = Extent { top: min(whole.top, group.top), bottom: max(whole.bottom, group.bottom) }
+    whole = Extent { top: min(whole.top, section.top), bottom: max(whole.bottom, section.bottom) }
   }
 
   prove every at, spoke in spokes { whole.spans(spoke) } by {
-    prove groups[at / group_panels].spans(spoke)
+    prove sections[at / section_panels].spans(spoke)
   }
 
-  Mesh { spokes, falloff, mode, opacity, whole, groups }
+  Mesh { spokes, falloff, mode, opacity, whole, sections }
 }
 
 spec fn Extent.spans(self, spoke: Spoke) -> Bool {
   @top <= spoke.inner.y <= @bottom and @top <= spoke.outer.y <= @bottom
 }
 
-fn Extent.of_group(spokes: [Spoke], i: Size) -> Extent {
-  require i * group_panels < spokes.size
+fn Extent.of_section(spokes: [Spoke], i: Size) -> Extent {
+  require i * section_panels < spokes.size
 
   claim every at, spoke in spokes {
-    if at / group_panels == i {
+    if at / section_panels == i {
       result.spans(spoke) and result.spans(spoke_after(spokes, at))
     }
   }
 
-  end = min((i + 1) * group_panels, spokes.size)
-  var group = Extent.of(spokes[end % spokes.size])
-  for spoke in spokes[i * group_panels..end] { group = group.including(spoke) }
-  group
+  end = min((i + 1) * section_panels, spokes.size)
+  var section = Extent.of(spokes[end % spokes.size])
+  for spoke in spokes[i * section_panels..end] { section = section.including(spoke) }
+  section
 }
 
 fn Extent.of(spoke: Spoke) -> Extent {
@@ -128,25 +129,25 @@ fn cut_segment(controls: [Spoke], segment: Int) -> List<Spoke> {
   require 0 <= segment < controls.size / 3
 
   claim result.size >= 1
-  claim every step, spoke in result {
+  claim every panel, spoke in result {
     (a, b, c, d) = (
       controls[3 * segment],
       controls[3 * segment + 1],
       controls[3 * segment + 2],
       spoke_after(controls, 3 * segment + 2),
     )
-    is_on_curve(spoke.inner, [a.inner, b.inner, c.inner, d.inner], step, result.size)
-      and is_on_curve(spoke.outer, [a.outer, b.outer, c.outer, d.outer], step, result.size)
+    is_on_curve(spoke.inner, [a.inner, b.inner, c.inner, d.inner], panel, result.size)
+      and is_on_curve(spoke.outer, [a.outer, b.outer, c.outer, d.outer], panel, result.size)
   }
 
   at = 3 * segment
   end = controls[(at + 3) % controls.size]
   inner = [controls[at].inner, controls[at + 1].inner, controls[at + 2].inner, end.inner]
   outer = [controls[at].outer, controls[at + 1].outer, controls[at + 2].outer, end.outer]
-  steps = steps_for(inner, outer)
-  List.filled_by(steps, step => Spoke {
-    inner: point_on(inner, step, steps),
-    outer: point_on(outer, step, steps),
+  panels = panels_for(inner, outer)
+  List.filled_by(panels, panel => Spoke {
+    inner: point_on(inner, panel, panels),
+    outer: point_on(outer, panel, panels),
   })
 }
 
@@ -197,7 +198,7 @@ pub spec fn Mesh.misses(self, band: Band) -> Bool {
 pub fn Mesh.meets(self, band: Band) -> Bool {
   claim result or @misses(band)
 
-  @whole.meets(band) and @groups.any(group => group.meets(band))
+  @whole.meets(band) and @sections.any(section => section.meets(band))
 }
 
 // Whether each of the first few panels misses the band, or has its corners from `left` to `right`.
@@ -257,8 +258,8 @@ pub Panels is Iterator {
     while at < spokes.size {
       invariant every skipped in @done..min(at, spokes.size) { @shape.panel_misses(skipped, @band) }
 
-      if not @shape.groups[at / group_panels].meets(@band) {
-        at = (at / group_panels + 1) * group_panels
+      if not @shape.sections[at / section_panels].meets(@band) {
+        at = (at / section_panels + 1) * section_panels
         continue
       }
 
@@ -303,16 +304,18 @@ pub fn triangles(from: Spoke, to: Spoke) -> [Triangle; 4] {
 // The control points of one cubic Bezier segment.
 type Segment = [Point; 4]
 
-fn steps_for(inner: Segment, outer: Segment) -> Int {
+// How many panels a segment is cut into.
+fn panels_for(inner: Segment, outer: Segment) -> Int {
   claim result >= 1
 
-  needed = max(max(steps_for_bend(inner), steps_for_bend(outer)), steps_for_feather(inner, outer))
+  needed =
+    max(max(panels_for_bend(inner), panels_for_bend(outer)), panels_for_feather(inner, outer))
   max(needed.ceil().to_int() else panic("coordinates are bounded"), 1)
 }
 
 // A chord is within an eighth of the curve's second derivative of it, and that's at most six times
 // the second difference of the control points.
-fn steps_for_bend(segment: Segment) -> F64 {
+fn panels_for_bend(segment: Segment) -> F64 {
   [a, b, c, d] = segment
   bend = max(
     length(a.x - 2 * b.x + c.x, a.y - 2 * b.y + c.y),
@@ -324,7 +327,7 @@ fn steps_for_bend(segment: Segment) -> F64 {
 
 // Triangles misplace a panel's shading by a sixteenth of the difference between its two spokes. So
 // this keeps that difference within a pixel, or within 1/256 of a feather that's very wide.
-fn steps_for_feather(inner: Segment, outer: Segment) -> F64 {
+fn panels_for_feather(inner: Segment, outer: Segment) -> F64 {
   gaps = List.filled_by(4, i => (outer[i].x - inner[i].x, outer[i].y - inner[i].y))
   var widest = 0.0, speed = 0.0
   for (x, y) in gaps { widest = max(widest, length(x, y)) }
@@ -340,11 +343,11 @@ fn steps_for_feather(inner: Segment, outer: Segment) -> F64 {
 
 fn length(x: Int, y: Int) -> F64 { F64(x * x + y * y).sqrt() }
 
-// Whether a point is on a segment at the parameter `step / steps`, apart from rounding.
-spec fn is_on_curve(at: Point, segment: Segment, step: Size, steps: Size) -> Bool {
+// Whether a point is on a segment at the parameter `panel / panels`, apart from rounding.
+spec fn is_on_curve(at: Point, segment: Segment, panel: Size, panels: Size) -> Bool {
   opaque
   [a, b, c, d] = segment
-  (t, s) = (F64(step) / F64(steps), F64(steps - step) / F64(steps))
+  (t, s) = (F64(panel) / F64(panels), F64(panels - panel) / F64(panels))
   is_near_cubic(at.x, [a.x, b.x, c.x, d.x], t, s)
     and is_near_cubic(at.y, [a.y, b.y, c.y, d.y], t, s)
 }
@@ -357,17 +360,17 @@ spec fn is_near_cubic(value: Coordinate, controls: [Coordinate; 4], t: F64, s: F
   (F64(value) - exact).abs() <= 0.501
 }
 
-fn point_on(segment: Segment, step: Size, steps: Size) -> Point {
-  require step < steps
+fn point_on(segment: Segment, panel: Size, panels: Size) -> Point {
+  require panel < panels
 
-  claim is_on_curve(result, segment, step, steps)
+  claim is_on_curve(result, segment, panel, panels)
 
   [a, b, c, d] = segment
-  (done, left) = (F64(step) / F64(steps), F64(steps - step) / F64(steps))
+  (done, left) = (F64(panel) / F64(panels), F64(panels - panel) / F64(panels))
   Point { x: cubic([a.x, b.x, c.x, d.x], done, left), y: cubic([a.y, b.y, c.y, d.y], done, left) }
 }
 
-// The terms are grouped so that a segment rounds the same way backward. Two shapes that share an
+// The terms are paired so that a segment rounds the same way backward. Two shapes that share an
 // edge then leave no gap along it.
 fn cubic(controls: [Coordinate; 4], done: F64, left: F64) -> Coordinate {
   proved require 0.0 <= done <= 1.001, 0.0 <= left <= 1.001

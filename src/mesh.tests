@@ -48,7 +48,7 @@ test "a tangled shape reaches no sample outside its columns" (seed: u32) {
   for column in 0..12 {
     for at in model.sample_points(column, row) {
       is_reached =
-        model.is_in_core(spokes, at) or not model.feather_layers(spokes, :linear, at).is_empty()
+        model.is_in_core(spokes, at) or not model.triangle_opacities(spokes, :linear, at).is_empty()
       expect start <= column < end or not is_reached
     }
   }

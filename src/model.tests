@@ -27,10 +27,10 @@ pub fn is_in_core(spokes: [Spoke], at: Point) -> Bool {
   winding != 0
 }
 
-// Returns the opacity, from 0 to 1, of each layer of a feather that lies over the point. A panel is
-// a fan of triangles around its middle, unless it has no width.
-pub fn feather_layers(spokes: [Spoke], falloff: Falloff, at: Point) -> List<F64> {
-  var layers = List<F64>()
+// Returns the opacity, from 0 to 1, of each triangle of a feather that lies over the point. A panel
+// is a fan of triangles around its middle, unless it has no width.
+pub fn triangle_opacities(spokes: [Spoke], falloff: Falloff, at: Point) -> List<F64> {
+  var opacities = List<F64>()
   for i, from in spokes {
     to = spokes[(i + 1) % spokes.size]
     if from.inner == from.outer and to.inner == to.outer { continue }
@@ -52,11 +52,11 @@ pub fn feather_layers(spokes: [Spoke], falloff: Falloff, at: Point) -> List<F64>
       )
       if u < 0.0 or v < 0.0 or w < 0.0 { continue }
       t = u * ramps[side] + v * ramps[(side + 1) % 4] + w * 0.5
-      layers.push(if falloff is :smooth { 3.0 * t.powi(2) - 2.0 * t.powi(3) } else { t })
+      opacities.push(if falloff is :smooth { 3.0 * t.powi(2) - 2.0 * t.powi(3) } else { t })
     }
   }
 
-  layers
+  opacities
 }
 
 // Returns a pixel's level before rounding: the mean, over its samples and the instants, of what the
@@ -67,9 +67,9 @@ pub fn level(instants: [List<Mesh>], column: Int, row: Int) -> F64 {
     for at in sample_points(column, row) {
       var spot = 0.0
       for shape in meshes {
-        var layers = feather_layers(shape.spokes, shape.falloff, at)
-        if is_in_core(shape.spokes, at) { layers.push(1.0) }
-        strength = (layers.max() else 0.0) * F64(shape.opacity) / F64(full_opacity)
+        var opacities = triangle_opacities(shape.spokes, shape.falloff, at)
+        if is_in_core(shape.spokes, at) { opacities.push(1.0) }
+        strength = (opacities.max() else 0.0) * F64(shape.opacity) / F64(full_opacity)
         if shape.mode is :add and spot < strength { spot = strength }
         if shape.mode is :cut and spot > 1.0 - strength { spot = 1.0 - strength }
       }

@@ -49,8 +49,8 @@ pub spec fn covers(triangle: Triangle, sample: Sample) -> Bool {
   u + v + w != 0 and ((u >= 0 and v >= 0 and w >= 0) or (u <= 0 and v <= 0 and w <= 0))
 }
 
-// One layer of a feather. Each corner's level is weighted by the area that lies across from it.
-pub spec fn layer_opacity(triangle: Triangle, falloff: Falloff, sample: Sample) -> Int {
+// One triangle of a feather. Each corner's level is weighted by the area that lies across from it.
+pub spec fn triangle_opacity(triangle: Triangle, falloff: Falloff, sample: Sample) -> Int {
   opaque
 
   claim 0 <= result <= opaque
@@ -96,7 +96,7 @@ pub proof fn ramp_follows_its_curve(part: Int, whole: Int, falloff: Falloff) {
   }
 }
 
-// A panel has four layers, unless it has no width.
+// A panel has four triangles, unless it has no width.
 pub spec fn panel_opacity(from: Spoke, to: Spoke, falloff: Falloff, sample: Sample) -> Int {
   opaque
 
@@ -105,12 +105,12 @@ pub spec fn panel_opacity(from: Spoke, to: Spoke, falloff: Falloff, sample: Samp
   if from.inner == from.outer and to.inner == to.outer { return 0 }
   [a, b, c, d] = mesh.triangles(from, to)
   max(
-    max(layer_opacity(a, falloff, sample), layer_opacity(b, falloff, sample)),
-    max(layer_opacity(c, falloff, sample), layer_opacity(d, falloff, sample)),
+    max(triangle_opacity(a, falloff, sample), triangle_opacity(b, falloff, sample)),
+    max(triangle_opacity(c, falloff, sample), triangle_opacity(d, falloff, sample)),
   )
 }
 
-// The strongest layer in the first few of a feather's panels.
+// The strongest triangle in the first few of a feather's panels.
 pub spec fn feather_opacity(shape: Mesh, panels: Int, sample: Sample) -> Int {
   require 0 <= panels <= shape.spokes.size
   claim 0 <= result <= opaque

@@ -58,18 +58,18 @@ pub proof fn cut_only_takes_away(earlier: [Mesh], cut: Mesh, later: [Mesh], samp
   claim if cut.opacity == 0 or not reaches(cut, sample) { left == stacked(earlier + later, sample) }
 }
 
-// Whether a sample is outside a shape's core, and no layer of its feather is above `cap` there.
+// Whether a sample is outside a shape's core, and no triangle of its feather is above `cap` there.
 pub spec fn is_capped(shape: Mesh, sample: Sample, cap: Int) -> Bool {
   not is_in_core(shape, sample) and every at, from in shape.spokes {
     to = spoke_after(shape.spokes, at)
     not is_in_panel(from, to, sample) or every triangle in mesh.triangles(from, to) {
-      layer_opacity(triangle, shape.falloff, sample) <= cap
+      triangle_opacity(triangle, shape.falloff, sample) <= cap
     }
   }
 }
 
-// Outside the adds' cores, a pixel is never more opaque than their strongest single layer that lies
-// over it, however many folds, shapes and instants there are.
+// Outside the adds' cores, a pixel is never more opaque than their strongest single triangle that
+// lies over it, however many folds, shapes and instants there are. SPEC.md calls those layers.
 pub proof fn folds_never_add_up(meshes: Meshes, column: Int, row: Int, cap: u16) {
   require every i in 0..meshes.instants {
     every shape in meshes.at(i) {
@@ -122,7 +122,7 @@ pub proof fn cores_are_solid(meshes: Meshes, column: Int, row: Int) {
   level_is_between(meshes, column, row, samples_per_pixel * opaque, samples_per_pixel * opaque)
 }
 
-// Whether a sample lies under some layer of a panel that has width.
+// Whether a sample lies under some triangle of a panel that has width.
 pub spec fn is_in_panel(from: Spoke, to: Spoke, sample: Sample) -> Bool {
   (from.inner != from.outer or to.inner != to.outer)
     and any triangle in mesh.triangles(from, to) { covers(triangle, sample) }

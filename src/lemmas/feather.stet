@@ -1,4 +1,4 @@
-// Why a triangle's planes and fences give each sample just what `layer_opacity` says.
+// Why a triangle's planes and fences give each sample just what `triangle_opacity` says.
 part of feather
 
 spec fn Plane.at(self, sample: Sample) -> Int {
@@ -97,7 +97,7 @@ spec fn weighs(triangle: Triangle, u: Int, v: Int, w: Int, level: Int, sample: S
   covers(triangle, sample) == (u >= 0 and v >= 0 and w >= 0)
     and (not covers(triangle, sample)
       or (0 <= level <= whole and every falloff: Falloff {
-        layer_opacity(triangle, falloff, sample) == ramp_opacity(level, whole, falloff)
+        triangle_opacity(triangle, falloff, sample) == ramp_opacity(level, whole, falloff)
       }))
 }
 
@@ -173,7 +173,9 @@ proof fn shader_is_right(shader: Shader, triangle: Triangle, falloff: Falloff, s
   }
 
   claim every shaded: u16 {
-    if shader.gives(shaded, falloff, sample) { shaded == layer_opacity(triangle, falloff, sample) }
+    if shader.gives(shaded, falloff, sample) {
+      shaded == triangle_opacity(triangle, falloff, sample)
+    }
   }
 
   prove weighs(

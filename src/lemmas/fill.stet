@@ -1,17 +1,21 @@
-// Why a running sum of the steps gives each sample's winding.
+// Why a running sum of the deltas gives each sample's winding.
 part of fill
 
-spec fn step_at(steps: [Windings], pixel: Int, k: Int) -> Int {
-  if 0 <= pixel < steps.size and 0 <= k < samples_per_pixel { steps[pixel][k] } else { 0 }
+spec fn delta_at(deltas: [Windings], pixel: Int, k: Int) -> Int {
+  if 0 <= pixel < deltas.size and 0 <= k < samples_per_pixel { deltas[pixel][k] } else { 0 }
 }
 
-spec fn sum_before(steps: [Windings], end: Int, k: Int) -> Int {
-  if end <= 0 { 0 } else { sum_before(steps, end - 1, k) + step_at(steps, end - 1, k) }
+spec fn sum_before(deltas: [Windings], end: Int, k: Int) -> Int {
+  if end <= 0 {
+    0
+  } else {
+    sum_before(deltas, end - 1, k) + delta_at(deltas, end - 1, k)
+  }
 }
 
 spec fn Filler.is_marked(self) -> Bool {
   every pixel: Int {
-    every k in 0..samples_per_pixel { step_at(@steps, pixel, k) == 0 or @crossed.holds(pixel) }
+    every k in 0..samples_per_pixel { delta_at(@deltas, pixel, k) == 0 or @crossed.holds(pixel) }
   }
 }
 
@@ -29,11 +33,11 @@ spec fn is_in_row(band: Band, sample: Sample) -> Bool {
     and 0 <= sample.k < samples_per_pixel
 }
 
-// The sum of a scanline's steps, up to and including a sample's.
+// The sum of a scanline's deltas, up to and including a sample's.
 spec fn Filler.sum_to(self, band: Band, sample: Sample) -> Int {
   opaque
   start = band.row_start(sample.row)
-  sum_before(@steps, start + sample.column + 1, sample.k) - sum_before(@steps, start, sample.k)
+  sum_before(@deltas, start + sample.column + 1, sample.k) - sum_before(@deltas, start, sample.k)
 }
 
 spec fn is_at_or_after(upper: Point, lower: Point, sample: Sample) -> Bool {
@@ -74,21 +78,27 @@ spec fn Filler.has_traced(self, shape: Mesh, band: Band, edges: Int) -> Bool {
   }
 }
 
-proof fn sums_follow_a_step(earlier: [Windings], steps: [Windings], at: Int, lane: Int, step: Int) {
+proof fn windings_follow_a_delta(
+  earlier: [Windings],
+  deltas: [Windings],
+  at: Int,
+  lane: Int,
+  delta: Int,
+) {
   require at >= 0
-  require every pixel in 0..max(steps.size, earlier.size) {
+  require every pixel in 0..max(deltas.size, earlier.size) {
     every k in 0..samples_per_pixel {
-      step_at(steps, pixel, k)
-        == step_at(earlier, pixel, k) + if pixel == at and k == lane { step } else { 0 }
+      delta_at(deltas, pixel, k)
+        == delta_at(earlier, pixel, k) + if pixel == at and k == lane { delta } else { 0 }
     }
   }
 
-  require at < steps.size
+  require at < deltas.size
 
   claim every end: Int {
     every k in 0..samples_per_pixel {
-      sum_before(steps, end, k)
-        == sum_before(earlier, end, k) + if at < end and k == lane { step } else { 0 }
+      sum_before(deltas, end, k)
+        == sum_before(earlier, end, k) + if at < end and k == lane { delta } else { 0 }
     }
   }
 }
@@ -98,8 +108,8 @@ proof fn uncrossed_run_is_even(filler: Filler, start: Int, end: Int) {
 
   claim every pixel: Int {
     every k in 0..samples_per_pixel {
-      if start <= pixel and (pixel <= end or end >= filler.steps.size) {
-        sum_before(filler.steps, pixel, k) == sum_before(filler.steps, start, k)
+      if start <= pixel and (pixel <= end or end >= filler.deltas.size) {
+        sum_before(filler.deltas, pixel, k) == sum_before(filler.deltas, start, k)
       }
     }
   }
@@ -124,14 +134,14 @@ proof fn missed_edges_add_nothing(filler: Filler, shape: Mesh, band: Band, start
   }
 }
 
-spec fn is_closed(steps: [Windings]) -> Bool {
-  every k in 0..samples_per_pixel { sum_before(steps, steps.size, k) == 0 }
+spec fn is_closed(deltas: [Windings]) -> Bool {
+  every k in 0..samples_per_pixel { sum_before(deltas, deltas.size, k) == 0 }
 }
 
 spec fn wrapped(sum: Int) -> Int { (sum + (1 << 31)).floor_mod(1 << 32) - (1 << 31) }
 
-spec fn is_wound(steps: [Windings], pixel: Int, k: Int) -> Bool {
-  wrapped(sum_before(steps, pixel + 1, k)) != 0
+spec fn is_wound(deltas: [Windings], pixel: Int, k: Int) -> Bool {
+  wrapped(sum_before(deltas, pixel + 1, k)) != 0
 }
 
 proof fn rows_start_unwound(filler: Filler, shape: Mesh, band: Band, row: Int, k: Int) {
@@ -139,7 +149,7 @@ proof fn rows_start_unwound(filler: Filler, shape: Mesh, band: Band, row: Int, k
   require band.top <= row <= band.bottom, 0 <= k < samples_per_pixel
   decreases row
 
-  claim sum_before(filler.steps, band.row_start(row), k) == 0
+  claim sum_before(filler.deltas, band.row_start(row), k) == 0
 
   if row > band.top {
     rows_start_unwound(filler, shape, band, row - 1, k)
@@ -147,37 +157,44 @@ proof fn rows_start_unwound(filler: Filler, shape: Mesh, band: Band, row: Int, k
   }
 }
 
-proof fn steps_add_up_to_windings(filler: Filler, shape: Mesh, band: Band) {
+proof fn deltas_add_up_to_windings(filler: Filler, shape: Mesh, band: Band) {
   require filler.is_within(band), filler.has_traced(shape, band, shape.spokes.size)
 
-  claim filler.is_marked(), is_closed(filler.steps)
+  claim filler.is_marked(), is_closed(filler.deltas)
   claim every sample: Sample {
     if band.has(sample) {
-      is_wound(filler.steps, band.row_start(sample.row) + sample.column, sample.k)
+      is_wound(filler.deltas, band.row_start(sample.row) + sample.column, sample.k)
         == is_in_core(shape, sample)
     }
   }
 
-  prove every k in 0..samples_per_pixel { sum_before(filler.steps, filler.steps.size, k) == 0 } by {
+  prove every k in 0..samples_per_pixel {
+    sum_before(filler.deltas, filler.deltas.size, k) == 0
+  } by {
     rows_start_unwound(filler, shape, band, band.bottom, k)
   }
 }
 
-// Whether the steps before `end` have been added to `windings`, and wiped.
-spec fn is_summed_to(end: Int, windings: Windings, steps: [Windings], earlier: [Windings]) -> Bool {
+// Whether the deltas before `end` have been added to `windings`, and wiped.
+spec fn is_summed_to(
+  end: Int,
+  windings: Windings,
+  deltas: [Windings],
+  earlier: [Windings],
+) -> Bool {
   (every k in 0..samples_per_pixel { windings[k] == wrapped(sum_before(earlier, end, k)) })
     and every pixel: Int {
       every k in 0..samples_per_pixel {
-        step_at(steps, pixel, k) == if pixel < end { 0 } else { step_at(earlier, pixel, k) }
+        delta_at(deltas, pixel, k) == if pixel < end { 0 } else { delta_at(earlier, pixel, k) }
       }
     }
 }
 
-spec fn is_filled_to(end: Int, onto: Layer, earlier: Layer, steps: [Windings]) -> Bool {
+spec fn is_filled_to(end: Int, onto: Layer, earlier: Layer, deltas: [Windings]) -> Bool {
   every pixel: Int {
     every k in 0..samples_per_pixel {
       onto.at(pixel, k)
-        == if pixel < end and is_wound(steps, pixel, k) { opaque } else { earlier.at(pixel, k) }
+        == if pixel < end and is_wound(deltas, pixel, k) { opaque } else { earlier.at(pixel, k) }
     }
   }
 }

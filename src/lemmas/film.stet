@@ -1,20 +1,20 @@
-// Why the film's gains and steps add up to each pixel's total.
+// Why the film's gains and deltas add up to each pixel's total.
 part of film
 
 spec fn item(values: [Int], at: Int) -> Int { values.get(at) else 0 }
 
-spec fn sum_before(steps: [Int], end: Int) -> Int {
-  claim if end >= steps.size { result == steps.sum() }
-  claim if 0 <= end <= steps.size { result == steps[..end].sum() }
+spec fn sum_before(deltas: [Int], end: Int) -> Int {
+  claim if end >= deltas.size { result == deltas.sum() }
+  claim if 0 <= end <= deltas.size { result == deltas[..end].sum() }
 
-  if end <= 0 { 0 } else { sum_before(steps, end - 1) + item(steps, end - 1) }
+  if end <= 0 { 0 } else { sum_before(deltas, end - 1) + item(deltas, end - 1) }
 }
 
-proof fn sums_follow_a_step(steps: [Int], at: Int, step: Int) {
-  claim if 0 <= at < steps.size {
+proof fn sums_follow_a_delta(deltas: [Int], at: Int, delta: Int) {
+  claim if 0 <= at < deltas.size {
     every end: Int {
-      sum_before(steps.with_item_at(at, steps[at] + step), end)
-        == sum_before(steps, end) + if at < end { step } else { 0 }
+      sum_before(deltas.with_item_at(at, deltas[at] + delta), end)
+        == sum_before(deltas, end) + if at < end { delta } else { 0 }
     }
   }
 }
@@ -70,9 +70,9 @@ proof fn unmarked_run_is_even(
     not film.marked.holds(pixel) and not backdrop.painted.holds(pixel)
   }
 
-  spec times_solid = sum_before(film.solid_steps, start)
+  spec times_solid = sum_before(film.solid_deltas, start)
 
-  claim sum_before(film.solid_steps, end) == times_solid
+  claim sum_before(film.solid_deltas, end) == times_solid
   claim every pixel in start..end {
     backdrop.solid.holds(pixel)
       or film.level(backdrop, instants, pixel) == mean(times_solid * opaque_pixel, instants)
@@ -80,13 +80,13 @@ proof fn unmarked_run_is_even(
     total_by_cases(backdrop, pixel)
   }
 
-  prove every pixel in start..end + 1 { sum_before(film.solid_steps, pixel) == times_solid }
+  prove every pixel in start..end + 1 { sum_before(film.solid_deltas, pixel) == times_solid }
 }
 
 proof fn level_by_parts(film: Film, backdrop: Layer, instants: Instants, pixel: Int) {
   require 0 <= pixel < film.gains.size, pixel < backdrop.samples.size
 
-  spec times_solid = sum_before(film.solid_steps, pixel + 1)
+  spec times_solid = sum_before(film.solid_deltas, pixel + 1)
   spec soft = (instants - times_solid) * backdrop.samples[pixel].sum() + film.gains[pixel]
 
   claim backdrop.solid.holds(pixel)

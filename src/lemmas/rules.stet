@@ -9,12 +9,12 @@ proof fn feather_is_capped(shape: Mesh, panels: Int, sample: Sample, cap: u16) {
   if panels > 0 { feather_is_capped(shape, panels - 1, sample, cap) }
 }
 
-proof fn group_is_capped(group: [Mesh], sample: Sample, cap: u16) {
-  require every shape in group { shape.mode is :cut or is_capped(shape, sample, cap) }
+proof fn shapes_are_capped(shapes: [Mesh], sample: Sample, cap: u16) {
+  require every shape in shapes { shape.mode is :cut or is_capped(shape, sample, cap) }
 
-  claim stacked(group, sample) <= cap
+  claim stacked(shapes, sample) <= cap
 
-  prove every shape in group { shape.mode is :cut or shape_opacity(shape, sample) <= cap } by {
+  prove every shape in shapes { shape.mode is :cut or shape_opacity(shape, sample) <= cap } by {
     if shape.mode is :add { feather_is_capped(shape, shape.spokes.size, sample, cap) }
   }
 }
@@ -76,7 +76,7 @@ proof fn instant_is_capped(shapes: [Mesh], column: Int, row: Int, cap: u16) {
   claim 0 <= instant_total(shapes, column, row) <= samples_per_pixel * cap
 
   prove every k in 0..samples_per_pixel { stacked(shapes, Sample { column, row, k }) <= cap } by {
-    group_is_capped(shapes, Sample { column, row, k }, cap)
+    shapes_are_capped(shapes, Sample { column, row, k }, cap)
   }
 
   sum_bounds(

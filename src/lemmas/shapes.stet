@@ -21,22 +21,22 @@ proof fn ease_is_gentle(a: Int, b: Int, whole: Int) {
   prove 0 <= 2 * slope <= 3 * whole * whole
 }
 
-// So rounding the time down to a whole step, and then the distance, only costs a few steps.
-proof fn ease_follows_time(share: Int, progress: Int, steps: Int, passed: Int, span: Int) {
+// So rounding the time down to one part in `parts`, and then the distance, only costs a few parts.
+proof fn ease_follows_time(share: Int, progress: Int, parts: Int, passed: Int, span: Int) {
   spec cube = span * span * span
-  spec lost = eased(share, steps) - progress * steps * steps
+  spec lost = eased(share, parts) - progress * parts * parts
 
-  require 0 <= passed < span, share >= 0, steps > 0
-  require share * span <= passed * steps < (share + 1) * span
-  require 0 <= lost <= 4 * steps * steps
+  require 0 <= passed < span, share >= 0, parts > 0
+  require share * span <= passed * parts < (share + 1) * span
+  require 0 <= lost <= 4 * parts * parts
 
-  claim 0 <= eased(passed, span) * steps - progress * cube <= 6 * cube
+  claim 0 <= eased(passed, span) * parts - progress * cube <= 6 * cube
 
-  (a, b, whole) = (share * span, passed * steps, span * steps)
+  (a, b, whole) = (share * span, passed * parts, span * parts)
   ease_is_gentle(a, b, whole)
-  behind = eased(passed, span) * steps - progress * cube
-  prove 0 <= lost * cube <= 4 * steps * steps * cube
-  cancel_factor(behind, 6 * cube, steps * steps)
+  behind = eased(passed, span) * parts - progress * cube
+  prove 0 <= lost * cube <= 4 * parts * parts * cube
+  cancel_factor(behind, 6 * cube, parts * parts)
 }
 
 proof fn cancel_factor(value: Int, limit: Int, factor: Int) {
