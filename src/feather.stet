@@ -9,6 +9,7 @@ import ./layer {
 import ./mesh { Mesh, Triangle, inner_level }
 import ./outline { Point, Spoke, max_units, units_per_pixel }
 import ./picture { covers, feather_opacity, triangle_opacity, panel_opacity, ramp_opacity }
+import ./pixel_set { Run }
 import ./shapes { Falloff }
 
 const half_pixel = units_per_pixel / 2
@@ -274,7 +275,7 @@ simd fn shade_triangle(triangle: Triangle, falloff: Falloff, band: Band, edit on
       }
     }
 
-    (start, end) = columns_within(fences, row, left, right)
+    Run { start, end } = columns_within(fences, row, left, right)
     row_start = band.pixel(0, row)
     if start >= end or onto.solid.has_run(row_start + start, row_start + end) { continue }
     spec earlier = onto
@@ -290,18 +291,18 @@ simd fn shade_triangle(triangle: Triangle, falloff: Falloff, band: Band, edit on
 
 fn pixel_of(coordinate: Int) -> Int { coordinate.floor_div(units_per_pixel) }
 
-// Of the columns from `left` up to `right`, returns the start and end of those inside the fences.
-inline fn columns_within(fences: [Fence; 3], row: Int, left: Int, right: Int) -> (Int, Int) {
+// Of the columns from `left` up to `right`, returns those inside the fences. There may be none.
+inline fn columns_within(fences: [Fence; 3], row: Int, left: Int, right: Int) -> Run {
   proved require 0 <= left < right <= u16.max_value(), 0 <= row <= u16.max_value()
 
-  claim 0 <= result.0, result.1 <= right
+  claim result.end <= right
   claim every sample: Sample {
     if sample.row == row
         and left <= sample.column < right
         and fences[0].admits(sample)
         and fences[1].admits(sample)
         and fences[2].admits(sample) {
-      result.0 <= sample.column < result.1
+      result.start <= sample.column < result.end
     }
   }
 
@@ -322,7 +323,7 @@ inline fn columns_within(fences: [Fence; 3], row: Int, left: Int, right: Int) ->
   }
 
   prove high <= F64(right) - 0.01
-  (column_after(low), column_after(high))
+  Run { start: column_after(low), end: column_after(high) }
 }
 
 inline fn column_after(place: F64) -> Int {

@@ -5,7 +5,7 @@ import ./layer { Band, Layer, Sample, Samples, opaque, sample_spacing, sample_x,
 import ./mesh { Mesh, spoke_after }
 import ./outline { Point, units_per_pixel }
 import ./picture { area, crossing, is_in_core, winding }
-import ./pixel_set { PixelSet }
+import ./pixel_set { PixelSet, Run }
 
 // How many times the outline winds around each of a pixel's samples. The sweep's sums wrap, to save
 // a check, but a Mesh has too few edges for that to matter.
@@ -137,7 +137,7 @@ simd fn Filler.sweep(edit self, edit onto: Layer) {
   }
 
   var windings = unwound, done: Size = 0
-  for (start, end) in @crossed.runs() {
+  for Run { start, end } in @crossed.runs() {
     invariant _rest.set == @crossed, _rest.done == done
     invariant is_summed_to(done, windings, @deltas, old @deltas),
       is_filled_to(done, onto, old onto, old @deltas)

@@ -5,7 +5,7 @@ part lemmas/film
 import ./exposure { Instants }
 import ./layer { Layer, Samples, opaque, samples_per_pixel }
 import ./picture { mean }
-import ./pixel_set { PixelSet }
+import ./pixel_set { PixelSet, Run }
 
 const opaque_pixel = Int(opaque) * samples_per_pixel
 
@@ -74,7 +74,7 @@ inline fn Film.count_solid(edit self, solid: PixelSet) {
       == sum_before(old @solid_deltas, pixel + 1) + Int(solid.holds(pixel))
   }
 
-  for (start, end) in solid.runs() {
+  for Run { start, end } in solid.runs() {
     invariant every pixel: Int {
       sum_before(@solid_deltas, pixel + 1)
         == sum_before(old @solid_deltas, pixel + 1) + Int(pixel < _rest.done and solid.holds(pixel))
@@ -95,7 +95,7 @@ inline fn Film.add_gains(edit self, instant: Layer, backdrop: Layer) {
     item(@gains, pixel) == item(old @gains, pixel) + gain_at(instant, backdrop, pixel)
   }
 
-  for (start, end) in instant.painted.runs() {
+  for Run { start, end } in instant.painted.runs() {
     invariant every pixel: Int {
       item(@gains, pixel)
         == item(old @gains, pixel)
@@ -130,7 +130,7 @@ pub simd fn Film.develop(edit self, backdrop: Layer, instants: Instants, edit ma
   }
 
   var times_solid = 0, done: Size = 0
-  for (start, end) in @marked.runs() {
+  for Run { start, end } in @marked.runs() {
     invariant _rest.set == @marked, _rest.done == done, done <= mask.size
     invariant times_solid == sum_before(exposed.solid_deltas, done)
     invariant is_wiped_to(done, @gains, exposed.gains),
@@ -175,7 +175,7 @@ inline fn fill_solid(solid: PixelSet, edit mask: [u16]) {
     level == if solid.holds(pixel) { opaque } else { (old mask)[pixel] }
   }
 
-  for (start, end) in solid.runs() {
+  for Run { start, end } in solid.runs() {
     invariant every pixel, level in mask {
       level == if pixel < _rest.done and solid.holds(pixel) { opaque } else { (old mask)[pixel] }
     }

@@ -170,7 +170,7 @@ pub simd fn Layer.add(edit self, shape: Layer, opacity: Opacity) {
 
   proof picture.core_is_strongest(opacity)
   core = dim([opaque; samples_per_pixel], opacity)
-  for (start, end) in shape.solid.runs() {
+  for Run { start, end } in shape.solid.runs() {
     invariant every pixel: Int {
       every k in 0..samples_per_pixel {
         is_done = pixel < _rest.done and shape.solid.holds(pixel)
@@ -184,7 +184,7 @@ pub simd fn Layer.add(edit self, shape: Layer, opacity: Opacity) {
     @paint(start, end, _ => core)
   }
 
-  for (start, end) in shape.painted.runs() {
+  for Run { start, end } in shape.painted.runs() {
     invariant every pixel: Int {
       every k in 0..samples_per_pixel {
         is_done = pixel < _rest.done or shape.solid.holds(pixel)
@@ -195,8 +195,8 @@ pub simd fn Layer.add(edit self, shape: Layer, opacity: Opacity) {
       }
     }
 
-    run = shape.samples[start..end]
-    @paint(start, end, i => dim(run[i], opacity))
+    pixels = shape.samples[start..end]
+    @paint(start, end, i => dim(pixels[i], opacity))
   }
 }
 
@@ -218,7 +218,7 @@ pub simd fn Layer.cut(edit self, shape: Layer, opacity: Opacity) {
 
   proof picture.core_is_strongest(opacity)
   core = remainder([opaque; samples_per_pixel], opacity)
-  for (start, end) in shape.solid.runs() {
+  for Run { start, end } in shape.solid.runs() {
     invariant every pixel: Int {
       every k in 0..samples_per_pixel {
         is_done = pixel < _rest.done and shape.solid.holds(pixel)
@@ -232,7 +232,7 @@ pub simd fn Layer.cut(edit self, shape: Layer, opacity: Opacity) {
     if opacity == full_opacity { @erase(start, end) } else { @lower(start, end, _ => core) }
   }
 
-  for (start, end) in shape.painted.runs() {
+  for Run { start, end } in shape.painted.runs() {
     invariant every pixel: Int {
       every k in 0..samples_per_pixel {
         is_done = pixel < _rest.done or shape.solid.holds(pixel)
@@ -243,8 +243,8 @@ pub simd fn Layer.cut(edit self, shape: Layer, opacity: Opacity) {
       }
     }
 
-    run = shape.samples[start..end]
-    @lower(start, end, i => remainder(run[i], opacity))
+    pixels = shape.samples[start..end]
+    @lower(start, end, i => remainder(pixels[i], opacity))
   }
 }
 
@@ -308,7 +308,7 @@ inline fn nearest_level(product: Int) -> u16 { u16((product + full_opacity / 2) 
 pub fn Layer.clear(edit self) {
   claim @is_clear()
 
-  for (start, end) in @painted.runs() {
+  for Run { start, end } in @painted.runs() {
     invariant every pixel, samples in @samples {
       (pixel >= _rest.done and @painted.holds(pixel))
         or every k in 0..samples_per_pixel { samples[k] == 0 }

@@ -5,6 +5,7 @@ import ./fade { Opacity, full_opacity }
 import ./layer { Band, Sample }
 import ./outline { Coordinate, Point, Spoke, max_units, units_per_pixel }
 import ./picture { missed_shape_is_clear, shape_is_clear_beside, shape_opacity }
+import ./pixel_set { Run }
 import ./shapes { Falloff, Mode }
 import ./tracks { HasMode, Timeline, Track }
 
@@ -211,11 +212,11 @@ pub spec fn Mesh.lies_between(self, left: Int, right: Int, panels: Int, band: Ba
   }
 }
 
-// Returns the start and end of the columns that the shape may reach in a band, if there are any.
-pub inline fn Mesh.columns(self, band: Band) -> (Size, Size)? {
+// Returns the columns that the shape may reach in a band, if there are any.
+pub inline fn Mesh.columns(self, band: Band) -> Run? {
   claim every sample: Sample {
     if band.has(sample) and shape_opacity(self, sample) != 0 {
-      result is some((start, end)) and start <= sample.column < end
+      result is some(Run { start, end }) and start <= sample.column < end
     }
   }
 
@@ -232,7 +233,7 @@ pub inline fn Mesh.columns(self, band: Band) -> (Size, Size)? {
   proof shape_is_clear_beside(self, band, left, right)
   start = max(left.floor_div(units_per_pixel), 0)
   end = min(right.floor_div(units_per_pixel) + 1, band.width)
-  if start < end { (start, end) } else { none }
+  if start < end { Run { start, end } } else { none }
 }
 
 // The two spokes of each panel that reaches into a band. The first `done` panels are dealt with.

@@ -31,11 +31,11 @@ test "a band gets each panel whose core or feather reaches it" {
 
 test "a shape's columns are those that it spans in the band, and in the picture" {
   ring = Mesh.of(Pose { outline: disc(30.5, 20.0, 10.0, feather: 3.0), falloff: :linear })
-  expect ring.columns(Band { width: 99, top: 16, bottom: 32 }) == (17, 44)
-  expect ring.columns(Band { width: 20, top: 16, bottom: 32 }) == (17, 20)
+  expect ring.columns(Band { width: 99, top: 16, bottom: 32 }) == Run { start: 17, end: 44 }
+  expect ring.columns(Band { width: 20, top: 16, bottom: 32 }) == Run { start: 17, end: 20 }
   expect ring.columns(Band { width: 17, top: 16, bottom: 32 }) is none
   expect ring.columns(Band { width: 99, top: 34, bottom: 50 }) is none
-  expect ring.columns(Band { width: 99, top: 32, bottom: 48 }) is some((start, end))
+  expect ring.columns(Band { width: 99, top: 32, bottom: 48 }) is some(Run { start, end })
     and 20 < start
     and end < 40
 }
@@ -44,12 +44,12 @@ test "a tangled shape reaches no sample outside its columns" (seed: u32) {
   var rng = random.new(seed)
   (spokes, row) = (tangle(edit rng, 12, 2 + seed % 3), rng.below(12))
   band = Band { width: 12, top: u16(row), bottom: u16(row + 1) }
-  (start, end) = Mesh(spokes, :linear).columns(band) else (0, 0)
+  spanned = Mesh(spokes, :linear).columns(band) else Run { start: 0, end: 0 }
   for column in 0..12 {
     for at in model.sample_points(column, row) {
       is_reached =
         model.is_in_core(spokes, at) or not model.triangle_opacities(spokes, :linear, at).is_empty()
-      expect start <= column < end or not is_reached
+      expect spanned.start <= column < spanned.end or not is_reached
     }
   }
 }

@@ -65,7 +65,7 @@ pub fn Patch.lift_columns(edit self, edit from: Layer, band: Band, columns: Pixe
     if band.has(sample) and columns.holds(sample.column) { from.shows(band, sample) == 0 }
   }
 
-  for (start, end) in columns.runs() {
+  for Run { start, end } in columns.runs() {
     invariant @has_lifted(from, old self, old from)
     invariant every sample: Sample {
       if band.has(sample) and columns.holds(sample.column) and sample.column < _rest.done {

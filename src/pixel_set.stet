@@ -90,7 +90,7 @@ pub inline fn PixelSet.add_all(edit self, other: PixelSet) {
     @holds(pixel) == (other.holds(pixel) or (old self).holds(pixel))
   }
 
-  for (start, end) in other.runs() {
+  for Run { start, end } in other.runs() {
     invariant every pixel: Int {
       @holds(pixel) == ((pixel < _rest.done and other.holds(pixel)) or (old self).holds(pixel))
     }
@@ -151,15 +151,18 @@ inline fn find_bit(words: [u64], at: Size, is_set: Bool) -> Size? {
   none
 }
 
+// The pixels or columns from `start` up to but not including `end`.
+pub data Run { start: Size, end: Size }
+
 // The unbroken runs of a set, in order. Those that end by `done` have been given out.
 pub type Runs { pub readonly set: read PixelSet, pub readonly done: Size }
 
 pub inline fn PixelSet.runs(self) -> Runs { Runs { set: self, done: 0 } }
 
 pub Runs is Iterator {
-  inline fn next(edit self) -> (Size, Size)? {
+  inline fn next(edit self) -> Run? {
     claim @set == old @set
-    claim if result is some((start, end)) {
+    claim if result is some(Run { start, end }) {
       old @done <= start < end
         and end == @done
         and @set.holds(end - 1)
@@ -170,11 +173,9 @@ pub Runs is Iterator {
 
     start = try find_bit(@set.words, @done, true)
     @done = find_bit(@set.words, start, false) else panic("the last bit is clear")
-    (start, @done)
+    Run { start, end: @done }
   }
 }
-
-pub data Run { start: Size, end: Size }
 
 pub spec fn is_in_any(runs: [Run], pixel: Int) -> Bool {
   any run in runs { run.start <= pixel < run.end }
@@ -217,7 +218,7 @@ test "runs match a list of flags" (runs: List<(u8, u8)>, gaps: List<(u8, u8)>, s
   }
 
   var visits = List.filled(256, 0)
-  for (start, end) in set.runs() {
+  for Run { start, end } in set.runs() {
     expect start < end and flags.get(end) != true
     for edit count in visits[start..end] { count += 1 }
   }

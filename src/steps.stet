@@ -7,7 +7,7 @@ import ./groups { Group, applied, at_instant, piled }
 import ./layer { Band, Layer, Patch, Sample, opaque }
 import ./mesh { Mesh }
 import ./picture { added, left_by_all, shape_opacity }
-import ./pixel_set { PixelSet }
+import ./pixel_set { PixelSet, Run }
 import ./shapes { Mode }
 
 // What's left to draw of a group.
@@ -109,7 +109,7 @@ inline fn mark_columns(shapes: [Mesh], band: Band, edit swept: PixelSet) {
   }
 
   for shape in shapes {
-    if shape.columns(band) is some((start, end)) { swept.add_run(start, end) }
+    if shape.columns(band) is some(Run { start, end }) { swept.add_run(start, end) }
   }
 }
 
