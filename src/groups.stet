@@ -13,9 +13,8 @@ pub data Group {
   mode: Mode,
   still: List<Mesh>,
   moving: List<List<Mesh>>,  // The other shapes, at each instant.
+  is_cut_later: Bool,        // Whether a moving cut is listed after its first shape.
 }
-
-pub fn Group.has_moving_cuts(self) -> Bool { @mode is :cut and not @moving[0].is_empty() }
 
 fn Group.join(edit self, take track: Track<Mesh>) {
   claim @is_joined(old self, old track)
@@ -30,13 +29,20 @@ pub fn groups_of(take meshes: Meshes) -> List<Group> {
   claim stand_for(result, old meshes, old meshes.tracks.size)
 
   instants = meshes.instants
+  last_moving_cut =
+    meshes.tracks.find_last_where(track => track is :moving(_) and track.mode() is :cut)
   var groups = List<Group>()
   for at, track in take meshes.tracks {
     invariant stand_for(groups, old meshes, at)
 
     mode = track.mode()
     if groups.last()?.mode != mode {
-      groups.push(Group { mode, still: [], moving: List.filled(instants, List<Mesh>()) })
+      groups.push(Group {
+        mode,
+        still: [],
+        moving: List.filled(instants, List<Mesh>()),
+        is_cut_later: last_moving_cut is some(last) and at < last,
+      })
     }
 
     spec earlier = groups

@@ -8,13 +8,13 @@ import ./groups { Group, groups_of, piled, stand_for }
 import ./layer { Band, Layer, Sample }
 import ./mesh { Mesh, Meshes, meshes_of }
 import ./picture { is_row_of, stacked }
-import ./steps { Step, draw_backdrop, draw_instant, make_up, may_add, replayed }
+import ./steps { Backdrop, Step, draw_instant, make_up, may_add, replayed, split }
 
 const band_rows = 16
 
 // What bands are drawn on. Each band leaves it blank for the next.
-type Scratch { brush: Brush, backdrop: Layer, instant: Layer, sums: Film }
-  claim @backdrop.is_clear(), @instant.is_clear(), @sums.is_blank()
+type Scratch { brush: Brush, backdrop: Backdrop, instant: Layer, sums: Film }
+  claim @backdrop.layer.is_clear(), @instant.is_clear(), @sums.is_blank()
 
 // Calls `add_row` with each row of the mask, from the top.
 pub fn each_row<E>(exposed: Exposure, width: u16, height: u16, add_row: fn([u16]) fails E) {
@@ -22,7 +22,7 @@ pub fn each_row<E>(exposed: Exposure, width: u16, height: u16, add_row: fn([u16]
   size = Band { width, top: 0, bottom: band_rows }.size()
   var scratch = Scratch {
     brush: Brush(size),
-    backdrop: Layer(size),
+    backdrop: Backdrop(size),
     instant: Layer(size),
     sums: Film(size),
   }
@@ -51,27 +51,27 @@ fn Scratch.render(
 
   claim has_band(levels, meshes, band)
 
-  steps = draw_backdrop(groups, band, edit @brush, edit @backdrop)
-  proof nothing_is_added(@sums, @backdrop, meshes, band)
+  steps = split(groups, band, edit @brush, edit @backdrop)
+  proof nothing_is_added(@sums, @backdrop.layer, meshes, band)
   for i in 0..instants {
     // The film and the backdrop hold each pixel's total over the instants so far.
-    invariant has_added(@sums, @backdrop, meshes, i, band), @instant.is_clear()
+    invariant has_added(@sums, @backdrop.layer, meshes, i, band), @instant.is_clear()
 
-    proof steps_give_instant(groups, @backdrop, steps, meshes, i, band)
+    proof steps_give_instant(groups, @backdrop.layer, steps, meshes, i, band)
     if not may_add(steps, i, band) {
-      proof missed_instant_adds_nothing(@sums, @backdrop, meshes, i, band)
+      proof missed_instant_adds_nothing(@sums, @backdrop.layer, meshes, i, band)
       continue
     }
 
     draw_instant(steps, i, band, edit @brush, edit @instant)
     spec earlier = @sums
-    @sums.add(@instant, @backdrop)
-    proof one_more_instant(earlier, @sums, @instant, @backdrop, meshes, i, band)
+    @sums.add(@instant, @backdrop.layer)
+    proof one_more_instant(earlier, @sums, @instant, @backdrop.layer, meshes, i, band)
     @instant.clear()
   }
 
   spec exposed = @sums
-  @sums.develop(@backdrop, instants, edit levels)
-  proof film_gives_band(exposed, @backdrop, meshes, band, levels)
+  @sums.develop(@backdrop.layer, instants, edit levels)
+  proof film_gives_band(exposed, @backdrop.layer, meshes, band, levels)
   @backdrop.clear()
 }

@@ -1,83 +1,218 @@
-// Draws a band's still shapes once, on a backdrop, and keeps the rest as steps to take at each
-// instant. A sample shows the stronger of the backdrop and what the steps draw.
+// Splits the drawing of a band in two, so that its still shapes aren't drawn again at each instant.
+//
+// - The backdrop is a layer that's drawn once, and shows at every instant.
+// - The steps are taken afresh at each instant, on a clear layer.
+//
+// A sample shows the stronger of those two layers. The shapes come in groups, which are neighbors
+// in the shot's list that all add or all cut, and each group is shared out like this:
+//
+//           | Its still shapes                           | Its moving shapes
+//     adds  | are added to the backdrop                  | are a step
+//     cuts  | are cut from the backdrop, and are a step  | are a step
+//
+// A step can't take anything from the backdrop. So the columns that a moving cut sweeps are lifted
+// off it as a patch, and the step before that cut paints the patch back.
 part lemmas/steps
 
 import ./brush { Brush }
-import ./groups { Group, applied, at_instant, piled }
+import ./groups { Group, at_instant, piled }
 import ./layer { Band, Layer, Patch, Sample, opaque }
 import ./mesh { Mesh }
 import ./picture { added, left_by_all, shape_opacity }
 import ./pixel_set { PixelSet, Run }
-import ./shapes { Mode }
 
-// What's left to draw of a group.
-pub type Step {
-  still_cuts: [Mesh],  // These take from the earlier steps. The patch has already been cut.
-  patch: Patch,        // Pixels that were lifted off the backdrop.
-  mode: Mode,
-  moving: [List<Mesh>],
-}
+// Moving shapes are listed as they are at each instant.
+pub type Step =
+  | paint(Patch)
+  | add_moving([List<Mesh>])
+  | cut_moving([List<Mesh>])
+  | cut_still([Mesh])
 
-// The backdrop shows at every instant, so it can't keep anything that a moving cut may take.
-pub fn draw_backdrop(
+// Draws the backdrop, and returns the steps that are left to take.
+pub fn split(
   groups: [Group],
   band: Band,
   edit brush: Brush,
-  edit onto: Layer,
+  edit backdrop: Backdrop,
 ) -> List<Step> {
-  proved require onto.is_clear()
+  proved require backdrop.layer.is_clear()
 
-  claim make_up(groups, onto, result, band)
+  claim make_up(groups, backdrop.layer, result, band)
 
-  last_moving_cut = groups.find_last_where(group => group.has_moving_cuts()) else 0
-  var steps = List<Step>(), is_clear = true
+  var steps = List<Step>()
   for at, group in groups {
-    invariant make_up(groups[..at], onto, steps, band), not is_clear or onto.is_clear()
+    invariant make_up(groups[..at], backdrop.layer, steps, band)
 
-    spec earlier = onto
-    spec done = steps
-    if group.mode is :add and any_meets(group.still, band) { is_clear = false }
-    patch = if is_clear {
-      Patch()
-    } else {
-      draw_still(group, at < last_moving_cut, band, edit brush, edit onto)
+    match group.mode {
+      :add => split_adds(group, band, edit brush, edit backdrop, edit steps)
+      :cut => split_cuts(group, band, edit brush, edit backdrop, edit steps)
     }
-
-    still_cuts = if group.mode is :cut and not steps.is_empty() { group.still[..] } else { [] }
-    step = Step { still_cuts, patch, mode: group.mode, moving: group.moving }
-    prove is_split(group, earlier, onto, step.patch, band)
-    spec taken = step
-    if step.meets(band) { steps.push(step) }
-    proof one_more_group(groups, at, earlier, onto, done, taken, steps, band)
   }
 
   steps
 }
 
-// Draws a group's still shapes, and returns what it has lifted off for the moving ones.
-fn draw_still(
+fn split_adds(
   group: Group,
-  is_cut_later: Bool,
   band: Band,
   edit brush: Brush,
-  edit onto: Layer,
-) -> Patch {
-  claim is_split(group, old onto, onto, result, band)
+  edit backdrop: Backdrop,
+  edit steps: List<Step>,
+) {
+  from group
 
-  var patch = Patch()
-  match group.mode {
-    :add => {
-      brush.add(group.still, band, edit onto)
+  proved require group.mode is :add
 
-      // Solid pixels are quick to paint at each instant, and spare the feathers that they hide.
-      if is_cut_later and ever_meets(group.moving, band) {
-        patch.lift_solid(edit onto, 0, band.size())
+  claim is_shared_out(group, old backdrop.layer, old steps, backdrop.layer, steps, band)
+
+  backdrop.add(group.still, band, edit brush)
+
+  // This is only for speed. A feather isn't shaded where its layer is already solid, so painting
+  // the backdrop's solid pixels first spares any moving feather that they hide. It's wasted work
+  // where they hide none, so shots that have no moving cut after these adds don't pay for it.
+  if group.is_cut_later and ever_meets(group.moving, band) {
+    keep(:paint(backdrop.lift_solid(band)), band, edit steps)
+  }
+
+  keep(:add_moving(group.moving), band, edit steps)
+}
+
+fn split_cuts(
+  group: Group,
+  band: Band,
+  edit brush: Brush,
+  edit backdrop: Backdrop,
+  edit steps: List<Step>,
+) {
+  from group
+
+  proved require group.mode is :cut
+
+  claim is_shared_out(group, old backdrop.layer, old steps, backdrop.layer, steps, band)
+
+  backdrop.cut(group.still, band, edit brush)
+  keep(:cut_still(group.still), band, edit steps)
+  keep(:paint(backdrop.lift_swept(group.moving, band)), band, edit steps)
+  keep(:cut_moving(group.moving), band, edit steps)
+}
+
+// Leaves the step out if it would change nothing in this band. The steps start on a clear layer,
+// so a cut that came first would have nothing to take.
+fn keep(take step: Step, band: Band, edit steps: List<Step>) {
+  claim is_followed_by(old steps, old step, steps, band)
+
+  is_needed = match step {
+    :paint(patch) => not patch.is_empty()
+    :add_moving(moving) => ever_meets(moving, band)
+    :cut_moving(moving) => not steps.is_empty() and ever_meets(moving, band)
+    :cut_still(shapes) => not steps.is_empty() and any_meets(shapes, band)
+  }
+
+  if is_needed { steps.push(step) }
+}
+
+// If this is false, the instant has nothing to add to the backdrop.
+pub fn may_add(steps: [Step], instant: Size, band: Band) -> Bool {
+  claim every sample: Sample {
+    if band.has(sample) and not result { replayed(steps, instant, band, sample) == 0 }
+  } by {
+    only_cuts_draw_nothing(steps, instant, band, sample)
+  }
+
+  steps.any(step => match step {
+    :paint(_) => true
+    :add_moving(moving) => any_meets(moving[instant], band)
+    :cut_moving(_) | :cut_still(_) => false
+  })
+}
+
+pub fn draw_instant(steps: [Step], instant: Size, band: Band, edit brush: Brush, edit onto: Layer) {
+  proved require onto.is_clear()
+
+  claim every sample: Sample {
+    if band.has(sample) {
+      onto.shows(band, sample) == replayed(steps, instant, band, sample)
+    }
+  }
+
+  for at, step in steps {
+    invariant every sample: Sample {
+      if band.has(sample) {
+        onto.shows(band, sample) == replayed(steps[..at], instant, band, sample)
       }
     }
-    :cut => {
-      brush.cut(group.still, band, edit onto)
-      patch.lift_columns(edit onto, band, swept_columns(group.moving, band))
+
+    match step {
+      :paint(patch) => patch.paint(edit onto)
+      :add_moving(moving) => brush.add(moving[instant], band, edit onto)
+      :cut_moving(moving) => brush.cut(moving[instant], band, edit onto)
+      :cut_still(shapes) => brush.cut(shapes, band, edit onto)
     }
+  }
+}
+
+// Until an add has reached the band, a cut has nothing to take and there's nothing to lift. So
+// `is_blank` saves drawing those cuts, and finding what they sweep.
+pub type Backdrop { pub readonly layer: Layer, is_blank: Bool }
+  claim if @is_blank { @layer.is_clear() }
+
+pub fn Backdrop.new(size: Size) -> Backdrop {
+  claim result.layer.is_clear()
+
+  Backdrop { layer: Layer(size), is_blank: true }
+}
+
+pub fn Backdrop.clear(edit self) {
+  claim @layer.is_clear()
+
+  @layer.clear()
+  @is_blank = true
+}
+
+fn Backdrop.add(edit self, shapes: [Mesh], band: Band, edit brush: Brush) {
+  claim every sample: Sample {
+    if band.has(sample) {
+      @layer.shows(band, sample) == max((old @layer).shows(band, sample), added(shapes, sample))
+    }
+  }
+
+  if not any_meets(shapes, band) { return }
+  @is_blank = false
+  brush.add(shapes, band, edit @layer)
+}
+
+fn Backdrop.cut(edit self, shapes: [Mesh], band: Band, edit brush: Brush) {
+  claim every sample: Sample {
+    if band.has(sample) {
+      @layer.shows(band, sample)
+        == min((old @layer).shows(band, sample), left_by_all(shapes, sample))
+    }
+  }
+
+  if not @is_blank { brush.cut(shapes, band, edit @layer) }
+}
+
+fn Backdrop.lift_solid(edit self, band: Band) -> Patch {
+  claim is_lifted(result, @layer, old @layer, band)
+
+  var patch = Patch()
+  if not @is_blank { patch.lift_solid(edit @layer, 0, band.size()) }
+  patch
+}
+
+fn Backdrop.lift_swept(edit self, cuts: [List<Mesh>], band: Band) -> Patch {
+  claim is_lifted(result, @layer, old @layer, band)
+
+  // The cuts would take nothing from what's left.
+  claim every shapes in cuts {
+    every sample: Sample {
+      if band.has(sample) { @layer.shows(band, sample) <= left_by_all(shapes, sample) }
+    }
+  }
+
+  var patch = Patch()
+  if not @is_blank {
+    patch.lift_columns(edit @layer, band, swept_columns(cuts, band))
   }
 
   patch
@@ -127,48 +262,4 @@ fn ever_meets(moving: [List<Mesh>], band: Band) -> Bool {
   claim result or every shapes in moving { leave_alone(shapes, band) }
 
   moving.any(shapes => any_meets(shapes, band))
-}
-
-fn Step.meets(self, band: Band) -> Bool {
-  claim result or @is_idle(band)
-
-  not @patch.is_empty() or any_meets(@still_cuts, band) or ever_meets(@moving, band)
-}
-
-// If this is false, the instant has nothing to add to the backdrop.
-pub fn may_add(steps: [Step], instant: Size, band: Band) -> Bool {
-  claim every sample: Sample {
-    if band.has(sample) and not result { replayed(steps, instant, band, sample) == 0 }
-  } by {
-    only_cuts_draw_nothing(steps, instant, band, sample)
-  }
-
-  steps.any(step => {
-    not step.patch.is_empty() or (step.mode is :add and any_meets(step.moving[instant], band))
-  })
-}
-
-pub fn draw_instant(steps: [Step], instant: Size, band: Band, edit brush: Brush, edit onto: Layer) {
-  proved require onto.is_clear()
-
-  claim every sample: Sample {
-    if band.has(sample) {
-      onto.shows(band, sample) == replayed(steps, instant, band, sample)
-    }
-  }
-
-  for at, step in steps {
-    invariant every sample: Sample {
-      if band.has(sample) {
-        onto.shows(band, sample) == replayed(steps[..at], instant, band, sample)
-      }
-    }
-
-    brush.cut(step.still_cuts, band, edit onto)
-    step.patch.paint(edit onto)
-    match step.mode {
-      :add => brush.add(step.moving[instant], band, edit onto)
-      :cut => brush.cut(step.moving[instant], band, edit onto)
-    }
-  }
 }

@@ -1,9 +1,14 @@
-// What the steps draw at an instant, and when that's nothing.
+// What the backdrop and the steps show at an instant, and when a step draws nothing.
 part of steps
 
+// What a step makes of a level.
 spec fn Step.over(self, below: Int, instant: Int, band: Band, sample: Sample) -> Int {
-  patched = max(min(below, left_by_all(@still_cuts, sample)), @patch.shows(band, sample))
-  applied(@mode, at_instant(@moving, instant), patched, sample)
+  match self {
+    :paint(patch) => max(below, patch.shows(band, sample))
+    :add_moving(moving) => max(below, added(at_instant(moving, instant), sample))
+    :cut_moving(moving) => min(below, left_by_all(at_instant(moving, instant), sample))
+    :cut_still(shapes) => min(below, left_by_all(shapes, sample))
+  }
 }
 
 pub spec fn replayed(steps: [Step], instant: Int, band: Band, sample: Sample) -> Int {
@@ -22,6 +27,48 @@ pub spec fn make_up(groups: [Group], backdrop: Layer, steps: [Step], band: Band)
         max(backdrop.shows(band, sample), replayed(steps, instant, band, sample))
           == piled(groups, instant, sample)
       }
+    }
+  }
+}
+
+// Whether a backdrop and its steps show what earlier ones did, with one more group over that.
+spec fn is_shared_out(
+  group: Group,
+  earlier: Layer,
+  done: [Step],
+  backdrop: Layer,
+  steps: [Step],
+  band: Band,
+) -> Bool {
+  opaque
+  every instant: Int {
+    every sample: Sample {
+      if band.has(sample) {
+        below = max(earlier.shows(band, sample), replayed(done, instant, band, sample))
+        max(backdrop.shows(band, sample), replayed(steps, instant, band, sample))
+          == group.over(below, instant, sample)
+      }
+    }
+  }
+}
+
+// Whether `steps` draw what the ones in `done` do, with one more after them.
+spec fn is_followed_by(done: [Step], step: Step, steps: [Step], band: Band) -> Bool {
+  every instant: Int {
+    every sample: Sample {
+      if band.has(sample) {
+        replayed(steps, instant, band, sample)
+          == step.over(replayed(done, instant, band, sample), instant, band, sample)
+      }
+    }
+  }
+}
+
+// Whether a patch and what's left of a layer show what the whole layer did.
+spec fn is_lifted(patch: Patch, left: Layer, whole: Layer, band: Band) -> Bool {
+  every sample: Sample {
+    if band.has(sample) {
+      max(patch.shows(band, sample), left.shows(band, sample)) == whole.shows(band, sample)
     }
   }
 }
@@ -45,54 +92,11 @@ proof fn missed_shapes_change_nothing(shapes: [Mesh], band: Band) {
   }
 }
 
-spec fn is_split(group: Group, earlier: Layer, backdrop: Layer, patch: Patch, band: Band) -> Bool {
-  opaque
-  every sample: Sample {
-    if band.has(sample) {
-      kept = backdrop.shows(band, sample)
-      max(kept, patch.shows(band, sample))
-          == applied(group.mode, group.still, earlier.shows(band, sample), sample)
-        and (group.mode is :add
-          or every shapes in group.moving { kept <= left_by_all(shapes, sample) })
-    }
-  }
-}
-
-spec fn Step.is_idle(self, band: Band) -> Bool {
-  opaque
-  @patch.is_blank()
-    and leave_alone(@still_cuts, band)
-    and every shapes in @moving { leave_alone(shapes, band) }
-}
-
-// A cut lowers the stronger of two levels just as it lowers each.
-proof fn one_more_group(
-  groups: [Group],
-  at: Int,
-  earlier: Layer,
-  backdrop: Layer,
-  done: [Step],
-  step: Step,
-  steps: [Step],
-  band: Band,
-) {
-  require 0 <= at < groups.size, make_up(groups[..at], earlier, done, band)
-
-  spec group = groups[at]
-
-  require is_split(group, earlier, backdrop, step.patch, band)
-  require step.mode == group.mode, step.moving == group.moving
-  require step.still_cuts == if group.mode is :cut and done.size > 0 { group.still[..] } else { [] }
-  require steps == done + [step] or (steps == done and step.is_idle(band))
-
-  claim make_up(groups[..at + 1], backdrop, steps, band)
-}
-
 proof fn only_cuts_draw_nothing(steps: [Step], instant: Int, band: Band, sample: Sample) {
   require band.has(sample)
   require every step in steps {
-    step.patch.is_blank()
-      and (step.mode is :cut or leave_alone(at_instant(step.moving, instant), band))
+    step is not :paint(_)
+      and if step is :add_moving(moving) { leave_alone(at_instant(moving, instant), band) }
   }
 
   claim replayed(steps, instant, band, sample) == 0
