@@ -212,7 +212,7 @@ pub fn Shutter.expose(self, scene: [Shape], frame: Frame) -> Exposure {
     @travel(shape, frame) > (result.instants - 1) * units_per_pixel
   }
 
-  // `shapes_stack_in_order`, in src/rules.stet, shows that the other living shapes aren't missed.
+  // `faded_shapes_change_no_pixel`, in src/rules.stet, covers the other living shapes.
   claim every i in 0..result.instants {
     result.at(i) == @poses(shown(scene, frame), frame, @instant(frame, i, result.instants))
   }
@@ -242,7 +242,7 @@ pub fn Shutter.expose(self, scene: [Shape], frame: Frame) -> Exposure {
   for at, shape in scene {
     invariant @has_tracks(tracks, shown(scene[..at], frame), frame, count)
 
-    proof one_more_shape(scene, frame, at)
+    proof shown_shapes_keep_order(scene, frame, at)
     if not shape.is_shown(frame) { continue }
     tracks.push(@track(shape, frame, travels[at], count))
   }

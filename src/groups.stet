@@ -47,7 +47,7 @@ pub fn groups_of(take meshes: Meshes) -> List<Group> {
 
     spec earlier = groups
     groups[groups.size - 1].join(track)
-    proof one_more_shape(earlier, groups, old meshes, at)
+    proof joining_stacks_a_track(earlier, groups, old meshes, at)
   }
 
   groups

@@ -1,6 +1,6 @@
 // What a mask has to show, a sample at a time. None of this runs. The renderer's claims are stated
 // in these terms, which know nothing of bands, layers or the film.
-part rules, lemmas/picture, lemmas/rules
+part rules, lemmas/picture, lemmas/rules, lemmas/stacks
 
 import ./exposure { Exposure, Instants, Pose, Shutter }
 import ./fade { Opacity, full_opacity }

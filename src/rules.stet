@@ -4,7 +4,7 @@ part of picture
 
 // Leaving out the shapes at opacity 0 changes no pixel. So the rules below can be read with `plain`
 // as their meshes, where each instant has every living shape in the shot's order.
-pub proof fn shapes_stack_in_order(
+pub proof fn faded_shapes_change_no_pixel(
   shutter: Shutter,
   scene: [Shape],
   frame: Frame,
@@ -203,7 +203,7 @@ pub proof fn resting_shape_never_flickers(
 
   claim level(drawn, column, row) == mean(own_total(still, column, row), 1)
 
-  shapes_stack_in_order(shutter, scene, frame, exposed, listed, drawn, plain, column, row)
+  faded_shapes_change_no_pixel(shutter, scene, frame, exposed, listed, drawn, plain, column, row)
   exposure.resting_shape_is_exact(shutter, scene, frame, shape, place, listed)
   lone_shape_sets_level(plain, still, column, row)
 }

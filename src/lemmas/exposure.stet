@@ -29,7 +29,7 @@ proof fn tracks_give_poses(shutter: Shutter, scene: [Shape], frame: Frame, expos
   }
 }
 
-proof fn one_more_shape(scene: [Shape], frame: Frame, at: Int) {
+proof fn shown_shapes_keep_order(scene: [Shape], frame: Frame, at: Int) {
   require 0 <= at < scene.size
 
   claim shown(scene[..at + 1], frame)
@@ -45,8 +45,8 @@ proof fn same_lives_give_same_shapes(scene: [Shape], one: Frame, other: Frame) {
 
   if scene.size > 0 {
     same_lives_give_same_shapes(scene[..scene.size - 1], one, other)
-    one_more_shape(scene, one, scene.size - 1)
-    one_more_shape(scene, other, scene.size - 1)
+    shown_shapes_keep_order(scene, one, scene.size - 1)
+    shown_shapes_keep_order(scene, other, scene.size - 1)
   }
 }
 

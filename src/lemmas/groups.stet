@@ -43,7 +43,7 @@ spec fn Group.is_joined(self, earlier: Group, track: Track<Mesh>) -> Bool {
   }
 }
 
-proof fn one_more_shape(earlier: [Group], groups: [Group], meshes: Meshes, at: Int) {
+proof fn joining_stacks_a_track(earlier: [Group], groups: [Group], meshes: Meshes, at: Int) {
   spec end = groups.size - 1
 
   require 0 <= at < meshes.tracks.size, stand_for(earlier, meshes, at)
