@@ -224,13 +224,6 @@ pub fn Shutter.expose(self, scene: [Shape], frame: Frame) -> Exposure {
 
   claim @has_tracks(result.tracks, shown(scene, frame), frame, result.instants)
 
-  // A scene that holds still gets the same exposure in every frame, but for its fades and lives.
-  claim if every shape in scene { shape.holds_still() } {
-    result.instants == 1 and every at, shape in shown(scene, frame) {
-      result.tracks[at] == :still(posed(shape, shape.keys[0].outline, frame))
-    }
-  }
-
   travels = scene.map(shape => if shape.is_alive(frame) { @travel(shape, frame) } else { 0 })
   count = instants_for(travels.max() else 0, @max_instants)
 

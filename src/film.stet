@@ -212,6 +212,8 @@ fn average(total: Size, instants: Instants) -> u16 {
 }
 
 // A pixel that doesn't change gets the same level however many instants something else calls for.
+// Unlike the claims about rests, this covers one where several still shapes overlap as another
+// moves.
 pub proof fn extra_instants_change_nothing(total: Size, instants: Instants) {
   require total <= opaque_pixel
 
