@@ -50,7 +50,6 @@ inline fn Filler.trace(edit self, shape: Mesh, band: Band) {
 
   claim @is_within(band), @has_traced(shape, band, shape.spokes.size)
 
-  proof nothing_is_traced(self, shape, band)
   spec var done = 0
   var panels = shape.panels(band)
   while panels.next() is some((from, to)) {

@@ -96,12 +96,6 @@ inline fn Film.add_gains(edit self, instant: Layer, backdrop: Layer) {
   }
 
   for Run { start, end } in instant.painted.runs() {
-    invariant every pixel: Int {
-      item(@gains, pixel)
-        == item(old @gains, pixel)
-          + if pixel < _rest.done { gain_at(instant, backdrop, pixel) } else { 0 }
-    }
-
     @marked.add_run(start, end)
     for pixel in start..end {
       invariant every other: Int {

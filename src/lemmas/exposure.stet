@@ -22,10 +22,6 @@ proof fn tracks_give_poses(shutter: Shutter, scene: [Shape], frame: Frame, expos
 
   claim every i in 0..exposed.instants {
     exposed.at(i) == shutter.poses(scene, frame, shutter.instant(frame, i, exposed.instants))
-  } by {
-    prove every at, shape in scene {
-      exposed.at(i)[at] == shutter.pose(shape, frame, shutter.instant(frame, i, exposed.instants))
-    }
   }
 }
 

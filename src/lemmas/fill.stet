@@ -115,12 +115,6 @@ proof fn uncrossed_run_is_even(filler: Filler, start: Int, end: Int) {
   }
 }
 
-proof fn nothing_is_traced(filler: Filler, shape: Mesh, band: Band) {
-  require filler.is_blank()
-
-  claim filler.is_within(band), filler.has_traced(shape, band, 0)
-}
-
 proof fn missed_edges_add_nothing(filler: Filler, shape: Mesh, band: Band, start: Int, end: Int) {
   require 0 <= start <= end <= shape.spokes.size, filler.has_traced(shape, band, start)
   require every at in start..end { shape.panel_misses(at, band) }

@@ -6,7 +6,7 @@ pub spec fn at_instant(moving: [List<Mesh>], instant: Int) -> [Mesh] {
 }
 
 // What becomes of a level when some shapes are all added to it, or all cut from it.
-pub spec fn applied(mode: Mode, shapes: [Mesh], below: Int, sample: Sample) -> Int {
+spec fn applied(mode: Mode, shapes: [Mesh], below: Int, sample: Sample) -> Int {
   match mode {
     :add => max(below, added(shapes, sample))
     :cut => min(below, left_by_all(shapes, sample))

@@ -107,8 +107,8 @@ pub proof fn never_turns_within_a_frame(
 
     // All three times fall in the same move.
     follows_move(shape, next, frame, early)
-    follows_move(shape, next, frame, middle)
-    follows_move(shape, next, frame, late)  // This one may be at the next key itself.
+    follows_move(shape, next, frame, middle)  // This one is between the other two.
+    follows_move(shape, next, frame, late)    // This one may be at the next key itself.
     shares_grow(from.motion, early - start, middle - start, late - start, time_of(to.frame) - start)
     outline.keeps_order(
       from.share_at(to, early),
