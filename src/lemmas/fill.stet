@@ -118,7 +118,6 @@ proof fn uncrossed_run_is_even(filler: Filler, start: Int, end: Int) {
 proof fn missed_edges_add_nothing(filler: Filler, shape: Mesh, band: Band, start: Int, end: Int) {
   require 0 <= start <= end <= shape.spokes.size, filler.has_traced(shape, band, start)
   require every at in start..end { shape.panel_misses(at, band) }
-  decreases end
 
   claim filler.has_traced(shape, band, end)
 
@@ -141,7 +140,6 @@ spec fn is_wound(deltas: [Windings], pixel: Int, k: Int) -> Bool {
 proof fn rows_start_unwound(filler: Filler, shape: Mesh, band: Band, row: Int, k: Int) {
   require filler.has_traced(shape, band, shape.spokes.size)
   require band.top <= row <= band.bottom, 0 <= k < samples_per_pixel
-  decreases row
 
   claim sum_before(filler.deltas, band.row_start(row), k) == 0
 

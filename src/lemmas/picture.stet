@@ -42,7 +42,6 @@ proof fn missed_panel_is_clear(shape: Mesh, band: Band, at: Int, sample: Sample)
 pub proof fn missed_panels_add_nothing(shape: Mesh, band: Band, start: Int, end: Int) {
   require 0 <= start <= end <= shape.spokes.size
   require every at in start..end { shape.panel_misses(at, band) }
-  decreases end
 
   claim every sample: Sample {
     if band.has(sample) {

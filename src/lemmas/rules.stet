@@ -52,7 +52,6 @@ proof fn faded_shapes_add_nothing(
 
   require are_meshes_of(listed, shutter.poses(scene, frame, time))
   require are_meshes_of(drawn, shutter.poses(visible, frame, time))
-  decreases scene.size
 
   claim stacked(drawn, sample) == stacked(listed, sample)
 

@@ -134,7 +134,6 @@ pub proof fn near_side_is_enough(shape: Shape, next: Size, frame: Frame, near: S
   ahead = near.keys.find_where(key => time_of(key.frame) > time) else near.keys.size
   if 0 < ahead < near.keys.size {
     // Both shapes are between the same two keys.
-    prove near.keys[ahead - 1] == shape.keys[skipped + ahead - 1]
     two_keys_decide(near, ahead, frame, time)
     two_keys_decide(shape, skipped + ahead, frame, time)
   }

@@ -40,7 +40,6 @@ pub proof fn strongest_is_one_of_them(shapes: [Mesh], sample: Sample) {
 pub proof fn full_shapes_add_as_one(shapes: [Mesh], start: Int, end: Int) {
   require 0 <= start <= end <= shapes.size,
     every i in start..end { shapes[i].opacity == full_opacity }
-  decreases end
 
   claim every sample: Sample {
     added(shapes[..end], sample)
