@@ -1,16 +1,12 @@
 # matte
 
-Renders hand-keyed outlines as soft masks, with a feather that varies around each shape and blur that follows its motion. It writes a 16-bit grayscale PNG for each frame, where 0 is clear and 65,535 is solid.
+`matte` is a command for effects artists who cut actors out of footage. You trace a shape at a few key frames, as an inner and an outer curve, and it renders a soft mask for every frame. The mask is solid in the *core*, which is inside the inner curve, and fades to clear across the *feather*, which lies between the two. Where a shape moves, the frame is blurred by averaging several *instants* of its exposure.
 
-    stet build -o tmp/matte
-    tmp/matte examples/wave.json -o tmp/masks
-    tmp/matte examples/wave.json -o tmp/preview --first 3 --last 5 --max-instants 8
+Each mask is a 16-bit grayscale PNG, in which 0 is clear and 65,535 is solid.
 
-It renders from the earliest frame that the shot names anywhere to the latest, unless you give `--first` or `--last`. As each is saved, it prints a line such as `matte.0003.png: 47 instants`. It exits with 1 for a mistake in the shot, 2 for a wrong option or a shot that can't be read, and 3 if its output can't be written.
+## Rendering a shot
 
-## A shot
-
-This triangle has a soft top and a hard base, and slides to the right.
+A shot is a JSON file. This one is examples/sail.json, where a triangle with a soft top and a hard base slides to the right.
 
 ```json
 {
@@ -27,6 +23,38 @@ This triangle has a soft top and a hard base, and slides to the right.
 }
 ```
 
+From the project's folder, build the program and render the shot:
+
+```sh
+stet build -o tmp/matte
+tmp/matte examples/sail.json -o tmp/masks
+```
+
+The second command writes twelve masks in tmp/masks, and prints a line as it saves each:
+
+```text
+matte.0001.png: 1 instant
+matte.0002.png: 9 instants
+matte.0003.png: 17 instants
+matte.0004.png: 22 instants
+matte.0005.png: 26 instants
+matte.0006.png: 28 instants
+matte.0007.png: 28 instants
+matte.0008.png: 26 instants
+matte.0009.png: 22 instants
+matte.0010.png: 17 instants
+matte.0011.png: 9 instants
+matte.0012.png: 1 instant
+```
+
+It renders from the earliest frame that the shot names anywhere to the latest, unless you give `--first` or `--last`. A frame has at most 64 instants, unless you give `--max-instants`, which can be as high as 4,096. So adding `--first 3 --last 5 --max-instants 8` makes a quick preview. For a larger shot with curves, try examples/wave.json.
+
+Masks are saved in order. So you can resume a stopped run with `--first`, from the frame after the last one that it printed.
+
+The command exits with 1 for a mistake in the shot, 2 for a wrong option or a shot that can't be read, and 3 if its output can't be written.
+
+## Writing a shot
+
 | Field | Meaning |
 |-|-|
 | `width`, `height` | The mask's size in pixels, up to 65,535. |
@@ -42,29 +70,41 @@ This triangle has a soft top and a hard base, and slides to the right.
 
 A point is `[x, y]` for a corner, or `[x, y, in_x, in_y, out_x, out_y]` with the offsets to its two handles. They're in pixels from the top left corner, with y running down, and may be as far as ±100,000.
 
-An inner curve may cross itself. Count the turns that it makes around a spot, one way as plus and the other as minus. The spot is in the core unless they come to zero. So a limb that bends back over the body stays solid, and the gap that it encloses stays clear. But if the limb is twisted, so that its two sides cross, it leaves a hole where it lies over the shape's own core, with no warning. Draw such a limb as its own shape.
+NOTES.md has the finer rules.
 
-Use `hold` for stop-motion, cartoons and freeze frames. With a hold key at frame 1 and the next key at frame 4, frames 1 to 3 have the first outline and frame 4 has the second. The jump falls between frames 3 and 4, so at any shutter angle it leaves no blur or double image, and adds no instants. A move that leads up to the hold key, or leaves the next one, is blurred as usual. Only the outline is held, and not the opacity. On a shape's last key, `hold` changes nothing.
+### Overlaps
 
-Where a feather folds, its strongest layer wins. A shape's strength at a spot is what it gives alone, times its opacity. At each instant a spot starts clear, and takes the shapes in the order listed. An add raises it to the shape's strength, if it's lower. A cut lowers it to 1 minus the strength, if it's higher. So a later add can fill a hole, and neither adds nor cuts double up where they overlap.
+Where a feather folds over itself, its strongest layer wins.
+
+A shape's strength at a spot is what it gives alone, times its opacity. At each instant a spot starts clear, and takes the shapes in the order listed. An add raises it to the shape's strength, if it's lower. A cut lowers it to 1 minus the strength, if it's higher. So a later add can fill a hole, and neither adds nor cuts double up where they overlap.
 
 Where two shapes meet, overlap them a little. A hard seam isn't always watertight: if one side has an extra point, rounding can leave a few pixels on it at 94%.
 
-A frame averages one instant for each pixel that its fastest point or handle travels while the shutter is open. Every living shape counts, even a cut or one at opacity 0. The limit is `--max-instants`. That's 64 by default, and can be as high as 4,096. Each instant takes 16 samples in a pixel. The instants are evenly spaced in time, so where a shape starts or stops they can be 2 to 4 pixels apart, which stripes the blur of a very thin one.
+An inner curve may cross itself. Count the turns that it makes around a spot, one way as plus and the other as minus. The spot is in the core unless they come to zero. So a limb that bends back over the body stays solid, and the gap that it encloses stays clear. But if the limb is twisted, so that its two sides cross, it leaves a hole where it lies over the shape's own core, with no warning. Draw such a limb as its own shape.
 
-Frames are rendered side by side, one on each core, and saved in order. So you can resume a stopped run with `--first`, from the frame after the last one that it printed. On four cores, 24 frames of 20 moving shapes at 3840 × 2160, with about 30 instants in each, take some 5 seconds. Making half of them cuts takes about 1.5 times as long, and making all of them see-through about 3 times.
+### Blur
 
-All the shapes share the fastest one's instants, so one small, fast shape slows down every moving one. A 20-pixel dot that crosses the picture can make a slow, widely feathered shape take 40 times as long.
+A frame averages one instant for each pixel that its fastest point or handle travels while the shutter is open, up to the limit. Every living shape counts, even a cut or one at opacity 0. The frame at either end of a pause is blurred too, if its shutter sees part of the move beside it.
 
-A still shape is drawn once a frame, wherever it's listed, except that a still cut is drawn at each instant in the rows that it shares with a moving shape listed before it. A moving cut costs about what it would as an add, plus some work at each instant for the part of the still shapes that it sweeps while the shutter is open. So a 20-pixel dot or post that crosses twenty still, see-through squares at 130 pixels a frame takes about as long as a cut as it does as an add. A very long sweep costs more: the post takes twice as long as the add at 2,000 pixels a frame, and 4.5 times as long if it's also allowed 1,000 instants.
+Each instant takes 16 samples in a pixel. The instants are evenly spaced in time, so where a shape starts or stops they can be 2 to 4 pixels apart, which stripes the blur of a very thin one.
 
-An add or a cut costs next to nothing in a frame where its opacity is 0, though its travel still counts toward the instants.
+### Holds
 
-Memory isn't bounded. It grows with the moving shapes, the instants and the cores. On four cores, 200 moving shapes of 30 points have been measured at 0.5 to 1 GB with 64 instants, and at 2 to 5 GB with 300, depending on the shapes.
+Use `hold` for stop-motion, cartoons and freeze frames. With a hold key at frame 1 and the next key at frame 4, frames 1 to 3 have the first outline and frame 4 has the second. The jump falls between frames 3 and 4, so at any shutter angle it leaves no blur or double image, and adds no instants. A move that leads up to the hold key, or leaves the next one, is blurred as usual. Only the outline is held, and not the opacity. On a shape's last key, `hold` changes nothing.
+
+## Time and memory
+
+Frames are rendered side by side, one on each core. On four cores, 24 frames of 20 moving shapes at 3840 × 2160, with about 30 instants in each, take some 5 seconds. Making half of them cuts takes up to about 1.5 times as long, and making all of them see-through about 3 times.
+
+- **One small, fast shape slows down every moving one,** since they all share its instants. A 20-pixel dot that crosses the picture can make a slow, widely feathered shape take 40 times as long.
+- **A still shape is drawn once a frame,** wherever it's listed. The exception is a still cut, which is drawn at each instant in the rows that it shares with a moving shape listed before it.
+- **A moving cut costs about what it would as an add, unless it sweeps a long way** over still shapes. A 20-pixel post that crosses twenty see-through squares costs little extra at 130 pixels a frame. At 2,000 it takes twice as long as the add, and 4.5 times as long if it's also allowed 1,000 instants.
+- **A shape at opacity 0 costs next to nothing,** though its travel still counts toward the instants.
+- **Memory isn't bounded.** It grows with the moving shapes, the instants and the cores. On four cores, 200 moving shapes of 30 points take 0.5 to 1 GB with 64 instants, and 2 to 5 GB with 300, depending on the shapes.
 
 ## What's proved
 
-The proofs run from a shot's keys, once they've been read, to the rows that the PNG encoder is given. They cover every frame that finishes rendering. Reading the keys and encoding the rows are only tested. src/picture.stet defines what a mask has to show, and src/rules.stet states the rules that follow from that.
+`stet prove` checks the proofs, which hold for every shot. They run from a shot's keys, once they've been read, to the rows that the PNG encoder is given. They cover every frame that finishes rendering. Reading the keys and encoding the rows are only tested. src/picture.stet defines what a mask has to show, and src/rules.stet states the rules that follow from that.
 
 **The picture.** Here the core and the outer curve are the polygons that the curves are cut into, and a feather's layers are the triangles between them. The polygons' corners are proved to lie on the curves, in pairs and in order, apart from rounding. That there are enough of them is only tested, and so is how the samples are spread over a pixel.
 
@@ -102,15 +142,17 @@ The proofs run from a shot's keys, once they've been read, to the rows that the 
 
 ## What's only tested
 
+`stet test --thorough --scripts` runs the tests, which try these things on some inputs.
+
 - Reading a shot gives the keys, motions, modes, opacities, lives and shutter angle that were written, and refuses mistakes in them. The default frames, the files' names, the printed counts of instants and the exit codes are only tested too.
 - Curves are cut finely enough. Random moving scenes of 70 × 40 pixels, with up to 24 instants and with or without holds, cuts, fades and lives, are compared with src/ideal.tests, allowing each sample to be 0.11 of a pixel out of place on each axis. That model starts from the keys, and has its own motion, fades, travel, times and curves, and no triangles. Circles and squares are also compared with exact geometry, up to 4K.
 - The picture's definition agrees with a second one, src/model.tests, on random tangled outlines. That one is handed the program's own polygons, and so can allow for rounding alone.
-- The PNG and zlib encoders. Python's zlib reads the masks, up to the largest size, and a stricter decoder in the tests reads the compressor's output.
+- The PNG and zlib encoders write files that other programs can read. Python's zlib reads the masks, up to the largest size, and a stricter decoder in the tests reads the compressor's output.
 - A simulated kill, power cut or failing disk leaves a mask whole, either old or new.
 - A run that's stopped has saved every mask up to some frame, and no later ones.
 - A symbolic link in a mask's place stops the run, and both it and its target are left alone.
-- A shot with no `mode`, `opacity`, `first` or `last` gives the same files as it did before those fields existed, and one with no `hold` the same as before holds did. Shots with still and moving cuts and faded shapes give the same files as before those were made faster.
-- Speed. In test/speed.py, small cuts that pass through still sets, from anywhere in the list, take at most three times as long as adds would. Twenty faded shapes take at most three times as long as none.
+- Some fixed shots, with adds, cuts, fades, lives and holds, give exactly the files that are on record for them. The example above prints what's shown.
+- Small cuts that pass through still shapes, from anywhere in the list, take at most three times as long as adds would. Twenty shapes at opacity 0 take at most three times as long as none.
 
 ## What's checked as it runs
 
@@ -124,12 +166,12 @@ A frame passes through these modules of src/ in order. src/masks.stet takes it f
 |-|-|
 | shots | Reads and checks the file |
 | shapes, outline, fade | Interpolate between keys |
-| exposure | Chooses the instants |
+| exposure, tracks | Choose the instants, and keep each shape as still or moving over them |
 | mesh | Cuts curves into a polygon and triangles |
 | groups | Gathers neighbors that all add or all cut, and sets the still ones apart |
 | render | Draws 16 rows at a time, and has film average their instants |
-| steps, patch | Draw the still shapes once, on a backdrop, and lift off what a moving cut sweeps, to paint and cut it at each instant |
+| steps, patch | Draw the still shapes once, on a backdrop, and keep the rest as steps to take at each instant |
 | brush, fill, feather | Add shapes to a layer of samples, or cut them from it |
 | png, zlib, huffman | Encode the mask |
 
-picture and rules are only for proofs, and src/lemmas/ has each module's supporting steps. `stet doc src/film.stet --code` prints a module without its proofs.
+The top of src/steps.stet says how groups, the backdrop, patches and steps fit together. src/picture.stet and src/rules.stet are only for proofs, and src/lemmas/ has the lemmas that each module's proofs use. `stet doc src/film.stet --code` prints a module without its proofs.

@@ -18,6 +18,12 @@ expect_text() {
   grep -qF -- "$2" "$1" || { echo "expected '$2' in $1, but got: $(cat "$1")"; exit 1; }
 }
 
+# README.md shows this shot, and what rendering it prints.
+project=$(dirname "$0")/..
+sed -n '/^```json$/,/^```$/p' "$project/README.md" | grep -v '^```' | cmp - "$project/examples/sail.json"
+expect_exit 0 "$PROGRAM" "$project/examples/sail.json" -o sail
+grep '^matte\.[0-9]*\.png: ' "$project/README.md" | cmp - out
+
 cat > still.json <<END
 {"width": 64, "height": 48, "shapes": [{"keys": [
   {"frame": 3, "inner": [[9,9], [50,20], [20,40]], "outer": [[1,2], [60,20], [20,40]]}]}]}
